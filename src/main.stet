@@ -1,0 +1,3 @@
+import ./basket { Basket }
+
+fn main() { Console.print("{Basket.new()}") }

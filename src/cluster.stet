@@ -1,0 +1,51 @@
+// The shop's servers and the racks that they stand in.
+
+// Racks are named by a letter, and the servers in one are numbered from 1, as in "b2".
+pub type Rack = Int where 0 <= it < 26
+pub type RackCount = Int where 2 <= it <= 26
+pub type Position = u8 where it >= 1
+
+pub data ServerId { rack: Rack, position: Position }
+
+pub ServerId is Ordered
+
+pub ServerId is Shown {
+  fn text(self) -> Text { "{Char(u8('a' + @rack))}{@position}" }
+}
+
+pub data Cluster { racks: RackCount, per_rack: Position }
+
+pub fn Cluster.size(self) -> Int { @racks * Int(@per_rack) }
+
+pub fn Cluster.servers(self) -> List<ServerId> {
+  var servers = List<ServerId>()
+  for rack in 0..@racks {
+    for position in 1..=@per_rack { servers.push(ServerId { rack, position }) }
+  }
+
+  servers
+}
+
+pub fn Cluster.find(self, name: Str) -> ServerId? {
+  @servers().first_where(server => "{server}" == name)
+}
+
+pub fn Cluster.is_majority(self, count: Size) -> Bool {
+  // Any two majorities have a server in common.
+  claim result == (count > @racks * @per_rack - count)
+
+  count > @size() / 2
+}
+
+test "servers are named by rack and position" {
+  cluster = Cluster { racks: 2, per_rack: 2 }
+  expect cluster.servers().map(server => "{server}").join(" ") == "a1 a2 b1 b2"
+  expect cluster.find("b1") == ServerId { rack: 1, position: 1 }
+  expect cluster.find("c1") is none
+  expect cluster.is_majority(3) and not cluster.is_majority(2)
+}
+
+test "the largest cluster has names for all its servers" {
+  servers = Cluster { racks: 26, per_rack: 255 }.servers()
+  expect servers.size == 6630 and "{servers[6629]}" == "z255"
+}

@@ -1,0 +1,106 @@
+// Servers wired together by hand, so that a test decides what is delivered and when.
+import ./basket { ChangeId, Step }
+import ./cluster { Cluster, ServerId }
+import ./messages { Answer, Message, Request }
+import ./samples { id, three_by_two, visit }
+import ./server { Server, tick_interval }
+import ./session { Note, Time }
+
+pub data Letter { from: ServerId, to: ServerId, message: Message }
+
+pub data Bench {
+  servers: Map<ServerId, Server>,
+  now: Time = 1s,
+  // What's sent to or from these servers is set aside in `delayed`.
+  cut_off: Set<ServerId> = Set(),
+  delayed: List<Letter> = [],
+  answers: List<Answer> = [],
+}
+
+pub fn Bench.new(cluster: Cluster = three_by_two) -> Bench {
+  Bench { servers: Map.of(cluster.servers(), each_id => (each_id, Server.new(cluster, each_id))) }
+}
+
+// Delivers messages, in the order that they were sent, until there are no more.
+pub fn Bench.settle(edit self) {
+  loop {
+    var letters = List<Letter>()
+    for from, edit sender in @servers {
+      for effect in sender.take_effects() {
+        match effect {
+          :send(to, message) => letters.push(Letter { from, to, message })
+          :reply(reply) => @answers.push(reply.answer)
+          :settled(_, _) => {}
+        }
+      }
+    }
+
+    if letters.is_empty() { return }
+    for letter in letters { @deliver(letter) }
+  }
+}
+
+pub fn Bench.deliver(edit self, letter: Letter) {
+  if @cut_off.has(letter.from) or @cut_off.has(letter.to) {
+    @delayed.push(letter)
+  } else {
+    @servers[letter.to].on_message(letter.from, letter.message, @now)
+  }
+}
+
+pub fn Bench.wait(edit self, duration: Duration) {
+  for _ in 0..duration / tick_interval {
+    @now += tick_interval
+    for _, edit each_server in @servers { each_server.tick(@now) }
+    @settle()
+  }
+}
+
+pub fn Bench.reboot(edit self, name: Str) { @servers[id(name)] = @servers[id(name)].rebooted() }
+
+// Sends a click to a server, and returns its answer if that comes at once.
+pub fn Bench.click(edit self, name: Str, number: Int, step: Step?, note: Note?) -> Text {
+  @now += 1ms
+  @answers.clear()
+  request = Request { visit, id: ChangeId { tab: 1, number }, step, note }
+  @servers[id(name)].on_request(request, @now)
+  @settle()
+  @answered()
+}
+
+pub fn Bench.answered(self) -> Text {
+  @answers
+    .map(answer => match answer {
+      :confirmed(confirmation) => "{confirmation.basket} on {confirmation.note}"
+      :moved(note) => "moved to {note}"
+      :elsewhere => "elsewhere"
+      :gone => "gone"
+    })
+    .join("; ")
+}
+
+// Returns the note that came with the last answer.
+pub fn Bench.note(self) -> Note {
+  match @answers.last() {
+    some(:confirmed(confirmation)) => confirmation.note
+    some(:moved(note)) => note
+    else => panic("the last answer had no note")
+  }
+}
+
+pub fn Bench.holders(self) -> Text {
+  @servers
+    .filter_map((each_id, holder) => {
+      _ = try (try holder.slots.get(visit)).replica
+      "{each_id}"
+    })
+    .join(" ")
+}
+
+// Returns a shop where a1 and b1 hold a basket with 1 tea, and the note that says so.
+pub fn with_one_tea() -> (Bench, Note) {
+  var bench = Bench.new()
+  expect bench.click("a1", 1, :add("tea", 1), none) == "1 tea on a1+b1"
+  note = bench.note()
+  (bench, note)
+}

@@ -1,0 +1,34 @@
+// What browsers and servers send. Any of it may be lost, repeated, delayed or reordered.
+import ./basket { Basket, ChangeId, Step }
+import ./cluster { ServerId }
+import ./session { Note, Outcome, Replica, Term, Time, Visit }
+import ./takeover { Vote }
+
+// A request with no step just asks to see the basket.
+pub data Request { visit: Visit, id: ChangeId, step: Step?, note: Note? }
+pub data Reply { visit: Visit, id: ChangeId, answer: Answer }
+
+pub type Answer =
+  | confirmed(Confirmation)
+  | moved(Note)  // the request's note is stale, and this one is newer
+  | elsewhere    // try another server
+  | gone         // the session has expired or been lost
+
+pub data Confirmation { note: Note, basket: Basket, expires: Time }
+
+pub type Message = about(Visit, SessionMessage)
+
+// Three questions, each with its answer.
+pub type SessionMessage =
+  | canvass(Term)
+  | vote(Term, Vote)
+  | store(Replica)
+  | stored(Term, revision: Int)
+  | record(Outcome)
+  | recorded(Term)
+
+// What a server asks of the world around it.
+pub type Effect =
+  | send(to: ServerId, Message)
+  | reply(Reply)
+  | settled(Visit, Outcome)  // for the log: a takeover has finished

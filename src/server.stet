@@ -1,0 +1,129 @@
+// The rules that each web server follows. A server sees only its own state, the time and what it's
+// sent, and acts only by the effects that it leaves in its outbox.
+part server/leading
+
+import ./basket { Basket, Change }
+import ./cluster { Cluster, ServerId }
+import ./messages { Answer, Confirmation, Effect, Message, Reply, Request, SessionMessage }
+import ./session { Life, Note, Outcome, Replica, Term, Time, Visit, idle_limit, term_limit }
+import ./slot { Slot }
+import ./takeover { Vote, Votes }
+
+// How often `tick` has to be called.
+pub const tick_interval = 200ms
+
+// How long a takeover or a store may take before it's given up.
+pub const patience = 2s
+
+// Only `life` and the slots' promises and outcomes are on disk.
+pub type Server {
+  cluster: Cluster,
+  pub readonly life: Life,
+  pub readonly slots: Map<Visit, Slot> = Map(),
+  won: Map<Visit, Term> = Map(),  // the takeovers that this server has finished
+  jobs: Map<Visit, Job> = Map(),
+  outbox: List<Effect> = [],
+}
+
+pub fn Server.new(cluster: Cluster, id: ServerId) -> Server {
+  Server { cluster, life: Life { server: id, boot: 1 } }
+}
+
+// Returns the server as it will be when it next starts, with nothing but what was on its disk.
+pub fn Server.rebooted(self) -> Server {
+  var slots = @slots
+  for _, edit slot in slots { slot.lose_memory() }
+  Server { cluster: @cluster, life: Life { ..@life, boot: @life.boot + 1 }, slots }
+}
+
+pub fn Server.take_effects(edit self) -> List<Effect> { replace(edit @outbox, []) }
+
+pub fn Server.on_request(edit self, request: Request, now: Time) {
+  visit = request.visit
+  if edit @jobs.get(visit) is some(job) {
+    if not job.waiting.any(other => other.id == request.id) { job.waiting.push(request) }
+  } else if @led_replica(visit, now) is some(replica) {
+    @serve(request, replica, now)
+  } else if @newer_note(request) is some(note) {
+    @answer(request, :moved(note))
+  } else if @can_take_over(visit, now) and not @was_primary_before_reboot(request) {
+    @take_over(visit, [request], now)
+  } else {
+    @answer(request, :elsewhere)
+  }
+}
+
+fn Server.newer_note(self, request: Request) -> Note? {
+  some(:paired(known)) = (try @slots.get(request.visit)).outcome else return none
+  if request.note is some(note) and note.term() >= known.term() { none } else { known }
+}
+
+// Such a server leaves the request to the buddy, which should still have the basket.
+fn Server.was_primary_before_reboot(self, request: Request) -> Bool {
+  request.note is some(note) and note.primary.server == @life.server and note.primary != @life
+}
+
+pub fn Server.on_message(edit self, from: ServerId, message: Message, now: Time) {
+  match message {
+    :about(visit, body) => {
+      @on_session_message(from, visit, body, now)
+      @yield_if_overruled(visit, now)
+    }
+  }
+}
+
+fn Server.on_session_message(
+  edit self,
+  from: ServerId,
+  visit: Visit,
+  message: SessionMessage,
+  now: Time,
+) {
+  match message {
+    :canvass(term) => if @slot(visit, term).promise(term) {
+      @send_about(visit, from, :vote(term, @vote(visit)))
+    }
+    :store(replica) => @on_store(from, visit, replica)
+    :record(outcome) => if @slot(visit, outcome.term()).record(outcome) {
+      @send_about(visit, outcome.term().leader, :recorded(outcome.term()))
+    }
+    :vote(term, vote) => @on_vote(visit, term, vote, now)
+    :stored(term, revision) => @on_stored(visit, term, revision, now)
+    :recorded(term) => @on_recorded(from, visit, term, now)
+  }
+}
+
+fn Server.on_store(edit self, from: ServerId, visit: Visit, replica: Replica) {
+  // After a reboot, a delayed store could pass for the latest one of its term.
+  if replica.note.buddy != @life { return }
+  term = replica.term()
+  if @slot(visit, term).hold(replica) {
+    @send_about(visit, from, :stored(term, replica.revision))
+  } else if @slots[visit].outcome is some(outcome) and outcome.term() > term {
+    @send_about(visit, from, :record(outcome))  // The sender missed a takeover.
+  }
+}
+
+pub fn Server.tick(edit self, now: Time) {
+  for visit in @jobs.keys() { @chase(visit, now) }
+}
+
+// Returns the session's slot, which is made with a promise to `term` if there's none.
+fn Server.slot(edit self, visit: Visit, term: Term) -> edit Slot {
+  @slots.get_or_insert(visit, Slot.new(term))
+}
+
+fn Server.vote(self, visit: Visit) -> Vote {
+  slot = @slots[visit]
+  Vote { from: @life, is_leaving: false, outcome: slot.outcome, replica: slot.replica }
+}
+
+fn Server.others(self) -> List<ServerId> { @cluster.servers().filter(id => id != @life.server) }
+
+fn Server.send_about(edit self, visit: Visit, to: ServerId, take message: SessionMessage) {
+  @outbox.push(:send(to, :about(visit, message)))
+}
+
+fn Server.answer(edit self, request: Request, take answer: Answer) {
+  @outbox.push(:reply(Reply { visit: request.visit, id: request.id, answer }))
+}

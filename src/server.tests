@@ -1,0 +1,93 @@
+import ./bench { Bench, with_one_tea }
+import ./samples { id, visit }
+
+test "a first request opens the session on two racks, and its repeat is sent there" {
+  var (bench, _) = with_one_tea()
+  expect bench.holders() == "a1 b1"
+  expect bench.click("c2", 1, :add("tea", 1), none) == "moved to a1+b1"
+  expect bench.click("a1", 1, :add("tea", 1), none) == "1 tea on a1+b1"
+}
+
+test "a change waits for a second holder, and a silent buddy is replaced" {
+  var (bench, note) = with_one_tea()
+  bench.cut_off.add(id("b1"))
+  expect bench.click("a1", 2, :add("jam", 1), note) == ""
+  bench.wait(1800ms)
+  expect bench.answered() == ""
+  bench.wait(200ms)
+  expect bench.answered() == "1 tea, 1 jam on a1+b2"
+}
+
+test "a request promotes the backup, which doesn't apply a repeat" {
+  var (bench, note) = with_one_tea()
+  bench.reboot("a1")
+  expect bench.click("a1", 1, :add("tea", 1), note) == "elsewhere"
+  expect bench.click("b1", 1, :add("tea", 1), note) == "1 tea on b1+a1"
+}
+
+test "a server that the note doesn't name can fetch the basket" {
+  var (bench, note) = with_one_tea()
+  expect bench.click("c1", 2, none, note) == "1 tea on c1+a1"
+  expect bench.holders() == "a1 c1"
+}
+
+test "a replaced primary neither confirms a change nor shows its old basket" {
+  var (bench, old_note) = with_one_tea()
+  bench.cut_off.add(id("a1"))
+  expect bench.click("b1", 2, :add("jam", 1), old_note) == "1 tea, 1 jam on b1+a2"
+  bench.cut_off.clear()
+  expect bench.click("a1", 3, each(none, :add("oil", 1)), old_note) == "moved to b1+a2"
+  expect bench.holders() == "a2 b1"
+}
+
+test "an old basket isn't revived after both newer replicas are lost" {
+  var (bench, old_note) = with_one_tea()
+  bench.cut_off.add(id("a1"))
+  expect bench.click("b1", 2, :add("jam", 1), old_note) == "1 tea, 1 jam on b1+a2"
+  bench.reboot("b1")
+  bench.reboot("a2")
+  expect bench.holders() == "a1"
+  bench.cut_off.clear()
+  expect bench.click("a1", 3, none, old_note) == ""
+  bench.wait(2s)
+  expect bench.answered() == "gone" and bench.holders() == ""
+}
+
+test "a rebooted buddy refuses a store that was meant for its earlier life" {
+  var (bench, note) = with_one_tea()
+  stale = bench.servers[id("a1")].slots[visit].replica else panic("a1 holds the basket")
+  expect bench.click("a1", 2, :add("jam", 1), note) == "1 tea, 1 jam on a1+b1"
+  bench.reboot("a1")
+  bench.reboot("b1")
+  bench.servers[id("b1")].on_message(id("a1"), :about(visit, :store(stale)), bench.now)
+  expect bench.click("b1", 3, none, note) == "gone"
+}
+
+test "a late acknowledgment of an earlier revision confirms nothing" {
+  var (bench, note) = with_one_tea()
+  bench.cut_off.add(id("b1"))
+  expect bench.click("a1", 2, :add("jam", 1), note) == ""
+  bench.servers[id("a1")].on_message(id("b1"), :about(visit, :stored(note.term(), 1)), bench.now)
+  bench.settle()
+  expect bench.answered() == ""
+}
+
+test "a minority can't open a session" {
+  var bench = Bench.new()
+  bench.cut_off = Set.of([id("a2"), id("b2"), id("c2")])
+  expect bench.click("a1", 1, :add("tea", 1), none) == ""
+  bench.wait(2s)
+  expect bench.answered() == "elsewhere" and bench.holders() == ""
+}
+
+test "each request keeps a session for 30 minutes more" {
+  var (bench, note) = with_one_tea()
+  for number in 2..=4 {
+    bench.now += 30m - 2ms
+    expect bench.click("a1", number, none, note) == "1 tea on a1+b1"
+    note = bench.note()
+  }
+
+  bench.now += 30m - 1ms
+  expect bench.click("a1", 5, none, note) == "gone"
+}

@@ -1,0 +1,162 @@
+// A server's work as a session's primary: taking the session over, and serving its requests.
+part of server
+
+// A session has one job at a time, and the requests that arrive meanwhile wait for it.
+type Job { term: Term, stage: Stage, deadline: Time, waiting: List<Request> }
+
+// A takeover goes through the first three stages in order.
+type Stage =
+  | canvassing(Votes)                  // finding the basket, and shutting the old pair out
+  | placing(Replica)                   // giving the new buddy its replica
+  | recording(Outcome, Set<ServerId>)  // having a majority write the outcome down
+  | storing(Replica)                   // giving the buddy the first waiting request's result
+
+// Returns the session's replica if this server may serve from it.
+fn Server.led_replica(self, visit: Visit, now: Time) -> Replica? {
+  term = try @won.get(visit)
+  slot = try @slots.get(visit)
+  if slot.promised != term or now >= term.began + term_limit { return none }
+  try slot.live_replica(now)
+}
+
+// Even a look at the basket goes through the buddy. Otherwise a primary that had been replaced
+// without knowing it would show an old basket.
+fn Server.serve(edit self, request: Request, take replica: Replica, now: Time) {
+  if request.step is some(step) { replica.basket.apply(Change { id: request.id, step }) }
+  replica.revision += 1
+  replica.expires = now + idle_limit
+  @hold_own(request.visit, replica)
+  @start_job(request.visit, replica.term(), :storing(replica), [request], now)
+}
+
+fn Server.can_take_over(self, visit: Visit, now: Time) -> Bool {
+  slot = @slots.get(visit) else return true
+
+  // Two takeovers at once would only overrule each other.
+  is_recorded = slot.outcome is some(outcome) and outcome.term() == slot.promised
+  is_rival_busy = slot.promised.leader != @life.server
+    and not is_recorded
+    and now < slot.promised.began + patience
+  not is_rival_busy and now > slot.promised.began
+}
+
+fn Server.take_over(edit self, visit: Visit, take waiting: List<Request>, now: Time) {
+  term = Term { began: now, leader: @life.server }
+  if not @slot(visit, term).promise(term) { panic("a new term is later than every promise") }
+  @start_job(visit, term, :canvassing(Map.of_pairs([(@life.server, @vote(visit))])), waiting, now)
+}
+
+fn Server.on_vote(edit self, visit: Visit, term: Term, vote: Vote, now: Time) {
+  if not @is_working_on(visit, term, now) { return }
+  :canvassing(votes) = edit @jobs[visit].stage else return
+  votes[vote.from.server] = vote
+  (basket, expires) = match takeover.decide(@cluster, visit, votes, now) {
+    :undecided => return
+    :resume(replica) => (replica.basket, replica.expires)
+    :open => (Basket.new(), now + idle_limit)
+    :gone => return @start_recording(visit, :closed(term))
+  }
+
+  note = takeover.choose_buddy(@life, term.began, visit, votes) else return
+  replica = Replica { note, revision: 0, basket, expires }
+  @hold_own(visit, replica)
+  @enter(visit, :placing(replica))
+}
+
+fn Server.on_stored(edit self, visit: Visit, term: Term, revision: Int, now: Time) {
+  if not @is_working_on(visit, term, now) { return }
+  match @jobs[visit].stage {
+    :placing(replica) => @start_recording(visit, :paired(replica.note))
+    :storing(replica) if replica.revision == revision => {
+      Replica { note, basket, expires, .. } = replica
+      request = @jobs[visit].waiting.remove(0)
+      @answer(request, :confirmed(Confirmation { note, basket, expires }))
+      @end_job(visit, now)
+    }
+    else => {}
+  }
+}
+
+fn Server.start_recording(edit self, visit: Visit, outcome: Outcome) {
+  if not @slots[visit].record(outcome) { panic("a job ends when its term is overruled") }
+  @enter(visit, :recording(outcome, Set.of([@life.server])))
+}
+
+fn Server.on_recorded(edit self, from: ServerId, visit: Visit, term: Term, now: Time) {
+  if not @is_working_on(visit, term, now) { return }
+  :recording(outcome, witnesses) = edit @jobs[visit].stage else return
+  witnesses.add(from)
+  if not @cluster.is_majority(witnesses.size) { return }
+  is_closed = outcome is :closed(_)
+  @outbox.push(:settled(visit, outcome))
+  if is_closed {
+    for request in @remove_job(visit) { @answer(request, :gone) }
+  } else {
+    @won[visit] = term
+    @end_job(visit, now)
+  }
+}
+
+fn Server.hold_own(edit self, visit: Visit, replica: Replica) {
+  if not @slots[visit].hold(replica) { panic("a server acts only in the term that it promised") }
+}
+
+fn Server.is_working_on(self, visit: Visit, term: Term, now: Time) -> Bool {
+  @jobs.get(visit) is some(job) and job.term == term and now < job.deadline
+}
+
+fn Server.start_job(
+  edit self,
+  visit: Visit,
+  term: Term,
+  take stage: Stage,
+  take waiting: List<Request>,
+  now: Time,
+) {
+  @jobs[visit] = Job { term, stage, deadline: now + patience, waiting }
+  @ask(visit)
+}
+
+fn Server.enter(edit self, visit: Visit, take stage: Stage) {
+  @jobs[visit].stage = stage
+  @ask(visit)
+}
+
+// Sends the job's question to each server that has yet to answer it.
+fn Server.ask(edit self, visit: Visit) {
+  job = @jobs[visit]
+  (recipients, question): (List<ServerId>, SessionMessage) = match job.stage {
+    :canvassing(votes) => (@others().filter(id => not votes.has(id)), :canvass(job.term))
+    :placing(replica) | :storing(replica) => ([replica.note.buddy.server], :store(replica))
+    :recording(outcome, witnesses) =>
+      (@others().filter(id => not witnesses.has(id)), :record(outcome))
+  }
+
+  for id in recipients { @send_about(visit, id, question) }
+}
+
+// Asks again, or gives up. A primary whose buddy has stopped answering looks for another.
+fn Server.chase(edit self, visit: Visit, now: Time) {
+  if now < @jobs[visit].deadline { return @ask(visit) }
+  was_storing = @jobs[visit].stage is :storing(_)
+  waiting = @remove_job(visit)
+  if was_storing and @can_take_over(visit, now) {
+    @take_over(visit, waiting, now)
+  } else {
+    for request in waiting { @answer(request, :elsewhere) }
+  }
+}
+
+fn Server.yield_if_overruled(edit self, visit: Visit, now: Time) {
+  if @jobs.get(visit) is some(job) and job.term < @slots[visit].promised { @end_job(visit, now) }
+}
+
+// The waiting requests are handled as if they had just arrived.
+fn Server.end_job(edit self, visit: Visit, now: Time) {
+  for request in @remove_job(visit) { @on_request(request, now) }
+}
+
+// Returns the requests that were waiting.
+fn Server.remove_job(edit self, visit: Visit) -> List<Request> {
+  (@jobs.swap_remove(visit) else panic("the session has a job")).waiting
+}

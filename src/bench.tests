@@ -49,14 +49,15 @@ pub fn Bench.deliver(edit self, letter: Letter) {
 }
 
 pub fn Bench.wait(edit self, duration: Duration) {
-  for _ in 0..duration / tick_interval {
-    @now += tick_interval
+  end = @now + duration
+  while @now < end {
+    @now = min(@now + tick_interval, end)
     for _, edit each_server in @servers { each_server.tick(@now) }
     @settle()
   }
 }
 
-pub fn Bench.reboot(edit self, name: Str) { @servers[id(name)] = @servers[id(name)].rebooted() }
+pub fn Bench.reboot(edit self, name: Str) { @servers[id(name)] = @servers[id(name)].rebooted(@now) }
 
 // Sends a click to a server, and returns its answer if that comes at once.
 pub fn Bench.click(edit self, name: Str, number: Int, step: Step?, note: Note?) -> Text {

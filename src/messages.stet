@@ -1,6 +1,7 @@
 // What browsers and servers send. Any of it may be lost, repeated, delayed or reordered.
 import ./basket { Basket, ChangeId, Step }
 import ./cluster { ServerId }
+import ./peers { Heartbeat }
 import ./session { Note, Outcome, Replica, Term, Time, Visit }
 import ./takeover { Vote }
 
@@ -16,7 +17,7 @@ pub type Answer =
 
 pub data Confirmation { note: Note, basket: Basket, expires: Time }
 
-pub type Message = about(Visit, SessionMessage)
+pub type Message = about(Visit, SessionMessage) | heartbeat(Heartbeat)
 
 // Three questions, each with its answer.
 pub type SessionMessage =

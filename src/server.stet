@@ -1,10 +1,11 @@
 // The rules that each web server follows. A server sees only its own state, the time and what it's
 // sent, and acts only by the effects that it leaves in its outbox.
-part server/leading
+part server/leading, server/upkeep
 
 import ./basket { Basket, Change }
 import ./cluster { Cluster, ServerId }
 import ./messages { Answer, Confirmation, Effect, Message, Reply, Request, SessionMessage }
+import ./peers { Heartbeat, Peers, heartbeat_interval }
 import ./session { Life, Note, Outcome, Replica, Term, Time, Visit, idle_limit, term_limit }
 import ./slot { Slot }
 import ./takeover { Vote, Votes }
@@ -22,18 +23,21 @@ pub type Server {
   pub readonly slots: Map<Visit, Slot> = Map(),
   won: Map<Visit, Term> = Map(),  // the takeovers that this server has finished
   jobs: Map<Visit, Job> = Map(),
+  peers: Peers,
+  next_upkeep: Time = 0s,
   outbox: List<Effect> = [],
 }
 
 pub fn Server.new(cluster: Cluster, id: ServerId) -> Server {
-  Server { cluster, life: Life { server: id, boot: 1 } }
+  Server { cluster, life: Life { server: id, boot: 1 }, peers: Peers.new(cluster, id, 0s) }
 }
 
 // Returns the server as it will be when it next starts, with nothing but what was on its disk.
-pub fn Server.rebooted(self) -> Server {
+pub fn Server.rebooted(self, now: Time) -> Server {
   var slots = @slots
   for _, edit slot in slots { slot.lose_memory() }
-  Server { cluster: @cluster, life: Life { ..@life, boot: @life.boot + 1 }, slots }
+  life = Life { ..@life, boot: @life.boot + 1 }
+  Server { cluster: @cluster, life, slots, peers: Peers.new(@cluster, life.server, now) }
 }
 
 pub fn Server.take_effects(edit self) -> List<Effect> { replace(edit @outbox, []) }
@@ -69,6 +73,7 @@ pub fn Server.on_message(edit self, from: ServerId, message: Message, now: Time)
       @on_session_message(from, visit, body, now)
       @yield_if_overruled(visit, now)
     }
+    :heartbeat(heartbeat) => @peers.hear(from, heartbeat)
   }
 }
 
@@ -106,6 +111,10 @@ fn Server.on_store(edit self, from: ServerId, visit: Visit, replica: Replica) {
 
 pub fn Server.tick(edit self, now: Time) {
   for visit in @jobs.keys() { @chase(visit, now) }
+  if now >= @next_upkeep {
+    @next_upkeep = now + heartbeat_interval
+    @keep_up(now)
+  }
 }
 
 // Returns the session's slot, which is made with a promise to `term` if there's none.
@@ -117,8 +126,6 @@ fn Server.vote(self, visit: Visit) -> Vote {
   slot = @slots[visit]
   Vote { from: @life, is_leaving: false, outcome: slot.outcome, replica: slot.replica }
 }
-
-fn Server.others(self) -> List<ServerId> { @cluster.servers().filter(id => id != @life.server) }
 
 fn Server.send_about(edit self, visit: Visit, to: ServerId, take message: SessionMessage) {
   @outbox.push(:send(to, :about(visit, message)))

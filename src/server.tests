@@ -83,11 +83,43 @@ test "a minority can't open a session" {
 test "each request keeps a session for 30 minutes more" {
   var (bench, note) = with_one_tea()
   for number in 2..=4 {
-    bench.now += 30m - 2ms
+    bench.wait(30m - 2ms)
     expect bench.click("a1", number, none, note) == "1 tea on a1+b1"
     note = bench.note()
   }
 
-  bench.now += 30m - 1ms
+  bench.wait(30m - 1ms)
   expect bench.click("a1", 5, none, note) == "gone"
+}
+
+test "when either holder comes back empty, the other finds a buddy unasked" {
+  var (bench, _) = with_one_tea()
+  bench.reboot(each("a1", "b1"))
+  bench.wait(2s)
+  expect bench.holders() == "a1 b1"
+}
+
+test "an idle session's silent buddy is replaced, but its silent primary isn't" {
+  var (bench, _) = with_one_tea()
+  (silent, holders) = each(("b1", "a1 b1 b2"), ("a1", "a1 b1"))
+  bench.cut_off.add(id(silent))
+  bench.wait(10s)
+  expect bench.holders() == holders
+}
+
+test "a pair goes on serving without a majority" {
+  var (bench, note) = with_one_tea()
+  bench.cut_off = Set.of([id("a2"), id("b2"), id("c1"), id("c2")])
+  bench.wait(10s)
+  expect bench.click("b1", 2, :add("jam", 1), note) == "elsewhere"
+  expect bench.click("a1", 2, :add("jam", 1), note) == "1 tea, 1 jam on a1+b1"
+}
+
+test "an expired session is cleared out, and its first request can't open it again" {
+  var (bench, _) = with_one_tea()
+  bench.wait(30m + 2s)
+  expect bench.holders() == ""
+  bench.wait(30m)
+  expect bench.servers.all((_, each_server) => each_server.slots.is_empty())
+  expect bench.click("a1", 1, :add("tea", 1), none) == "gone"
 }

@@ -30,6 +30,7 @@ fn Server.serve(edit self, request: Request, take replica: Replica, now: Time) {
 }
 
 fn Server.can_take_over(self, visit: Visit, now: Time) -> Bool {
+  if not @peers.can_form_pair(now) { return false }
   slot = @slots.get(visit) else return true
 
   // Two takeovers at once would only overrule each other.
@@ -126,10 +127,10 @@ fn Server.enter(edit self, visit: Visit, take stage: Stage) {
 fn Server.ask(edit self, visit: Visit) {
   job = @jobs[visit]
   (recipients, question): (List<ServerId>, SessionMessage) = match job.stage {
-    :canvassing(votes) => (@others().filter(id => not votes.has(id)), :canvass(job.term))
+    :canvassing(votes) => (@peers.ids().filter(id => not votes.has(id)), :canvass(job.term))
     :placing(replica) | :storing(replica) => ([replica.note.buddy.server], :store(replica))
     :recording(outcome, witnesses) =>
-      (@others().filter(id => not witnesses.has(id)), :record(outcome))
+      (@peers.ids().filter(id => not witnesses.has(id)), :record(outcome))
   }
 
   for id in recipients { @send_about(visit, id, question) }

@@ -1,0 +1,43 @@
+// What a server does unasked: heartbeats, choosing new buddies, and clearing out old sessions.
+part of server
+
+fn Server.keep_up(edit self, now: Time) {
+  heartbeat = Heartbeat { boot: @life.boot, is_leaving: false, sent: now }
+  for id in @peers.ids() { @outbox.push(:send(id, :heartbeat(heartbeat))) }
+  @clear_out(now)
+  @repair(now)
+}
+
+fn Server.clear_out(edit self, now: Time) {
+  var forgotten = List<Visit>()
+  for visit, edit slot in @slots {
+    slot.drop_if_expired(now)
+    if slot.can_forget(now) { forgotten.push(visit) }
+  }
+
+  for visit in forgotten {
+    @slots.swap_remove(visit)
+    @won.swap_remove(visit)
+  }
+}
+
+fn Server.repair(edit self, now: Time) {
+  var exposed = List<Visit>()
+  for visit, slot in @slots {
+    if slot.replica is some(replica) and @needs_new_pair(visit, replica.note, slot.promised, now) {
+      exposed.push(visit)
+    }
+  }
+
+  for visit in exposed {
+    if not @jobs.has(visit) and @can_take_over(visit, now) { @take_over(visit, [], now) }
+  }
+}
+
+// A backup whose primary is merely silent waits for a request, since the primary may still be
+// serving browsers. It acts by itself only when it knows that the primary's replica is gone.
+fn Server.needs_new_pair(self, visit: Visit, note: Note, promised: Term, now: Time) -> Bool {
+  if note.primary != @life { return @peers.has_rebooted(note.primary) }
+  was_interrupted = @won.get(visit) != promised
+  was_interrupted or @peers.has_rebooted(note.buddy) or @peers.is_silent(note.buddy.server, now)
+}

@@ -15,6 +15,7 @@ pub data Bench {
   cut_off: Set<ServerId> = Set(),
   delayed: List<Letter> = [],
   answers: List<Answer> = [],
+  cleared: Set<ServerId> = Set(),  // the servers that have said they may restart
 }
 
 pub fn Bench.new(cluster: Cluster = three_by_two) -> Bench {
@@ -30,6 +31,7 @@ pub fn Bench.settle(edit self) {
         match effect {
           :send(to, message) => letters.push(Letter { from, to, message })
           :reply(reply) => @answers.push(reply.answer)
+          :restart => _ = @cleared.add(from)
           :settled(_, _) => {}
         }
       }

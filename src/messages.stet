@@ -3,6 +3,7 @@ import ./basket { Basket, ChangeId, Step }
 import ./cluster { ServerId }
 import ./peers { Heartbeat }
 import ./session { Note, Outcome, Replica, Term, Time, Visit }
+import ./sweep { Inventory }
 import ./takeover { Vote }
 
 // A request with no step just asks to see the basket.
@@ -17,9 +18,13 @@ pub type Answer =
 
 pub data Confirmation { note: Note, basket: Basket, expires: Time }
 
-pub type Message = about(Visit, SessionMessage) | heartbeat(Heartbeat)
+pub type Message =
+  | about(Visit, SessionMessage)
+  | heartbeat(Heartbeat)
+  | sweep(round_began: Time)  // asks for an inventory, before a planned restart
+  | inventory(round_began: Time, Inventory)
 
-// Three questions, each with its answer.
+// The first six are three questions, each with its answer.
 pub type SessionMessage =
   | canvass(Term)
   | vote(Term, Vote)
@@ -27,9 +32,11 @@ pub type SessionMessage =
   | stored(Term, revision: Int)
   | record(Outcome)
   | recorded(Term)
+  | rehome(round_began: Time)  // asks the server to take the session over
 
 // What a server asks of the world around it.
 pub type Effect =
   | send(to: ServerId, Message)
   | reply(Reply)
+  | restart                  // the planned restart may go ahead now
   | settled(Visit, Outcome)  // for the log: a takeover has finished

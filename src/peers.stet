@@ -28,6 +28,8 @@ fn Heartbeat.is_recent(self, now: Time) -> Bool { now - @sent < silence_limit }
 
 pub fn Peers.is_silent(self, id: ServerId, now: Time) -> Bool { not @latest[id].is_recent(now) }
 
+pub fn Peers.hears_all(self, now: Time) -> Bool { @latest.all((_, beat) => beat.is_recent(now)) }
+
 pub fn Peers.has_rebooted(self, life: Life) -> Bool { @latest[life.server].boot > life.boot }
 
 // Whether a takeover seems likely to find a majority and a buddy. One that doesn't would shut the

@@ -1,6 +1,6 @@
 // The rules that each web server follows. A server sees only its own state, the time and what it's
 // sent, and acts only by the effects that it leaves in its outbox.
-part server/leading, server/upkeep
+part server/leading, server/leaving, server/upkeep
 
 import ./basket { Basket, Change }
 import ./cluster { Cluster, ServerId }
@@ -8,6 +8,7 @@ import ./messages { Answer, Confirmation, Effect, Message, Reply, Request, Sessi
 import ./peers { Heartbeat, Peers, heartbeat_interval }
 import ./session { Life, Note, Outcome, Replica, Term, Time, Visit, idle_limit, term_limit }
 import ./slot { Slot }
+import ./sweep { Inventory, Listing, Straggler }
 import ./takeover { Vote, Votes }
 
 // How often `tick` has to be called.
@@ -25,6 +26,9 @@ pub type Server {
   jobs: Map<Visit, Job> = Map(),
   peers: Peers,
   next_upkeep: Time = 0s,
+  wants_restart: Bool = false,
+  round: Round? = none,
+  next_round: Time = 0s,
   outbox: List<Effect> = [],
 }
 
@@ -74,6 +78,8 @@ pub fn Server.on_message(edit self, from: ServerId, message: Message, now: Time)
       @yield_if_overruled(visit, now)
     }
     :heartbeat(heartbeat) => @peers.hear(from, heartbeat)
+    :sweep(round_began) => @outbox.push(:send(from, :inventory(round_began, @inventory(now))))
+    :inventory(round_began, inventory) => @on_inventory(round_began, inventory, now)
   }
 }
 
@@ -86,7 +92,7 @@ fn Server.on_session_message(
 ) {
   match message {
     :canvass(term) => if @slot(visit, term).promise(term) {
-      @send_about(visit, from, :vote(term, @vote(visit)))
+      @send_about(visit, from, :vote(term, @vote(visit, now)))
     }
     :store(replica) => @on_store(from, visit, replica)
     :record(outcome) => if @slot(visit, outcome.term()).record(outcome) {
@@ -95,6 +101,7 @@ fn Server.on_session_message(
     :vote(term, vote) => @on_vote(visit, term, vote, now)
     :stored(term, revision) => @on_stored(visit, term, revision, now)
     :recorded(term) => @on_recorded(from, visit, term, now)
+    :rehome(round_began) => @on_rehome(visit, round_began, now)
   }
 }
 
@@ -111,6 +118,7 @@ fn Server.on_store(edit self, from: ServerId, visit: Visit, replica: Replica) {
 
 pub fn Server.tick(edit self, now: Time) {
   for visit in @jobs.keys() { @chase(visit, now) }
+  if @wants_restart { @run_round(now) }
   if now >= @next_upkeep {
     @next_upkeep = now + heartbeat_interval
     @keep_up(now)
@@ -122,9 +130,9 @@ fn Server.slot(edit self, visit: Visit, term: Term) -> edit Slot {
   @slots.get_or_insert(visit, Slot.new(term))
 }
 
-fn Server.vote(self, visit: Visit) -> Vote {
+fn Server.vote(self, visit: Visit, now: Time) -> Vote {
   slot = @slots[visit]
-  Vote { from: @life, is_leaving: false, outcome: slot.outcome, replica: slot.replica }
+  Vote { from: @life, is_leaving: @is_leaving(now), outcome: slot.outcome, replica: slot.replica }
 }
 
 fn Server.send_about(edit self, visit: Visit, to: ServerId, take message: SessionMessage) {

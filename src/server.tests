@@ -123,3 +123,34 @@ test "an expired session is cleared out, and its first request can't open it aga
   expect bench.servers.all((_, each_server) => each_server.slots.is_empty())
   expect bench.click("a1", 1, :add("tea", 1), none) == "gone"
 }
+
+test "an idle session is moved off its primary or its buddy before a planned restart" {
+  var (bench, _) = with_one_tea()
+  (leaving, holders) = each(("a1", "a2 b1"), ("b1", "a1 b2"))
+  bench.servers[id(leaving)].plan_restart()
+  bench.wait(200ms)
+  expect bench.holders() == holders and bench.cleared.is_empty()
+  bench.wait(1s)
+  expect bench.cleared.has(id(leaving))
+}
+
+test "a planned restart waits while a server is silent" {
+  var (bench, _) = with_one_tea()
+  bench.cut_off.add(id("a1"))
+  bench.servers[id("c2")].plan_restart()
+  bench.wait(1m)
+  expect bench.cleared.is_empty()
+  bench.cut_off.clear()
+  bench.wait(3s)
+  expect bench.cleared.has(id("c2"))
+}
+
+test "with nowhere to move a session, a server goes on serving it until it expires" {
+  var bench = Bench.new(Cluster { racks: 2, per_rack: 1 })
+  bench.servers[id("b1")].plan_restart()
+  expect bench.click("a1", 1, :add("tea", 1), none) == "1 tea on a1+b1"
+  bench.wait(30m - 1s)
+  expect bench.cleared.is_empty()
+  bench.wait(3s)
+  expect bench.cleared.has(id("b1"))
+}

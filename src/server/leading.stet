@@ -30,7 +30,7 @@ fn Server.serve(edit self, request: Request, take replica: Replica, now: Time) {
 }
 
 fn Server.can_take_over(self, visit: Visit, now: Time) -> Bool {
-  if not @peers.can_form_pair(now) { return false }
+  if @is_leaving(now) or not @peers.can_form_pair(now) { return false }
   slot = @slots.get(visit) else return true
 
   // Two takeovers at once would only overrule each other.
@@ -44,7 +44,8 @@ fn Server.can_take_over(self, visit: Visit, now: Time) -> Bool {
 fn Server.take_over(edit self, visit: Visit, take waiting: List<Request>, now: Time) {
   term = Term { began: now, leader: @life.server }
   if not @slot(visit, term).promise(term) { panic("a new term is later than every promise") }
-  @start_job(visit, term, :canvassing(Map.of_pairs([(@life.server, @vote(visit))])), waiting, now)
+  votes = Map.of_pairs([(@life.server, @vote(visit, now))])
+  @start_job(visit, term, :canvassing(votes), waiting, now)
 }
 
 fn Server.on_vote(edit self, visit: Visit, term: Term, vote: Vote, now: Time) {

@@ -2,7 +2,7 @@
 part of server
 
 fn Server.keep_up(edit self, now: Time) {
-  heartbeat = Heartbeat { boot: @life.boot, is_leaving: false, sent: now }
+  heartbeat = Heartbeat { boot: @life.boot, is_leaving: @is_leaving(now), sent: now }
   for id in @peers.ids() { @outbox.push(:send(id, :heartbeat(heartbeat))) }
   @clear_out(now)
   @repair(now)

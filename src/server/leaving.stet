@@ -1,0 +1,70 @@
+// A planned restart. The server sweeps the shop in rounds: it collects every server's inventory,
+// and has a new pair chosen for each session that would be left with fewer than two copies. It
+// restarts after a round that finds none.
+part of server
+
+// A round's inventories are out of date after this long.
+pub const round_limit = 1s
+
+type Round { began: Time, inventories: Map<ServerId, Inventory> }
+
+pub fn Server.plan_restart(edit self) { @wants_restart = true }
+
+// Whether the server turns new sessions away. It doesn't while its restart is held up for other
+// reasons, since the shop may then need it as a buddy.
+fn Server.is_leaving(self, now: Time) -> Bool {
+  has_room_elsewhere = @cluster.racks > 2 or @cluster.per_rack > 1
+  @wants_restart and has_room_elsewhere and @peers.hears_all(now)
+}
+
+fn Server.run_round(edit self, now: Time) {
+  if now >= @next_round and @peers.hears_all(now) {
+    @round = Round { began: now, inventories: Map() }
+    @next_round = now + round_limit
+  }
+
+  round = @round else return
+  if now >= round.began + round_limit { return }
+  for id in @peers.ids() {
+    if not round.inventories.has(id) { @outbox.push(:send(id, :sweep(round.began))) }
+  }
+}
+
+fn Server.inventory(self, now: Time) -> Inventory {
+  listings = @slots.map((visit, slot) => {
+    Listing {
+      visit,
+      server: @life.server,
+      outcome: slot.outcome,
+      held: slot.live_replica(now)?.note,
+    }
+  })
+
+  Inventory { from: @life, listings }
+}
+
+fn Server.on_inventory(edit self, began: Time, inventory: Inventory, now: Time) {
+  edit round = @round else return
+  if began != round.began or now >= began + round_limit { return }
+  round.inventories[inventory.from.server] = inventory
+  if round.inventories.size < @cluster.size() - 1 { return }
+
+  // Its own comes last, so that nothing can reach this server between the check and the restart.
+  stragglers = sweep.stragglers(@life.server, round.inventories.values() + [@inventory(now)])
+  @round = none
+  if stragglers.is_empty() { return @outbox.push(:restart) }
+  if not @is_leaving(now) { return }
+  others = @peers.ids()
+  for Straggler { visit, nearest } in stragglers {
+    @send_about(visit, nearest else others[visit.number.floor_mod(others.size)], :rehome(began))
+  }
+}
+
+fn Server.on_rehome(edit self, visit: Visit, round_began: Time, now: Time) {
+  is_under_way = @slots.get(visit) is some(slot) and slot.promised.began >= round_began
+  if is_under_way or not @can_take_over(visit, now) { return }
+
+  // A busy session always has a job, so this can't wait for it to have none.
+  if @jobs.get(visit) is some(job) and job.stage is not :storing(_) { return }
+  @take_over(visit, if @jobs.has(visit) { @remove_job(visit) } else { [] }, now)
+}

@@ -1,0 +1,41 @@
+import ./samples { id, note_of, three_by_two, visit }
+
+const first = note_of(1s, "a1", "b1")
+const second = note_of(2s, "b1", "c1")
+
+fn listing(name: Str, recorded: Note?, held: Note?) -> Listing {
+  Listing { visit, server: id(name), outcome: recorded.map(note => Outcome.paired(note)), held }
+}
+
+fn waits(leaving: Str, listings: [Listing], rebooted: Str = "") -> Bool {
+  inventories = three_by_two.servers().map(server => Inventory {
+    from: Life { server, boot: if "{server}" == rebooted { 2 } else { 1 } },
+    listings: listings.filter(each_listing => each_listing.server == server),
+  })
+
+  not stragglers(id(leaving), inventories).is_empty()
+}
+
+test "a restart waits for a session that the server holds" {
+  listings = [listing("a1", first, first), listing("b1", first, first)]
+  expect waits("a1", listings) and waits("b1", listings) and not waits("c1", listings)
+}
+
+test "it waits for another server's session that has one copy" {
+  expect waits("c2", [listing("a1", first, first), listing("b1", first, none)], rebooted: "b1")
+}
+
+test "it waits while a session is moving off the server, or onto it" {
+  listings = [listing("a1", first, first), listing("b1", first, second)]
+  expect waits("a1", listings) and waits("c1", listings)
+}
+
+test "it doesn't wait for a superseded replica, or for a session that nobody holds" {
+  moved = [
+    listing("a1", first, first),
+    listing("b1", second, second),
+    listing("c1", second, second),
+  ]
+  expect not waits("a1", moved)
+  expect not waits("a1", [listing("a1", first, none), listing("b1", first, none)])
+}

@@ -1,11 +1,11 @@
 // A shopper's basket, kept as the list of changes that made it, so that a repeat is recognized.
 
 // Names one click. A tab that sends the click again sends the same id.
-pub data ChangeId { tab: Int, number: Int }
+pub data ClickId { tab: Int, number: Int }
 
 pub type Quantity = Int where it >= 1
 pub type Step = add(item: Text, Quantity) | remove(item: Text, Quantity)
-pub data Change { id: ChangeId, step: Step }
+pub data Change { id: ClickId, step: Step }
 
 pub type Basket { pub readonly changes: List<Change> = [] }
   // No change is in a basket twice.
@@ -19,7 +19,7 @@ pub fn Basket.new() -> Basket {
   Basket {}
 }
 
-pub fn Basket.has(self, id: ChangeId) -> Bool {
+pub fn Basket.has(self, id: ClickId) -> Bool {
   claim result == any change in @changes { change.id == id }
 
   @changes.any(change => change.id == id)

@@ -1,7 +1,7 @@
 fn basket_of(steps: [Step]) -> Basket {
   var basket = Basket.new()
   for number, step in steps {
-    basket.apply(Change { id: ChangeId { tab: 1, number }, step })
+    basket.apply(Change { id: ClickId { tab: 1, number }, step })
   }
 
   basket
@@ -25,8 +25,8 @@ test "the largest quantities add up exactly" {
 
 test "a click counts once, but the same click in another tab is another change" {
   var basket = basket_of([:add("tea", 2), :remove("tea", 1)])
-  basket.apply(Change { id: ChangeId { tab: 1, number: 0 }, step: :add("tea", 2) })
+  basket.apply(Change { id: ClickId { tab: 1, number: 0 }, step: :add("tea", 2) })
   expect "{basket}" == "1 tea"
-  basket.apply(Change { id: ChangeId { tab: 2, number: 0 }, step: :add("tea", 2) })
+  basket.apply(Change { id: ClickId { tab: 2, number: 0 }, step: :add("tea", 2) })
   expect "{basket}" == "3 tea"
 }

@@ -1,5 +1,5 @@
 // Servers wired together by hand, so that a test decides what is delivered and when.
-import ./basket { ChangeId, Step }
+import ./basket { Change, ClickId, Step }
 import ./cluster { Cluster, ServerId }
 import ./messages { Answer, Message, Request }
 import ./samples { id, three_by_two, visit }
@@ -65,7 +65,9 @@ pub fn Bench.reboot(edit self, name: Str) { @servers[id(name)] = @servers[id(nam
 pub fn Bench.click(edit self, name: Str, number: Int, step: Step?, note: Note?) -> Text {
   @now += 1ms
   @answers.clear()
-  request = Request { visit, id: ChangeId { tab: 1, number }, step, note }
+  click_id = ClickId { tab: 1, number }
+  change = step.map(each_step => Change { id: click_id, step: each_step })
+  request = Request { visit, id: click_id, change, note }
   @servers[id(name)].on_request(request, @now)
   @settle()
   @answered()

@@ -1,14 +1,15 @@
 // What browsers and servers send. Any of it may be lost, repeated, delayed or reordered.
-import ./basket { Basket, ChangeId, Step }
+import ./basket { Basket, Change, ClickId }
 import ./cluster { ServerId }
 import ./peers { Heartbeat }
 import ./session { Note, Outcome, Replica, Term, Time, Visit }
 import ./sweep { Inventory }
 import ./takeover { Vote }
 
-// A request with no step just asks to see the basket.
-pub data Request { visit: Visit, id: ChangeId, step: Step?, note: Note? }
-pub data Reply { visit: Visit, id: ChangeId, answer: Answer }
+// A request with no change just asks to see the basket. A form that's submitted again is a new
+// click, but carries the first one's change.
+pub data Request { visit: Visit, id: ClickId, change: Change?, note: Note? }
+pub data Reply { visit: Visit, id: ClickId, answer: Answer }
 
 pub type Answer =
   | confirmed(Confirmation)

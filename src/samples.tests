@@ -1,5 +1,5 @@
 // Values for the tests of several modules.
-import ./basket { Basket, Change, ChangeId }
+import ./basket { Basket, Change, ClickId }
 import ./cluster { Cluster, ServerId }
 import ./session { Life, Note, Replica, Time, Visit }
 
@@ -17,7 +17,7 @@ pub fn note_of(began: Time, primary: Str, buddy: Str) -> Note {
 }
 
 pub fn add_tea(number: Int) -> Change {
-  Change { id: ChangeId { tab: 1, number }, step: :add("tea", 1) }
+  Change { id: ClickId { tab: 1, number }, step: :add("tea", 1) }
 }
 
 // Its basket has one tea for each revision.

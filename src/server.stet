@@ -2,7 +2,7 @@
 // sent, and acts only by the effects that it leaves in its outbox.
 part server/leading, server/leaving, server/upkeep
 
-import ./basket { Basket, Change }
+import ./basket { Basket }
 import ./cluster { Cluster, ServerId }
 import ./messages { Answer, Confirmation, Effect, Message, Reply, Request, SessionMessage }
 import ./peers { Heartbeat, Peers, heartbeat_interval }

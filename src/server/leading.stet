@@ -22,7 +22,7 @@ fn Server.led_replica(self, visit: Visit, now: Time) -> Replica? {
 // Even a look at the basket goes through the buddy. Otherwise a primary that had been replaced
 // without knowing it would show an old basket.
 fn Server.serve(edit self, request: Request, take replica: Replica, now: Time) {
-  if request.step is some(step) { replica.basket.apply(Change { id: request.id, step }) }
+  if request.change is some(change) { replica.basket.apply(change) }
   replica.revision += 1
   replica.expires = now + idle_limit
   @hold_own(request.visit, replica)

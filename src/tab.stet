@@ -1,0 +1,101 @@
+// One browser tab. It has its own note, which only its own answers bring up to date, and it sends
+// one click at a time until that's answered.
+import random
+import ./basket { Change, ClickId, Step }
+import ./cluster { ServerId }
+import ./messages { Reply, Request }
+import ./session { Note, Time, Visit }
+
+const reply_timeout = 1s
+const pause_after_refusal = 200ms
+pub const give_up_after = 30s
+
+pub type Click =
+  | change(Step)
+  | view
+  | resend  // goes back to the last form, and submits it again with the note that it had
+
+type Sending { request: Request, began: Time, tries: Int, due: Time }
+
+pub type Tab {
+  visit: Visit,
+  number: Int,
+  pub readonly note: Note?,
+  clicks_sent: Int = 0,
+  queued: Deque<Click> = Deque(),
+  last_form: Request? = none,
+  sending: Sending? = none,
+}
+
+pub type Move = begin(Request) | send(to: ServerId, Request) | give_up(Request)
+
+pub fn Tab.new(visit: Visit, number: Int, note: Note?) -> Tab { Tab { visit, number, note } }
+
+pub fn Tab.click(edit self, click: Click) { @queued.push_back(click) }
+
+// When `next_move` will next have something to do, if no reply comes first.
+pub fn Tab.due(self) -> Time? { @sending?.due }
+
+// Call this until it returns none.
+pub fn Tab.next_move(edit self, servers: [ServerId], edit rng: random.Rng, now: Time) -> Move? {
+  edit sending = @sending else return :begin(@begin(try @queued.pop_front(), now))
+  if now < sending.due { return none }
+  request = copy sending.request
+  if now >= sending.began + give_up_after {
+    @sending = none
+    return :give_up(request)
+  }
+
+  to = hinted_server(request.note, sending.tries) else servers[rng.below(servers.size)]
+  sending.tries += 1
+  sending.due = now + reply_timeout
+  :send(to, request)
+}
+
+// The primary gets two tries, so that one lost message doesn't move the session. Every fourth try
+// goes to any server, since both of those on an old note may be down.
+fn hinted_server(note: Note?, tries: Int) -> ServerId? {
+  match tries % 4 {
+    0 | 1 => (try note).primary.server
+    2 => (try note).buddy.server
+    else => none
+  }
+}
+
+fn Tab.begin(edit self, click: Click, now: Time) -> Request {
+  @clicks_sent += 1
+  id = ClickId { tab: @number, number: @clicks_sent }
+  look = Request { visit: @visit, id, change: none, note: @note }
+  request = match click {
+    :change(step) => Request { ..look, change: Change { id, step } }
+    :view => look
+    :resend => Request { ..@last_form else look, id }
+  }
+
+  if request.change is not none { @last_form = request }
+  @sending = Sending { request, began: now, tries: 0, due: now }
+  request
+}
+
+// Returns the request that this reply finishes, if it finishes one.
+pub fn Tab.on_reply(edit self, reply: Reply, now: Time) -> Request? {
+  edit sending = try @sending
+  if reply.id != sending.request.id { return none }
+  match reply.answer {
+    :moved(note) => {
+      if sending.request.note is some(known) and known.term() >= note.term() { return none }
+      sending.request.note = note
+      sending.tries = 0
+      sending.due = now
+      return none
+    }
+    :elsewhere => {
+      sending.due = min(sending.due, now + pause_after_refusal)
+      return none
+    }
+    :confirmed(confirmation) => @note = confirmation.note
+    :gone => {}
+  }
+
+  @sending.take()?.request
+}

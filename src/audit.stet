@@ -1,0 +1,219 @@
+// Watches the whole shop, as no server can, and checks the rules in NOTES.md as things happen. It
+// looks at what the servers hold and what browsers are told, and shares none of their decisions.
+import ./basket { Basket, Change, ClickId }
+import ./cluster { Rack, ServerId }
+import ./messages { Confirmation, Reply, Request }
+import ./server { Server }
+import ./session { Replica, Term, Time, Visit }
+
+pub type Servers = Map<ServerId, Server>
+
+// A server can't be blamed for a crash that's too recent for it to have heard of.
+const confirmation_blind_spot = 2s
+const restart_blind_spot = 1s
+
+pub table Breach  | message: Str {
+  confirmed_early | "a change was confirmed before two racks held it"
+  change_missing  | "a change was confirmed, but isn't in the basket"
+  older_basket    | "an older or a different basket was shown"
+  early_restart   | "a planned restart left fewer than two copies"
+  copy_dropped    | "a copy went missing without a crash"
+  wrongly_gone    | "a good basket was reported gone"
+  came_back       | "a basket came back after it was reported gone"
+}
+
+pub data Violation { at: Time, visit: Visit, breach: Breach }
+
+// A time during which a session had only one copy.
+pub data Exposure { visit: Visit, holder: ServerId, from: Time, to: Time, ending: Ending }
+pub type Ending = repaired | lost | expired | ongoing
+
+pub type Fate = preserved | expired | lost | never_confirmed
+
+// How things stood when a click was made.
+type Asked { change: Change?, confirmed_changes: Size, was_gone: Bool }
+
+// A replica that a crash destroyed.
+type Wreck { at: Time, rack: Rack, replica: Replica }
+
+pub type Watch {
+  pub readonly basket: Basket = Basket.new(),  // the fullest that has been confirmed
+  expires: Time? = none,                       // none until something is confirmed
+  latest_pair: Term? = none,                   // the latest that any server has recorded
+  asked: Map<ClickId, Asked> = Map(),
+  wrecks: List<Wreck> = [],
+  exposed: (ServerId, Time)? = none,  // the only holder, and since when
+  was_lost: Bool = false,             // since the last confirmation
+  is_lost: Bool = false,
+  is_told_gone: Bool = false,
+}
+
+pub type Audit {
+  pub readonly watches: Map<Visit, Watch> = Map(),
+  pub readonly exposures: List<Exposure> = [],
+  pub readonly violations: List<Violation> = [],
+}
+
+pub fn Audit.new() -> Audit { Audit {} }
+
+fn Watch.is_live(self, now: Time) -> Bool { @expires is some(expires) and now < expires }
+
+// Whether the replica has every confirmed change, and hasn't been superseded.
+fn Watch.counts(self, replica: Replica) -> Bool {
+  if @latest_pair is some(latest) and replica.term() < latest { return false }
+  replica.basket.changes.size >= @basket.changes.size
+}
+
+pub fn Watch.fate(self, now: Time) -> Fate {
+  if @expires is none { return :never_confirmed }
+  if @is_lost { :lost } else if @is_live(now) { :preserved } else { :expired }
+}
+
+pub fn Watch.was_hit_by_crash(self) -> Bool { not @wrecks.is_empty() }
+
+// Returns the servers with an unexpired replica of the session that is wanted.
+fn holders(
+  visit: Visit,
+  servers: Servers,
+  now: Time,
+  is_wanted: fn(Replica) -> Bool,
+) -> List<ServerId> {
+  servers.filter_map((id, holder) => {
+    replica = try (try holder.slots.get(visit)).replica
+    if now < replica.expires and is_wanted(replica) { id } else { none }
+  })
+}
+
+fn spans_two_racks(ids: [ServerId], wrecks: [Wreck], is_excused: fn(Wreck) -> Bool) -> Bool {
+  racks = ids.map(id => id.rack)
+    + wrecks.filter_map(wreck => if is_excused(wreck) { wreck.rack } else { none })
+  racks.any(rack => rack != racks[0])
+}
+
+// Lists each breach once for a session, however long it lasts.
+fn Audit.check(edit self, is_kept: Bool, breach: Breach, visit: Visit, now: Time) {
+  if is_kept or @violations.any(known => known.visit == visit and known.breach == breach) { return }
+  @violations.push(Violation { at: now, visit, breach })
+}
+
+pub fn Audit.on_click(edit self, request: Request) {
+  edit watch = @watches.get_or_insert(request.visit, Watch {})
+  watch.asked[request.id] = Asked {
+    change: request.change,
+    confirmed_changes: watch.basket.changes.size,
+    was_gone: watch.is_told_gone,
+  }
+}
+
+// Call this as a server sends a reply, whether or not it arrives.
+pub fn Audit.on_reply(edit self, reply: Reply, servers: Servers, now: Time) {
+  @observe(reply.visit, servers, now)
+  match reply.answer {
+    :confirmed(confirmation) => {
+      @check_confirmation(reply, confirmation, servers, now)
+      edit watch = @watches[reply.visit]
+      if confirmation.basket.changes.size > watch.basket.changes.size {
+        watch.basket = confirmation.basket
+      }
+
+      watch.expires = max(watch.expires else now, confirmation.expires)
+      watch.was_lost = false
+      @observe(reply.visit, servers, now)
+    }
+    :gone => {
+      edit watch = @watches[reply.visit]
+      watch.is_told_gone = true
+      @check(watch.is_lost or not watch.is_live(now), :wrongly_gone, reply.visit, now)
+    }
+    :moved(_) | :elsewhere => {}
+  }
+}
+
+fn Audit.check_confirmation(
+  edit self,
+  reply: Reply,
+  told: Confirmation,
+  servers: Servers,
+  now: Time,
+) {
+  watch = @watches[reply.visit]
+  asked = watch.asked[reply.id]
+  shown = told.basket.changes
+  ids = holders(reply.visit, servers, now, replica => begins_with(replica.basket.changes, shown))
+  is_held_twice = spans_two_racks(ids, watch.wrecks, wreck => {
+    now - wreck.at < confirmation_blind_spot and begins_with(wreck.replica.basket.changes, shown)
+  })
+
+  is_same_history =
+    begins_with(shown, watch.basket.changes) or begins_with(watch.basket.changes, shown)
+  is_fresh = is_same_history and shown.size >= asked.confirmed_changes
+  has_change = if asked.change is some(change) { shown.has(change) } else { true }
+  was_gone = asked.was_gone
+  @check(is_held_twice, :confirmed_early, reply.visit, now)
+  @check(is_fresh, :older_basket, reply.visit, now)
+  @check(has_change, :change_missing, reply.visit, now)
+  @check(not was_gone, :came_back, reply.visit, now)
+}
+
+fn begins_with(changes: [Change], start: [Change]) -> Bool {
+  changes.first_items(start.size) == start
+}
+
+// Call this just before a server loses its memory in a crash, and `observe_all` after.
+pub fn Audit.before_crash(edit self, victim: Server, now: Time) {
+  for visit, slot in victim.slots {
+    if slot.replica is some(replica) and now < replica.expires {
+      @watches[visit].wrecks.push(Wreck { at: now, rack: victim.life.server.rack, replica })
+    }
+  }
+}
+
+// Call this just before a server goes down for a planned restart, and `observe_all` after.
+pub fn Audit.before_restart(edit self, leaving: ServerId, servers: Servers, now: Time) {
+  unready = @watches.filter_map((visit, watch) => {
+    if not watch.is_live(now) or watch.was_lost { return none }
+    ids = holders(visit, servers, now, replica => watch.counts(replica)).filter(id => id != leaving)
+    is_ready = spans_two_racks(ids, watch.wrecks, wreck => now - wreck.at < restart_blind_spot)
+    if is_ready { none } else { visit }
+  })
+
+  for visit in unready { @check(false, :early_restart, visit, now) }
+}
+
+pub fn Audit.observe_all(edit self, servers: Servers, now: Time) {
+  for visit in @watches.keys() { @observe(visit, servers, now) }
+}
+
+// Counts the session's copies. Call this whenever a server may have changed what it holds.
+pub fn Audit.observe(edit self, visit: Visit, servers: Servers, now: Time) {
+  edit watch = @watches[visit]
+  for _, witness in servers {
+    if witness.slots.get(visit) is some(slot) and slot.outcome is some(:paired(note)) {
+      watch.latest_pair = max(watch.latest_pair else note.term(), note.term())
+    }
+  }
+
+  expires = watch.expires else return
+  if now >= expires { return @end_exposure(visit, :expired, expires) }
+  ids = holders(visit, servers, now, replica => watch.counts(replica))
+  is_accounted_for = spans_two_racks(ids, watch.wrecks, wreck => watch.counts(wreck.replica))
+  watch.is_lost = ids.is_empty()
+  watch.was_lost = watch.was_lost or watch.is_lost
+  match ids {
+    [] => @end_exposure(visit, :lost, now)
+    [holder] => if watch.exposed is none { watch.exposed = (holder, now) }
+    else => @end_exposure(visit, :repaired, now)
+  }
+
+  @check(is_accounted_for, :copy_dropped, visit, now)
+}
+
+fn Audit.end_exposure(edit self, visit: Visit, ending: Ending, to: Time) {
+  (holder, from) = @watches[visit].exposed.take() else return
+  @exposures.push(Exposure { visit, holder, from, to, ending })
+}
+
+pub fn Audit.finish(edit self, servers: Servers, now: Time) {
+  @observe_all(servers, now)
+  for visit in @watches.keys() { @end_exposure(visit, :ongoing, now) }
+}

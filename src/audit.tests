@@ -1,0 +1,110 @@
+// Each test here stages a misdeed, to show that the audit would notice it.
+import ./bench { Bench, with_one_tea }
+import ./messages { Answer }
+import ./samples { add_tea, id, note_of, visit }
+
+type Scene { bench: Bench, audit: Audit, clicks: Int = 0 }
+
+// a1 and b1 hold a basket with 1 tea, which has been confirmed.
+fn Scene.new() -> Scene {
+  var (bench, _) = with_one_tea()
+  var scene = Scene { bench, audit: Audit.new() }
+  scene.tell(scene.bench.answers[0])
+  scene
+}
+
+fn Scene.tell(edit self, take answer: Answer, change: Change? = none) {
+  @clicks += 1
+  click = ClickId { tab: 9, number: @clicks }
+  @audit.on_click(Request { visit, id: click, change, note: none })
+  @audit.on_reply(Reply { visit, id: click, answer }, @bench.servers, @bench.now)
+}
+
+fn Scene.crash(edit self, name: Str) {
+  @audit.before_crash(@bench.servers[id(name)], @bench.now)
+  @wipe(name)
+}
+
+fn Scene.wipe(edit self, name: Str) {
+  @bench.reboot(name)
+  @audit.observe_all(@bench.servers, @bench.now)
+}
+
+fn Scene.breaches(self) -> List<Breach> { @audit.violations.map(violation => violation.breach) }
+
+fn showing(changes: [Change]) -> Answer {
+  var basket = Basket.new()
+  for change in changes { basket.apply(change) }
+  :confirmed(Confirmation { note: note_of(1s, "a1", "b1"), basket, expires: 30m })
+}
+
+test "a confirmation needs two racks, apart from a crash in the last 2 seconds" {
+  var scene = Scene.new()
+  scene.crash("b1")
+  scene.bench.now += 1999ms
+  scene.tell(showing([add_tea(1)]))
+  expect scene.breaches() == []
+  scene.bench.now += 1ms
+  scene.tell(showing([add_tea(1)]))
+  expect scene.breaches() == [:confirmed_early]
+}
+
+test "an older basket, a forked one and a missing change are noticed" {
+  var scene = Scene.new()
+  (answer, change, breach): (Answer, Change?, Breach) = each(
+    (showing([]), none, :older_basket),
+    (showing([add_tea(2)]), none, :older_basket),
+    (showing([add_tea(1)]), add_tea(2), :change_missing),
+  )
+
+  scene.tell(answer, change)
+  expect scene.breaches().has(breach)
+}
+
+test "a good basket may not be reported gone, or come back" {
+  var scene = Scene.new()
+  scene.tell(:gone)
+  scene.tell(showing([add_tea(1)]))
+  expect scene.breaches() == [:wrongly_gone, :came_back]
+}
+
+test "a copy may not vanish without a crash" {
+  var scene = Scene.new()
+  scene.wipe("b1")
+  expect scene.breaches() == [:copy_dropped]
+}
+
+test "a restart needs two copies elsewhere, apart from a crash in the last second" {
+  var scene = Scene.new()
+  (leaving, since_crash, breaches): (Str, Duration?, List<Breach>) = each(
+    ("c1", none, []),
+    ("a1", none, [:early_restart]),
+    ("c1", 999ms, []),
+    ("c1", 1s, [:early_restart]),
+  )
+
+  if since_crash is not none { scene.crash("b1") }
+  scene.audit.before_restart(
+    id(leaving),
+    scene.bench.servers,
+    scene.bench.now + (since_crash else 0s),
+  )
+  expect scene.breaches() == breaches
+}
+
+test "a period with one copy ends in a repair, a loss, an expiry or the end of the run" {
+  var scene = Scene.new()
+  scene.crash("a1")
+  (ending, length, fate): (Ending, Duration, Fate) = each(
+    (:repaired, 2s, :preserved),
+    (:lost, 5s, :lost),
+    (:expired, 30m, :expired),
+    (:ongoing, 5s, :preserved),
+  )
+
+  if ending == :repaired { scene.bench.wait(length) } else { scene.bench.now += length }
+  if ending == :lost { scene.crash("b1") }
+  scene.audit.finish(scene.bench.servers, scene.bench.now)
+  expect scene.audit.exposures is [only] and only.ending == ending and only.to - only.from == length
+  expect scene.audit.watches[visit].fate(scene.bench.now) == fate and scene.breaches() == []
+}

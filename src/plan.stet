@@ -1,0 +1,18 @@
+// What shoppers, operators and bad luck do to the shop during a run.
+import ./cluster { Cluster, ServerId }
+import ./network { Faults }
+import ./session { Time }
+import ./tab { Click }
+
+pub data Setup { cluster: Cluster, faults: Faults = Faults {}, seed: Int = 1 }
+
+pub data Cue { at: Time, action: Action }
+
+pub type Action =
+  | click(shopper: Text, tab: Int, Click)
+  | crash(ServerId)
+  | start(ServerId)
+  | restart(ServerId)      // plans a restart
+  | split(List<ServerId>)  // parts these servers from the others
+  | heal
+  | wait  // keeps the run going until this time

@@ -1,0 +1,68 @@
+import ./audit { Fate }
+import ./network { Faults }
+import ./samples { id, three_by_two, visit }
+
+fn play(cues: [Cue], faults: Faults = Faults {}, seed: Int = 1) -> World {
+  world = run(Setup { cluster: three_by_two, faults, seed }, cues, (_, _) => {})
+  expect world.audit.violations == []
+  world
+}
+
+fn cue(at: Time, action: Action) -> Cue { Cue { at, action } }
+
+fn add(at: Time, tab: Int, item: Str) -> Cue { cue(at, :click("ann", tab, :change(:add(item, 1)))) }
+
+fn World.ending(self) -> (Fate, Text) {
+  watch = @audit.watches[visit]
+  (watch.fate(@now), "{watch.basket}")
+}
+
+test "a basket survives each server's crash in turn" (seed: Int) {
+  var cues: List<Cue> = [add(0s, 1, "tea")]
+  for turn, victim in three_by_two.servers() {
+    at = 20s * (turn + 1)
+    cues += [cue(at, :crash(victim)), add(at + 1s, 1, "tea"), cue(at + 10s, :start(victim))]
+  }
+
+  world = play(cues, seed: seed)
+  expect world.ending() == (:preserved, "7 tea") and world.tally.confirmed == 7
+  expect world.audit.exposures.size >= 2
+  expect world.audit.exposures.all(exposure => exposure.ending == :repaired)
+}
+
+test "an old tab that resends its form after a rolling restart changes nothing" (seed: Int) {
+  restarts = three_by_two.servers().map(each_id => cue(10s, :restart(each_id)))
+  clicks = [
+    cue(0s, :click("ann", 1, :view)),  // This gets the note that the form will carry.
+    add(1s, 1, "tea"),
+    add(2m, 2, "jam"),
+    cue(3m, :click("ann", 1, :resend)),
+  ]
+  world = play(restarts + clicks, seed: seed)
+  expect world.ending() == (:preserved, "1 tea, 1 jam") and world.tally.confirmed == 4
+  expect world.tally.restarts == 6 and world.tally.stale_clicks == 2
+  expect world.audit.exposures == []
+}
+
+test "three tabs that click at once on a bad network each count once" (seed: Int) {
+  var cues = List<Cue>()
+  for second in 0..10 {
+    for tab in 1..=3 { cues.push(add(1s * second, tab, "tea")) }
+  }
+
+  world = play(cues, Faults { loss: 5, duplicate: 50, delay: 5 }, seed)
+  expect world.tally.confirmed == 30 and world.ending() == (:preserved, "30 tea")
+}
+
+test "a power cut loses the basket, and the shopper is told" {
+  ids = three_by_two.servers()
+  outage =
+    ids.map(each_id => cue(5s, :crash(each_id))) + ids.map(each_id => cue(9s, :start(each_id)))
+  world = play(outage + [add(0s, 1, "tea"), add(20s, 1, "jam")])
+  expect world.ending() == (:lost, "1 tea") and world.tally.told_gone == 1
+}
+
+test "a planned restart is asked for again after a crash" {
+  world = play([cue(0s, :crash(id("a1"))), cue(1s, :restart(id("a1"))), cue(9s, :start(id("a1")))])
+  expect world.tally.restarts == 1 and world.planned.is_empty()
+}

@@ -1,0 +1,108 @@
+// Reads a plan that's written by hand, with one cue on each line, as in "2s ann/1 add 3 tea".
+import ./basket { Quantity }
+import ./cluster { Cluster, ServerId }
+import ./plan { Action, Cue }
+import ./session { Time }
+import ./tab { Click }
+
+pub table Problem | message: LogLine {
+  bad_time        | "a line begins with a time of at most a year, such as 500ms, 20s, 1m30s or 2h"
+  bad_action      | "expected SHOPPER/TAB, or crash, start, restart, split, heal or wait"
+  bad_tab         | "a tab is a shopper's name, a slash and a number, such as ann/1"
+  bad_click       | "expected add COUNT ITEM, remove COUNT ITEM, view or resend"
+  bad_quantity    | "a count is a whole number from 1 up"
+  bad_server      | "there's no such server"
+  one_server      | "expected the name of one server, such as a1"
+  no_servers      | "expected the names of the servers on one side"
+  extra_words     | "nothing should follow heal or wait"
+  unprintable     | "the line has a control character"
+}
+
+pub data BadLine { number: Int, problem: Problem }
+
+// Durations stop at 36,000 years without saying so, and a year is already hours of work.
+pub const latest_time = 24h * 365
+
+pub fn parse(text: Str, cluster: Cluster) -> List<Cue> {
+  var cues = List<Cue>()
+  for index, line in text.lines() {
+    (content, _) = line.cut('#')
+    if content.is_blank() { continue }
+    cues.push(parse_cue(content.words().list(), cluster) catch problem {
+      fail BadLine { number: index + 1, problem }
+    })
+  }
+
+  cues
+}
+
+fn parse_cue(words: [Str], cluster: Cluster) -> Cue {
+  if words.any(word => word.char_list().any(c => c.is_unsafe_to_print())) {
+    fail Problem.unprintable
+  }
+
+  at = parse_time(words[0]) else fail Problem.bad_time
+  verb = words.get(1) else fail Problem.bad_action
+  rest = words[2..]
+  action: Action = match verb {
+    "crash" => :crash(one_server(rest, cluster))
+    "start" => :start(one_server(rest, cluster))
+    "restart" => :restart(one_server(rest, cluster))
+    "split" if rest.is_empty() => fail Problem.no_servers
+    "split" => :split(rest.map(name => cluster.find(name) else fail Problem.bad_server))
+    "heal" | "wait" if not rest.is_empty() => fail Problem.extra_words
+    "heal" => :heal
+    "wait" => :wait
+    else => {
+      (shopper, some(digits)) = verb.cut('/') else fail Problem.bad_action
+      tab = digits.parse_digits(10) else fail Problem.bad_tab
+      if shopper.is_empty() { fail Problem.bad_tab }
+      :click(shopper, tab, parse_click(rest))
+    }
+  }
+
+  Cue { at, action }
+}
+
+fn one_server(words: [Str], cluster: Cluster) -> ServerId {
+  [name] = words else fail Problem.one_server
+  cluster.find(name) else fail Problem.bad_server
+}
+
+fn parse_click(words: [Str]) -> Click {
+  match words {
+    ["view"] => :view
+    ["resend"] => :resend
+    ["add", count, item] => :change(:add(item, parse_quantity(count)))
+    ["remove", count, item] => :change(:remove(item, parse_quantity(count)))
+    else => fail Problem.bad_click
+  }
+}
+
+fn parse_quantity(digits: Str) -> Quantity {
+  Quantity.of(digits.parse_digits(10) else fail Problem.bad_quantity) else fail Problem.bad_quantity
+}
+
+const digit = ascii_set_where(c => c is '0'..='9')
+const letter = ascii_set_where(c => c is 'a'..='z')
+
+table unit_length(unit: Str) -> Duration? {
+  "ms" => 1ms
+  "s"  => 1s
+  "m"  => 1m
+  "h"  => 1h
+  else => none
+}
+
+fn parse_time(word: Str) -> Time? {
+  var total = 0s, at = 0
+  while at < word.size {
+    unit_start = word.skip(at, digit)
+    end = word.skip(unit_start, letter)
+    count = try word[at..unit_start].parse_digits(10)
+    total += try unit_length(word[unit_start..end]) * count
+    at = end
+  }
+
+  if total <= latest_time { total } else { none }
+}

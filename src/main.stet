@@ -1,3 +1,75 @@
-import ./basket { Basket }
+// The command: makes a plan, runs it and prints the report.
+import cli
+import io
+import ./cluster { Cluster, Position, RackCount }
+import ./network { Faults, Percent }
+import ./plan { Cue, Setup }
+import ./report
+import ./script
+import ./world
 
-fn main() { Console.print("{Basket.new()}") }
+// Simulates web servers that pair up to protect shopping sessions.
+data Options {
+  racks: RackCount = 3,    // how many racks
+  per_rack: Position = 2,  // how many servers in each rack
+  seed: Int = 1,           // the same seed gives the same run
+  loss: Percent = 0,       // the percentage of messages that are lost
+  duplicate: Percent = 0,  // the percentage that arrive twice
+  delay: Percent = 0,      // the percentage that take up to 10 seconds
+  command: Command,
+}
+
+type Command =
+  | play(script: cli.FileOrDash)  // follow a script, and tell what happens
+
+Options is cli.Cli { command as "COMMAND" }
+
+const exit_rule_broken: u8 = 1
+const exit_bad_input: u8 = 2
+const exit_output_lost: u8 = 3
+
+type NotText {}
+
+fn read_script(file: cli.FileOrDash, cluster: Cluster) -> List<Cue> {
+  text = io.reader_or_stdin(file.path()).read_all().into_text() else fail NotText {}
+  script.parse(text, cluster)
+}
+
+fn simulate_and_print(setup: Setup, cues: [Cue]) -> u8 {
+  var all_held = true
+  io.with_stdout(print => {
+    finished =
+      world.run(setup, cues, (at, line) => { print("{report.clock(at).pad_start(11)}  {line}\n") })
+
+    print("\n{report.each_basket(finished)}\n")
+    print(report.summary(finished))
+    all_held = finished.audit.violations.is_empty()
+  }) catch e {
+    return io.report(exit_output_lost, "buddies: output was lost: {e}")
+  }
+
+  if all_held { 0 } else { exit_rule_broken }
+}
+
+fn main() -> u8 {
+  options = cli.read<Options>("buddies") catch e { return cli.report(e) }
+  setup = Setup {
+    cluster: Cluster { racks: options.racks, per_rack: options.per_rack },
+    faults: Faults { loss: options.loss, duplicate: options.duplicate, delay: options.delay },
+    seed: options.seed,
+  }
+
+  match options.command {
+    :play(file) => {
+      cues = read_script(file, setup.cluster) catch e {
+        return io.report(exit_bad_input, match e {
+          script.BadLine(bad) => "buddies: line {bad.number}: {bad.problem.message}"
+          NotText(_) => "buddies: the script isn't UTF-8"
+          io.Error(reason) => "buddies: {reason}"
+        })
+      }
+
+      simulate_and_print(setup, cues)
+    }
+  }
+}

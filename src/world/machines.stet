@@ -34,7 +34,7 @@ fn World.plan_restart(edit self, id: ServerId) {
 fn World.restart(edit self, id: ServerId) {
   planned = @planned.pop_front() else panic("a server restarts only when it's asked to")
   waited = @now - planned.asked
-  @news.push("{id} goes down for its restart, after waiting {waited}")
+  @news.push("{id} goes down for its planned restart")
   @tally.restarts += 1
   @tally.longest_restart_wait = max(@tally.longest_restart_wait, waited)
   @audit.before_restart(id, @servers, @now)

@@ -1,0 +1,52 @@
+// These tests run the real main on a simulated machine.
+import server/scenarios { CommandResult, run_command }
+
+const old_tab: [u8] = embed "../scripts/old-tab.txt"
+
+fn with_tool(scene: fn()) {
+  scenarios.run(main, autostart: false, files: [("old-tab.txt", old_tab.utf8_lossy())], scene)
+}
+
+test "the old tab's story is told in full" with scenarios {
+  with_tool(() => {
+    expect run_command("play old-tab.txt") == CommandResult { stdout: old_tab_story.utf8_lossy() }
+  })
+}
+
+const old_tab_story: [u8] = embed "../test/old-tab.out"
+
+test "the report shows a lost basket, a lone copy and a restart that has to wait" with scenarios {
+  input = """
+    0s ann/1 add 1 tea
+    5s crash a1
+    6s restart b2
+    """
+  with_tool(() => {
+    lone = run_command("play -", input: input).stdout
+    expect lone.contains("ann on c2: 1m01.000s from 5.000s, until the run ended\n")
+    expect lone.contains("1 crash, 0 planned restarts, still waiting: b2\n")
+    lost = run_command("play -", input: "{input}\n9s crash c2").stdout
+    expect lost.contains("ann, lost: 1 tea\n") and lost.contains("0 expired, 1 lost")
+    expect lost.contains("ann on c2: 4.000s from 5.000s, until it was lost\n")
+  })
+}
+
+test "a network that loses everything confirms nothing" with scenarios {
+  with_tool(() => {
+    stdout = run_command("play - --loss 100", input: "0s ann/1 view").stdout
+    expect stdout.contains("30.000s  ann/1 view: no answer, so the tab gives up\n")
+    expect stdout.contains("ann, never confirmed\n") and stdout.contains("1 unanswered\n")
+  })
+}
+
+test "bad input exits with 2" with scenarios {
+  with_tool(() => {
+    expect run_command("play -", input: "\n1s crash z9")
+      == CommandResult { exit_code: 2, stderr: "buddies: line 2: there's no such server\n" }
+    expect run_command("play x")
+      == CommandResult { exit_code: 2, stderr: "buddies: \"x\": no such file or folder\n" }
+    for option in ["--racks 1", "--racks 27", "--per-rack 0", "--loss 101"] {
+      expect run_command("play old-tab.txt {option}").exit_code == 2
+    }
+  })
+}

@@ -4,6 +4,7 @@ import io
 import ./cluster { Cluster, Position, RackCount }
 import ./network { Faults, Percent }
 import ./plan { Cue, Setup }
+import ./random_plan { Workload }
 import ./report
 import ./script
 import ./world
@@ -13,16 +14,28 @@ data Options {
   racks: RackCount = 3,    // how many racks
   per_rack: Position = 2,  // how many servers in each rack
   seed: Int = 1,           // the same seed gives the same run
-  loss: Percent = 0,       // the percentage of messages that are lost
-  duplicate: Percent = 0,  // the percentage that arrive twice
-  delay: Percent = 0,      // the percentage that take up to 10 seconds
+  loss: Percent?,          // the percentage of messages that are lost
+  duplicate: Percent?,     // the percentage that arrive twice
+  delay: Percent?,         // the percentage that take up to 10 seconds
+  trace: Bool,             // tell what happens in a run, as play does
   command: Command,
 }
 
 type Command =
-  | play(script: cli.FileOrDash)  // follow a script, and tell what happens
+  | run(Workload)  // make up shoppers and trouble; each message fault is 2% by default
+  | play(script: cli.FileOrDash)  // follow a script; there are no message faults by default
 
 Options is cli.Cli { command as "COMMAND" }
+
+fn Options.setup(self, usual_fault: Percent) -> Setup {
+  faults = Faults {
+    loss: @loss else usual_fault,
+    duplicate: @duplicate else usual_fault,
+    delay: @delay else usual_fault,
+  }
+
+  Setup { cluster: Cluster { racks: @racks, per_rack: @per_rack }, faults, seed: @seed }
+}
 
 const exit_rule_broken: u8 = 1
 const exit_bad_input: u8 = 2
@@ -35,13 +48,14 @@ fn read_script(file: cli.FileOrDash, cluster: Cluster) -> List<Cue> {
   script.parse(text, cluster)
 }
 
-fn simulate_and_print(setup: Setup, cues: [Cue]) -> u8 {
+fn simulate_and_print(setup: Setup, cues: [Cue], tells_story: Bool) -> u8 {
   var all_held = true
   io.with_stdout(print => {
-    finished =
-      world.run(setup, cues, (at, line) => { print("{report.clock(at).pad_start(11)}  {line}\n") })
+    finished = world.run(setup, cues, (at, line) => {
+      if tells_story { print("{report.clock(at).pad_start(11)}  {line}\n") }
+    })
 
-    print("\n{report.each_basket(finished)}\n")
+    if tells_story { print("\n{report.each_basket(finished)}\n") }
     print(report.summary(finished))
     all_held = finished.audit.violations.is_empty()
   }) catch e {
@@ -53,14 +67,13 @@ fn simulate_and_print(setup: Setup, cues: [Cue]) -> u8 {
 
 fn main() -> u8 {
   options = cli.read<Options>("buddies") catch e { return cli.report(e) }
-  setup = Setup {
-    cluster: Cluster { racks: options.racks, per_rack: options.per_rack },
-    faults: Faults { loss: options.loss, duplicate: options.duplicate, delay: options.delay },
-    seed: options.seed,
-  }
-
   match options.command {
+    :run(workload) => {
+      setup = options.setup(usual_fault: 2)
+      simulate_and_print(setup, random_plan.make(setup, workload), tells_story: options.trace)
+    }
     :play(file) => {
+      setup = options.setup(usual_fault: 0)
       cues = read_script(file, setup.cluster) catch e {
         return io.report(exit_bad_input, match e {
           script.BadLine(bad) => "buddies: line {bad.number}: {bad.problem.message}"
@@ -69,7 +82,7 @@ fn main() -> u8 {
         })
       }
 
-      simulate_and_print(setup, cues)
+      simulate_and_print(setup, cues, tells_story: true)
     }
   }
 }

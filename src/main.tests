@@ -45,8 +45,19 @@ test "bad input exits with 2" with scenarios {
       == CommandResult { exit_code: 2, stderr: "buddies: line 2: there's no such server\n" }
     expect run_command("play x")
       == CommandResult { exit_code: 2, stderr: "buddies: \"x\": no such file or folder\n" }
-    for option in ["--racks 1", "--racks 27", "--per-rack 0", "--loss 101"] {
-      expect run_command("play old-tab.txt {option}").exit_code == 2
+    for option in ["--racks 1", "--racks 27", "--per-rack 0", "--loss 101", "--duration 0s"] {
+      expect run_command("run {option}").exit_code == 2
     }
+  })
+}
+
+test "a run is repeated by its seed, and tracing doesn't change it" with scenarios {
+  with_tool(() => {
+    command = "run --shoppers 5 --duration 1m --crashes 1"
+    plain = run_command(command)
+    expect plain.exit_code == 0 and plain.stdout.ends_with("Rules        all held\n")
+    traced = run_command("{command} --trace").stdout
+    expect traced.ends_with(plain.stdout) and traced.contains(" crashes\n")
+    expect run_command("{command} --seed 2").stdout.cut('\n').1 != plain.stdout.cut('\n').1
   })
 }

@@ -4,6 +4,9 @@ import ./network { Faults }
 import ./session { Time }
 import ./tab { Click }
 
+// Durations stop at 36,000 years without saying so, and a year is already hours of work.
+pub const latest_time = 24h * 365
+
 pub data Setup { cluster: Cluster, faults: Faults = Faults {}, seed: Int = 1 }
 
 pub data Cue { at: Time, action: Action }

@@ -24,14 +24,14 @@ fn row(label: Str, text: Str) -> Text { "{label.pad_end(13)}{text}\n" }
 
 pub fn summary(world: World) -> Text {
   (setup, tally, traffic) = (world.setup, world.tally, world.network.traffic)
-  servers = "{setup.cluster.size()} servers on {setup.cluster.racks} racks"
+  servers = "{setup.cluster.size().with_commas()} servers on {setup.cluster.racks} racks"
   [
     row("Shop", "{servers}, seed {setup.seed}, {clock(world.now)} simulated"),
     baskets(world),
     row(
       "Clicks",
-      "{tally.confirmed} confirmed, {tally.told_gone} found the basket gone, "
-        + "{tally.given_up} unanswered",
+      "{tally.confirmed.with_commas()} confirmed, {tally.told_gone.with_commas()} found the basket gone, "
+        + "{tally.given_up.with_commas()} unanswered",
     ),
     row(
       "Stale notes",
@@ -40,14 +40,14 @@ pub fn summary(world: World) -> Text {
     ),
     row(
       "New pairs",
-      "{tally.promotions} by promoting the backup, {tally.other_pairings} otherwise",
+      "{tally.promotions.with_commas()} by promoting the backup, {tally.other_pairings.with_commas()} otherwise",
     ),
     exposures(world),
     machines(world),
     row(
       "Messages",
-      "{traffic.sent} sent, {traffic.lost} lost, {traffic.duplicated} duplicated, "
-        + "{traffic.delayed} delayed",
+      "{traffic.sent.with_commas()} sent, {traffic.lost.with_commas()} lost, {traffic.duplicated.with_commas()} duplicated, "
+        + "{traffic.delayed.with_commas()} delayed",
     ),
     rules(world),
   ].join("")
@@ -64,9 +64,9 @@ fn baskets(world: World) -> Text {
 
   row(
     "Baskets",
-    "{count_fate(world, :preserved)} preserved ({survivors} through a crash), "
-      + "{count_fate(world, :expired)} expired, {count_fate(world, :lost)} lost, "
-      + "{count_fate(world, :never_confirmed)} never confirmed",
+    "{count_fate(world, :preserved).with_commas()} preserved ({survivors.with_commas()} through a crash), "
+      + "{count_fate(world, :expired).with_commas()} expired, {count_fate(world, :lost).with_commas()} lost, "
+      + "{count_fate(world, :never_confirmed).with_commas()} never confirmed",
   )
 }
 
@@ -96,7 +96,7 @@ fn exposures(world: World) -> Text {
   }
 
   if all.size > longest_exposures_shown {
-    text += row("", "and {all.size - longest_exposures_shown} no longer than those")
+    text += row("", "and {(all.size - longest_exposures_shown).with_commas()} more, none longer")
   }
 
   text

@@ -1,7 +1,7 @@
 // Reads a plan that's written by hand, with one cue on each line, as in "2s ann/1 add 3 tea".
 import ./basket { Quantity }
 import ./cluster { Cluster, ServerId }
-import ./plan { Action, Cue }
+import ./plan { Action, Cue, latest_time }
 import ./session { Time }
 import ./tab { Click }
 
@@ -19,9 +19,6 @@ pub table Problem | message: LogLine {
 }
 
 pub data BadLine { number: Int, problem: Problem }
-
-// Durations stop at 36,000 years without saying so, and a year is already hours of work.
-pub const latest_time = 24h * 365
 
 pub fn parse(text: Str, cluster: Cluster) -> List<Cue> {
   var cues = List<Cue>()

@@ -25,5 +25,5 @@ New pairs    1 by promoting the backup, 1 otherwise
 One copy     1 period, 7.041s in all
              ann on c2: 7.041s from 5.000s, until it had a new buddy
 Machines     1 crash, 1 planned restart (longest wait 1.149s)
-Messages     5403 sent, 0 lost, 0 duplicated, 0 delayed
+Messages     5,403 sent, 0 lost, 0 duplicated, 0 delayed
 Rules        all held

@@ -13,10 +13,13 @@ pub data Bench {
   now: Time = 1s,
   // What's sent to or from these servers is set aside in `delayed`.
   cut_off: Set<ServerId> = Set(),
+  is_slow: fn(Message) -> Bool = nothing,  // So are these messages.
   delayed: List<Letter> = [],
   answers: List<Answer> = [],
   cleared: Set<ServerId> = Set(),  // the servers that have said they may restart
 }
+
+fn nothing(_message: Message) -> Bool { false }
 
 pub fn Bench.new(cluster: Cluster = three_by_two) -> Bench {
   Bench { servers: Map.of(cluster.servers(), each_id => (each_id, Server.new(cluster, each_id))) }
@@ -42,12 +45,20 @@ pub fn Bench.settle(edit self) {
   }
 }
 
-pub fn Bench.deliver(edit self, letter: Letter) {
-  if @cut_off.has(letter.from) or @cut_off.has(letter.to) {
+fn Bench.deliver(edit self, letter: Letter) {
+  if @cut_off.has(letter.from) or @cut_off.has(letter.to) or @is_slow(letter.message) {
     @delayed.push(letter)
   } else {
     @servers[letter.to].on_message(letter.from, letter.message, @now)
   }
+}
+
+// Mends the network, and delivers the first `count` of the messages that were set aside.
+pub fn Bench.release(edit self, count: Size) {
+  @cut_off.clear()
+  @is_slow = nothing
+  for letter in replace(edit @delayed, []).first_items(count) { @deliver(letter) }
+  @settle()
 }
 
 pub fn Bench.wait(edit self, duration: Duration) {

@@ -154,3 +154,59 @@ test "with nowhere to move a session, a server goes on serving it until it expir
   bench.wait(3s)
   expect bench.cleared.has(id("b1"))
 }
+
+fn is_record(message: Message) -> Bool { message is :about(_, :record(_)) }
+fn is_store(message: Message) -> Bool { message is :about(_, :store(_)) }
+fn is_inventory(message: Message) -> Bool { message is :inventory(_, _) }
+
+test "a new pair confirms nothing until a majority has recorded it" {
+  var bench = Bench.new()
+  bench.is_slow = is_record
+  expect bench.click("a1", 1, :add("tea", 1), none) == ""
+  (other_witnesses, answer) = each((2, ""), (3, "1 tea on a1+b1"))
+  bench.release(other_witnesses)
+  expect bench.answered() == answer
+}
+
+test "word from the buddy is too old after 2 seconds, even between ticks" {
+  var (bench, note) = with_one_tea()
+  bench.is_slow = is_store
+  expect bench.click("a1", 2, :add("jam", 1), note) == ""
+  (lateness, answer) = each((1999ms, "1 tea, 1 jam on a1+b1"), (2s, ""))
+  bench.now += lateness
+  bench.release(1)
+  expect bench.answered() == answer
+}
+
+test "inventories are too old after a second, whether or not another round has begun" {
+  var bench = Bench.new()
+  bench.is_slow = is_inventory
+  bench.servers[id("a1")].plan_restart()
+  bench.wait(200ms)
+  lateness = each(999ms, 1s)
+  if each(true, false) { bench.wait(lateness) } else { bench.now += lateness }
+  bench.release(5)
+  expect bench.cleared.is_empty() == (lateness == 1s)
+}
+
+test "a takeover that was broken off is tried again unasked" {
+  var (bench, note) = with_one_tea()
+  bench.reboot("a1")
+  bench.is_slow = is_store
+  expect bench.click("b1", 2, none, note) == ""
+  bench.wait(3s)
+  bench.release(0)
+  bench.wait(3s)
+  expect bench.holders() == "a1 b1"
+}
+
+test "a sweep moves a session that's in the middle of a request" {
+  var (bench, note) = with_one_tea()
+  bench.is_slow = is_store
+  expect bench.click("a1", 2, :add("jam", 1), note) == ""
+  bench.servers[id("b1")].plan_restart()
+  bench.wait(200ms)
+  bench.release(0)
+  bench.wait(200ms)
+  expect bench.answered() == "1 tea, 1 jam on a1+b2"
+}

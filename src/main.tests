@@ -1,7 +1,10 @@
 // These tests run the real main on a simulated machine.
-import server/scenarios { CommandResult, run_command }
+import server/scenarios { CommandResult, run_command, write_file }
 
 const old_tab: [u8] = embed "../scripts/old-tab.txt"
+const old_tab_story: [u8] = embed "../test/old-tab.out"
+const split: [u8] = embed "../scripts/split.txt"
+const double_crash: [u8] = embed "../scripts/double-crash.txt"
 
 fn with_tool(scene: fn()) {
   scenarios.run(main, autostart: false, files: [("old-tab.txt", old_tab.utf8_lossy())], scene)
@@ -13,7 +16,29 @@ test "the old tab's story is told in full" with scenarios {
   })
 }
 
-const old_tab_story: [u8] = embed "../test/old-tab.out"
+test "a cut-off primary's basket doesn't fork" with scenarios {
+  with_tool(() => {
+    stdout = run_command("play -", input: split.utf8_lossy()).stdout
+    expect stdout.contains("c2 is promoted for ann's session")
+    expect stdout.contains("ann, preserved: 1 tea, 1 jam, 1 oil\n")
+  })
+}
+
+test "after a double crash, the basket is gone and its older copy stays buried" with scenarios {
+  with_tool(() => {
+    stdout = run_command("play -", input: double_crash.utf8_lossy()).stdout
+    expect stdout.contains("ann/2 view: the basket is gone\n")
+    expect stdout.contains("ann, lost: 1 tea, 1 jam\n") and stdout.ends_with("all held\n")
+  })
+}
+
+test "an idle backup is the only copy until it expires" with scenarios {
+  with_tool(() => {
+    stdout = run_command("play -", input: "0s ann/1 add 1 tea\n5s crash a1\n31m wait").stdout
+    expect stdout.contains("ann, expired: 1 tea\n")
+    expect stdout.contains("ann on c2: 29m55.091s from 5.000s, until it expired\n")
+  })
+}
 
 test "the report shows a lost basket, a lone copy and a restart that has to wait" with scenarios {
   input = """
@@ -45,6 +70,9 @@ test "bad input exits with 2" with scenarios {
       == CommandResult { exit_code: 2, stderr: "buddies: line 2: there's no such server\n" }
     expect run_command("play x")
       == CommandResult { exit_code: 2, stderr: "buddies: \"x\": no such file or folder\n" }
+    write_file("binary", [u8(255)])
+    expect run_command("play binary")
+      == CommandResult { exit_code: 2, stderr: "buddies: the script isn't UTF-8\n" }
     for option in ["--racks 1", "--racks 27", "--per-rack 0", "--loss 101", "--duration 0s"] {
       expect run_command("run {option}").exit_code == 2
     }

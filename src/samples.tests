@@ -21,7 +21,7 @@ pub fn add_tea(number: Int) -> Change {
 }
 
 // Its basket has one tea for each revision.
-pub fn replica_of(note: Note, revision: Int) -> Replica {
+pub fn replica_of(note: Note, revision: u8) -> Replica {
   var basket = Basket.new()
   for number in 0..revision { basket.apply(add_tea(number)) }
   Replica { note, revision, basket, expires: note.began + 30m }

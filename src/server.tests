@@ -210,3 +210,11 @@ test "a sweep moves a session that's in the middle of a request" {
   bench.wait(200ms)
   expect bench.answered() == "1 tea, 1 jam on a1+b2"
 }
+
+test "a leaving server that has the only copy hands it to others" {
+  var (bench, _) = with_one_tea()
+  bench.reboot("a1")
+  bench.servers[id("b1")].plan_restart()
+  bench.wait(1200ms)
+  expect bench.holders() == "a1 b2" and bench.cleared.has(id("b1"))
+}

@@ -3,7 +3,7 @@ import ./samples { note_of, replica_of }
 const first = note_of(1s, "a1", "b1")
 const second = note_of(2s, "b1", "c1")
 
-fn holding(revision: Int) -> Slot {
+fn holding(revision: u8) -> Slot {
   var slot = Slot.new(first.term())
   expect slot.hold(replica_of(first, revision))
   slot

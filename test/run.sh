@@ -1,0 +1,47 @@
+#!/bin/sh
+# Runs the built program, $PROGRAM, at sizes that are too slow for the other tests. It exits with 1
+# if its audit finds a rule broken, which fails this script.
+set -eu
+
+expect_text() {
+  grep -qE -- "$1" out || { echo "expected '$1', but got: $(cat out)"; exit 1; }
+}
+
+# A busy hour.
+"$PROGRAM" run --shoppers 5000 > out
+expect_text '^Rules +all held'
+expect_text ' 6 planned restarts'
+
+# Message faults, splits and planned restarts alone cost no copy.
+"$PROGRAM" run --loss 30 --duplicate 30 --delay 30 --crashes 0 --rack-outages 0 --splits 40 > out
+expect_text '^Baskets .* 0 lost'
+expect_text '^One copy +never'
+
+# Hours of heavy trouble, long enough for sessions to expire and be forgotten.
+for racks in 2 3 4; do
+  for per_rack in 1 2 3; do
+    for seed in 1 2; do
+      "$PROGRAM" run --racks $racks --per-rack $per_rack --seed $seed --duration 3h \
+        --loss 15 --duplicate 15 --delay 15 --crashes 60 --splits 60 --restarts 20 > out \
+        || { cat out; exit 1; }
+    done
+  done
+done
+
+# The longest periods with one copy are listed first.
+"$PROGRAM" run > out
+expect_text 'more, none longer'
+sed -n 's/^ *shopper.*: \([0-9.]*\)s from.*/\1/p' out > lengths
+[ "$(wc -l < lengths)" -eq 3 ]
+sort -c -r -n lengths
+
+# One long session, from standard input.
+seq 1 2000 | sed 's|$|s ann/1 add 1 tea|' | "$PROGRAM" play - | tail -n 12 > out
+expect_text 'ann, preserved: 2000 tea'
+
+# A report that can't be written is an error.
+if [ -w /dev/full ]; then
+  code=0
+  "$PROGRAM" run --shoppers 1 > /dev/full 2> out || code=$?
+  [ "$code" -eq 3 ]
+fi

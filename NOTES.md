@@ -25,3 +25,26 @@ The spec is a short brief. These readings of it are mine, and the owner may want
 5. My basket lasts until it expires, unless both servers that hold it crash. Lost messages, split
    networks and planned restarts never cost me it.
 6. Once I'm told that my basket is gone, it stays gone.
+
+## Other rules that a user would notice
+- A session expires 30 minutes after its last request, and a look at the basket counts as one.
+- A shopper can't tell an expired basket from a lost one: both are "gone". Saying so can need an
+  answer from every server, so while one is down the click may go unanswered instead.
+- Each shopper makes one visit. Once the basket is gone, later clicks don't open another.
+- Removing more of an item than the basket has leaves none of it.
+- A tab sends one click at a time, and gives up after 30 seconds. A click that it gave up on may
+  still take effect, once.
+- A new tab starts with the newest note of the shopper's other tabs. `resend` in a tab that has made
+  no change is a `view`.
+- A server counts as silent after 5 seconds without a heartbeat.
+- While a primary is down, its idle sessions have one copy until a click comes or it starts again.
+- A primary that was cut off and replaced may take its sessions back, with their newest baskets.
+- Planned restarts happen one at a time, in order, and each takes 10 seconds. One that a crash
+  interrupts is asked for again. With just two servers, it waits until every session has expired.
+- A new split replaces the one before it. A message that a split blocks counts as lost.
+- A script's lines needn't be in order of time. Times go up to a year.
+- A run ends a minute after its last cue, finished click or planned restart.
+- In the report, a basket is preserved if it's unexpired at the end and a server holds all its
+  confirmed changes. A note is stale if the session has had a new pair since, even of the same two
+  servers.
+- There are 2 to 26 racks, named by letter, with 1 to 255 servers in each.

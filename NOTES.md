@@ -19,7 +19,8 @@ The spec is a short brief. These readings of it are mine, and the owner may want
 
 ## Rules that must always hold
 1. When the shop confirms my change, two servers on different racks hold it.
-2. No tab, however old, shows me or brings back a basket that lacks something I was already shown.
+2. No tab, however old, shows me or brings back a basket that lacks a change that was confirmed
+   before I clicked.
 3. No change of mine is applied twice, however often it's sent.
 4. A planned restart waits until every unexpired session has two copies on other servers.
 5. My basket lasts until it expires, unless both servers that hold it crash. Lost messages, split

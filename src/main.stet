@@ -49,6 +49,11 @@ fn read_script(file: cli.FileOrDash, cluster: Cluster) -> List<Cue> {
 }
 
 fn simulate_and_print(setup: Setup, cues: [Cue], tells_story: Bool) -> u8 {
+  // A run in which the audit found a breach never exits with 0.
+  claim if result == 0 {
+    last world.run returned finished and finished.audit.violations.is_empty()
+  }
+
   var all_held = true
   io.with_stdout(print => {
     finished = world.run(setup, cues, (at, line) => {
@@ -66,6 +71,8 @@ fn simulate_and_print(setup: Setup, cues: [Cue], tells_story: Bool) -> u8 {
 }
 
 fn main() -> u8 {
+  claim every simulate_and_print returned exit_code { result == exit_code }
+
   options = cli.read<Options>("buddies") catch e { return cli.report(e) }
   match options.command {
     :run(workload) => {

@@ -1,5 +1,8 @@
 // These tests run the real main on a simulated machine.
 import server/scenarios { CommandResult, run_command, write_file }
+import ./audit { Breach }
+import ./misdeeds
+import ./samples { three_by_two }
 
 const old_tab: [u8] = embed "../scripts/old-tab.txt"
 const old_tab_story: [u8] = embed "../test/old-tab.out"
@@ -87,5 +90,20 @@ test "a run is repeated by its seed, and tracing doesn't change it" with scenari
     traced = run_command("{command} --trace").stdout
     expect traced.ends_with(plain.stdout) and traced.contains(" crashes\n")
     expect run_command("{command} --seed 2").stdout.cut('\n').1 != plain.stdout.cut('\n').1
+  })
+}
+
+// No script can make a server misbehave, so this stands in for main's reading of one.
+fn play_misdeed() -> u8 {
+  breach = Breach.from_name(Env.args()[0]) else panic("the argument names a breach")
+  simulate_and_print(Setup { cluster: three_by_two }, misdeeds.plan(breach), tells_story: false)
+}
+
+test "each kind of breach is reported as it happens, and exits with 1" with scenarios {
+  breach = each(Breach.all)
+  scenarios.run(play_misdeed, autostart: false, () => {
+    CommandResult { exit_code, stdout, stderr } = run_command(breach.name)
+    expect exit_code == 1 and stderr == ""
+    expect stdout.cut_text(" delayed\n").1 == misdeeds.last_lines(breach)
   })
 }

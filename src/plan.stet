@@ -1,5 +1,6 @@
 // What shoppers, operators and bad luck do to the shop during a run.
 import ./cluster { Cluster, ServerId }
+import ./messages { Effect }
 import ./network { Faults }
 import ./session { Time }
 import ./tab { Click }
@@ -19,3 +20,5 @@ pub type Action =
   | split(List<ServerId>)  // parts these servers from the others
   | heal
   | wait  // keeps the run going until this time
+  // Has a server do what its own rules never would. Only tests make these, to see it reported.
+  | misbehave(ServerId, Effect)

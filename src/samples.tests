@@ -20,6 +20,12 @@ pub fn add_tea(number: Int) -> Change {
   Change { id: ClickId { tab: 1, number }, step: :add("tea", 1) }
 }
 
+pub fn basket_with(changes: [Change]) -> Basket {
+  var basket = Basket.new()
+  for change in changes { basket.apply(change) }
+  basket
+}
+
 // Its basket has one tea for each revision.
 pub fn replica_of(note: Note, revision: u8) -> Replica {
   var basket = Basket.new()

@@ -5,7 +5,7 @@ import random
 import ./agenda { Agenda }
 import ./audit { Audit, Servers }
 import ./cluster { ServerId }
-import ./messages { Message, Reply, Request }
+import ./messages { Effect, Message, Reply, Request }
 import ./network { Network }
 import ./plan { Action, Cue, Setup }
 import ./server { Server, tick_interval }
@@ -124,19 +124,22 @@ fn World.act(edit self, action: Action) {
       @news.push("the network is whole")
     }
     :wait => {}
+    :misbehave(id, effect) => @carry_out(id, effect)
   }
 }
 
 fn World.carry_out_effects(edit self, id: ServerId) {
-  for effect in @servers[id].take_effects() {
-    match effect {
-      :send(to, message) => for latency in @network.between_servers(id, to) {
-        @agenda.add(@now + latency, :message(id, to, message))
-      }
-      :reply(reply) => @send_reply(id, reply)
-      :settled(visit, outcome) => @count_takeover(visit, outcome)
-      :restart => @restart(id)
+  for effect in @servers[id].take_effects() { @carry_out(id, effect) }
+}
+
+fn World.carry_out(edit self, id: ServerId, effect: Effect) {
+  match effect {
+    :send(to, message) => for latency in @network.between_servers(id, to) {
+      @agenda.add(@now + latency, :message(id, to, message))
     }
+    :reply(reply) => @send_reply(id, reply)
+    :settled(visit, outcome) => @count_takeover(visit, outcome)
+    :restart => @restart(id)
   }
 }
 

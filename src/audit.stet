@@ -5,6 +5,7 @@ import ./cluster { Rack, ServerId }
 import ./messages { Confirmation, Reply, Request }
 import ./server { Server }
 import ./session { Replica, Term, Time, Visit }
+import ./tab { Click }
 
 pub type Servers = Map<ServerId, Server>
 
@@ -16,6 +17,7 @@ pub table Breach  | message: Str {
   confirmed_early | "a change was confirmed before two racks held it"
   change_missing  | "a change was confirmed, but isn't in the basket"
   older_basket    | "an older or a different basket was shown"
+  applied_twice   | "a change was applied twice, or was never made"
   early_restart   | "a planned restart left fewer than two copies"
   copy_dropped    | "a copy went missing without a crash"
   wrongly_gone    | "a good basket was reported gone"
@@ -41,6 +43,7 @@ pub type Watch {
   expires: Time? = none,                       // none until something is confirmed
   latest_pair: Term? = none,                   // the latest that any server has recorded
   asked: Map<ClickId, Asked> = Map(),
+  unconfirmed: List<Change> = [],  // the changes that the shopper has made and `basket` lacks
   wrecks: List<Wreck> = [],
   exposed: (ServerId, Time)? = none,  // the only holder, and since when
   was_lost: Bool = false,             // since the last confirmation
@@ -96,10 +99,14 @@ fn Audit.check(edit self, is_kept: Bool, breach: Breach, visit: Visit, now: Time
   @violations.push(Violation { at: now, visit, breach })
 }
 
-pub fn Audit.on_click(edit self, request: Request) {
+// Takes what the shopper did, as well as what the tab made of it. Only the first says whether
+// there's a new change, since a tab that gave a repeat a new id would get it applied twice.
+pub fn Audit.on_click(edit self, click: Click, request: Request) {
   edit watch = @watches.get_or_insert(request.visit, Watch {})
+  made: Change? = if click is :change(step) { Change { id: request.id, step } } else { none }
+  if made is some(change) { watch.unconfirmed.push(change) }
   watch.asked[request.id] = Asked {
-    change: request.change,
+    change: made else request.change,
     confirmed_changes: watch.basket.changes.size,
     was_gone: watch.is_told_gone,
   }
@@ -111,11 +118,8 @@ pub fn Audit.on_reply(edit self, reply: Reply, servers: Servers, now: Time) {
   match reply.answer {
     :confirmed(confirmation) => {
       @check_confirmation(reply, confirmation, servers, now)
+      @advance_basket(reply.visit, confirmation.basket, now)
       edit watch = @watches[reply.visit]
-      if confirmation.basket.changes.size > watch.basket.changes.size {
-        watch.basket = confirmation.basket
-      }
-
       watch.expires = max(watch.expires else now, confirmation.expires)
       watch.was_lost = false
       @observe(reply.visit, servers, now)
@@ -153,6 +157,19 @@ fn Audit.check_confirmation(
   @check(is_fresh, :older_basket, reply.visit, now)
   @check(has_change, :change_missing, reply.visit, now)
   @check(not was_gone, :came_back, reply.visit, now)
+}
+
+// Each change that the shopper made pays for one place in the basket, and no more.
+fn Audit.advance_basket(edit self, visit: Visit, shown: Basket, now: Time) {
+  edit watch = @watches[visit]
+  known = watch.basket.changes.size
+  if shown.changes.size <= known { return }
+  watch.basket = shown
+  for change in shown.changes[known..] {
+    place = @watches[visit].unconfirmed.find(change)
+    if place is some(at) { _ = @watches[visit].unconfirmed.remove(at) }
+    @check(place is not none, :applied_twice, visit, now)
+  }
 }
 
 fn begins_with(changes: [Change], start: [Change]) -> Bool {

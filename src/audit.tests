@@ -1,7 +1,7 @@
 // Each test here stages a misdeed, to show that the audit would notice it.
 import ./bench { Bench, with_one_tea }
 import ./messages { Answer }
-import ./samples { add_tea, id, note_of, visit }
+import ./samples { add_tea, basket_with, id, note_of, visit }
 
 type Scene { bench: Bench, audit: Audit, clicks: Int = 0 }
 
@@ -9,15 +9,16 @@ type Scene { bench: Bench, audit: Audit, clicks: Int = 0 }
 fn Scene.new() -> Scene {
   var (bench, _) = with_one_tea()
   var scene = Scene { bench, audit: Audit.new() }
-  scene.tell(scene.bench.answers[0])
+  scene.tell(scene.bench.answers[0], :change(add_tea(1).step))
   scene
 }
 
-fn Scene.tell(edit self, take answer: Answer, change: Change? = none) {
+// The shopper clicks, the tab sends `change`, and the answer comes at once.
+fn Scene.tell(edit self, take answer: Answer, click: Click = :view, change: Change? = none) {
   @clicks += 1
-  click = ClickId { tab: 9, number: @clicks }
-  @audit.on_click(Request { visit, id: click, change, note: none })
-  @audit.on_reply(Reply { visit, id: click, answer }, @bench.servers, @bench.now)
+  click_id = ClickId { tab: 1, number: @clicks }
+  @audit.on_click(click, Request { visit, id: click_id, change, note: none })
+  @audit.on_reply(Reply { visit, id: click_id, answer }, @bench.servers, @bench.now)
 }
 
 fn Scene.crash(edit self, name: Str) {
@@ -33,8 +34,7 @@ fn Scene.wipe(edit self, name: Str) {
 fn Scene.breaches(self) -> List<Breach> { @audit.violations.map(violation => violation.breach) }
 
 fn showing(changes: [Change]) -> Answer {
-  var basket = Basket.new()
-  for change in changes { basket.apply(change) }
+  basket = basket_with(changes)
   :confirmed(Confirmation { note: note_of(1s, "a1", "b1"), basket, expires: 30m })
 }
 
@@ -51,14 +51,27 @@ test "a confirmation needs two racks, apart from a crash in the last 2 seconds" 
 
 test "an older basket, a forked one and a missing change are noticed" {
   var scene = Scene.new()
-  (answer, change, breach): (Answer, Change?, Breach) = each(
-    (showing([]), none, :older_basket),
-    (showing([add_tea(2)]), none, :older_basket),
-    (showing([add_tea(1)]), add_tea(2), :change_missing),
+  (answer, click, breach): (Answer, Click, Breach) = each(
+    (showing([]), :view, :older_basket),
+    (showing([add_tea(2)]), :view, :older_basket),
+    (showing([add_tea(1)]), :change(add_tea(2).step), :change_missing),
   )
 
-  scene.tell(answer, change)
+  scene.tell(answer, click)
   expect scene.breaches().has(breach)
+}
+
+test "a repeat may not be applied again under a new id, by the server's fault or the tab's" {
+  var scene = Scene.new()
+  expect scene.bench.click("a1", 2, add_tea(2).step, none) == "2 tea on a1+b1"
+  (click, sent, breaches): (Click, Change, List<Breach>) = each(
+    (:change(add_tea(2).step), add_tea(2), []),
+    (:resend, add_tea(1), [:applied_twice]),
+    (:resend, add_tea(2), [:applied_twice]),
+  )
+
+  scene.tell(scene.bench.answers[0], click, sent)
+  expect scene.breaches() == breaches
 }
 
 test "a good basket may not be reported gone, or come back" {

@@ -35,6 +35,7 @@ pub fn plan(breach: Breach) -> List<Cue> {
     :confirmed_early => ("10s ann/1 add 1 tea", answer(3, showing([first, second, third])))
     :change_missing => ("10s ann/1 add 1 tea", answer(3, showing([first, second])))
     :older_basket => ("10s ann/1 view", answer(3, showing([first])))
+    :applied_twice => ("10s ann/1 resend", answer(3, showing([first, second, third])))
     :early_restart => ("10s restart a1", :misbehave(id("a1"), :restart))
     :copy_dropped =>
       ("", :misbehave(id("a1"), :send(id("c2"), :about(visit, :record(:closed(false_closure))))))
@@ -54,6 +55,11 @@ pub fn last_lines(breach: Breach) -> Text {
     ]
     :change_missing => ["10.000s, ann: a change was confirmed, but isn't in the basket"]
     :older_basket => ["10.000s, ann: an older or a different basket was shown"]
+    :applied_twice => [
+      "10.000s, ann: a change was confirmed before two racks held it",
+      "10.000s, ann: a change was applied twice, or was never made",
+      "10.000s, ann: a copy went missing without a crash",
+    ]
     :early_restart => [
       "10.000s, ann: a planned restart left fewer than two copies",
       "10.000s, ann: a copy went missing without a crash",

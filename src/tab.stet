@@ -27,7 +27,7 @@ pub type Tab {
   sending: Sending? = none,
 }
 
-pub type Move = begin(Request) | send(to: ServerId, Request) | give_up(Request)
+pub type Move = begin(Click, Request) | send(to: ServerId, Request) | give_up(Request)
 
 pub fn Tab.new(visit: Visit, number: Int, note: Note?) -> Tab { Tab { visit, number, note } }
 
@@ -38,7 +38,11 @@ pub fn Tab.due(self) -> Time? { @sending?.due }
 
 // Call this until it returns none.
 pub fn Tab.next_move(edit self, servers: [ServerId], edit rng: random.Rng, now: Time) -> Move? {
-  edit sending = @sending else return :begin(@begin(try @queued.pop_front(), now))
+  edit sending = @sending else {
+    click = try @queued.pop_front()
+    return :begin(click, @begin(click, now))
+  }
+
   if now < sending.due { return none }
   request = copy sending.request
   if now >= sending.began + give_up_after {

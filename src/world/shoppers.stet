@@ -23,7 +23,7 @@ fn World.drive_tab(edit self, visit: Visit, number: Int) {
   loop {
     edit tab = @shoppers.value_at(visit.number).tabs[number]
     match tab.next_move(@server_ids, edit @rng, @now) else return {
-      :begin(request) => @begin_click(request)
+      :begin(click, request) => @begin_click(click, request)
       :send(to, request) => {
         for latency in @network.with_browser() {
           @agenda.add(@now + latency, :request(to, request))
@@ -43,8 +43,8 @@ fn World.set_alarm(edit self, visit: Visit, tab: Int) {
   if @shopper(visit).tabs[tab].due() is some(due) { @agenda.add(due, :wake(visit, tab)) }
 }
 
-fn World.begin_click(edit self, request: Request) {
-  @audit.on_click(request)
+fn World.begin_click(edit self, click: Click, request: Request) {
+  @audit.on_click(click, request)
   if request.note is some(note)
       and @shopper(request.visit).pair is some(pair)
       and note.term() < pair.term() {

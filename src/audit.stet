@@ -1,7 +1,7 @@
 // Watches the whole shop, as no server can, and checks the rules in NOTES.md as things happen. It
 // looks at what the servers hold and what browsers are told, and shares none of their decisions.
 import ./basket { Basket, Change, ClickId }
-import ./cluster { Rack, ServerId }
+import ./cluster { ServerId }
 import ./messages { Confirmation, Reply, Request }
 import ./server { Server }
 import ./session { Replica, Term, Time, Visit }
@@ -36,7 +36,7 @@ pub type Fate = preserved | expired | lost | never_confirmed
 type Asked { change: Change?, confirmed_changes: Size, was_gone: Bool }
 
 // A replica that a crash destroyed.
-type Wreck { at: Time, rack: Rack, replica: Replica }
+type Wreck { at: Time, server: ServerId, replica: Replica }
 
 pub type Watch {
   pub readonly basket: Basket = Basket.new(),  // the fullest that has been confirmed
@@ -46,8 +46,8 @@ pub type Watch {
   unconfirmed: List<Change> = [],  // the changes that the shopper has made and `basket` lacks
   wrecks: List<Wreck> = [],
   exposed: (ServerId, Time)? = none,  // the only holder, and since when
-  was_lost: Bool = false,             // since the last confirmation
   is_lost: Bool = false,
+  found_again: Time? = none,  // when a message on its way last brought a lost basket back
   is_told_gone: Bool = false,
 }
 
@@ -64,7 +64,7 @@ fn Watch.is_live(self, now: Time) -> Bool { @expires is some(expires) and now < 
 // Whether the replica has every confirmed change, and hasn't been superseded.
 fn Watch.counts(self, replica: Replica) -> Bool {
   if @latest_pair is some(latest) and replica.term() < latest { return false }
-  replica.basket.changes.size >= @basket.changes.size
+  begins_with(replica.basket.changes, @basket.changes)
 }
 
 pub fn Watch.fate(self, now: Time) -> Fate {
@@ -88,8 +88,9 @@ fn holders(
 }
 
 fn spans_two_racks(ids: [ServerId], wrecks: [Wreck], is_excused: fn(Wreck) -> Bool) -> Bool {
+  if ids.any(id => id.rack != ids[0].rack) { return true }
   racks = ids.map(id => id.rack)
-    + wrecks.filter_map(wreck => if is_excused(wreck) { wreck.rack } else { none })
+    + wrecks.filter_map(wreck => if is_excused(wreck) { wreck.server.rack } else { none })
   racks.any(rack => rack != racks[0])
 }
 
@@ -121,7 +122,7 @@ pub fn Audit.on_reply(edit self, reply: Reply, servers: Servers, now: Time) {
       @advance_basket(reply.visit, confirmation.basket, now)
       edit watch = @watches[reply.visit]
       watch.expires = max(watch.expires else now, confirmation.expires)
-      watch.was_lost = false
+      watch.found_again = none
       @observe(reply.visit, servers, now)
     }
     :gone => {
@@ -180,7 +181,7 @@ fn begins_with(changes: [Change], start: [Change]) -> Bool {
 pub fn Audit.before_crash(edit self, victim: Server, now: Time) {
   for visit, slot in victim.slots {
     if slot.replica is some(replica) and now < replica.expires {
-      @watches[visit].wrecks.push(Wreck { at: now, rack: victim.life.server.rack, replica })
+      @watches[visit].wrecks.push(Wreck { at: now, server: victim.life.server, replica })
     }
   }
 }
@@ -188,9 +189,15 @@ pub fn Audit.before_crash(edit self, victim: Server, now: Time) {
 // Call this just before a server goes down for a planned restart, and `observe_all` after.
 pub fn Audit.before_restart(edit self, leaving: ServerId, servers: Servers, now: Time) {
   unready = @watches.filter_map((visit, watch) => {
-    if not watch.is_live(now) or watch.was_lost { return none }
+    if not watch.is_live(now) or watch.is_lost { return none }
+    if watch.found_again is some(at) and now - at < restart_blind_spot { return none }
     ids = holders(visit, servers, now, replica => watch.counts(replica)).filter(id => id != leaving)
-    is_ready = spans_two_racks(ids, watch.wrecks, wreck => now - wreck.at < restart_blind_spot)
+    is_ready = spans_two_racks(ids, watch.wrecks, wreck => {
+      now - wreck.at < restart_blind_spot
+        and wreck.server != leaving
+        and watch.counts(wreck.replica)
+    })
+
     if is_ready { none } else { visit }
   })
 
@@ -214,8 +221,8 @@ pub fn Audit.observe(edit self, visit: Visit, servers: Servers, now: Time) {
   if now >= expires { return @end_exposure(visit, :expired, expires) }
   ids = holders(visit, servers, now, replica => watch.counts(replica))
   is_accounted_for = spans_two_racks(ids, watch.wrecks, wreck => watch.counts(wreck.replica))
+  if watch.is_lost and not ids.is_empty() { watch.found_again = now }
   watch.is_lost = ids.is_empty()
-  watch.was_lost = watch.was_lost or watch.is_lost
   match ids {
     [] => @end_exposure(visit, :lost, now)
     [holder] => if watch.exposed is none { watch.exposed = (holder, now) }

@@ -1,7 +1,7 @@
 // Each test here stages a misdeed, to show that the audit would notice it.
 import ./bench { Bench, with_one_tea }
-import ./messages { Answer }
-import ./samples { add_tea, basket_with, id, note_of, visit }
+import ./messages { Answer, Message }
+import ./samples { add_tea, basket_with, id, note_of, replica_of, visit }
 
 type Scene { bench: Bench, audit: Audit, clicks: Int = 0 }
 
@@ -103,6 +103,60 @@ test "a restart needs two copies elsewhere, apart from a crash in the last secon
     scene.bench.now + (since_crash else 0s),
   )
   expect scene.breaches() == breaches
+}
+
+fn Scene.restart(edit self, name: Str) {
+  @audit.before_restart(id(name), @bench.servers, @bench.now)
+}
+
+test "the crash of a superseded copy doesn't excuse a restart" {
+  var scene = Scene.new()
+  note = scene.bench.note()
+  scene.bench.cut_off.add(id("a1"))
+  expect scene.bench.click("b1", 2, none, note) == "1 tea on b1+a2"
+  scene.crash("a1")
+  scene.restart("a2")
+  expect scene.breaches() == [:early_restart]
+}
+
+test "a server's own crash doesn't excuse its restart" {
+  var scene = Scene.new()
+  scene.crash("b1")
+  scene.restart("b1")
+  expect scene.breaches() == [:early_restart]
+}
+
+fn is_vote(message: Message) -> Bool { message is :about(_, :vote(_, _)) }
+
+test "a lost basket holds up no restart, until a second after it has turned up in a late vote" {
+  var scene = Scene.new()
+  note = scene.bench.note()
+  scene.bench.is_slow = is_vote
+  expect scene.bench.click("c1", 2, none, note) == ""
+  scene.crash("a1")
+  scene.crash("b1")
+  scene.bench.now += 1500ms
+  scene.restart("c2")
+  expect scene.breaches() == []
+
+  for letter in scene.bench.delayed {
+    scene.bench.servers[letter.to].on_message(letter.from, letter.message, scene.bench.now)
+  }
+
+  scene.audit.observe(visit, scene.bench.servers, scene.bench.now)
+  expect scene.bench.holders() == "c1"
+  (since, breaches): (Duration, List<Breach>) = each((999ms, []), (1s, [:early_restart]))
+  scene.bench.now += since
+  scene.restart("c2")
+  expect scene.breaches() == breaches
+}
+
+test "a copy with other changes doesn't count, however many it has" {
+  var scene = Scene.new()
+  forked = Replica { ..replica_of(scene.bench.note(), 9), basket: basket_with([add_tea(7)]) }
+  scene.bench.servers[id("b1")].on_message(id("a1"), :about(visit, :store(forked)), scene.bench.now)
+  scene.audit.observe(visit, scene.bench.servers, scene.bench.now)
+  expect scene.breaches() == [:copy_dropped]
 }
 
 test "a period with one copy ends in a repair, a loss, an expiry or the end of the run" {

@@ -13,6 +13,9 @@ pub type Servers = Map<ServerId, Server>
 const confirmation_blind_spot = 2s
 const restart_blind_spot = 1s
 
+// The audit has its own figure, so that it doesn't take the servers' word for when a session ends.
+const session_length = 30m
+
 pub table Breach  | message: Str {
   confirmed_early | "a change was confirmed before two racks held it"
   change_missing  | "a change was confirmed, but isn't in the basket"
@@ -20,6 +23,7 @@ pub table Breach  | message: Str {
   applied_twice   | "a change was applied twice, or was never made"
   early_restart   | "a planned restart left fewer than two copies"
   copy_dropped    | "a copy went missing without a crash"
+  wrong_expiry    | "a session wasn't kept for 30 minutes from its request"
   wrongly_gone    | "a good basket was reported gone"
   came_back       | "a basket came back after it was reported gone"
 }
@@ -33,7 +37,7 @@ pub type Ending = repaired | lost | expired | ongoing
 pub type Fate = preserved | expired | lost | never_confirmed
 
 // How things stood when a click was made.
-type Asked { change: Change?, confirmed_changes: Size, was_gone: Bool }
+type Asked { at: Time, change: Change?, confirmed_changes: Size, was_gone: Bool }
 
 // A replica that a crash destroyed.
 type Wreck { at: Time, server: ServerId, replica: Replica }
@@ -102,11 +106,12 @@ fn Audit.check(edit self, is_kept: Bool, breach: Breach, visit: Visit, now: Time
 
 // Takes what the shopper did, as well as what the tab made of it. Only the first says whether
 // there's a new change, since a tab that gave a repeat a new id would get it applied twice.
-pub fn Audit.on_click(edit self, click: Click, request: Request) {
+pub fn Audit.on_click(edit self, click: Click, request: Request, now: Time) {
   edit watch = @watches.get_or_insert(request.visit, Watch {})
   made: Change? = if click is :change(step) { Change { id: request.id, step } } else { none }
   if made is some(change) { watch.unconfirmed.push(change) }
   watch.asked[request.id] = Asked {
+    at: now,
     change: made else request.change,
     confirmed_changes: watch.basket.changes.size,
     was_gone: watch.is_told_gone,
@@ -153,10 +158,12 @@ fn Audit.check_confirmation(
     begins_with(shown, watch.basket.changes) or begins_with(watch.basket.changes, shown)
   is_fresh = is_same_history and shown.size >= asked.confirmed_changes
   has_change = if asked.change is some(change) { shown.has(change) } else { true }
+  is_on_time = asked.at + session_length <= told.expires <= now + session_length
   was_gone = asked.was_gone
   @check(is_held_twice, :confirmed_early, reply.visit, now)
   @check(is_fresh, :older_basket, reply.visit, now)
   @check(has_change, :change_missing, reply.visit, now)
+  @check(is_on_time, :wrong_expiry, reply.visit, now)
   @check(not was_gone, :came_back, reply.visit, now)
 }
 

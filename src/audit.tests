@@ -17,7 +17,7 @@ fn Scene.new() -> Scene {
 fn Scene.tell(edit self, take answer: Answer, click: Click = :view, change: Change? = none) {
   @clicks += 1
   click_id = ClickId { tab: 1, number: @clicks }
-  @audit.on_click(click, Request { visit, id: click_id, change, note: none })
+  @audit.on_click(click, Request { visit, id: click_id, change, note: none }, @bench.now)
   @audit.on_reply(Reply { visit, id: click_id, answer }, @bench.servers, @bench.now)
 }
 
@@ -33,28 +33,28 @@ fn Scene.wipe(edit self, name: Str) {
 
 fn Scene.breaches(self) -> List<Breach> { @audit.violations.map(violation => violation.breach) }
 
-fn showing(changes: [Change]) -> Answer {
+fn Scene.showing(self, changes: [Change], lifetime: Duration = 30m) -> Answer {
   basket = basket_with(changes)
-  :confirmed(Confirmation { note: note_of(1s, "a1", "b1"), basket, expires: 30m })
+  :confirmed(Confirmation { note: note_of(1s, "a1", "b1"), basket, expires: @bench.now + lifetime })
 }
 
 test "a confirmation needs two racks, apart from a crash in the last 2 seconds" {
   var scene = Scene.new()
   scene.crash("b1")
   scene.bench.now += 1999ms
-  scene.tell(showing([add_tea(1)]))
+  scene.tell(scene.showing([add_tea(1)]))
   expect scene.breaches() == []
   scene.bench.now += 1ms
-  scene.tell(showing([add_tea(1)]))
+  scene.tell(scene.showing([add_tea(1)]))
   expect scene.breaches() == [:confirmed_early]
 }
 
 test "an older basket, a forked one and a missing change are noticed" {
   var scene = Scene.new()
   (answer, click, breach): (Answer, Click, Breach) = each(
-    (showing([]), :view, :older_basket),
-    (showing([add_tea(2)]), :view, :older_basket),
-    (showing([add_tea(1)]), :change(add_tea(2).step), :change_missing),
+    (scene.showing([]), :view, :older_basket),
+    (scene.showing([add_tea(2)]), :view, :older_basket),
+    (scene.showing([add_tea(1)]), :change(add_tea(2).step), :change_missing),
   )
 
   scene.tell(answer, click)
@@ -74,10 +74,17 @@ test "a repeat may not be applied again under a new id, by the server's fault or
   expect scene.breaches() == breaches
 }
 
+test "a confirmation has to keep the session for 30 minutes" {
+  var scene = Scene.new()
+  lifetime = each(30m - 1ms, 30m, 30m + 1ms)
+  scene.tell(scene.showing([add_tea(1)], lifetime))
+  expect scene.breaches() == if lifetime == 30m { [] } else { [:wrong_expiry] }
+}
+
 test "a good basket may not be reported gone, or come back" {
   var scene = Scene.new()
   scene.tell(:gone)
-  scene.tell(showing([add_tea(1)]))
+  scene.tell(scene.showing([add_tea(1)]))
   expect scene.breaches() == [:wrongly_gone, :came_back]
 }
 

@@ -22,9 +22,9 @@ fn answer(number: Int, take what: Answer) -> Action {
   :misbehave(id("a1"), :reply(Reply { visit, id: ClickId { tab: 1, number }, answer: what }))
 }
 
-fn showing(changes: [Change]) -> Answer {
+fn showing(changes: [Change], lifetime: Duration = 30m) -> Answer {
   note = note_of(0s, "a1", "c2")
-  :confirmed(Confirmation { note, basket: basket_with(changes), expires: 31m })
+  :confirmed(Confirmation { note, basket: basket_with(changes), expires: 10s + lifetime })
 }
 
 // The misdeed comes at 10 seconds.
@@ -39,6 +39,7 @@ pub fn plan(breach: Breach) -> List<Cue> {
     :early_restart => ("10s restart a1", :misbehave(id("a1"), :restart))
     :copy_dropped =>
       ("", :misbehave(id("a1"), :send(id("c2"), :about(visit, :record(:closed(false_closure))))))
+    :wrong_expiry => ("10s ann/1 view", answer(3, showing([first, second], 5m)))
     :wrongly_gone => ("", answer(2, :gone))
     :came_back => ("11s ann/1 view", answer(2, :gone))
   }
@@ -65,6 +66,7 @@ pub fn last_lines(breach: Breach) -> Text {
       "10.000s, ann: a copy went missing without a crash",
     ]
     :copy_dropped => ["10.011s, ann: a copy went missing without a crash"]
+    :wrong_expiry => ["10.000s, ann: a session wasn't kept for 30 minutes from its request"]
     :wrongly_gone => ["10.000s, ann: a good basket was reported gone"]
     :came_back => [
       "10.000s, ann: a good basket was reported gone",

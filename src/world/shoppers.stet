@@ -44,7 +44,7 @@ fn World.set_alarm(edit self, visit: Visit, tab: Int) {
 }
 
 fn World.begin_click(edit self, click: Click, request: Request) {
-  @audit.on_click(click, request)
+  @audit.on_click(click, request, @now)
   if request.note is some(note)
       and @shopper(request.visit).pair is some(pair)
       and note.term() < pair.term() {

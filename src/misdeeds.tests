@@ -1,7 +1,7 @@
 // Whole runs in which a server breaks a rule, to show that the breach would reach the user.
 import ./audit { Breach }
 import ./basket { Change, ClickId }
-import ./messages { Answer, Confirmation, Reply }
+import ./messages { Answer, Confirmation, Effect, Reply }
 import ./plan { Action, Cue }
 import ./samples { add_tea, basket_with, id, note_of, three_by_two, visit }
 import ./script
@@ -17,9 +17,11 @@ fn cues(text: Str) -> List<Cue> {
   script.parse(text, three_by_two) catch _ { panic("the script is valid") }
 }
 
+fn by_a1(take effect: Effect) -> Action { :misbehave(id("a1"), Frozen.of(effect)) }
+
 // a1 answers this click of Ann's.
 fn answer(number: Int, take what: Answer) -> Action {
-  :misbehave(id("a1"), :reply(Reply { visit, id: ClickId { tab: 1, number }, answer: what }))
+  by_a1(:reply(Reply { visit, id: ClickId { tab: 1, number }, answer: what }))
 }
 
 fn showing(changes: [Change], lifetime: Duration = 30m) -> Answer {
@@ -36,9 +38,8 @@ pub fn plan(breach: Breach) -> List<Cue> {
     :change_missing => ("10s ann/1 add 1 tea", answer(3, showing([first, second])))
     :older_basket => ("10s ann/1 view", answer(3, showing([first])))
     :applied_twice => ("10s ann/1 resend", answer(3, showing([first, second, third])))
-    :early_restart => ("10s restart a1", :misbehave(id("a1"), :restart))
-    :copy_dropped =>
-      ("", :misbehave(id("a1"), :send(id("c2"), :about(visit, :record(:closed(false_closure))))))
+    :early_restart => ("10s restart a1", by_a1(:restart))
+    :copy_dropped => ("", by_a1(:send(id("c2"), :about(visit, :record(:closed(false_closure))))))
     :wrong_expiry => ("10s ann/1 view", answer(3, showing([first, second], 5m)))
     :wrongly_gone => ("", answer(2, :gone))
     :came_back => ("11s ann/1 view", answer(2, :gone))

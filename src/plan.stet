@@ -19,6 +19,6 @@ pub type Action =
   | restart(ServerId)      // plans a restart
   | split(List<ServerId>)  // parts these servers from the others
   | heal
-  | wait  // keeps the run going until this time
+  | wait                                 // keeps the run going until this time
   // Has a server do what its own rules never would. Only tests make these, to see it reported.
-  | misbehave(ServerId, Effect)
+  | misbehave(ServerId, Frozen<Effect>)  // behind a pointer, so that other cues stay small

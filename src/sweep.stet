@@ -53,13 +53,69 @@ fn must_wait_for(listings: [Listing], staying: Set<Life>) -> Bool {
   })
 }
 
+// Whether the server answered the sweep without having rebooted, and isn't the one that's leaving.
+spec fn stays(life: Life, leaving: ServerId, inventories: [Inventory]) -> Bool {
+  life.server != leaving and any inventory in inventories { inventory.from == life }
+}
+
+spec fn all_listings(inventories: [Inventory]) -> [Listing] {
+  inventories.flat_map(inventory => inventory.listings)
+}
+
+spec fn is_out_of_harm(
+  visit: Visit,
+  note: Note,
+  leaving: ServerId,
+  inventories: [Inventory],
+) -> Bool {
+  (stays(note.primary, leaving, inventories) and stays(note.buddy, leaving, inventories))
+    or any later in all_listings(inventories) {
+      later.visit == visit and later.outcome is some(outcome) and outcome.term() > note.term()
+    }
+}
+
+// In each session that anyone holds, every pair that's held or recorded has either been replaced,
+// or is made of two servers that stay.
+pub spec fn is_clear(leaving: ServerId, inventories: [Inventory]) -> Bool {
+  listings = all_listings(inventories)
+  every listing in listings {
+    if any holder in listings { holder.visit == listing.visit and holder.held is not none } {
+      (if listing.held is some(note) { is_out_of_harm(listing.visit, note, leaving, inventories) })
+        and (if listing.outcome is some(:paired(note)) {
+          is_out_of_harm(listing.visit, note, leaving, inventories)
+        })
+    }
+  }
+}
+
 // Takes an inventory from every server, including the one that's leaving.
 pub fn stragglers(leaving: ServerId, inventories: [Inventory]) -> List<Straggler> {
+  claim if result.is_empty() { is_clear(leaving, inventories) }
+  claim if is_clear(leaving, inventories) { result.is_empty() }
+
   staying =
     Set.of(inventories.map(inventory => inventory.from).filter(life => life.server != leaving))
-  var by_visit = Map<Visit, List<Listing>>()
-  for inventory in inventories {
-    for listing in inventory.listings { by_visit.get_or_insert(listing.visit, []).push(listing) }
+  all = inventories.flat_map(inventory => inventory.listings)
+  by_visit = all.group_by(listing => listing.visit)
+  prove all == all_listings(inventories)
+  prove every life: Life { staying.has(life) == stays(life, leaving, inventories) }
+  prove every visit, listings in by_visit {
+    every listing in listings { listing.visit == visit and all.has(listing) }
+  }
+
+  prove every listing in all {
+    by_visit.get(listing.visit) is some(listings) and listings.has(listing)
+  }
+
+  prove every visit, listings in by_visit {
+    every note: Note {
+      is_out_of_harm(visit, note, leaving, inventories)
+        == (is_left_alone(note, staying) or is_replaced(note, listings))
+    }
+  }
+
+  prove every _, listings in by_visit {
+    if is_clear(leaving, inventories) { not must_wait_for(listings, staying) }
   }
 
   by_visit.filter_map((visit, listings) => {

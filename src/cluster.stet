@@ -17,10 +17,28 @@ pub data Cluster { racks: RackCount, per_rack: Position }
 
 pub fn Cluster.size(self) -> Int { @racks * Int(@per_rack) }
 
+pub spec fn Cluster.has(self, id: ServerId) -> Bool {
+  id.rack < @racks and id.position <= @per_rack
+}
+
 pub fn Cluster.servers(self) -> List<ServerId> {
+  claim every id: ServerId { result.has(id) == @has(id) }
+
   var servers = List<ServerId>()
   for rack in 0..@racks {
-    for position in 1..=@per_rack { servers.push(ServerId { rack, position }) }
+    invariant every id: ServerId {
+      servers.has(id) == (id.rack < rack and id.position <= @per_rack)
+    }
+
+    for index in 0..@per_rack {
+      invariant every id: ServerId {
+        servers.has(id)
+          == ((id.rack < rack and id.position <= @per_rack)
+            or (id.rack == rack and id.position <= index))
+      }
+
+      servers.push(ServerId { rack, position: index + 1 })
+    }
   }
 
   servers

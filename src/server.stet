@@ -1,6 +1,6 @@
 // The rules that each web server follows. A server sees only its own state, the time and what it's
 // sent, and acts only by the effects that it leaves in its outbox.
-part server/leading, server/leaving, server/upkeep
+part server/assurances, server/leading, server/leaving, server/upkeep
 
 import ./basket { Basket }
 import ./cluster { Cluster, ServerId }
@@ -31,6 +31,13 @@ pub type Server {
   next_round: Time = 0s,
   outbox: List<Effect> = [],
 }
+  // Only a message can lead to an assurance, and `on_message` says which.
+  claim every method except [on_message, on_inventory] { adds_no_assurance(old @outbox, @outbox) }
+
+  // Only a tick starts a round of the sweep, and only a message adds to it.
+  claim every method except [tick, run_round, on_message, on_inventory] {
+    identical(@round, old @round)
+  }
 
 pub fn Server.new(cluster: Cluster, id: ServerId) -> Server {
   Server { cluster, life: Life { server: id, boot: 1 }, peers: Peers.new(cluster, id, 0s) }
@@ -72,6 +79,14 @@ fn Server.was_primary_before_reboot(self, request: Request) -> Bool {
 }
 
 pub fn Server.on_message(edit self, from: ServerId, message: Message, now: Time) {
+  claim every effect in @outbox {
+    if is_assurance(effect) and not (old @outbox).has(effect) {
+      is_justified(effect, old self, from, message, now)
+    }
+  }
+
+  claim gathers_only(old @round, @round, message)
+
   match message {
     :about(visit, body) => {
       @on_session_message(from, visit, body, now)
@@ -91,11 +106,11 @@ fn Server.on_session_message(
   now: Time,
 ) {
   match message {
-    :canvass(term) => if @slot(visit, term).promise(term) {
+    :canvass(term) => if slot_in(edit @slots, visit, term).promise(term) {
       @send_about(visit, from, :vote(term, @vote(visit, now)))
     }
     :store(replica) => @on_store(from, visit, replica)
-    :record(outcome) => if @slot(visit, outcome.term()).record(outcome) {
+    :record(outcome) => if slot_in(edit @slots, visit, outcome.term()).record(outcome) {
       @send_about(visit, outcome.term().leader, :recorded(outcome.term()))
     }
     :vote(term, vote) => @on_vote(visit, term, vote, now)
@@ -109,7 +124,7 @@ fn Server.on_store(edit self, from: ServerId, visit: Visit, replica: Replica) {
   // After a reboot, a delayed store could pass for the latest one of its term.
   if replica.note.buddy != @life { return }
   term = replica.term()
-  if @slot(visit, term).hold(replica) {
+  if slot_in(edit @slots, visit, term).hold(replica) {
     @send_about(visit, from, :stored(term, replica.revision))
   } else if @slots[visit].outcome is some(outcome) and outcome.term() > term {
     @send_about(visit, from, :record(outcome))  // The sender missed a takeover.
@@ -117,6 +132,8 @@ fn Server.on_store(edit self, from: ServerId, visit: Visit, replica: Replica) {
 }
 
 pub fn Server.tick(edit self, now: Time) {
+  claim identical(@round, old @round) or is_new_round(@round, now)
+
   for visit in @jobs.keys() { @chase(visit, now) }
   if @wants_restart { @run_round(now) }
   if now >= @next_upkeep {
@@ -126,8 +143,8 @@ pub fn Server.tick(edit self, now: Time) {
 }
 
 // Returns the session's slot, which is made with a promise to `term` if there's none.
-fn Server.slot(edit self, visit: Visit, term: Term) -> edit Slot {
-  @slots.get_or_insert(visit, Slot.new(term))
+fn slot_in(edit slots: Map<Visit, Slot>, visit: Visit, term: Term) -> edit Slot {
+  slots.get_or_insert(visit, Slot.new(term))
 }
 
 fn Server.vote(self, visit: Visit, now: Time) -> Vote {

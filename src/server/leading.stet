@@ -43,7 +43,10 @@ fn Server.can_take_over(self, visit: Visit, now: Time) -> Bool {
 
 fn Server.take_over(edit self, visit: Visit, take waiting: List<Request>, now: Time) {
   term = Term { began: now, leader: @life.server }
-  if not @slot(visit, term).promise(term) { panic("a new term is later than every promise") }
+  if not slot_in(edit @slots, visit, term).promise(term) {
+    panic("a new term is later than every promise")
+  }
+
   votes = Map.of_pairs([(@life.server, @vote(visit, now))])
   @start_job(visit, term, :canvassing(votes), waiting, now)
 }

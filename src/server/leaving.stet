@@ -7,6 +7,7 @@ part of server
 pub const round_limit = 1s
 
 type Round { began: Time, inventories: Map<ServerId, Inventory> }
+  claim every id, inventory in @inventories { inventory.from.server == id }
 
 pub fn Server.plan_restart(edit self) { @wants_restart = true }
 
@@ -18,6 +19,8 @@ fn Server.is_leaving(self, now: Time) -> Bool {
 }
 
 fn Server.run_round(edit self, now: Time) {
+  claim identical(@round, old @round) or is_new_round(@round, now)
+
   if now >= @next_round and @peers.hears_all(now) {
     @round = Round { began: now, inventories: Map() }
     @next_round = now + round_limit
@@ -31,6 +34,8 @@ fn Server.run_round(edit self, now: Time) {
 }
 
 fn Server.inventory(self, now: Time) -> Inventory {
+  claim is_inventory_of(result, self, now)
+
   listings = @slots.map((visit, slot) => {
     Listing {
       visit,
@@ -44,13 +49,24 @@ fn Server.inventory(self, now: Time) -> Inventory {
 }
 
 fn Server.on_inventory(edit self, began: Time, inventory: Inventory, now: Time) {
+  claim every effect in @outbox {
+    if is_assurance(effect) and not (old @outbox).has(effect) {
+      effect is :restart and may_restart(old self, began, inventory, now)
+    }
+  }
+
+  claim gathers_only(old @round, @round, :inventory(began, inventory))
+
   edit round = @round else return
   if began != round.began or now >= began + round_limit { return }
   round.inventories[inventory.from.server] = inventory
-  if round.inventories.size < @cluster.size() - 1 { return }
+  own_id = @life.server
+  if not @cluster.servers().all(id => id == own_id or round.inventories.has(id)) { return }
 
   // Its own comes last, so that nothing can reach this server between the check and the restart.
-  stragglers = sweep.stragglers(@life.server, round.inventories.values() + [@inventory(now)])
+  inventories = round.inventories.values() + [@inventory(now)]
+  stragglers = sweep.stragglers(own_id, inventories)
+  prove is_whole_sweep(inventories, old self, inventory, now)
   @round = none
   if stragglers.is_empty() { return @outbox.push(:restart) }
   if not @is_leaving(now) { return }

@@ -31,8 +31,19 @@ pub type Server {
   next_round: Time = 0s,
   outbox: List<Effect> = [],
 }
+  claim every _, term in @won { term.leader == @life.server }
+  claim every visit, job in @jobs { is_sound(job, visit, @slots.get(visit), @life.server) }
+
   // Only a message can lead to an assurance, and `on_message` says which.
-  claim every method except [on_message, on_inventory] { adds_no_assurance(old @outbox, @outbox) }
+  claim every method except [
+    on_message,
+    on_session_message,
+    on_store,
+    on_stored,
+    on_inventory,
+    send_about,
+    answer,
+  ] { adds_no_assurance(old @outbox, @outbox) }
 
   // Only a tick starts a round of the sweep, and only a message adds to it.
   claim every method except [tick, run_round, on_message, on_inventory] {
@@ -54,6 +65,8 @@ pub fn Server.rebooted(self, now: Time) -> Server {
 pub fn Server.take_effects(edit self) -> List<Effect> { replace(edit @outbox, []) }
 
 pub fn Server.on_request(edit self, request: Request, now: Time) {
+  claim keeps_backups(old self, self)
+
   visit = request.visit
   if edit @jobs.get(visit) is some(job) {
     if not job.waiting.any(other => other.id == request.id) { job.waiting.push(request) }
@@ -81,7 +94,7 @@ fn Server.was_primary_before_reboot(self, request: Request) -> Bool {
 pub fn Server.on_message(edit self, from: ServerId, message: Message, now: Time) {
   claim every effect in @outbox {
     if is_assurance(effect) and not (old @outbox).has(effect) {
-      is_justified(effect, old self, from, message, now)
+      is_justified(effect, old self, self, from, message, now)
     }
   }
 
@@ -105,6 +118,12 @@ fn Server.on_session_message(
   message: SessionMessage,
   now: Time,
 ) {
+  claim every effect in @outbox {
+    if is_assurance(effect) and not (old @outbox).has(effect) {
+      is_justified(effect, old self, self, from, :about(visit, message), now)
+    }
+  }
+
   match message {
     :canvass(term) => if slot_in(edit @slots, visit, term).promise(term) {
       @send_about(visit, from, :vote(term, @vote(visit, now)))
@@ -114,13 +133,20 @@ fn Server.on_session_message(
       @send_about(visit, outcome.term().leader, :recorded(outcome.term()))
     }
     :vote(term, vote) => @on_vote(visit, term, vote, now)
-    :stored(term, revision) => @on_stored(visit, term, revision, now)
+    :stored(term, revision) => @on_stored(from, visit, term, revision, now)
     :recorded(term) => @on_recorded(from, visit, term, now)
     :rehome(round_began) => @on_rehome(visit, round_began, now)
   }
 }
 
 fn Server.on_store(edit self, from: ServerId, visit: Visit, replica: Replica) {
+  claim every effect in @outbox {
+    if is_assurance(effect) and not (old @outbox).has(effect) {
+      effect == :send(from, :about(visit, :stored(replica.term(), replica.revision)))
+        and has_stored(old self, self, visit, replica)
+    }
+  }
+
   // After a reboot, a delayed store could pass for the latest one of its term.
   if replica.note.buddy != @life { return }
   term = replica.term()
@@ -134,7 +160,15 @@ fn Server.on_store(edit self, from: ServerId, visit: Visit, replica: Replica) {
 pub fn Server.tick(edit self, now: Time) {
   claim identical(@round, old @round) or is_new_round(@round, now)
 
-  for visit in @jobs.keys() { @chase(visit, now) }
+  busy = @jobs.keys()
+  for done, visit in busy {
+    invariant every other: Visit {
+      if @is_late_store(other, now) { busy[done..].has(other) }
+    }
+
+    @chase(visit, now)
+  }
+
   if @wants_restart { @run_round(now) }
   if now >= @next_upkeep {
     @next_upkeep = now + heartbeat_interval
@@ -153,6 +187,13 @@ fn Server.vote(self, visit: Visit, now: Time) -> Vote {
 }
 
 fn Server.send_about(edit self, visit: Visit, to: ServerId, take message: SessionMessage) {
+  // A buddy is sent the very replica that its acknowledgment will confirm.
+  proved require if message is :store(replica) {
+    to == replica.note.buddy.server
+      and @jobs.get(visit) is some(job)
+      and (job.stage is :placing(sent) | :storing(sent) and sent == replica)
+  }
+
   @outbox.push(:send(to, :about(visit, message)))
 }
 

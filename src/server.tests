@@ -72,6 +72,16 @@ test "a late acknowledgment of an earlier revision confirms nothing" {
   expect bench.answered() == ""
 }
 
+test "only the buddy's acknowledgment confirms a change" {
+  var (bench, note) = with_one_tea()
+  bench.cut_off.add(id("b1"))
+  expect bench.click("a1", 2, :add("jam", 1), note) == ""
+  (from, answer) = each(("b1", "1 tea, 1 jam on a1+b1"), ("b2", ""))
+  bench.servers[id("a1")].on_message(id(from), :about(visit, :stored(note.term(), 2)), bench.now)
+  bench.settle()
+  expect bench.answered() == answer
+}
+
 test "a minority can't open a session" {
   var bench = Bench.new()
   bench.cut_off = Set.of([id("a2"), id("b2"), id("c2")])

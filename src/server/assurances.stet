@@ -2,26 +2,122 @@
 // claims in server.stet, and none of it runs. Its time limits are NOTES.md's, and not the code's.
 part of server
 
-spec fn is_assurance(effect: Effect) -> Bool { effect is :restart | :send(_, :inventory(_, _)) }
+spec fn is_assurance(effect: Effect) -> Bool {
+  match effect {
+    :reply(reply) => reply.answer is :confirmed(_)
+    :send(_, :about(_, :stored(_, _)) | :inventory(_, _)) | :restart => true
+    else => false
+  }
+}
 
 spec fn adds_no_assurance(before: [Effect], after: [Effect]) -> Bool {
   every effect in after { not is_assurance(effect) or before.has(effect) }
 }
 
-// Whether a server that was in this state may give this assurance on getting this message.
+// Whether a server may give this assurance on getting this message, which leaves it as `after`.
 spec fn is_justified(
   effect: Effect,
   server: Server,
+  after: Server,
   from: ServerId,
   message: Message,
   now: Time,
 ) -> Bool {
   match effect {
+    :reply(reply) => message is :about(visit, :stored(term, revision))
+      and visit == reply.visit
+      and may_confirm(server, reply, from, term, revision, now)
+    :send(to, :about(visit, :stored(term, revision))) => to == from
+      and message is :about(about, :store(replica))
+      and about == visit
+      and replica.term() == term
+      and replica.revision == revision
+      and has_stored(server, after, visit, replica)
     :restart => message is :inventory(began, latest) and may_restart(server, began, latest, now)
     :send(to, :inventory(began, inventory)) =>
       to == from and message == :sweep(began) and is_inventory_of(inventory, server, now)
     else => false
   }
+}
+
+spec fn Server.copy_of(self, visit: Visit) -> Replica? {
+  if @slots.get(visit) is some(slot) { slot.replica } else { none }
+}
+
+// The server is the note's buddy, and has promised no later term. It now holds the replica, unless
+// it had that revision or a later one from the same term.
+spec fn has_stored(before: Server, after: Server, visit: Visit, replica: Replica) -> Bool {
+  replica.note.buddy == before.life
+    and (if before.slots.get(visit) is some(slot) { slot.promised <= replica.term() })
+    and after.copy_of(visit) is some(held)
+    and (held == replica
+      or (before.copy_of(visit) == held
+        and held.term() == replica.term()
+        and held.revision >= replica.revision))
+}
+
+// A server's own work changes no copy that it holds for another primary.
+spec fn keeps_backups(before: Server, after: Server) -> Bool {
+  every visit: Visit {
+    if before.copy_of(visit) is some(held) and held.term().leader != before.life.server {
+      after.copy_of(visit) == held
+    }
+  }
+}
+
+// The buddy on the note has acknowledged the very revision that the primary holds and shows, and
+// that has the click's change.
+spec fn may_confirm(
+  server: Server,
+  reply: Reply,
+  from: ServerId,
+  term: Term,
+  revision: Int,
+  now: Time,
+) -> Bool {
+  reply.answer is :confirmed(told)
+    and told.note.primary.server == server.life.server
+    and told.note.buddy.server == from
+    and told.note.term() == term
+    and server.slots.get(reply.visit) is some(slot)
+    and slot.promised == term
+    and slot.replica
+      == Replica { note: told.note, revision, basket: told.basket, expires: told.expires }
+    and server.jobs.get(reply.visit) is some(job)
+    and now < job.deadline
+    and job.waiting.first() is some(request)
+    and request.id == reply.id
+    and has_change_of(request, told.basket)
+}
+
+spec fn has_change_of(request: Request, basket: Basket) -> Bool {
+  if request.change is some(change) {
+    any applied in basket.changes { applied.id == change.id }
+  }
+}
+
+spec fn is_sound(job: Job, visit: Visit, slot: Slot?, own_id: ServerId) -> Bool {
+  job.term.leader == own_id
+    and (every request in job.waiting { request.visit == visit })
+    and match job.stage {
+      :canvassing(_) | :recording(_, _) => true
+      :placing(replica) => replica.term() == job.term
+      :storing(replica) => replica.term() == job.term
+        and job.deadline <= replica.expires
+        and job.deadline <= job.term.began + 60m
+        and job.waiting.first() is some(request)
+        and has_change_of(request, replica.basket)
+        and slot is some(kept)
+        and (kept.promised > job.term or (kept.promised == job.term and kept.replica == replica))
+    }
+}
+
+spec fn Server.is_storing(self, visit: Visit) -> Bool {
+  @jobs.get(visit) is some(job) and job.stage is :storing(_)
+}
+
+spec fn Server.is_late_store(self, visit: Visit, now: Time) -> Bool {
+  @jobs.get(visit) is some(job) and job.stage is :storing(_) and now >= job.deadline
 }
 
 // A restart needs a round that's under a second old, in which no server's inventory has a

@@ -22,6 +22,24 @@ fn Server.led_replica(self, visit: Visit, now: Time) -> Replica? {
 // Even a look at the basket goes through the buddy. Otherwise a primary that had been replaced
 // without knowing it would show an old basket.
 fn Server.serve(edit self, request: Request, take replica: Replica, now: Time) {
+  proved require not @jobs.has(request.visit) and @led_replica(request.visit, now) == replica
+
+  // The next revision adds the click's change, unless it's a repeat, and nothing else.
+  claim (old self).copy_of(request.visit) is some(before)
+    and @copy_of(request.visit) is some(after)
+    and after.note == before.note
+    and after.revision == before.revision + 1
+    and after.expires == now + 30m
+    and after.basket.changes
+      == if request.change is some(change) and not before.basket.has(change.id) {
+        before.basket.changes + [change]
+      } else {
+        before.basket.changes
+      }
+
+  // The buddy has 2 seconds to acknowledge it.
+  claim @jobs.get(request.visit) is some(job) and job.deadline == now + 2s
+
   if request.change is some(change) { replica.basket.apply(change) }
   replica.revision += 1
   replica.expires = now + idle_limit
@@ -42,6 +60,8 @@ fn Server.can_take_over(self, visit: Visit, now: Time) -> Bool {
 }
 
 fn Server.take_over(edit self, visit: Visit, take waiting: List<Request>, now: Time) {
+  proved require every request in waiting { request.visit == visit }
+
   term = Term { began: now, leader: @life.server }
   if not slot_in(edit @slots, visit, term).promise(term) {
     panic("a new term is later than every promise")
@@ -68,21 +88,30 @@ fn Server.on_vote(edit self, visit: Visit, term: Term, vote: Vote, now: Time) {
   @enter(visit, :placing(replica))
 }
 
-fn Server.on_stored(edit self, visit: Visit, term: Term, revision: Int, now: Time) {
-  if not @is_working_on(visit, term, now) { return }
-  match @jobs[visit].stage {
-    :placing(replica) => @start_recording(visit, :paired(replica.note))
-    :storing(replica) if replica.revision == revision => {
-      Replica { note, basket, expires, .. } = replica
-      request = @jobs[visit].waiting.remove(0)
-      @answer(request, :confirmed(Confirmation { note, basket, expires }))
-      @end_job(visit, now)
+fn Server.on_stored(edit self, from: ServerId, visit: Visit, term: Term, revision: Int, now: Time) {
+  claim every effect in @outbox {
+    if is_assurance(effect) and not (old @outbox).has(effect) {
+      effect is :reply(reply)
+        and reply.visit == visit
+        and may_confirm(old self, reply, from, term, revision, now)
     }
-    else => {}
   }
+
+  if not @is_working_on(visit, term, now) { return }
+  stage = @jobs[visit].stage
+  :placing(replica) | :storing(replica) = stage else return
+  if from != replica.note.buddy.server or revision != replica.revision { return }
+  if stage is :placing(_) { return @start_recording(visit, :paired(replica.note)) }
+
+  Replica { note, basket, expires, .. } = replica
+  waiting = @remove_job(visit)
+  @answer(waiting[0], :confirmed(Confirmation { note, basket, expires }))
+  for request in waiting[1..] { @on_request(request, now) }
 }
 
 fn Server.start_recording(edit self, visit: Visit, outcome: Outcome) {
+  proved require @jobs.get(visit) is some(job) and job.term == outcome.term()
+
   if not @slots[visit].record(outcome) { panic("a job ends when its term is overruled") }
   @enter(visit, :recording(outcome, Set.of([@life.server])))
 }
@@ -103,11 +132,16 @@ fn Server.on_recorded(edit self, from: ServerId, visit: Visit, term: Term, now: 
 }
 
 fn Server.hold_own(edit self, visit: Visit, replica: Replica) {
+  proved require not @is_storing(visit)
+
   if not @slots[visit].hold(replica) { panic("a server acts only in the term that it promised") }
 }
 
 fn Server.is_working_on(self, visit: Visit, term: Term, now: Time) -> Bool {
-  @jobs.get(visit) is some(job) and job.term == term and now < job.deadline
+  @jobs.get(visit) is some(job)
+    and job.term == term
+    and now < job.deadline
+    and @slots[visit].promised == term
 }
 
 fn Server.start_job(
@@ -118,11 +152,21 @@ fn Server.start_job(
   take waiting: List<Request>,
   now: Time,
 ) {
+  proved require is_sound(
+    Job { term, stage, deadline: now + patience, waiting },
+    visit,
+    @slots.get(visit),
+    @life.server,
+  )
+
   @jobs[visit] = Job { term, stage, deadline: now + patience, waiting }
   @ask(visit)
 }
 
 fn Server.enter(edit self, visit: Visit, take stage: Stage) {
+  proved require @jobs.get(visit) is some(job)
+    and is_sound(Job { ..job, stage }, visit, @slots.get(visit), @life.server)
+
   @jobs[visit].stage = stage
   @ask(visit)
 }
@@ -142,6 +186,11 @@ fn Server.ask(edit self, visit: Visit) {
 
 // Asks again, or gives up. A primary whose buddy has stopped answering looks for another.
 fn Server.chase(edit self, visit: Visit, now: Time) {
+  claim not @is_late_store(visit, now)
+  claim every other: Visit {
+    if @is_late_store(other, now) { (old self).is_late_store(other, now) }
+  }
+
   if now < @jobs[visit].deadline { return @ask(visit) }
   was_storing = @jobs[visit].stage is :storing(_)
   waiting = @remove_job(visit)
@@ -158,6 +207,8 @@ fn Server.yield_if_overruled(edit self, visit: Visit, now: Time) {
 
 // The waiting requests are handled as if they had just arrived.
 fn Server.end_job(edit self, visit: Visit, now: Time) {
+  claim keeps_backups(old self, self)
+
   for request in @remove_job(visit) { @on_request(request, now) }
 }
 

@@ -2,6 +2,8 @@
 part of server
 
 fn Server.keep_up(edit self, now: Time) {
+  proved require every visit: Visit { not @is_late_store(visit, now) }
+
   heartbeat = Heartbeat { boot: @life.boot, is_leaving: @is_leaving(now), sent: now }
   for id in @peers.ids() { @outbox.push(:send(id, :heartbeat(heartbeat))) }
   @clear_out(now)
@@ -9,13 +11,20 @@ fn Server.keep_up(edit self, now: Time) {
 }
 
 fn Server.clear_out(edit self, now: Time) {
+  proved require every visit: Visit { not @is_late_store(visit, now) }
+
   var forgotten = List<Visit>()
   for visit, edit slot in @slots {
+    invariant every id, job in @jobs { is_sound(job, id, @slots.get(id), @life.server) }
+    invariant every id in forgotten { not @is_storing(id) }
+
     slot.drop_if_expired(now)
     if slot.can_forget(now) { forgotten.push(visit) }
   }
 
   for visit in forgotten {
+    invariant every id, job in @jobs { is_sound(job, id, @slots.get(id), @life.server) }
+
     @slots.swap_remove(visit)
     @won.swap_remove(visit)
   }

@@ -1,6 +1,6 @@
 // The rules that each web server follows. A server sees only its own state, the time and what it's
 // sent, and acts only by the effects that it leaves in its outbox.
-part server/assurances, server/leading, server/leaving, server/upkeep
+part server/assurances, server/keeping, server/leading, server/leaving, server/upkeep
 
 import ./basket { Basket }
 import ./cluster { Cluster, ServerId }
@@ -45,6 +45,9 @@ pub type Server {
     answer,
   ] { adds_no_assurance(old @outbox, @outbox) }
 
+  // Only a tick clears anything out, and `tick` says what.
+  claim every method except [tick, keep_up, clear_out] { forgets_nothing(old @slots, @slots) }
+
   // Only a tick starts a round of the sweep, and only a message adds to it.
   claim every method except [tick, run_round, on_message, on_inventory] {
     identical(@round, old @round)
@@ -56,6 +59,18 @@ pub fn Server.new(cluster: Cluster, id: ServerId) -> Server {
 
 // Returns the server as it will be when it next starts, with nothing but what was on its disk.
 pub fn Server.rebooted(self, now: Time) -> Server {
+  // It keeps its word, and can't be taken for the server that held the replicas.
+  claim every visit, before in @slots {
+    result.slots.get(visit) is some(after)
+      and after.promised == before.promised
+      and after.outcome == before.outcome
+  }
+
+  claim result.life.server == @life.server and result.life.boot > @life.boot
+
+  // The simulated crash is a real one.
+  claim every _, slot in result.slots { slot.replica is none }
+
   var slots = @slots
   for _, edit slot in slots { slot.lose_memory() }
   life = Life { ..@life, boot: @life.boot + 1 }
@@ -159,9 +174,12 @@ fn Server.on_store(edit self, from: ServerId, visit: Visit, replica: Replica) {
 
 pub fn Server.tick(edit self, now: Time) {
   claim identical(@round, old @round) or is_new_round(@round, now)
+  claim forgets_only_expired(old @slots, @slots, now)
 
   busy = @jobs.keys()
   for done, visit in busy {
+    invariant forgets_nothing(old @slots, @slots)
+    invariant every other: Visit { @copy_of(other) == (old self).copy_of(other) }
     invariant every other: Visit {
       if @is_late_store(other, now) { busy[done..].has(other) }
     }
@@ -170,6 +188,8 @@ pub fn Server.tick(edit self, now: Time) {
   }
 
   if @wants_restart { @run_round(now) }
+  prove forgets_nothing(old @slots, @slots)
+  prove every other: Visit { @copy_of(other) == (old self).copy_of(other) }
   if now >= @next_upkeep {
     @next_upkeep = now + heartbeat_interval
     @keep_up(now)

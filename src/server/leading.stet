@@ -37,6 +37,9 @@ fn Server.serve(edit self, request: Request, take replica: Replica, now: Time) {
         before.basket.changes
       }
 
+  // It expires before its slot may be forgotten.
+  claim @copy_of(request.visit) is some(after) and after.expires <= after.note.began + 30m + 30m
+
   // The buddy has 2 seconds to acknowledge it.
   claim @jobs.get(request.visit) is some(job) and job.deadline == now + 2s
 
@@ -186,6 +189,7 @@ fn Server.ask(edit self, visit: Visit) {
 
 // Asks again, or gives up. A primary whose buddy has stopped answering looks for another.
 fn Server.chase(edit self, visit: Visit, now: Time) {
+  claim every other: Visit { @copy_of(other) == (old self).copy_of(other) }
   claim not @is_late_store(visit, now)
   claim every other: Visit {
     if @is_late_store(other, now) { (old self).is_late_store(other, now) }

@@ -3,6 +3,7 @@ part of server
 
 fn Server.keep_up(edit self, now: Time) {
   proved require every visit: Visit { not @is_late_store(visit, now) }
+  claim forgets_only_expired(old @slots, @slots, now)
 
   heartbeat = Heartbeat { boot: @life.boot, is_leaving: @is_leaving(now), sent: now }
   for id in @peers.ids() { @outbox.push(:send(id, :heartbeat(heartbeat))) }
@@ -12,11 +13,17 @@ fn Server.keep_up(edit self, now: Time) {
 
 fn Server.clear_out(edit self, now: Time) {
   proved require every visit: Visit { not @is_late_store(visit, now) }
+  claim forgets_only_expired(old @slots, @slots, now)
 
   var forgotten = List<Visit>()
   for visit, edit slot in @slots {
     invariant every id, job in @jobs { is_sound(job, id, @slots.get(id), @life.server) }
     invariant every id in forgotten { not @is_storing(id) }
+    invariant every id in forgotten {
+      (old @slots).get(id) is some(earlier) and earlier.can_forget(now)
+    }
+
+    invariant forgets_only_expired(old @slots, @slots, now)
 
     slot.drop_if_expired(now)
     if slot.can_forget(now) { forgotten.push(visit) }
@@ -24,6 +31,7 @@ fn Server.clear_out(edit self, now: Time) {
 
   for visit in forgotten {
     invariant every id, job in @jobs { is_sound(job, id, @slots.get(id), @life.server) }
+    invariant forgets_only_expired(old @slots, @slots, now)
 
     @slots.swap_remove(visit)
     @won.swap_remove(visit)

@@ -32,7 +32,9 @@ pub type Server {
   outbox: List<Effect> = [],
 }
   claim every _, term in @won { term.leader == @life.server }
-  claim every visit, job in @jobs { is_sound(job, visit, @slots.get(visit), @life.server) }
+  claim every visit, job in @jobs {
+    is_sound(job, visit, @slots.get(visit), @won.get(visit), @life.server)
+  }
 
   // Only a message can lead to an assurance, and `on_message` says which.
   claim every method except [
@@ -40,10 +42,16 @@ pub type Server {
     on_session_message,
     on_store,
     on_stored,
+    on_recorded,
     on_inventory,
     send_about,
     answer,
   ] { adds_no_assurance(old @outbox, @outbox) }
+
+  // A server starts to serve in a term only as `on_message` says.
+  claim every method except [on_message, on_session_message, on_recorded] {
+    every visit, term in @won { (old @won).get(visit) == term }
+  }
 
   // Only a tick clears anything out, and `tick` says what.
   claim every method except [tick, keep_up, clear_out] { forgets_nothing(old @slots, @slots) }
@@ -114,6 +122,7 @@ pub fn Server.on_message(edit self, from: ServerId, message: Message, now: Time)
   }
 
   claim gathers_only(old @round, @round, message)
+  claim wins_only_by_majority(old self, self, from, message)
 
   match message {
     :about(visit, body) => {
@@ -138,6 +147,8 @@ fn Server.on_session_message(
       is_justified(effect, old self, self, from, :about(visit, message), now)
     }
   }
+
+  claim wins_only_by_majority(old self, self, from, :about(visit, message))
 
   match message {
     :canvass(term) => if slot_in(edit @slots, visit, term).promise(term) {

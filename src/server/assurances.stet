@@ -4,9 +4,10 @@ part of server
 
 spec fn is_assurance(effect: Effect) -> Bool {
   match effect {
-    :reply(reply) => reply.answer is :confirmed(_)
-    :send(_, :about(_, :stored(_, _)) | :inventory(_, _)) | :restart => true
-    else => false
+    :reply(reply) => reply.answer is :confirmed(_) | :gone
+    :send(_, :about(_, body)) => body is :vote(_, _) | :stored(_, _) | :recorded(_)
+    :send(_, :inventory(_, _)) | :restart => true
+    :send(_, :heartbeat(_) | :sweep(_)) | :settled(_, _) => false
   }
 }
 
@@ -24,9 +25,23 @@ spec fn is_justified(
   now: Time,
 ) -> Bool {
   match effect {
-    :reply(reply) => message is :about(visit, :stored(term, revision))
-      and visit == reply.visit
-      and may_confirm(server, reply, from, term, revision, now)
+    :reply(reply) => match message {
+      :about(visit, :stored(term, revision)) =>
+        visit == reply.visit and may_confirm(server, reply, from, term, revision, now)
+      :about(visit, :recorded(term)) => visit == reply.visit
+        and reply.answer is :gone
+        and is_recorded_by_majority(server, visit, :closed(term), from)
+      else => false
+    }
+    :send(to, :about(visit, :vote(term, vote))) => to == from
+      and message == :about(visit, :canvass(term))
+      and is_honest(vote, server, visit)
+      and after.slots.get(visit) is some(slot)
+      and slot.promised >= term
+    :send(_, :about(visit, :recorded(term))) => message is :about(about, :record(outcome))
+      and about == visit
+      and outcome.term() == term
+      and has_recorded(server, after, visit, outcome)
     :send(to, :about(visit, :stored(term, revision))) => to == from
       and message is :about(about, :store(replica))
       and about == visit
@@ -38,6 +53,53 @@ spec fn is_justified(
       to == from and message == :sweep(began) and is_inventory_of(inventory, server, now)
     else => false
   }
+}
+
+// A vote tells all that the server has on the session.
+spec fn is_honest(vote: Vote, server: Server, visit: Visit) -> Bool {
+  vote.from == server.life
+    and vote.replica == server.copy_of(visit)
+    and vote.outcome == server.outcome_of(visit)
+}
+
+// The server had promised no later term, and now has the outcome on disk.
+spec fn has_recorded(before: Server, after: Server, visit: Visit, outcome: Outcome) -> Bool {
+  (if before.slots.get(visit) is some(slot) { slot.promised <= outcome.term() })
+    and after.outcome_of(visit) == outcome
+}
+
+// With `latest`, more than half of all the servers are witnesses of the outcome.
+spec fn is_recorded_by_majority(
+  server: Server,
+  visit: Visit,
+  outcome: Outcome,
+  latest: ServerId,
+) -> Bool {
+  server.jobs.get(visit) is some(job)
+    and job.stage is :recording(asked, witnesses)
+    and asked == outcome
+    and 2 * (witnesses.size + if witnesses.has(latest) { 0 } else { 1 }) > server.cluster.size()
+}
+
+// A pair serves only once a majority has recorded it.
+spec fn wins_only_by_majority(
+  before: Server,
+  after: Server,
+  from: ServerId,
+  message: Message,
+) -> Bool {
+  every visit, term in after.won {
+    before.won.get(visit) == term
+      or (message == :about(visit, :recorded(term))
+        and before.jobs.get(visit) is some(job)
+        and job.stage is :recording(:paired(note), _)
+        and note.term() == term
+        and is_recorded_by_majority(before, visit, :paired(note), from))
+  }
+}
+
+spec fn Server.outcome_of(self, visit: Visit) -> Outcome? {
+  if @slots.get(visit) is some(slot) { slot.outcome } else { none }
 }
 
 spec fn Server.copy_of(self, visit: Visit) -> Replica? {
@@ -56,12 +118,13 @@ spec fn has_stored(before: Server, after: Server, visit: Visit, replica: Replica
         and held.revision >= replica.revision))
 }
 
-// A server's own work changes no copy that it holds for another primary.
+// Handling requests changes no outcome, and no copy that's held for another primary.
 spec fn keeps_backups(before: Server, after: Server) -> Bool {
   every visit: Visit {
-    if before.copy_of(visit) is some(held) and held.term().leader != before.life.server {
-      after.copy_of(visit) == held
-    }
+    after.outcome_of(visit) == before.outcome_of(visit)
+      and if before.copy_of(visit) is some(held) and held.term().leader != before.life.server {
+        after.copy_of(visit) == held
+      }
   }
 }
 
@@ -83,6 +146,7 @@ spec fn may_confirm(
     and slot.promised == term
     and slot.replica
       == Replica { note: told.note, revision, basket: told.basket, expires: told.expires }
+    and server.won.get(reply.visit) == term
     and server.jobs.get(reply.visit) is some(job)
     and now < job.deadline
     and job.waiting.first() is some(request)
@@ -96,13 +160,15 @@ spec fn has_change_of(request: Request, basket: Basket) -> Bool {
   }
 }
 
-spec fn is_sound(job: Job, visit: Visit, slot: Slot?, own_id: ServerId) -> Bool {
+spec fn is_sound(job: Job, visit: Visit, slot: Slot?, won: Term?, own_id: ServerId) -> Bool {
   job.term.leader == own_id
     and (every request in job.waiting { request.visit == visit })
     and match job.stage {
-      :canvassing(_) | :recording(_, _) => true
+      :canvassing(_) => true
+      :recording(outcome, _) => outcome.term() == job.term
       :placing(replica) => replica.term() == job.term
       :storing(replica) => replica.term() == job.term
+        and won == job.term
         and job.deadline <= replica.expires
         and job.deadline <= job.term.began + 60m
         and job.waiting.first() is some(request)

@@ -75,6 +75,17 @@ fn Server.take_over(edit self, visit: Visit, take waiting: List<Request>, now: T
 }
 
 fn Server.on_vote(edit self, visit: Visit, term: Term, vote: Vote, now: Time) {
+  // It goes on from the basket that the verdict names, and gives a session up only if that says to.
+  claim before Server.hold_own(_, _, placed) {
+    last takeover.decide returned verdict and match verdict {
+      :resume(chosen) => placed.basket == chosen.basket and placed.expires == chosen.expires
+      :open => placed.basket.changes.is_empty()
+      :undecided | :gone => false
+    }
+  }
+
+  claim before Server.start_recording { last takeover.decide returned :gone }
+
   if not @is_working_on(visit, term, now) { return }
   :canvassing(votes) = edit @jobs[visit].stage else return
   votes[vote.from.server] = vote
@@ -120,6 +131,15 @@ fn Server.start_recording(edit self, visit: Visit, outcome: Outcome) {
 }
 
 fn Server.on_recorded(edit self, from: ServerId, visit: Visit, term: Term, now: Time) {
+  claim every effect in @outbox {
+    if is_assurance(effect) and not (old @outbox).has(effect) {
+      effect is :reply(_)
+        and is_justified(effect, old self, self, from, :about(visit, :recorded(term)), now)
+    }
+  }
+
+  claim wins_only_by_majority(old self, self, from, :about(visit, :recorded(term)))
+
   if not @is_working_on(visit, term, now) { return }
   :recording(outcome, witnesses) = edit @jobs[visit].stage else return
   witnesses.add(from)
@@ -159,6 +179,7 @@ fn Server.start_job(
     Job { term, stage, deadline: now + patience, waiting },
     visit,
     @slots.get(visit),
+    @won.get(visit),
     @life.server,
   )
 
@@ -168,7 +189,7 @@ fn Server.start_job(
 
 fn Server.enter(edit self, visit: Visit, take stage: Stage) {
   proved require @jobs.get(visit) is some(job)
-    and is_sound(Job { ..job, stage }, visit, @slots.get(visit), @life.server)
+    and is_sound(Job { ..job, stage }, visit, @slots.get(visit), @won.get(visit), @life.server)
 
   @jobs[visit].stage = stage
   @ask(visit)

@@ -17,7 +17,10 @@ fn Server.clear_out(edit self, now: Time) {
 
   var forgotten = List<Visit>()
   for visit, edit slot in @slots {
-    invariant every id, job in @jobs { is_sound(job, id, @slots.get(id), @life.server) }
+    invariant every id, job in @jobs {
+      is_sound(job, id, @slots.get(id), @won.get(id), @life.server)
+    }
+
     invariant every id in forgotten { not @is_storing(id) }
     invariant every id in forgotten {
       (old @slots).get(id) is some(earlier) and earlier.can_forget(now)
@@ -30,7 +33,10 @@ fn Server.clear_out(edit self, now: Time) {
   }
 
   for visit in forgotten {
-    invariant every id, job in @jobs { is_sound(job, id, @slots.get(id), @life.server) }
+    invariant every id, job in @jobs {
+      is_sound(job, id, @slots.get(id), @won.get(id), @life.server)
+    }
+
     invariant forgets_only_expired(old @slots, @slots, now)
 
     @slots.swap_remove(visit)

@@ -1,0 +1,164 @@
+// Works the report's numbers out again from a run's story, which the user can read too.
+import ./cluster { Cluster }
+import ./network { Faults }
+import ./plan { Cue, Setup }
+import ./random_plan { Workload }
+import ./samples { three_by_two }
+import ./script
+import ./session { Time }
+import ./world as simulation
+
+data Told { at: Time, line: Text }
+data Run { story: List<Told>, world: World }
+
+fn Run.new(setup: Setup, cues: [Cue]) -> Run {
+  var story = List<Told>()
+  world = simulation.run(setup, cues, (at, line) => story.push(Told { at, line }))
+  expect world.audit.violations == []
+  Run { story, world }
+}
+
+fn play(text: Str, cluster: Cluster = three_by_two) -> Run {
+  Run.new(Setup { cluster }, script.parse(text, cluster) catch _ { panic("the script is valid") })
+}
+
+fn Run.times(self, words: Str) -> List<Time> {
+  @story.filter_map(told => if told.line.contains(words) { told.at } else { none })
+}
+
+fn Run.count(self, words: Str) -> Int { @times(words).size }
+
+// Returns the rest of the report's line with this label.
+fn Run.row(self, label: Str) -> Text {
+  line = summary(@world)
+    .lines()
+    .map(each_line => copy each_line)
+    .first_where(it => it.starts_with(label))
+  (line else panic("the report has that line")).trim_prefix(label).trim()
+}
+
+// Returns the whole numbers in it, leaving out times.
+fn Run.numbers(self, label: Str) -> List<Int> {
+  @row(label).replace(",", "").replace("(", "").words().filter_map(word => word.to_int())
+}
+
+fn troubled(seed: Int) -> Run {
+  faults = Faults { loss: 20, duplicate: 10, delay: 5 }
+  setup = Setup { cluster: three_by_two, faults, seed }
+  workload = Workload { shoppers: 20, duration: 3m, crashes: 6, restarts: 4 }
+  Run.new(setup, random_plan.make(setup, workload))
+}
+
+test "the counts agree with the story" (seed: Int) {
+  set_time_limit(120s)
+  run = troubled(seed)
+  expect run.numbers("Clicks")
+    == [run.count(": confirmed by"), run.count("basket is gone"), run.count("gives up")]
+  expect run.numbers("Stale notes") == [run.count("is stale"), run.count(" redirects ")]
+  expect run.numbers("New pairs")
+    == [run.count(" is promoted "), run.count(" keeps ") + run.count(" takes over ")]
+  expect run.numbers("Machines") == [run.count(" crashes"), run.count(" goes down ")]
+
+  (planned, done) = (run.times(" is planned"), run.times(" goes down "))
+  if List.filled_by(done.size, turn => done[turn] - planned[turn]).max() is some(longest) {
+    expect run.row("Machines").contains("(longest wait {clock(longest)})")
+  }
+
+  traffic = run.world.network.traffic
+  expect run.numbers("Messages")
+    == [traffic.sent, traffic.lost, traffic.duplicated, traffic.delayed]
+}
+
+test "the longest wait needn't be the first or the last" {
+  run = play("0s restart a1\n1m crash b1\n1m restart a2\n1m30s start b1\n2m restart c1")
+  [first, second, third] = run.times(" goes down ") else panic("all three restart")
+  expect first < 1s and second > 1m + 30s and third < 2m + 1s
+  expect run.row("Machines") == "1 crash, 3 planned restarts (longest wait {clock(second - 1m)})"
+}
+
+test "a new pair of the same two servers makes a note stale" {
+  text = "0s ann/1 view\n1s ann/1 view\n2s crash a1\n3s start a1\n9s ann/1 view\n10s ann/1 view"
+  run = play(text, Cluster { racks: 2, per_rack: 1 })
+  expect run.count("confirmed by b1+a1") == 4 and run.times("is stale, and says b1+a1") == [9s]
+  expect run.row("Stale notes") == "1 click carried one, 0 redirects sent"
+}
+
+type TabNumber = Int where 0 <= it <= 2
+type Turn = add(TabNumber) | resend(TabNumber) | reboot(u8) | restart(u8)
+type Turns = List<Turn> where it.size <= 12
+
+// Each turn has 20 seconds to itself, so the story's order is the order in which things were known.
+fn script_of(turns: [Turn], cluster: Cluster) -> Text {
+  servers = cluster.servers()
+  var text = ""
+  for number, turn in turns {
+    at = "{20 * number}s"
+    text += match turn {
+      :add(tab) => "{at} ann/{tab} add 1 tea\n"
+      :resend(tab) => "{at} ann/{tab} resend\n"
+      :reboot(n) =>
+        "{at} crash {servers[n % servers.size]}\n{at}1s start {servers[n % servers.size]}\n"
+      :restart(n) => "{at} restart {servers[n % servers.size]}\n"
+    }
+  }
+
+  text
+}
+
+test "a click is stale just if a new pair has formed since its note was given" (
+  turns: Turns,
+  is_small: Bool,
+) {
+  cluster = if is_small { Cluster { racks: 2, per_rack: 1 } } else { three_by_two }
+  run = play(script_of(turns, cluster), cluster)
+  pairings = run.times("'s session, with")
+
+  // When each tab was given its note, and the note that's in its last form.
+  var notes = Map<Int, Time?>(), forms = Map<Int, Time?>(), stale = List<Time>()
+  for number, turn in turns {
+    :add(tab) | :resend(tab) = turn else continue
+    at = 20s * number
+    own = notes.get(tab) else notes.values().filter_map(given => given).max()
+    if turn is :add(_) { forms[tab] = own }
+    if (forms.get(tab) else own) is some(given) and pairings.any(time => given < time < at) {
+      stale.push(at)
+    }
+
+    notes[tab] =
+      run.times(": confirmed by").first_where(time => time > at) else panic("it's confirmed")
+  }
+
+  expect run.times("is stale") == stale and run.numbers("Stale notes")[0] == stale.size
+}
+
+test "each fate is counted, and so is each basket that came through a crash" {
+  var text = "0s old/1 view\n0s older/1 view\n0s oldest/1 view\n"
+  for name in ["ann", "bo"] { text += "31m {name}/1 view\n" }
+  for server in three_by_two.servers() { text += "32m crash {server}\n33m start {server}\n" }
+  text += "32m1s unlucky/1 view\n34m cy/1 view\n"
+  for turn, server in three_by_two.servers() {
+    text += "35m{turn * 20}s crash {server}\n35m{turn * 20 + 1}s start {server}\n"
+  }
+
+  for name in ["di", "ed", "flo"] { text += "38m {name}/1 view\n" }
+  run = play(text)
+  expect run.row("Baskets")
+    == "4 preserved (1 through a crash), 3 expired, 2 lost, 1 never confirmed"
+}
+
+test "periods with one copy are added up, and the three longest are listed first" {
+  var text = "0s ann/1 view\n"
+  for turn, seconds in [20, 40, 10, 50, 30] {
+    text += "{turn + 1}m crash b1\n{turn + 1}m{seconds}s start b1\n"
+  }
+
+  run = play(text, Cluster { racks: 2, per_rack: 1 })
+  expect exposures(run.world) == """
+    One copy     5 periods, 2m30.903s in all
+                 ann on a1: 50.176s from 4m00.000s, until it had a new buddy
+                 ann on a1: 40.194s from 2m00.000s, until it had a new buddy
+                 ann on a1: 30.192s from 5m00.000s, until it had a new buddy
+                 and 2 more, none longer
+
+    """
+}

@@ -228,3 +228,34 @@ test "a leaving server that has the only copy hands it to others" {
   bench.wait(1200ms)
   expect bench.holders() == "a1 b2" and bench.cleared.has(id("b1"))
 }
+
+test "clicks that come during a store are answered in turn, and a repeat of one is answered once" {
+  var (bench, note) = with_one_tea()
+  bench.is_slow = is_store
+  for (number, item) in [(2, "jam"), (3, "oil"), (3, "oil"), (4, "rice")] {
+    expect bench.click("a1", number, :add(item, 1), note) == ""
+  }
+
+  bench.release(1)
+  expect bench.answered()
+    == "1 tea, 1 jam on a1+b1; 1 tea, 1 jam, 1 oil on a1+b1; 1 tea, 1 jam, 1 oil, 1 rice on a1+b1"
+}
+
+fn Bench.rehome(edit self, name: Str, round_began: Time) {
+  @servers[id(name)].on_message(id("c2"), :about(visit, :rehome(round_began)), @now)
+  @settle()
+}
+
+test "a sweep moves a session once in each round, and never onto a server that's leaving" {
+  var (bench, _) = with_one_tea()
+  bench.now += 1ms
+  round_began = bench.now
+  bench.rehome("c1", round_began)
+  expect bench.holders() == "a1 c1"
+  bench.now += 1ms
+  bench.rehome("b2", round_began)
+  expect bench.holders() == "a1 c1"
+  bench.servers[id("b2")].plan_restart()
+  bench.rehome("b2", bench.now)
+  expect bench.holders() == "a1 c1"
+}

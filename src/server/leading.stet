@@ -65,6 +65,9 @@ fn Server.can_take_over(self, visit: Visit, now: Time) -> Bool {
 fn Server.take_over(edit self, visit: Visit, take waiting: List<Request>, now: Time) {
   proved require every request in waiting { request.visit == visit }
 
+  // No term is used twice, or an answer to one takeover could pass for an answer to the next.
+  proved require if @slots.get(visit) is some(slot) { slot.promised.began < now }
+
   term = Term { began: now, leader: @life.server }
   if not slot_in(edit @slots, visit, term).promise(term) {
     panic("a new term is later than every promise")

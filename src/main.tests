@@ -67,6 +67,25 @@ test "a network that loses everything confirms nothing" with scenarios {
   })
 }
 
+test "each option goes to its own part of the setup" {
+  options = Options {
+    racks: 2,
+    per_rack: 3,
+    seed: 4,
+    loss: 5,
+    duplicate: 6,
+    delay: 7,
+    trace: false,
+    command: :run(Workload {}),
+  }
+
+  expect options.setup(usual_fault: 2) == Setup {
+    cluster: Cluster { racks: 2, per_rack: 3 },
+    faults: Faults { loss: 5, duplicate: 6, delay: 7 },
+    seed: 4,
+  }
+}
+
 test "bad input exits with 2" with scenarios {
   with_tool(() => {
     expect run_command("play -", input: "\n1s crash z9")

@@ -3,7 +3,7 @@ import ./cluster { Cluster }
 import ./network { Faults }
 import ./plan { Cue, Setup }
 import ./random_plan { Workload }
-import ./samples { three_by_two }
+import ./samples { id, note_of, three_by_two, visit }
 import ./script
 import ./session { Time }
 import ./world as simulation
@@ -161,4 +161,44 @@ test "periods with one copy are added up, and the three longest are listed first
                  and 2 more, none longer
 
     """
+}
+
+test "the list of periods is cut short only if there are more than three" {
+  (crashes, ending) = each(
+    (0, "One copy     never\n"),
+    (3, "until it had a new buddy\n"),
+    (4, "and 1 more, none longer\n"),
+  )
+  var text = "0s ann/1 view\n"
+  for turn in 0..crashes { text += "{turn + 1}m crash b1\n{turn + 1}m1s start b1\n" }
+  expect exposures(play(text, Cluster { racks: 2, per_rack: 1 }).world).ends_with(ending)
+}
+
+test "a server that's down can't crash again, and splits are told" {
+  run = play("1s crash a1\n2s crash a1\n3s split b1 c2\n4s heal")
+  expect run.story.map(told => copy told.line).join("; ")
+    == "a1 crashes; a1 is already down; the network parts b1 c2 from the other servers; the network is whole"
+  expect run.row("Machines") == "1 crash, 0 planned restarts"
+}
+
+test "a run ends a minute after its last cue, finished click or planned restart" {
+  expect play("").world.now == 1m and play("5s wait").world.now == 1m + 5s
+  (text, last_deed) = each(("5s ann/1 view", "confirmed"), ("5s restart a1", "goes down"))
+  run = play(text)
+  expect run.times(last_deed) == [run.world.now - 1m]
+}
+
+test "a tab's next click goes as soon as the last is answered" {
+  confirmed = play("0s ann/1 view\n5s ann/1 view\n5s ann/1 view").times("confirmed")
+  expect confirmed is [_, _, last] and last <= 5s + 20ms * 8
+}
+
+test "late word of an earlier pair changes no count" {
+  late = Cue {
+    at: 9s,
+    action: :misbehave(id("b1"), Frozen.of(:settled(visit, :paired(note_of(0s, "b1", "c1"))))),
+  }
+
+  cues = script.parse("1s ann/1 view", three_by_two) + [late]
+  expect Run.new(Setup { cluster: three_by_two }, cues).numbers("New pairs") == [0, 0]
 }

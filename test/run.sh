@@ -35,6 +35,9 @@ sed -n 's/^ *shopper.*: \([0-9.]*\)s from.*/\1/p' out > lengths
 [ "$(wc -l < lengths)" -eq 3 ]
 sort -c -r -n lengths
 
+# That's the run whose report README.md shows.
+sed -n '/^    Shop  /,/^    Rules  /s/^    //p' "$(dirname "$0")/../README.md" | diff - out
+
 # One long session, from standard input.
 seq 1 2000 | sed 's|$|s ann/1 add 1 tea|' | "$PROGRAM" play - | tail -n 12 > out
 expect_text 'ann, preserved: 2000 tea'

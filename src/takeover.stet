@@ -87,6 +87,18 @@ pub fn decide(cluster: Cluster, visit: Visit, votes: Votes, now: Time) -> Verdic
     every _, vote in votes { vote.outcome is none }
   }
 
+  // An old visit may have been closed and forgotten, so it's never opened.
+  claim if result is :open { now < visit.began + 30m }
+
+  // A session that has a pair is given up only once every server has said that it has no good copy.
+  claim if result is :gone and votes.size != cluster.size() {
+    every _, vote in votes {
+      if vote.outcome is some(:paired(note)) {
+        any _, other in votes { other.outcome is some(:closed(term)) and term >= note.term() }
+      }
+    }
+  }
+
   if not cluster.is_majority(votes.size) { return :undecided }
   latest = latest_outcome(votes)
   if newest_live_replica(votes, now) is some(replica) {

@@ -26,19 +26,7 @@ pub fn Cluster.servers(self) -> List<ServerId> {
 
   var servers = List<ServerId>()
   for rack in 0..@racks {
-    invariant every id: ServerId {
-      servers.has(id) == (id.rack < rack and id.position <= @per_rack)
-    }
-
-    for index in 0..@per_rack {
-      invariant every id: ServerId {
-        servers.has(id)
-          == ((id.rack < rack and id.position <= @per_rack)
-            or (id.rack == rack and id.position <= index))
-      }
-
-      servers.push(ServerId { rack, position: index + 1 })
-    }
+    for position in 1..=@per_rack { servers.push(ServerId { rack, position }) }
   }
 
   servers

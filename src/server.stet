@@ -187,6 +187,7 @@ pub fn Server.tick(edit self, now: Time) {
   claim identical(@round, old @round) or is_new_round(@round, now)
   claim forgets_only_expired(old @slots, @slots, now)
 
+  // Overdue jobs end first, so that nothing is cleared out from under a store.
   busy = @jobs.keys()
   for done, visit in busy {
     invariant forgets_nothing(old @slots, @slots)

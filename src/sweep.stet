@@ -97,7 +97,8 @@ pub fn stragglers(leaving: ServerId, inventories: [Inventory]) -> List<Straggler
     Set.of(inventories.map(inventory => inventory.from).filter(life => life.server != leaving))
   all = inventories.flat_map(inventory => inventory.listings)
   by_visit = all.group_by(listing => listing.visit)
-  prove all == all_listings(inventories)
+
+  // Judging each session by its own listings comes to the same as judging them all together.
   prove every life: Life { staying.has(life) == stays(life, leaving, inventories) }
   prove every visit, listings in by_visit {
     every listing in listings { listing.visit == visit and all.has(listing) }

@@ -160,6 +160,8 @@ spec fn has_change_of(request: Request, basket: Basket) -> Bool {
   }
 }
 
+// A store that's under way is of the server's own replica, in a term that it has won, unless that
+// term has been overruled. Its deadline comes before the replica or its slot can be cleared out.
 spec fn is_sound(job: Job, visit: Visit, slot: Slot?, won: Term?, own_id: ServerId) -> Bool {
   job.term.leader == own_id
     and (every request in job.waiting { request.visit == visit })
@@ -170,7 +172,7 @@ spec fn is_sound(job: Job, visit: Visit, slot: Slot?, won: Term?, own_id: Server
       :storing(replica) => replica.term() == job.term
         and won == job.term
         and job.deadline <= replica.expires
-        and job.deadline <= job.term.began + 60m
+        and job.deadline <= job.term.began + 30m + 30m
         and job.waiting.first() is some(request)
         and has_change_of(request, replica.basket)
         and slot is some(kept)

@@ -88,6 +88,34 @@ pub spec fn is_clear(leaving: ServerId, inventories: [Inventory]) -> Bool {
   }
 }
 
+// `groups` has each of these listings under its own visit, and has no others.
+spec fn is_grouping(groups: Map<Visit, List<Listing>>, listings: [Listing]) -> Bool {
+  (every visit, group in groups {
+    every listing in group { listing.visit == visit and listings.has(listing) }
+  })
+    and every listing in listings {
+      groups.get(listing.visit) is some(group) and group.has(listing)
+    }
+}
+
+// Joining the listings first would take another copy of them, at the peak of a large run's memory.
+fn group_by_visit(inventories: [Inventory]) -> Map<Visit, List<Listing>> {
+  claim is_grouping(result, all_listings(inventories))
+
+  var groups = Map<Visit, List<Listing>>()
+  for done, inventory in inventories {
+    invariant is_grouping(groups, all_listings(inventories[..done]))
+
+    for at, listing in inventory.listings {
+      invariant is_grouping(groups, all_listings(inventories[..done]) + inventory.listings[..at])
+
+      groups.get_or_insert(listing.visit, []).push(listing)
+    }
+  }
+
+  groups
+}
+
 // Takes an inventory from every server, including the one that's leaving.
 pub fn stragglers(leaving: ServerId, inventories: [Inventory]) -> List<Straggler> {
   claim if result.is_empty() { is_clear(leaving, inventories) }
@@ -95,8 +123,8 @@ pub fn stragglers(leaving: ServerId, inventories: [Inventory]) -> List<Straggler
 
   staying =
     Set.of(inventories.map(inventory => inventory.from).filter(life => life.server != leaving))
-  all = inventories.flat_map(inventory => inventory.listings)
-  by_visit = all.group_by(listing => listing.visit)
+  by_visit = group_by_visit(inventories)
+  spec all = all_listings(inventories)
 
   // Judging each session by its own listings comes to the same as judging them all together.
   prove every life: Life { staying.has(life) == stays(life, leaving, inventories) }

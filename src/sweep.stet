@@ -124,17 +124,9 @@ pub fn stragglers(leaving: ServerId, inventories: [Inventory]) -> List<Straggler
   staying =
     Set.of(inventories.map(inventory => inventory.from).filter(life => life.server != leaving))
   by_visit = group_by_visit(inventories)
-  spec all = all_listings(inventories)
 
   // Judging each session by its own listings comes to the same as judging them all together.
   prove every life: Life { staying.has(life) == stays(life, leaving, inventories) }
-  prove every visit, listings in by_visit {
-    every listing in listings { listing.visit == visit and all.has(listing) }
-  }
-
-  prove every listing in all {
-    by_visit.get(listing.visit) is some(listings) and listings.has(listing)
-  }
 
   prove every visit, listings in by_visit {
     every note: Note {

@@ -14,7 +14,8 @@ The spec is a short brief. These readings of it are mine, and the owner may want
   is down or out of reach. It doesn't wait for a basket that's already lost.
 - **What about a crash just before a confirmation or a restart?** No server can know of it yet. A
   confirmation rests on word from the buddy that is under 2 seconds old, and a restart on word from
-  every server that is under 1 second old.
+  every server that is under 1 second old. For the same reason, a restart may miss a lost basket that
+  a message on its way brought back within that second.
 - **Do clocks agree?** All the simulated servers read one clock. Expiry relies on that.
 
 ## Rules that must always hold
@@ -42,6 +43,7 @@ The spec is a short brief. These readings of it are mine, and the owner may want
 - A primary that was cut off and replaced may take its sessions back, with their newest baskets.
 - Planned restarts happen one at a time, in order, and each takes 10 seconds. One that a crash
   interrupts is asked for again. With just two servers, it waits until every session has expired.
+- Crashing a server that's already down does nothing, even during its planned restart.
 - A new split replaces the one before it. A message that a split blocks counts as lost.
 - A script's lines needn't be in order of time. Times go up to a year.
 - A run ends a minute after its last cue, finished click or planned restart.

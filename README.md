@@ -69,19 +69,58 @@ takeover.stet and sweep.stet. tab.stet is the browser, world.stet the simulation
 observer that checks the rules.
 
 ## What's proved, and what isn't
-These parts of one server's rules are proved for every input:
-- A basket never holds a change twice. A new change is added, and the earlier ones are left alone.
-- A note's two servers are on different racks.
-- While a server remembers a session, it never goes back on a promise. It refuses a copy from a pair
-  that it has promised to ignore, and never stores an older copy over a newer one.
-- A takeover's verdict needs the votes of a majority. It never goes on from a copy that has expired
-  or that a voter knows to be superseded. It never gives a session up, or starts it empty, if a
-  voter has a good copy.
-- A sweep passes a session that anyone holds only if each of its current pairs is made of two
-  servers on the list of those staying up. Making that list, and collecting what each server
-  holds, is only tested.
+The proofs are about one server at a time, whatever it's sent and in whatever order. That the
+servers **together** keep the six rules in NOTES.md is **tested, not proved**. So is that anything
+gets done: a server that never answered would meet most of the claims.
 
-That the servers together keep the six rules in NOTES.md is **tested, not proved**. The audit checks
-them during every run, from outside the servers. The tests stage particular races by hand, and run
-generated storms of quick reboots, splits and racing tabs. Expiry, repair, the tabs, the report and
-the command line are only tested too.
+### Proved of each server
+- **Confirming (rule 1).** A server confirms a click only as the note's primary, and only on an
+  acknowledgment from the note's buddy, which is on another rack. That has to name the very revision
+  that the primary holds and shows, and the basket has a change with the id of the click's. A buddy
+  acknowledges a revision only once it holds that one or a later one of the same pair, and never
+  after it has promised to ignore the pair. That the acknowledgment is under 2 seconds old is
+  tested.
+- **Never going back (rule 2).** A server replaces its copy only with a newer one. It keeps its
+  promises and the pairs that it has recorded, through reboots too, until an hour after the latest
+  promise. It votes only once it has promised, and its vote tells what it holds and has recorded. A
+  takeover's verdict needs a majority's votes, and never goes on from a copy that has expired or
+  that a voter knows to be superseded. A new pair confirms nothing until its primary has counted a
+  majority as having recorded it. Collecting those votes and answers is only tested.
+- **No change twice (rule 3).** A basket never holds two changes with one id. Serving a click adds
+  its change unless that id is there, and leaves the earlier ones alone. That a tab sends a repeat
+  under its first id is only tested.
+- **Planned restarts (rule 4).** A server asks to restart only in a sweep that began under a second
+  ago, with an inventory from every other server in answer to it, and its own of that moment. An
+  inventory lists all that its server has. In them, each pair of a session that anyone holds has
+  either been replaced, or is made of two other servers that haven't rebooted since. That such a
+  pair still has both its copies is only tested.
+- **Keeping a basket (rule 5).** Short of a reboot, a server drops a copy only when it has expired,
+  when a later takeover's result is recorded, or an hour after the latest promise. Serving a click
+  sets it to expire in 30 minutes. A verdict never gives a session up, or starts it empty, if a
+  voter has a good copy. It gives up one whose latest known result is a pair only on every server's
+  vote.
+- **Gone (rule 6).** A server says that a basket is gone only once it has counted a majority as
+  having recorded that. A verdict starts a basket empty only if no voter has recorded anything about
+  it, and the visit is under 30 minutes old.
+
+It's also proved that the command doesn't exit with 0 after a run in which the audit found a breach.
+
+The claims are in server.stet and its parts, slot.stet, takeover.stet, sweep.stet, basket.stet,
+session.stet and main.stet. server/assurances.stet and server/keeping.stet define their terms.
+
+### Checked during every run
+The audit checks all six rules from outside the servers. It knows what each shopper did, and looks
+at the servers' copies at each reply, each message about a session, each crash or restart, and the
+end. It excuses only what no server could know yet:
+- A confirmation may count a copy that had the change, and crashed in the last 2 seconds.
+- A planned restart may count a current copy that crashed on another server in the last second. It
+  needn't wait for a basket that's lost, or that turned up again in the last second.
+
+### Only tested
+- The servers together: races that are staged by hand, and generated storms of quick reboots, splits
+  and racing tabs.
+- The audit itself. For each kind of breach, a test has a server commit it in a whole run, and
+  expects the "RULE BROKEN" line and exit code 1.
+- The report. Its numbers are worked out again from the run's story, or compared with known runs,
+  and stale notes with a plain model.
+- Repair, a basket's totals, the tabs, the network, scripts and the command line.

@@ -43,6 +43,20 @@ test "an idle backup is the only copy until it expires" with scenarios {
   })
 }
 
+test "a basket that an unanswered click kept on one server is reported there" with scenarios {
+  input = "0s ann/1 add 1 tea\n20m split a1\n20m10s ann/1 view"
+  (last_cue, fate, period) = each(
+    ("40m wait", "preserved", "10m59.921s from 30m00.079s, until the run ended"),
+    ("40m crash b1", "lost", "9m59.921s from 30m00.079s, until it was lost"),
+    ("51m wait", "expired", "20m39.863s from 30m00.079s, until it expired"),
+  )
+
+  with_tool(() => {
+    stdout = run_command("play - --racks 2 --per-rack 1", input: "{input}\n{last_cue}").stdout
+    expect stdout.contains("ann, {fate}: 1 tea\n") and stdout.contains("ann on b1: {period}\n")
+  })
+}
+
 test "the report shows a lost basket, a lone copy and a restart that has to wait" with scenarios {
   input = """
     0s ann/1 add 1 tea

@@ -1,4 +1,5 @@
 import ./audit { Fate }
+import ./lull { Shop }
 import ./network { Faults }
 import ./samples { id, three_by_two, visit }
 
@@ -65,4 +66,35 @@ test "a power cut loses the basket, and the shopper is told" {
 test "a planned restart is asked for again after a crash" {
   world = play([cue(0s, :crash(id("a1"))), cue(1s, :restart(id("a1"))), cue(9s, :start(id("a1")))])
   expect world.tally.restarts == 1 and world.planned.is_empty()
+}
+
+// The servers with an unexpired copy of the session, from a term that none knows to be superseded.
+fn World.keepers(self, session: Visit) -> List<ServerId> {
+  slots = @servers.filter_map((_, each_server) => copy each_server.slots.get(session))
+  recorded = slots.filter_map(slot => slot.outcome?.term())
+  @server_ids.filter(each_id => {
+    @servers[each_id].slots.get(session) is some(slot)
+      and slot.replica is some(held)
+      and @now < held.expires
+      and recorded.all(term => term <= held.term())
+  })
+}
+
+test "at the end of a run, the audit agrees with what the servers keep" (
+  shop: Shop,
+  heals: Bool,
+  seed: Int,
+) {
+  set_time_limit(120s)
+  cues = lull.plan(shop.cluster(), seed).filter(planned => heals or planned.action is not :heal)
+  world = run(Setup { cluster: shop.cluster(), seed }, cues, (_, _) => {})
+  for session, watch in world.audit.watches {
+    keepers = world.keepers(session)
+    expect (watch.fate(world.now) == :preserved) == not keepers.is_empty()
+    lone = world.audit.exposures.filter_map(exposure => {
+      if exposure.visit == session and exposure.ending == :ongoing { exposure.holder } else { none }
+    })
+
+    expect lone == if keepers.size == 1 { keepers } else { [] }
+  }
 }

@@ -29,7 +29,8 @@ The spec is a short brief. These readings of it are mine, and the owner may want
 6. Once I'm told that my basket is gone, it stays gone.
 
 ## Other rules that a user would notice
-- A session expires 30 minutes after its last request, and a look at the basket counts as one.
+- A session expires 30 minutes after its last request, and a look at the basket counts as one. A
+  click that isn't confirmed may or may not count.
 - A shopper can't tell an expired basket from a lost one: both are "gone". Saying so can need an
   answer from every server, so while one is down the click may go unanswered instead.
 - Each shopper makes one visit. Once the basket is gone, later clicks don't open another.
@@ -47,7 +48,8 @@ The spec is a short brief. These readings of it are mine, and the owner may want
 - A new split replaces the one before it. A message that a split blocks counts as lost.
 - A script's lines needn't be in order of time. Times go up to a year.
 - A run ends a minute after its last cue, finished click or planned restart.
-- In the report, a basket is preserved if it's unexpired at the end and a server holds all its
-  confirmed changes. A note is stale if the session has had a new pair since, even of the same two
+- In the report, a basket is preserved if at the end a server has an unexpired copy, with all its
+  confirmed changes, that no later pair has superseded. It came through a crash if a server crashed
+  with any copy of it. A note is stale if the session has had a new pair since, even of the same two
   servers.
 - There are 2 to 26 racks, named by letter, with 1 to 255 servers in each.

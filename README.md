@@ -110,8 +110,8 @@ session.stet and main.stet. server/assurances.stet and server/keeping.stet defin
 
 ### Checked during every run
 The audit checks all six rules from outside the servers. It knows what each shopper did, and looks
-at the servers' copies at each reply, each message about a session, each crash or restart, and the
-end. It makes two allowances, for what a server may not have heard of yet:
+at the servers' copies at each request and reply, each message about a session, each crash or
+restart, and the end. It makes two allowances, for what a server may not have heard of yet:
 - A confirmation may count a copy that had the change, and crashed in the last 2 seconds.
 - A planned restart may count a current copy that crashed on another server in the last second. It
   needn't wait for a basket that's lost, or that turned up again in the last second.

@@ -42,10 +42,14 @@ type Asked { at: Time, change: Change?, confirmed_changes: Size, was_gone: Bool 
 // A replica that a crash destroyed.
 type Wreck { at: Time, server: ServerId, replica: Replica }
 
+// A server's copy of a session, and when that expires.
+type Holding { server: ServerId, expires: Time }
+
 pub type Watch {
   pub readonly basket: Basket = Basket.new(),  // the fullest that has been confirmed
-  expires: Time? = none,                       // none until something is confirmed
-  latest_pair: Term? = none,                   // the latest that any server has recorded
+  expires: Time? = none,  // none until something is confirmed
+  latest_pair: Term? = none,  // the latest that any server has recorded
+  holdings: List<Holding> = [],  // the copies that counted when last seen, longest-lasting first
   asked: Map<ClickId, Asked> = Map(),
   unconfirmed: List<Change> = [],  // the changes that the shopper has made and `basket` lacks
   wrecks: List<Wreck> = [],
@@ -63,7 +67,13 @@ pub type Audit {
 
 pub fn Audit.new() -> Audit { Audit {} }
 
-fn Watch.is_live(self, now: Time) -> Bool { @expires is some(expires) and now < expires }
+// Whether a confirmation has told the shopper that the session would last until now.
+fn Watch.is_promised(self, now: Time) -> Bool { @expires is some(expires) and now < expires }
+
+// A click that wasn't confirmed can keep a session for longer than that.
+fn Watch.is_live(self, now: Time) -> Bool {
+  @is_promised(now) or @holdings.any(holding => now < holding.expires)
+}
 
 // Whether the replica has every confirmed change, and hasn't been superseded.
 fn Watch.counts(self, replica: Replica) -> Bool {
@@ -78,22 +88,23 @@ pub fn Watch.fate(self, now: Time) -> Fate {
 
 pub fn Watch.was_hit_by_crash(self) -> Bool { not @wrecks.is_empty() }
 
-// Returns the servers with an unexpired replica of the session that is wanted.
-fn holders(
+// Returns the session's unexpired replicas that are wanted.
+fn holdings(
   visit: Visit,
   servers: Servers,
   now: Time,
   is_wanted: fn(Replica) -> Bool,
-) -> List<ServerId> {
+) -> List<Holding> {
   servers.filter_map((id, holder) => {
     replica = try (try holder.slots.get(visit)).replica
-    if now < replica.expires and is_wanted(replica) { id } else { none }
+    if now >= replica.expires or not is_wanted(replica) { return none }
+    Holding { server: id, expires: replica.expires }
   })
 }
 
-fn spans_two_racks(ids: [ServerId], wrecks: [Wreck], is_excused: fn(Wreck) -> Bool) -> Bool {
-  if ids.any(id => id.rack != ids[0].rack) { return true }
-  racks = ids.map(id => id.rack)
+fn spans_two_racks(held: [Holding], wrecks: [Wreck], is_excused: fn(Wreck) -> Bool) -> Bool {
+  if held.any(holding => holding.server.rack != held[0].server.rack) { return true }
+  racks = held.map(holding => holding.server.rack)
     + wrecks.filter_map(wreck => if is_excused(wreck) { wreck.server.rack } else { none })
   racks.any(rack => rack != racks[0])
 }
@@ -149,8 +160,8 @@ fn Audit.check_confirmation(
   watch = @watches[reply.visit]
   asked = watch.asked[reply.id]
   shown = told.basket.changes
-  ids = holders(reply.visit, servers, now, replica => begins_with(replica.basket.changes, shown))
-  is_held_twice = spans_two_racks(ids, watch.wrecks, wreck => {
+  held = holdings(reply.visit, servers, now, replica => begins_with(replica.basket.changes, shown))
+  is_held_twice = spans_two_racks(held, watch.wrecks, wreck => {
     now - wreck.at < confirmation_blind_spot and begins_with(wreck.replica.basket.changes, shown)
   })
 
@@ -196,10 +207,11 @@ pub fn Audit.before_crash(edit self, victim: Server, now: Time) {
 // Call this just before a server goes down for a planned restart, and `observe_all` after.
 pub fn Audit.before_restart(edit self, leaving: ServerId, servers: Servers, now: Time) {
   unready = @watches.filter_map((visit, watch) => {
-    if not watch.is_live(now) or watch.is_lost { return none }
+    if not watch.is_promised(now) or watch.is_lost { return none }
     if watch.found_again is some(at) and now - at < restart_blind_spot { return none }
-    ids = holders(visit, servers, now, replica => watch.counts(replica)).filter(id => id != leaving)
-    is_ready = spans_two_racks(ids, watch.wrecks, wreck => {
+    held = holdings(visit, servers, now, replica => watch.counts(replica))
+      .filter(holding => holding.server != leaving)
+    is_ready = spans_two_racks(held, watch.wrecks, wreck => {
       now - wreck.at < restart_blind_spot
         and wreck.server != leaving
         and watch.counts(wreck.replica)
@@ -217,6 +229,7 @@ pub fn Audit.observe_all(edit self, servers: Servers, now: Time) {
 
 // Counts the session's copies. Call this whenever a server may have changed what it holds.
 pub fn Audit.observe(edit self, visit: Visit, servers: Servers, now: Time) {
+  @note_expiries(visit, now)
   edit watch = @watches[visit]
   for _, witness in servers {
     if witness.slots.get(visit) is some(slot) and slot.outcome is some(:paired(note)) {
@@ -224,19 +237,37 @@ pub fn Audit.observe(edit self, visit: Visit, servers: Servers, now: Time) {
     }
   }
 
-  expires = watch.expires else return
-  if now >= expires { return @end_exposure(visit, :expired, expires) }
-  ids = holders(visit, servers, now, replica => watch.counts(replica))
-  is_accounted_for = spans_two_racks(ids, watch.wrecks, wreck => watch.counts(wreck.replica))
-  if watch.is_lost and not ids.is_empty() { watch.found_again = now }
-  watch.is_lost = ids.is_empty()
-  match ids {
-    [] => @end_exposure(visit, :lost, now)
-    [holder] => if watch.exposed is none { watch.exposed = (holder, now) }
+  if watch.expires is none { return }
+  var held = holdings(visit, servers, now, replica => watch.counts(replica))
+  held.sort_by(holding => -holding.expires)
+  is_promised = watch.is_promised(now)
+  is_accounted_for =
+    not is_promised or spans_two_racks(held, watch.wrecks, wreck => watch.counts(wreck.replica))
+  has_just_crashed =
+    watch.wrecks.last() is some(wreck) and wreck.at == now and watch.counts(wreck.replica)
+  if watch.is_lost and not held.is_empty() { watch.found_again = now }
+  watch.is_lost = held.is_empty() and (watch.is_lost or is_promised or has_just_crashed)
+  watch.holdings = held
+  match watch.holdings {
+    [] => @end_exposure(visit, if watch.is_lost { :lost } else { :expired }, now)
+    [only] => if watch.exposed is none { watch.exposed = (only.server, now) }
     else => @end_exposure(visit, :repaired, now)
   }
 
   @check(is_accounted_for, :copy_dropped, visit, now)
+}
+
+// Copies expire while nobody is looking, and not always together.
+fn Audit.note_expiries(edit self, visit: Visit, now: Time) {
+  edit watch = @watches[visit]
+  last = watch.holdings.first() else return
+  if watch.holdings.get(1) is some(other)
+      and other.expires <= now
+      and other.expires < last.expires {
+    watch.exposed = (last.server, other.expires)
+  }
+
+  if last.expires <= now { @end_exposure(visit, :expired, last.expires) }
 }
 
 fn Audit.end_exposure(edit self, visit: Visit, ending: Ending, to: Time) {

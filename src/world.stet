@@ -102,6 +102,7 @@ fn World.handle(edit self, event: Event) {
     }
     :request(to, request) => if not @down.has(to) {
       @servers[to].on_request(request, @now)
+      @audit.observe(request.visit, @servers, @now)
       @carry_out_effects(to)
     }
     :reply(reply) => @receive(reply)

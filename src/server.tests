@@ -259,3 +259,28 @@ test "a sweep moves a session once in each round, and never onto a server that's
   bench.rehome("b2", bench.now)
   expect bench.holders() == "a1 c1"
 }
+
+// A click at 20 minutes has reached a1, but never b1, whose copy still expires at 30.
+fn with_missed_store() -> Bench {
+  var (bench, note) = with_one_tea()
+  bench.wait(20m)
+  bench.cut_off.add(id("a1"))
+  bench.wait(10s)
+  expect bench.click("a1", 2, none, note) == ""
+  bench.wait(2s)
+  expect bench.answered() == "elsewhere"
+  bench
+}
+
+test "a planned restart waits for a session whose buddy's copy has expired" {
+  var bench = with_missed_store()
+  bench.wait(11m)
+  bench.release(0)
+  bench.is_slow = is_store
+  bench.servers[id("c2")].plan_restart()
+  bench.wait(5s)
+  expect bench.holders() == "a1" and bench.cleared.is_empty()
+  bench.release(0)
+  bench.wait(3s)
+  expect bench.holders() == "a1 b1" and bench.cleared.has(id("c2"))
+}

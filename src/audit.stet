@@ -13,6 +13,9 @@ pub type Servers = Map<ServerId, Server>
 const confirmation_blind_spot = 2s
 const restart_blind_spot = 1s
 
+// Nor for a copy that expired while its sweep, or a takeover just before that, was under way.
+const expiry_blind_spot = 3s
+
 // The audit has its own figure, so that it doesn't take the servers' word for when a session ends.
 const session_length = 30m
 
@@ -50,6 +53,7 @@ pub type Watch {
   expires: Time? = none,  // none until something is confirmed
   latest_pair: Term? = none,  // the latest that any server has recorded
   holdings: List<Holding> = [],  // the copies that counted when last seen, longest-lasting first
+  outlasted: Holding? = none,  // the latest copy to expire and leave just one
   asked: Map<ClickId, Asked> = Map(),
   unconfirmed: List<Change> = [],  // the changes that the shopper has made and `basket` lacks
   wrecks: List<Wreck> = [],
@@ -206,11 +210,16 @@ pub fn Audit.before_crash(edit self, victim: Server, now: Time) {
 
 // Call this just before a server goes down for a planned restart, and `observe_all` after.
 pub fn Audit.before_restart(edit self, leaving: ServerId, servers: Servers, now: Time) {
+  for visit in @watches.keys() { @note_expiries(visit, now) }
   unready = @watches.filter_map((visit, watch) => {
-    if not watch.is_promised(now) or watch.is_lost { return none }
+    if not watch.is_live(now) or watch.is_lost { return none }
     if watch.found_again is some(at) and now - at < restart_blind_spot { return none }
-    held = holdings(visit, servers, now, replica => watch.counts(replica))
-      .filter(holding => holding.server != leaving)
+    var held = holdings(visit, servers, now, replica => watch.counts(replica))
+    if watch.outlasted is some(other) and now - other.expires < expiry_blind_spot {
+      held.push(other)
+    }
+
+    held.retain(holding => holding.server != leaving)
     is_ready = spans_two_racks(held, watch.wrecks, wreck => {
       now - wreck.at < restart_blind_spot
         and wreck.server != leaving
@@ -265,6 +274,7 @@ fn Audit.note_expiries(edit self, visit: Visit, now: Time) {
       and other.expires <= now
       and other.expires < last.expires {
     watch.exposed = (last.server, other.expires)
+    watch.outlasted = other
   }
 
   if last.expires <= now { @end_exposure(visit, :expired, last.expires) }

@@ -116,6 +116,26 @@ fn Scene.restart(edit self, name: Str) {
   @audit.before_restart(id(name), @bench.servers, @bench.now)
 }
 
+test "a restart may count a copy that expired in the last 3 seconds, but not its own" {
+  var scene = Scene.new()
+  first_expiry = scene.bench.now + 30m
+  scene.bench.now += 1m
+  scene.bench.cut_off.add(id("b1"))
+  expect scene.bench.click("a1", 2, none, scene.bench.note()) == ""
+  scene.audit.observe(visit, scene.bench.servers, scene.bench.now)
+  (leaving, since, breaches): (Str, Duration, List<Breach>) = each(
+    ("c1", 2999ms, []),
+    ("c1", 3s, [:early_restart]),
+    ("b1", 1s, [:early_restart]),
+    ("a1", 1s, [:early_restart]),
+    ("a1", 1m + 1ms, []),
+  )
+
+  scene.bench.now = first_expiry + since
+  scene.restart(leaving)
+  expect scene.breaches() == breaches
+}
+
 test "the crash of a superseded copy doesn't excuse a restart" {
   var scene = Scene.new()
   note = scene.bench.note()

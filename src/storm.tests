@@ -2,6 +2,7 @@
 // within milliseconds, while their old messages are still on the way.
 import random
 import ./cluster { Cluster }
+import ./lull { Shop }
 import ./network { Faults }
 import ./plan { Action, Cue, Setup }
 import ./tab { Click }
@@ -61,4 +62,12 @@ test "the rules hold in a storm, and the shop recovers after it" (
 
   // Two servers have nowhere to move a session to.
   expect finished.planned.is_empty() or cluster.size() == 2
+}
+
+test "the rules hold while sessions expire after a storm" (shop: Shop, loss: Chance, seed: Int) {
+  set_time_limit(120s)
+  setup = Setup { cluster: shop.cluster(), faults: Faults { loss }, seed }
+  finished = world.run(setup, lull.plan(setup.cluster, seed), (_, _) => {})
+  expect finished.audit.violations == []
+  expect finished.planned.is_empty() or shop == :pair
 }

@@ -15,7 +15,9 @@ The spec is a short brief. These readings of it are mine, and the owner may want
 - **What about a crash just before a confirmation or a restart?** No server can know of it yet. A
   confirmation rests on word from the buddy that is under 2 seconds old, and a restart on word from
   every server that is under 1 second old. For the same reason, a restart may miss a lost basket that
-  a message on its way brought back within that second.
+  a message on its way brought back within that second. It may also miss a copy that expired in the
+  last 3 seconds, while a click that the buddy never heard of kept the other. To rule that out, the
+  shop would have to hold clicks back during a sweep.
 - **Do clocks agree?** All the simulated servers read one clock. Expiry relies on that.
 
 ## Rules that must always hold

@@ -92,8 +92,9 @@ gets done: a server that never answered would meet most of the claims.
 - **Planned restarts (rule 4).** A server asks to restart only in a sweep that began under a second
   ago, with an inventory from every other server in answer to it, and its own of that moment. An
   inventory lists all that its server has. In them, each pair of a session that anyone holds has
-  either been replaced, or is made of two other servers that haven't rebooted since. That such a
-  pair still has both its copies is only tested.
+  either been replaced, or is made of two other servers that haven't rebooted since. While any copy
+  is unexpired, both servers of such a pair list one, if the pair is recorded and 3 seconds old. That
+  a younger pair has both its copies is only tested.
 - **Keeping a basket (rule 5).** Short of a reboot, a server drops a copy only when it has expired,
   when a later takeover's result is recorded, or an hour after the latest promise. Serving a click
   sets it to expire in 30 minutes. A verdict never gives a session up, or starts it empty, if a
@@ -113,12 +114,13 @@ The audit checks all six rules from outside the servers. It knows what each shop
 at the servers' copies at each request and reply, each message about a session, each crash or
 restart, and the end. It makes two allowances, for what a server may not have heard of yet:
 - A confirmation may count a copy that had the change, and crashed in the last 2 seconds.
-- A planned restart may count a current copy that crashed on another server in the last second. It
-  needn't wait for a basket that's lost, or that turned up again in the last second.
+- A planned restart may count a current copy that crashed on another server in the last second, or
+  that expired there in the last 3. It needn't wait for a basket that's lost, or that turned up again
+  in the last second.
 
 ### Only tested
 - The servers together: races that are staged by hand, and generated storms of quick reboots, splits
-  and racing tabs.
+  and racing tabs, and splits and restarts around the time that sessions expire.
 - The audit itself. For each kind of breach, a test has a server commit it in a whole run, and
   expects the "RULE BROKEN" line and exit code 1.
 - The report. Its numbers are worked out again from the run's story, or compared with known runs,

@@ -8,7 +8,7 @@ import ./messages { Answer, Confirmation, Effect, Message, Reply, Request, Sessi
 import ./peers { Heartbeat, Peers, heartbeat_interval }
 import ./session { Life, Note, Outcome, Replica, Term, Time, Visit, idle_limit, term_limit }
 import ./slot { Slot }
-import ./sweep { Inventory, Listing, Straggler }
+import ./sweep { Held, Inventory, Listing, Straggler }
 import ./takeover { Vote, Votes }
 
 // How often `tick` has to be called.

@@ -1,9 +1,14 @@
 // Decides, from every server's inventory, which sessions a planned restart has to wait for.
 import ./cluster { ServerId }
-import ./session { Life, Note, Outcome, Visit }
+import ./session { Life, Note, Outcome, Time, Visit }
 
-// What one server knows about one session. `held` is the note of its unexpired replica.
-pub data Listing { visit: Visit, server: ServerId, outcome: Outcome?, held: Note? }
+// A takeover has 2 seconds and a sweep 1, so the inventories of a younger pair's servers may be
+// from before they had their copies.
+const settling_time = 3s
+
+// What one server knows about one session. `held` describes its unexpired replica.
+pub data Listing { visit: Visit, server: ServerId, outcome: Outcome?, held: Held? }
+pub data Held { note: Note, expires: Time }
 pub data Inventory { from: Life, listings: List<Listing> }
 
 // A session that has to be given a new pair, and the server that's best placed to do it.
@@ -24,7 +29,32 @@ fn is_at_risk(note: Note, listings: [Listing], staying: Set<Life>) -> Bool {
   claim result == not (is_left_alone(note, staying) or is_replaced(note, listings))
 
   if staying.has(note.primary) and staying.has(note.buddy) { return false }
-  not listings.any(listing => listing.outcome is some(outcome) and outcome.term() > note.term())
+  not has_later_outcome(note, listings)
+}
+
+fn has_later_outcome(note: Note, listings: [Listing]) -> Bool {
+  listings.any(listing => listing.outcome is some(outcome) and outcome.term() > note.term())
+}
+
+fn Listing.has_copy(self, now: Time) -> Bool { @held is some(held) and now < held.expires }
+
+fn is_kept_by(life: Life, listings: [Listing], now: Time) -> Bool {
+  listings.any(listing => listing.server == life.server and listing.has_copy(now))
+}
+
+// Takes one session's listings. A buddy that has missed a store is left with a copy that expires
+// before the primary's.
+fn lacks_a_copy(listings: [Listing], now: Time) -> Bool {
+  claim if every listing in listings { listing.visit == listings[0].visit } {
+    result == any listing in listings { not is_backed_up(listing, listings, now) }
+  }
+
+  listings.any(listing => listing.has_copy(now)) and listings.any(listing => {
+    listing.outcome is some(:paired(note))
+      and now >= note.began + settling_time
+      and not (is_kept_by(note.primary, listings, now) and is_kept_by(note.buddy, listings, now))
+      and not has_later_outcome(note, listings)
+  })
 }
 
 // Takes one session's listings. A pair that isn't recorded yet counts too, since it may be soon.
@@ -33,8 +63,8 @@ fn must_wait_for(listings: [Listing], staying: Set<Life>) -> Bool {
   // made of two servers that are staying up and haven't rebooted since.
   claim if not result and any listing in listings { listing.held is not none } {
     every listing in listings {
-      (if listing.held is some(note) {
-        is_left_alone(note, staying) or is_replaced(note, listings)
+      (if listing.held is some(held) {
+        is_left_alone(held.note, staying) or is_replaced(held.note, listings)
       })
         and (if listing.outcome is some(:paired(note)) {
           is_left_alone(note, staying) or is_replaced(note, listings)
@@ -48,7 +78,7 @@ fn must_wait_for(listings: [Listing], staying: Set<Life>) -> Bool {
   }
 
   listings.any(listing => listing.held is not none) and listings.any(listing => {
-    (listing.held is some(held) and is_at_risk(held, listings, staying))
+    (listing.held is some(held) and is_at_risk(held.note, listings, staying))
       or (listing.outcome is some(:paired(recorded)) and is_at_risk(recorded, listings, staying))
   })
 }
@@ -69,23 +99,59 @@ spec fn is_out_of_harm(
   inventories: [Inventory],
 ) -> Bool {
   (stays(note.primary, leaving, inventories) and stays(note.buddy, leaving, inventories))
-    or any later in all_listings(inventories) {
-      later.visit == visit and later.outcome is some(outcome) and outcome.term() > note.term()
-    }
+    or is_superseded(visit, note, all_listings(inventories))
 }
 
 // In each session that anyone holds, every pair that's held or recorded has either been replaced,
 // or is made of two servers that stay.
-pub spec fn is_clear(leaving: ServerId, inventories: [Inventory]) -> Bool {
+spec fn is_clear(leaving: ServerId, inventories: [Inventory]) -> Bool {
   listings = all_listings(inventories)
   every listing in listings {
     if any holder in listings { holder.visit == listing.visit and holder.held is not none } {
-      (if listing.held is some(note) { is_out_of_harm(listing.visit, note, leaving, inventories) })
+      (if listing.held is some(held) {
+        is_out_of_harm(listing.visit, held.note, leaving, inventories)
+      })
         and (if listing.outcome is some(:paired(note)) {
           is_out_of_harm(listing.visit, note, leaving, inventories)
         })
     }
   }
+}
+
+spec fn lists_copy(listing: Listing, visit: Visit, now: Time) -> Bool {
+  listing.visit == visit and listing.held is some(held) and now < held.expires
+}
+
+spec fn is_on(server: ServerId, visit: Visit, listings: [Listing], now: Time) -> Bool {
+  any listing in listings { listing.server == server and lists_copy(listing, visit, now) }
+}
+
+spec fn is_unexpired(visit: Visit, listings: [Listing], now: Time) -> Bool {
+  any listing in listings { lists_copy(listing, visit, now) }
+}
+
+spec fn is_superseded(visit: Visit, note: Note, listings: [Listing]) -> Bool {
+  any later in listings {
+    later.visit == visit and later.outcome is some(outcome) and outcome.term() > note.term()
+  }
+}
+
+spec fn is_backed_up(listing: Listing, listings: [Listing], now: Time) -> Bool {
+  visit = listing.visit
+  if listing.outcome is some(:paired(note)) and is_unexpired(visit, listings, now) {
+    is_superseded(visit, note, listings)
+      or now < note.began + 3s
+      or (is_on(note.primary.server, visit, listings, now)
+        and is_on(note.buddy.server, visit, listings, now))
+  }
+}
+
+// Besides that, in each unexpired session, every recorded pair has either been replaced, or is
+// under 3 seconds old, or has an unexpired copy on both its servers.
+pub spec fn is_ready(leaving: ServerId, inventories: [Inventory], now: Time) -> Bool {
+  listings = all_listings(inventories)
+  is_clear(leaving, inventories)
+    and every listing in listings { is_backed_up(listing, listings, now) }
 }
 
 // `groups` has each of these listings under its own visit, and has no others.
@@ -117,9 +183,9 @@ fn group_by_visit(inventories: [Inventory]) -> Map<Visit, List<Listing>> {
 }
 
 // Takes an inventory from every server, including the one that's leaving.
-pub fn stragglers(leaving: ServerId, inventories: [Inventory]) -> List<Straggler> {
-  claim if result.is_empty() { is_clear(leaving, inventories) }
-  claim if is_clear(leaving, inventories) { result.is_empty() }
+pub fn stragglers(leaving: ServerId, inventories: [Inventory], now: Time) -> List<Straggler> {
+  claim if result.is_empty() { is_ready(leaving, inventories, now) }
+  claim if is_ready(leaving, inventories, now) { result.is_empty() }
 
   staying =
     Set.of(inventories.map(inventory => inventory.from).filter(life => life.server != leaving))
@@ -139,8 +205,19 @@ pub fn stragglers(leaving: ServerId, inventories: [Inventory]) -> List<Straggler
     if is_clear(leaving, inventories) { not must_wait_for(listings, staying) }
   }
 
+  prove every _, listings in by_visit {
+    every listing in listings {
+      is_backed_up(listing, listings, now) == is_backed_up(listing, all_listings(inventories), now)
+    }
+  }
+
+  prove every _, listings in by_visit {
+    lacks_a_copy(listings, now)
+      == any listing in listings { not is_backed_up(listing, all_listings(inventories), now) }
+  }
+
   by_visit.filter_map((visit, listings) => {
-    if not must_wait_for(listings, staying) { return none }
+    if not must_wait_for(listings, staying) and not lacks_a_copy(listings, now) { return none }
     holder = listings.first_where(listing => listing.held is not none and listing.server != leaving)
     Straggler { visit, nearest: holder?.server }
   })

@@ -3,17 +3,22 @@ import ./samples { id, note_of, three_by_two, visit }
 const first = note_of(1s, "a1", "b1")
 const second = note_of(2s, "b1", "c1")
 
-fn listing(name: Str, recorded: Note?, held: Note?) -> Listing {
-  Listing { visit, server: id(name), outcome: recorded.map(note => Outcome.paired(note)), held }
+fn listing(name: Str, recorded: Note?, held: Note?, expires: Time = 30m) -> Listing {
+  Listing {
+    visit,
+    server: id(name),
+    outcome: recorded.map(note => Outcome.paired(note)),
+    held: held.map(note => Held { note, expires }),
+  }
 }
 
-fn waits(leaving: Str, listings: [Listing], rebooted: Str = "") -> Bool {
+fn waits(leaving: Str, listings: [Listing], rebooted: Str = "", now: Time = 1m) -> Bool {
   inventories = three_by_two.servers().map(server => Inventory {
     from: Life { server, boot: if "{server}" == rebooted { 2 } else { 1 } },
     listings: listings.filter(each_listing => each_listing.server == server),
   })
 
-  not stragglers(id(leaving), inventories).is_empty()
+  not stragglers(id(leaving), inventories, now).is_empty()
 }
 
 test "a restart waits for a session that the server holds" {
@@ -38,4 +43,16 @@ test "it doesn't wait for a superseded replica, or for a session that nobody hol
   ]
   expect not waits("a1", moved)
   expect not waits("a1", [listing("a1", first, none), listing("b1", first, none)])
+}
+
+test "it waits from when one copy of a pair expires until the other does" {
+  listings = [listing("a1", first, first, 40m), listing("b1", first, first, 30m)]
+  now = each(30m - 1ms, 30m, 40m - 1ms, 40m)
+  expect waits("c1", listings, now: now) == (30m <= now < 40m)
+  expect waits("c1", [listings[0], listing("b1", each(first, none), none)])
+}
+
+test "it doesn't wait for a pair that may have formed since one of the inventories was taken" {
+  age = each(2999ms, 3s)
+  expect waits("c1", [listing("a1", first, first)], now: first.began + age) == (age == 3s)
 }

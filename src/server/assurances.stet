@@ -196,7 +196,7 @@ spec fn may_restart(server: Server, began: Time, latest: Inventory, now: Time) -
     and now < began + 1s
     and any inventories: List<Inventory> {
       is_whole_sweep(inventories, server, latest, now)
-        and sweep.is_clear(server.life.server, inventories)
+        and sweep.is_ready(server.life.server, inventories, now)
     }
 }
 
@@ -228,10 +228,11 @@ spec fn is_inventory_of(inventory: Inventory, server: Server, now: Time) -> Bool
     and every at, entry in server.slots.entry_list() {
       listing = inventory.listings[at]
       listing.visit == entry.key
+        and listing.server == server.life.server
         and listing.outcome == entry.value.outcome
         and listing.held
           == if entry.value.replica is some(held) and now < held.expires {
-            some(held.note)
+            some(Held { note: held.note, expires: held.expires })
           } else {
             none
           }

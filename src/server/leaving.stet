@@ -41,7 +41,8 @@ fn Server.inventory(self, now: Time) -> Inventory {
       visit,
       server: @life.server,
       outcome: slot.outcome,
-      held: slot.live_replica(now)?.note,
+      held: slot.live_replica(now)
+        .map(replica => Held { note: replica.note, expires: replica.expires }),
     }
   })
 
@@ -65,7 +66,7 @@ fn Server.on_inventory(edit self, began: Time, inventory: Inventory, now: Time) 
 
   // Its own comes last, so that nothing can reach this server between the check and the restart.
   inventories = round.inventories.values() + [@inventory(now)]
-  stragglers = sweep.stragglers(own_id, inventories)
+  stragglers = sweep.stragglers(own_id, inventories, now)
   prove is_whole_sweep(inventories, old self, inventory, now)
   @round = none
   if stragglers.is_empty() { return @outbox.push(:restart) }

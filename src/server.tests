@@ -284,3 +284,14 @@ test "a planned restart waits for a session whose buddy's copy has expired" {
   bench.wait(3s)
   expect bench.holders() == "a1 b1" and bench.cleared.has(id("c2"))
 }
+
+test "a buddy that missed a store is given the basket again unasked, once" {
+  var bench = with_missed_store()
+  bench.release(0)
+  bench.wait(3s)
+  repaired = copy bench.servers[id("a1")].slots[visit]
+  bench.wait(11m)
+  expect bench.holders() == "a1 b1" and bench.servers[id("a1")].slots[visit] == repaired
+  bench.reboot("a1")
+  expect bench.click("b1", 3, none, repaired.replica?.note) == "1 tea on b1+a1"
+}

@@ -64,10 +64,15 @@ test "the rules hold in a storm, and the shop recovers after it" (
   expect finished.planned.is_empty() or cluster.size() == 2
 }
 
-test "the rules hold while sessions expire after a storm" (shop: Shop, loss: Chance, seed: Int) {
+test "the rules hold and the shop recovers while sessions expire" (
+  shop: Shop,
+  loss: Chance,
+  seed: Int,
+) {
   set_time_limit(120s)
   setup = Setup { cluster: shop.cluster(), faults: Faults { loss }, seed }
   finished = world.run(setup, lull.plan(setup.cluster, seed), (_, _) => {})
   expect finished.audit.violations == []
+  expect finished.audit.exposures.all(exposure => exposure.ending != :ongoing)
   expect finished.planned.is_empty() or shop == :pair
 }

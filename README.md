@@ -16,17 +16,17 @@ were preserved, the stale notes, and the periods with only one copy.
 The same options always give the same run. The first of those prints:
 
     Shop         6 servers on 3 racks, seed 1, 1h01m00.000s simulated
-    Baskets      198 preserved (170 through a crash), 102 expired, 0 lost, 0 never confirmed
+    Baskets      198 preserved (178 through a crash), 102 expired, 0 lost, 0 never confirmed
     Clicks       2,754 confirmed, 66 found the basket gone, 0 unanswered
-    Stale notes  349 clicks carried one, 245 redirects sent
-    New pairs    463 by promoting the backup, 413 otherwise
-    One copy     582 periods, 2h26m32.802s in all
+    Stale notes  356 clicks carried one, 253 redirects sent
+    New pairs    469 by promoting the backup, 411 otherwise
+    One copy     596 periods, 2h30m44.848s in all
                  shopper128 on b1: 52.805s from 33m56.543s, until it had a new buddy
                  shopper158 on b1: 52.621s from 33m56.543s, until it had a new buddy
                  shopper65 on b1: 52.618s from 33m56.543s, until it had a new buddy
-                 and 579 more, none longer
+                 and 593 more, none longer
     Machines     12 crashes, 6 planned restarts (longest wait 2.382s)
-    Messages     151,043 sent, 4,895 lost, 2,908 duplicated, 2,929 delayed
+    Messages     151,079 sent, 4,875 lost, 2,909 duplicated, 2,931 delayed
     Rules        all held
 
 It exits with 0 if the rules in NOTES.md held, 1 if one broke, 2 for bad input, and 3 if the output
@@ -59,8 +59,8 @@ The seed decides where a session opens, so play a script's first lines to see wh
   a majority record the new pair. Only then does it confirm anything.
 - **A note is only a hint.** A server that knows of a newer pair redirects the tab. One that doesn't
   can do no harm, since it can't answer without its buddy or a majority.
-- **Without a click,** a primary replaces a silent buddy, and either holder finds a new one when
-  its partner comes back empty.
+- **Without a click,** a primary chooses a new pair if its buddy is silent or has missed a store,
+  and either holder does when its partner comes back empty.
 - **Before a planned restart,** the server sweeps every server's list of sessions. It has a new pair
   chosen for each that it holds or that has one copy, and restarts when a sweep finds none.
 

@@ -24,6 +24,7 @@ pub type Server {
   pub readonly slots: Map<Visit, Slot> = Map(),
   won: Map<Visit, Term> = Map(),  // the takeovers that this server has finished
   jobs: Map<Visit, Job> = Map(),
+  unacknowledged: Set<Visit> = Set(),  // the sessions whose latest store ran out of time
   peers: Peers,
   next_upkeep: Time = 0s,
   wants_restart: Bool = false,

@@ -118,6 +118,7 @@ fn Server.on_stored(edit self, from: ServerId, visit: Visit, term: Term, revisio
   stage = @jobs[visit].stage
   :placing(replica) | :storing(replica) = stage else return
   if from != replica.note.buddy.server or revision != replica.revision { return }
+  @unacknowledged.swap_remove(visit)
   if stage is :placing(_) { return @start_recording(visit, :paired(replica.note)) }
 
   Replica { note, basket, expires, .. } = replica
@@ -221,6 +222,7 @@ fn Server.chase(edit self, visit: Visit, now: Time) {
 
   if now < @jobs[visit].deadline { return @ask(visit) }
   was_storing = @jobs[visit].stage is :storing(_)
+  if was_storing { @unacknowledged.add(visit) }
   waiting = @remove_job(visit)
   if was_storing and @can_take_over(visit, now) {
     @take_over(visit, waiting, now)

@@ -41,6 +41,7 @@ fn Server.clear_out(edit self, now: Time) {
 
     @slots.swap_remove(visit)
     @won.swap_remove(visit)
+    @unacknowledged.swap_remove(visit)
   }
 }
 
@@ -61,6 +62,6 @@ fn Server.repair(edit self, now: Time) {
 // serving browsers. It acts by itself only when it knows that the primary's replica is gone.
 fn Server.needs_new_pair(self, visit: Visit, note: Note, promised: Term, now: Time) -> Bool {
   if note.primary != @life { return @peers.has_rebooted(note.primary) }
-  was_interrupted = @won.get(visit) != promised
+  was_interrupted = @won.get(visit) != promised or @unacknowledged.has(visit)
   was_interrupted or @peers.has_rebooted(note.buddy) or @peers.is_silent(note.buddy.server, now)
 }

@@ -295,3 +295,43 @@ test "a buddy that missed a store is given the basket again unasked, once" {
   bench.reboot("a1")
   expect bench.click("b1", 3, none, repaired.replica?.note) == "1 tea on b1+a1"
 }
+
+fn is_stored(message: Message) -> Bool { message is :about(_, :stored(_, _)) }
+
+test "an acknowledgment confirms nothing once its buddy is known to have rebooted" {
+  var (bench, note) = with_one_tea()
+  bench.is_slow = is_stored
+  expect bench.click("a1", 2, :add("jam", 1), note) == ""
+  bench.reboot("b1")
+  bench.wait(200ms)
+  bench.release(1)
+  expect bench.holders() == "a1" and bench.answered() == ""
+  bench.wait(2s)
+  expect bench.holders() == "a1 b1" and bench.answered() == "1 tea, 1 jam on a1+b1"
+}
+
+test "nor does it make the old pair give up its copies" {
+  var (bench, note) = with_one_tea()
+  bench.is_slow = is_stored
+  expect bench.click("c1", 2, none, note) == "" and bench.holders() == "a1 b1 c1"
+  bench.reboot("a1")
+  bench.wait(200ms)
+  bench.release(1)
+  expect bench.holders() == "b1 c1"
+}
+
+test "an inventory clears no restart once its server is known to have rebooted" {
+  var (bench, _) = with_one_tea()
+  bench.is_slow = is_inventory
+  bench.servers[id("c2")].plan_restart()
+  bench.wait(200ms)
+  bench.reboot("b1")
+  bench.is_slow = is_not_heartbeat
+  bench.wait(200ms)
+  bench.release(5)
+  expect bench.holders() == "a1" and bench.cleared.is_empty()
+  bench.wait(4s)
+  expect bench.holders() == "a1 b1" and bench.cleared.has(id("c2"))
+}
+
+fn is_not_heartbeat(message: Message) -> Bool { message is not :heartbeat(_) }

@@ -32,6 +32,11 @@ pub fn Peers.hears_all(self, now: Time) -> Bool { @latest.all((_, beat) => beat.
 
 pub fn Peers.has_rebooted(self, life: Life) -> Bool { @latest[life.server].boot > life.boot }
 
+// For claims: a heartbeat has come from a later run of that server.
+pub spec fn Peers.knows_is_over(self, life: Life) -> Bool {
+  @latest.get(life.server) is some(beat) and beat.boot > life.boot
+}
+
 // Whether a takeover seems likely to find a majority and a buddy. One that doesn't would shut the
 // present pair out for nothing.
 pub fn Peers.can_form_pair(self, now: Time) -> Bool {

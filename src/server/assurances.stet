@@ -129,7 +129,7 @@ spec fn keeps_backups(before: Server, after: Server) -> Bool {
 }
 
 // The buddy on the note has acknowledged the very revision that the primary holds and shows, and
-// that has the click's change.
+// that has the click's change. The primary hasn't heard that the buddy has rebooted.
 spec fn may_confirm(
   server: Server,
   reply: Reply,
@@ -141,6 +141,7 @@ spec fn may_confirm(
   reply.answer is :confirmed(told)
     and told.note.primary.server == server.life.server
     and told.note.buddy.server == from
+    and not server.peers.knows_is_over(told.note.buddy)
     and told.note.term() == term
     and server.slots.get(reply.visit) is some(slot)
     and slot.promised == term
@@ -189,7 +190,7 @@ spec fn Server.is_late_store(self, visit: Visit, now: Time) -> Bool {
 }
 
 // A restart needs a round that's under a second old, in which no server's inventory has a
-// straggler.
+// straggler, or is from before a reboot that this server has heard of.
 spec fn may_restart(server: Server, began: Time, latest: Inventory, now: Time) -> Bool {
   server.round is some(round)
     and round.began == began
@@ -197,6 +198,9 @@ spec fn may_restart(server: Server, began: Time, latest: Inventory, now: Time) -
     and any inventories: List<Inventory> {
       is_whole_sweep(inventories, server, latest, now)
         and sweep.is_ready(server.life.server, inventories, now)
+        and every inventory in inventories {
+          inventory.from == server.life or not server.peers.knows_is_over(inventory.from)
+        }
     }
 }
 

@@ -114,6 +114,11 @@ fn Server.on_stored(edit self, from: ServerId, visit: Visit, term: Term, revisio
     }
   }
 
+  // Recording a pair drops the older copies, so its buddy mustn't be known to be empty.
+  claim before Server.start_recording(server, _, outcome) {
+    outcome is :paired(note) and not server.peers.knows_is_over(note.buddy)
+  }
+
   if not @is_working_on(visit, term, now) { return }
   stage = @jobs[visit].stage
   :placing(replica) | :storing(replica) = stage else return

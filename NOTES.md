@@ -12,7 +12,7 @@ The spec is a short brief. These readings of it are mine, and the owner may want
 - **Does "every unexpired session" mean the whole shop's?** I take it so. A planned restart also
   waits for sessions that the restarting server never held, and so it waits while any other server
   is down or out of reach. It doesn't wait for a basket that's already lost.
-- **What about a crash just before a confirmation or a restart?** No server can know of it yet. A
+- **What about a crash just before a confirmation or a restart?** It counts only once a heartbeat has told of it. A
   confirmation rests on word from the buddy that is under 2 seconds old, and a restart on word from
   every server that is under 1 second old. For the same reason, a restart may miss a lost basket that
   a message on its way brought back within that second. It may also miss a copy that expired in the

@@ -78,8 +78,8 @@ gets done: a server that never answered would meet most of the claims.
   acknowledgment from the note's buddy, which is on another rack. That has to name the very revision
   that the primary holds and shows, and the basket has a change with the id of the click's. A buddy
   acknowledges a revision only once it holds that one or a later one of the same pair, and never
-  after it has promised to ignore the pair. That the acknowledgment is under 2 seconds old is
-  tested.
+  after it has promised to ignore the pair. An acknowledgment counts for nothing once the primary has
+  noted a heartbeat from a later run of the buddy. That it's under 2 seconds old is tested.
 - **Never going back (rule 2).** A server replaces its copy only with a newer one. It keeps its
   promises and the pairs that it has recorded, through reboots too, until an hour after the latest
   promise. It votes only once it has promised, and its vote tells what it holds and has recorded. A
@@ -90,8 +90,8 @@ gets done: a server that never answered would meet most of the claims.
   its change unless that id is there, and leaves the earlier ones alone. That a tab sends a repeat
   under its first id is only tested.
 - **Planned restarts (rule 4).** A server asks to restart only in a sweep that began under a second
-  ago, with an inventory from every other server in answer to it, and its own of that moment. An
-  inventory lists all that its server has. In them, each pair of a session that anyone holds has
+  ago, with an inventory from every other server in answer to it, and its own of that moment. None is
+  from before a reboot that it has noted. An inventory lists all that its server has. In them, each pair of a session that anyone holds has
   either been replaced, or is made of two other servers that haven't rebooted since. While any copy
   is unexpired, both servers of such a pair list one, if the pair is recorded and 3 seconds old. That
   a younger pair has both its copies is only tested.

@@ -123,6 +123,7 @@ fn Server.on_stored(edit self, from: ServerId, visit: Visit, term: Term, revisio
   stage = @jobs[visit].stage
   :placing(replica) | :storing(replica) = stage else return
   if from != replica.note.buddy.server or revision != replica.revision { return }
+  if @peers.has_rebooted(replica.note.buddy) { return }
   @unacknowledged.swap_remove(visit)
   if stage is :placing(_) { return @start_recording(visit, :paired(replica.note)) }
 

@@ -63,6 +63,7 @@ fn Server.on_inventory(edit self, began: Time, inventory: Inventory, now: Time) 
   round.inventories[inventory.from.server] = inventory
   own_id = @life.server
   if not @cluster.servers().all(id => id == own_id or round.inventories.has(id)) { return }
+  if round.inventories.any((_, other) => @peers.has_rebooted(other.from)) { return }
 
   // Its own comes last, so that nothing can reach this server between the check and the restart.
   inventories = round.inventories.values() + [@inventory(now)]

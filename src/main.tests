@@ -115,6 +115,13 @@ test "bad input exits with 2" with scenarios {
   })
 }
 
+test "too many servers in a rack are refused with the true range" with scenarios {
+  with_tool(() => {
+    expect run_command("run --per-rack 256").stderr
+      == "buddies: --per-rack must be 1 to 255 (see --help)\n"
+  })
+}
+
 test "a run is repeated by its seed, and tracing doesn't change it" with scenarios {
   with_tool(() => {
     command = "run --shoppers 5 --duration 1m --crashes 1"

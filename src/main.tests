@@ -122,6 +122,22 @@ test "too many servers in a rack are refused with the true range" with scenarios
   })
 }
 
+test "a number that's outside an option's range, at either end, is told that range" with scenarios {
+  (option, low, high) = each(
+    ("racks", 2, 26),
+    ("per-rack", 1, 255),
+    ("loss", 0, 100),
+    ("duplicate", 0, 100),
+    ("delay", 0, 100),
+  )
+
+  number = each(low - 1, high + 1)
+  with_tool(() => {
+    expect run_command("run --{option} {number}").stderr
+      .ends_with(" {low} to {high} (see --help)\n")
+  })
+}
+
 test "a run is repeated by its seed, and tracing doesn't change it" with scenarios {
   with_tool(() => {
     command = "run --shoppers 5 --duration 1m --crashes 1"

@@ -1,7 +1,7 @@
 // The command: makes a plan, runs it and prints the report.
 import cli
 import io
-import ./cluster { Cluster, Position, RackCount }
+import ./cluster { Cluster, RackCount }
 import ./network { Faults, Percent }
 import ./plan { Cue, Setup }
 import ./random_plan { Workload }
@@ -9,10 +9,13 @@ import ./report
 import ./script
 import ./world
 
+// The same range as a cluster's Position, but an Int, so that a refusal doesn't give a u8's range.
+type RackSize = Int where 1 <= it <= 255
+
 // Simulates web servers that pair up to protect shopping sessions.
 data Options {
   racks: RackCount = 3,    // how many racks
-  per_rack: Position = 2,  // how many servers in each rack
+  per_rack: RackSize = 2,  // how many servers in each rack
   seed: Int = 1,           // the same seed gives the same run
   loss: Percent?,          // the percentage of messages that are lost
   duplicate: Percent?,     // the percentage that arrive twice
@@ -34,7 +37,7 @@ fn Options.setup(self, usual_fault: Percent) -> Setup {
     delay: @delay else usual_fault,
   }
 
-  Setup { cluster: Cluster { racks: @racks, per_rack: @per_rack }, faults, seed: @seed }
+  Setup { cluster: Cluster { racks: @racks, per_rack: u8(@per_rack) }, faults, seed: @seed }
 }
 
 const exit_rule_broken: u8 = 1

@@ -79,6 +79,8 @@ pub fn Server.rebooted(self, now: Time) -> Server {
 
   // The simulated crash is a real one.
   claim every _, slot in result.slots { slot.replica is none }
+  claim result.won.is_empty() and result.jobs.is_empty() and result.round is none
+  claim result.outbox.is_empty()
 
   var slots = @slots
   for _, edit slot in slots { slot.lose_memory() }
@@ -86,7 +88,12 @@ pub fn Server.rebooted(self, now: Time) -> Server {
   Server { cluster: @cluster, life, slots, peers: Peers.new(@cluster, life.server, now) }
 }
 
-pub fn Server.take_effects(edit self) -> List<Effect> { replace(edit @outbox, []) }
+pub fn Server.take_effects(edit self) -> List<Effect> {
+  // The other claims are about the outbox, and this is how it reaches the world.
+  claim identical(result, old @outbox) and @outbox.is_empty()
+
+  replace(edit @outbox, [])
+}
 
 pub fn Server.on_request(edit self, request: Request, now: Time) {
   claim keeps_backups(old self, self)

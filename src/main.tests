@@ -57,6 +57,14 @@ test "a basket that an unanswered click kept on one server is reported there" wi
   })
 }
 
+test "that period begins on time when the click comes just before the expiry" with scenarios {
+  with_tool(() => {
+    input = "0s ann/1 add 1 tea\n20m split a1\n29m59s500ms ann/1 view"
+    stdout = run_command("play - --racks 2 --per-rack 1", input: input).stdout
+    expect stdout.contains(" from 30m00.079s, until the run ended\n")
+  })
+}
+
 test "the report shows a lost basket, a lone copy and a restart that has to wait" with scenarios {
   input = """
     0s ann/1 add 1 tea

@@ -5,13 +5,19 @@ The spec is a short brief. These readings of it are mine, and the owner may want
 
 - **Who may take a session over?** Two servers that can't hear each other could each choose a new
   buddy, and the basket would fork. So a new pair needs the agreement of more than half of all the
-  servers, which write its names on disk. Without that majority, existing pairs carry on, but no
-  session is opened or moved.
+  servers, which write its names on disk. Without that majority, no session is opened or moved.
+- **Should a pair serve for as long as there's no majority?** It serves until it's 30 minutes old,
+  and then has to be chosen again, so that servers can forget old pairs after an hour. Without a
+  majority its clicks then go unanswered, and if that lasts, the basket expires though its shopper
+  keeps clicking and both its servers are up. The alternative is to keep every pair on disk until
+  all the servers agree that its session is over.
 - **Do baskets survive a reboot?** No, they are kept in memory. If both holders crash before a new
   buddy has a copy, the basket is lost, and the shopper is told that it's gone.
 - **Does "every unexpired session" mean the whole shop's?** I take it so. A planned restart also
   waits for sessions that the restarting server never held, and so it waits while any other server
-  is down or out of reach. It doesn't wait for a basket that's already lost.
+  is down or out of reach. Every server has to answer within one second, so with 100 servers and a
+  fifth of all messages lost and another delayed, it may wait indefinitely. It doesn't wait for a
+  basket that's already lost.
 - **What about a crash just before a confirmation or a restart?** It counts only once a heartbeat has told of it. A
   confirmation rests on word from the buddy that is under 2 seconds old, and a restart on word from
   every server that is under 1 second old. For the same reason, a restart may miss a lost basket that
@@ -46,7 +52,8 @@ The spec is a short brief. These readings of it are mine, and the owner may want
 - A primary that was cut off and replaced may take its sessions back, with their newest baskets.
 - Planned restarts happen one at a time, in order, and each takes 10 seconds. One that a crash
   interrupts is asked for again. With just two servers, it waits until every session has expired.
-- Crashing a server that's already down does nothing, even during its planned restart.
+- Crashing a server that's already down does nothing, even during its planned restart. Starting
+  it ends that restart early.
 - A new split replaces the one before it. A message that a split blocks counts as lost.
 - A script's lines needn't be in order of time. Times go up to a year.
 - A run ends a minute after its last cue, finished click or planned restart.

@@ -30,7 +30,7 @@ The same options always give the same run. The first of those prints:
     Rules        all held
 
 It exits with 0 if the rules in NOTES.md held, 1 if one broke, 2 for bad input, and 3 if the output
-couldn't be written. A basket that's lost because both its servers crashed breaks no rule.
+couldn't be written (141 for a closed pipe). A basket that's lost because both its servers crashed breaks no rule.
 
 An hour with 50,000 shoppers takes about half a minute and 600 MB. Time also grows with the square of
 the number of servers: an hour with 100 takes about 15 seconds.

@@ -125,6 +125,18 @@ test "a pair goes on serving without a majority" {
   expect bench.click("a1", 2, :add("jam", 1), note) == "1 tea, 1 jam on a1+b1"
 }
 
+test "without a majority, a pair stops serving once it's 30 minutes old" {
+  var (bench, note) = with_one_tea()
+  bench.wait(29m)
+  bench.cut_off = Set.of([id("a2"), id("b2"), id("c1"), id("c2")])
+  bench.wait(1m - 2ms)
+  expect bench.click("a1", 2, none, note) == "1 tea on a1+b1"
+  expect bench.click("a1", 3, none, note) == "elsewhere"
+  bench.release(0)
+  bench.wait(1s)
+  expect bench.click("a1", 3, none, note) == "1 tea on a1+b1"
+}
+
 test "an expired session is cleared out, and its first request can't open it again" {
   var (bench, _) = with_one_tea()
   bench.wait(30m + 2s)

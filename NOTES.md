@@ -18,12 +18,12 @@ The spec is a short brief. These readings of it are mine, and the owner may want
   is down or out of reach. Every server has to answer within one second, so with 100 servers and a
   fifth of all messages lost and another delayed, it may wait indefinitely. It doesn't wait for a
   basket that's already lost.
-- **What about a crash just before a confirmation or a restart?** It counts only once a heartbeat has told of it. A
-  confirmation rests on word from the buddy that is under 2 seconds old, and a restart on word from
-  every server that is under 1 second old. For the same reason, a restart may miss a lost basket that
-  a message on its way brought back within that second. It may also miss a copy that expired in the
-  last 3 seconds, while a click that the buddy never heard of kept the other. To rule that out, the
-  shop would have to hold clicks back during a sweep.
+- **What about a crash just before a confirmation or a restart?** A server knows of it only once a
+  heartbeat tells of the reboot. A confirmation rests on word from the buddy that is under 2 seconds
+  old, and a restart on word from every server that is under 1 second old. For the same reason, a
+  restart may miss a lost basket that a message on its way brought back within that second. It may
+  also miss a copy that expired in the last 3 seconds, while a click that the buddy never heard of
+  kept the other. To rule that out, the shop would have to hold clicks back during a sweep.
 - **Do clocks agree?** All the simulated servers read one clock. Expiry relies on that.
 
 ## Rules that must always hold

@@ -30,10 +30,11 @@ The same options always give the same run. The first of those prints:
     Rules        all held
 
 It exits with 0 if the rules in NOTES.md held, 1 if one broke, 2 for bad input, and 3 if the output
-couldn't be written (141 for a closed pipe). A basket that's lost because both its servers crashed breaks no rule.
+couldn't be written (141 for a closed pipe). A basket that's lost because both its servers crashed
+breaks no rule.
 
-An hour with 50,000 shoppers takes about half a minute and 600 MB. Time also grows with the square of
-the number of servers: an hour with 100 takes about 15 seconds.
+An hour with 50,000 shoppers takes about half a minute and 600 MB. Time also grows with the square
+of the number of servers: an hour with 100 takes about 15 seconds.
 
 ### Scripts
 Each line of a script is a time, such as `500ms` or `1m30s`, and one of these. `#` starts a comment,
@@ -78,8 +79,8 @@ gets done: a server that never answered would meet most of the claims.
   acknowledgment from the note's buddy, which is on another rack. That has to name the very revision
   that the primary holds and shows, and the basket has a change with the id of the click's. A buddy
   acknowledges a revision only once it holds that one or a later one of the same pair, and never
-  after it has promised to ignore the pair. An acknowledgment counts for nothing once the primary has
-  noted a heartbeat from a later run of the buddy. That it's under 2 seconds old is tested.
+  after it has promised to ignore the pair. An acknowledgment counts for nothing once the primary
+  has noted a heartbeat from a later run of the buddy. That it's under 2 seconds old is tested.
 - **Never going back (rule 2).** A server replaces its copy only with a newer one. It keeps its
   promises and the pairs that it has recorded, through reboots too, until an hour after the latest
   promise. It votes only once it has promised, and its vote tells what it holds and has recorded. A
@@ -90,11 +91,12 @@ gets done: a server that never answered would meet most of the claims.
   its change unless that id is there, and leaves the earlier ones alone. That a tab sends a repeat
   under its first id is only tested.
 - **Planned restarts (rule 4).** A server asks to restart only in a sweep that began under a second
-  ago, with an inventory from every other server in answer to it, and its own of that moment. None is
-  from before a reboot that it has noted. An inventory lists all that its server has. In them, each pair of a session that anyone holds has
-  either been replaced, or is made of two other servers that haven't rebooted since. While any copy
-  is unexpired, both servers of such a pair list one, if the pair is recorded and 3 seconds old. That
-  a younger pair has both its copies is only tested.
+  ago, with an inventory from every other server in answer to it, and its own of that moment. None
+  is from before a reboot that it has noted. An inventory lists all that its server has. In the
+  inventories, each pair of a session that anyone holds has either been replaced, or is made of two
+  other servers that haven't rebooted since. While any copy is unexpired, both servers of such a
+  pair list one, if the pair is recorded and 3 seconds old. That a younger pair has both its copies
+  is only tested.
 - **Keeping a basket (rule 5).** Short of a reboot, a server drops a copy only when it has expired,
   when a later takeover's result is recorded, or an hour after the latest promise. Serving a click
   sets it to expire in 30 minutes. A verdict never gives a session up, or starts it empty, if a
@@ -115,8 +117,8 @@ at the servers' copies at each request and reply, each message about a session, 
 restart, and the end. It makes two allowances, for what a server may not have heard of yet:
 - A confirmation may count a copy that had the change, and crashed in the last 2 seconds.
 - A planned restart may count a current copy that crashed on another server in the last second, or
-  that expired there in the last 3. It needn't wait for a basket that's lost, or that turned up again
-  in the last second.
+  that expired there in the last 3. It needn't wait for a basket that's lost, or that turned up
+  again in the last second.
 
 ### Only tested
 - The servers together: races that are staged by hand, and generated storms of quick reboots, splits

@@ -17,12 +17,18 @@ pub data Bench {
   delayed: List<Letter> = [],
   answers: List<Answer> = [],
   cleared: Set<ServerId> = Set(),  // the servers that have said they may restart
+  rescuers: List<ServerId> = [],   // the servers that have said they finished a rescue
 }
 
 fn nothing(_message: Message) -> Bool { false }
 
-pub fn Bench.new(cluster: Cluster = three_by_two) -> Bench {
-  Bench { servers: Map.of(cluster.servers(), each_id => (each_id, Server.new(cluster, each_id))) }
+pub fn Bench.new(cluster: Cluster = three_by_two, rescue_after: Duration? = none) -> Bench {
+  Bench {
+    servers: Map.of(
+      cluster.servers(),
+      each_id => (each_id, Server.new(cluster, each_id, rescue_after)),
+    ),
+  }
 }
 
 // Delivers messages, in the order that they were sent, until there are no more.
@@ -35,7 +41,7 @@ pub fn Bench.settle(edit self) {
           :send(to, message) => letters.push(Letter { from, to, message })
           :reply(reply) => @answers.push(reply.answer)
           :restart => _ = @cleared.add(from)
-          :settled(_, _) => {}
+          :settled(_, _, rescued) => if rescued is not none { @rescuers.push(from) }
         }
       }
     }
@@ -114,8 +120,8 @@ pub fn Bench.holders(self) -> Text {
 }
 
 // Returns a shop where a1 and b1 hold a basket with 1 tea, and the note that says so.
-pub fn with_one_tea() -> (Bench, Note) {
-  var bench = Bench.new()
+pub fn with_one_tea(rescue_after: Duration? = none) -> (Bench, Note) {
+  var bench = Bench.new(rescue_after: rescue_after)
   expect bench.click("a1", 1, :add("tea", 1), none) == "1 tea on a1+b1"
   note = bench.note()
   (bench, note)

@@ -39,5 +39,6 @@ pub type SessionMessage =
 pub type Effect =
   | send(to: ServerId, Message)
   | reply(Reply)
-  | restart                  // the planned restart may go ahead now
-  | settled(Visit, Outcome)  // for the log: a takeover has finished
+  | restart  // the planned restart may go ahead now
+  // For the log: a takeover has finished. A rescue names the pair that it took over from.
+  | settled(Visit, Outcome, rescued: Term?)

@@ -196,7 +196,10 @@ test "a tab's next click goes as soon as the last is answered" {
 test "late word of an earlier pair changes no count" {
   late = Cue {
     at: 9s,
-    action: :misbehave(id("b1"), Frozen.of(:settled(visit, :paired(note_of(0s, "b1", "c1"))))),
+    action: :misbehave(
+      id("b1"),
+      Frozen.of(:settled(visit, :paired(note_of(0s, "b1", "c1")), none)),
+    ),
   }
 
   cues = script.parse("1s ann/1 view", three_by_two) + [late]

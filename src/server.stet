@@ -1,6 +1,6 @@
 // The rules that each web server follows. A server sees only its own state, the time and what it's
 // sent, and acts only by the effects that it leaves in its outbox.
-part server/assurances, server/keeping, server/leading, server/leaving, server/upkeep
+part server/assurances, server/keeping, server/leading, server/leaving, server/rescue, server/upkeep
 
 import ./basket { Basket }
 import ./cluster { Cluster, ServerId }
@@ -20,11 +20,13 @@ pub const patience = 2s
 // Only `life` and the slots' promises and outcomes are on disk.
 pub type Server {
   cluster: Cluster,
+  rescue_after: Duration?,  // how long a buddy lets its primary go unheard
   pub readonly life: Life,
   pub readonly slots: Map<Visit, Slot> = Map(),
   won: Map<Visit, Term> = Map(),  // the takeovers that this server has finished
   jobs: Map<Visit, Job> = Map(),
   unacknowledged: Set<Visit> = Set(),  // the sessions whose latest store ran out of time
+  rescues: Map<Visit, Term> = Map(),   // the unfinished ones, each with the abandoned pair's term
   peers: Peers,
   next_upkeep: Time = 0s,
   wants_restart: Bool = false,
@@ -62,8 +64,13 @@ pub type Server {
     identical(@round, old @round)
   }
 
-pub fn Server.new(cluster: Cluster, id: ServerId) -> Server {
-  Server { cluster, life: Life { server: id, boot: 1 }, peers: Peers.new(cluster, id, 0s) }
+pub fn Server.new(cluster: Cluster, id: ServerId, rescue_after: Duration? = none) -> Server {
+  Server {
+    cluster,
+    rescue_after,
+    life: Life { server: id, boot: 1 },
+    peers: Peers.new(cluster, id, 0s),
+  }
 }
 
 // Returns the server as it will be when it next starts, with nothing but what was on its disk.
@@ -85,7 +92,13 @@ pub fn Server.rebooted(self, now: Time) -> Server {
   var slots = @slots
   for _, edit slot in slots { slot.lose_memory() }
   life = Life { ..@life, boot: @life.boot + 1 }
-  Server { cluster: @cluster, life, slots, peers: Peers.new(@cluster, life.server, now) }
+  Server {
+    cluster: @cluster,
+    rescue_after: @rescue_after,
+    life,
+    slots,
+    peers: Peers.new(@cluster, life.server, now),
+  }
 }
 
 pub fn Server.take_effects(edit self) -> List<Effect> {
@@ -137,7 +150,7 @@ pub fn Server.on_message(edit self, from: ServerId, message: Message, now: Time)
       @on_session_message(from, visit, body, now)
       @yield_if_overruled(visit, now)
     }
-    :heartbeat(heartbeat) => @peers.hear(from, heartbeat)
+    :heartbeat(heartbeat) => @peers.hear(from, heartbeat, now)
     :sweep(round_began) => @outbox.push(:send(from, :inventory(round_began, @inventory(now))))
     :inventory(round_began, inventory) => @on_inventory(round_began, inventory, now)
   }

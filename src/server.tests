@@ -347,3 +347,75 @@ test "an inventory clears no restart once its server is known to have rebooted" 
 }
 
 fn is_not_heartbeat(message: Message) -> Bool { message is not :heartbeat(_) }
+
+test "a buddy rescues a session once its primary has gone unheard for long enough" {
+  var (bench, _) = with_one_tea(rescue_after: 10s)
+  expires = bench.servers[id("b1")].slots[visit].replica?.expires
+  bench.wait(200ms)  // Everyone's heartbeat goes now.
+  bench.cut_off.add(id("a1"))
+  bench.wait(9800ms)
+  expect bench.rescuers == []
+  bench.wait(200ms)
+  expect bench.rescuers == [id("b1")] and bench.holders() == "a1 a2 b1"
+  expect bench.servers[id("a2")].slots[visit].replica?.expires == expires
+  bench.wait(1m)
+  expect bench.rescuers == [id("b1")]
+}
+
+test "a rescue waits for a majority, and keeps trying if it's broken off at any stage" {
+  var (bench, note) = with_one_tea(rescue_after: 5s)
+  bench.cut_off = Set.of([id("a1"), id("c1"), id("c2")])
+  bench.wait(20s)
+  expect bench.servers[id("b1")].slots[visit].promised == note.term()
+  bench.cut_off = Set.of([id("a1")])
+  bench.is_slow = each(is_canvass, is_store, is_record)
+  bench.wait(10s)
+  expect bench.rescuers == []
+  bench.release(0)
+  bench.cut_off.add(id("a1"))
+  bench.wait(3s)
+  expect bench.rescuers == [id("b1")]
+  expect bench.click("b1", 2, none, note) == "1 tea on b1+a2"
+}
+
+fn is_canvass(message: Message) -> Bool { message is :about(_, :canvass(_)) }
+
+test "a primary that was only cut off confirms nothing after the rescue" {
+  var (bench, note) = with_one_tea(rescue_after: 5s)
+  bench.cut_off.add(id("a1"))
+  bench.wait(6s)
+  bench.release(0)
+  expect bench.click("a1", 2, :add("jam", 1), note) == "moved to b1+a2"
+}
+
+test "a takeover for a click, or after a known reboot, is no rescue" {
+  var (bench, note) = with_one_tea(rescue_after: 5s)
+  if each(true, false) {
+    bench.reboot("a1")
+    bench.wait(2s)
+  } else {
+    bench.cut_off.add(id("a1"))
+    bench.wait(5s)  // A rescue is due, and would start at the next tick.
+    expect bench.click("b1", 2, none, note) == "1 tea on b1+a2"
+  }
+
+  expect bench.servers[id("b1")].won.has(visit) and bench.rescuers == []
+}
+
+test "a buddy doesn't count the silence from before its pair began" {
+  var bench = Bench.new(rescue_after: 5s)
+  bench.cut_off.add(id("a1"))
+  bench.wait(1m)
+  bench.cut_off.clear()
+  for other in ["a2", "b1", "b2", "c1", "c2"] {
+    heartbeat = Heartbeat { boot: 1, is_leaving: false, sent: bench.now }
+    bench.servers[id("a1")].on_message(id(other), :heartbeat(heartbeat), bench.now)
+  }
+
+  expect bench.click("a1", 1, :add("tea", 1), none) == "1 tea on a1+b1"
+  bench.cut_off.add(id("a1"))
+  bench.wait(4800ms)
+  expect bench.rescuers == []
+  bench.wait(1s)
+  expect bench.rescuers == [id("b1")]
+}

@@ -139,7 +139,7 @@ fn World.carry_out(edit self, id: ServerId, effect: Effect) {
       @agenda.add(@now + latency, :message(id, to, message))
     }
     :reply(reply) => @send_reply(id, reply)
-    :settled(visit, outcome) => @count_takeover(visit, outcome)
+    :settled(visit, outcome, _) => @count_takeover(visit, outcome)
     :restart => @restart(id)
   }
 }

@@ -7,7 +7,7 @@ spec fn is_assurance(effect: Effect) -> Bool {
     :reply(reply) => reply.answer is :confirmed(_) | :gone
     :send(_, :about(_, body)) => body is :vote(_, _) | :stored(_, _) | :recorded(_)
     :send(_, :inventory(_, _)) | :restart => true
-    :send(_, :heartbeat(_) | :sweep(_)) | :settled(_, _) => false
+    :send(_, :heartbeat(_) | :sweep(_)) | :settled(_, _, _) => false
   }
 }
 

@@ -68,6 +68,12 @@ fn Server.take_over(edit self, visit: Visit, take waiting: List<Request>, now: T
   // No term is used twice, or an answer to one takeover could pass for an answer to the next.
   proved require if @slots.get(visit) is some(slot) { slot.promised.began < now }
 
+  if waiting.is_empty() and @term_to_rescue(visit, now) is some(abandoned) {
+    @rescues[visit] = abandoned
+  } else {
+    @rescues.swap_remove(visit)
+  }
+
   term = Term { began: now, leader: @life.server }
   if not slot_in(edit @slots, visit, term).promise(term) {
     panic("a new term is later than every promise")
@@ -155,7 +161,7 @@ fn Server.on_recorded(edit self, from: ServerId, visit: Visit, term: Term, now: 
   witnesses.add(from)
   if not @cluster.is_majority(witnesses.size) { return }
   is_closed = outcome is :closed(_)
-  @outbox.push(:settled(visit, outcome))
+  @outbox.push(:settled(visit, outcome, @rescues.swap_remove(visit)))
   if is_closed {
     for request in @remove_job(visit) { @answer(request, :gone) }
   } else {

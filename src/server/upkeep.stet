@@ -42,6 +42,7 @@ fn Server.clear_out(edit self, now: Time) {
     @slots.swap_remove(visit)
     @won.swap_remove(visit)
     @unacknowledged.swap_remove(visit)
+    @rescues.swap_remove(visit)
   }
 }
 
@@ -59,9 +60,13 @@ fn Server.repair(edit self, now: Time) {
 }
 
 // A backup whose primary is merely silent waits for a request, since the primary may still be
-// serving browsers. It acts by itself only when it knows that the primary's replica is gone.
+// serving browsers. It acts by itself only when it knows that the primary's replica is gone, or
+// when it's time for a rescue.
 fn Server.needs_new_pair(self, visit: Visit, note: Note, promised: Term, now: Time) -> Bool {
-  if note.primary != @life { return @peers.has_rebooted(note.primary) }
+  if note.primary != @life {
+    return @peers.has_rebooted(note.primary) or @is_abandoned(note, now)
+  }
+
   was_interrupted = @won.get(visit) != promised or @unacknowledged.has(visit)
   was_interrupted or @peers.has_rebooted(note.buddy) or @peers.is_silent(note.buddy.server, now)
 }

@@ -1,6 +1,10 @@
 # Notes
 
 ## Open questions
+- **Should the ticket's case A count one rescue, or two?** It says `Rescues      1`, and the program
+  prints 2. c2 rescues the session from a1 and so becomes its primary. When c2 crashes too, four of
+  the six servers are up, and its buddy rescues the session again. The rule for rescues calls for
+  that, and without it the basket would have one copy for a minute, so I followed the rule.
 - **What if a server's own restart is queued ahead of its retirement?** I take its queued restarts
   to be dropped when it retires, and not when the cue comes. So that restart goes ahead and counts
   as one, and the server, having gone down while it waited, is retired at once.
@@ -50,7 +54,8 @@ The first six hold through every rescue and retirement, even if the silent prima
 
 ### Rescue and retirement
 - A buddy counts its primary's silence from when it last received a heartbeat, however delayed, or
-  from when their pair began if that's later. It looks once a second.
+  from when their pair began if that's later. It looks once a second, and stops trying if it hears
+  from the primary again before it has chosen a new buddy.
 - A rescue counts under "by promoting the backup". A takeover that a click starts isn't a rescue,
   nor is one that follows a heartbeat from the rebooted primary, nor one by a former buddy that
   hadn't heard that it was replaced.

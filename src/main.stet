@@ -11,6 +11,7 @@ import ./world
 
 // The same range as a cluster's Position, but an Int, so that a refusal doesn't give a u8's range.
 type RackSize = Int where 1 <= it <= 255
+type RescueDelay = Duration where it >= 5s, "must be at least 5s"
 
 // Simulates web servers that pair up to protect shopping sessions.
 data Options {
@@ -20,7 +21,9 @@ data Options {
   loss: Percent?,          // the percentage of messages that are lost
   duplicate: Percent?,     // the percentage that arrive twice
   delay: Percent?,         // the percentage that take up to 10 seconds
-  trace: Bool,             // tell what happens in a run, as play does
+  // how long a buddy waits to hear from a primary, before it takes over
+  rescue_after: RescueDelay?,
+  trace: Bool,  // tell what happens in a run, as play does
   command: Command,
 }
 
@@ -37,7 +40,8 @@ fn Options.setup(self, usual_fault: Percent) -> Setup {
     delay: @delay else usual_fault,
   }
 
-  Setup { cluster: Cluster { racks: @racks, per_rack: u8(@per_rack) }, faults, seed: @seed }
+  cluster = Cluster { racks: @racks, per_rack: u8(@per_rack) }
+  Setup { cluster, faults, seed: @seed, rescue_after: @rescue_after }
 }
 
 const exit_rule_broken: u8 = 1

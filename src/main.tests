@@ -97,6 +97,7 @@ test "each option goes to its own part of the setup" {
     loss: 5,
     duplicate: 6,
     delay: 7,
+    rescue_after: 8s,
     trace: false,
     command: :run(Workload {}),
   }
@@ -105,6 +106,7 @@ test "each option goes to its own part of the setup" {
     cluster: Cluster { racks: 2, per_rack: 3 },
     faults: Faults { loss: 5, duplicate: 6, delay: 7 },
     seed: 4,
+    rescue_after: 8s,
   }
 }
 
@@ -169,5 +171,163 @@ test "each kind of breach is reported as it happens, and exits with 1" with scen
     CommandResult { exit_code, stdout, stderr } = run_command(breach.name)
     expect exit_code == 1 and stderr == ""
     expect stdout.cut_text(" delayed\n").1 == misdeeds.last_lines(breach)
+  })
+}
+
+test "a rescue can't come sooner than 5 seconds" with scenarios {
+  with_tool(() => {
+    expect run_command("run --rescue-after 4999ms") == CommandResult {
+      exit_code: 2,
+      stderr: "buddies: --rescue-after: must be at least 5s (see --help)\n",
+    }
+
+    expect run_command("play - --rescue-after 5s").stdout.contains("\nRescues      0\n")
+  })
+}
+
+// Plays these cues after Ann's first click, which opens her session on a1 and c2.
+fn after_two_teas(cues: Str, options: Str = "") -> Text {
+  played = run_command("play - {options}", input: "0s ann/1 add 2 tea\n{cues.replace("; ", "\n")}")
+  expect played.exit_code == 0 and played.stderr == ""
+  played.stdout
+}
+
+test "a primary that's back in time is replaced by a promotion, and not a rescue" with scenarios {
+  with_tool(() => {
+    expect after_two_teas("10s crash a1; 20s start a1; 1m ann/1 view", "--rescue-after 30s") == """
+           0.091s  a1 opens ann's session, with c2 as buddy
+           0.132s  ann/1 add 2 tea: confirmed by a1+c2, basket: 2 tea
+          10.000s  a1 crashes
+          20.000s  a1 is up, with no baskets
+          21.087s  c2 is promoted for ann's session, with b2 as buddy
+        1m00.000s  ann/1 view: its note is stale, and says a1+c2
+        1m00.011s  a1 redirects ann/1 to c2+b2
+        1m00.052s  ann/1 view: confirmed by c2+b2, basket: 2 tea
+
+      Basket       ann, preserved: 2 tea
+
+      Shop         6 servers on 3 racks, seed 1, 2m00.052s simulated
+      Baskets      1 preserved (1 through a crash), 0 expired, 0 lost, 0 never confirmed
+      Clicks       2 confirmed, 0 found the basket gone, 0 unanswered
+      Stale notes  1 click carried one, 1 redirect sent
+      New pairs    1 by promoting the backup, 0 otherwise
+      Rescues      0
+      One copy     1 period, 11.064s in all
+                   ann on c2: 11.064s from 10.000s, until it had a new buddy
+      Machines     1 crash, 0 planned restarts
+      Messages     3,609 sent, 0 lost, 0 duplicated, 0 delayed
+      Rules        all held
+
+      """
+  })
+}
+
+test "a click that comes in time promotes the backup, and there's no rescue" with scenarios {
+  with_tool(() => {
+    expect after_two_teas("10s crash a1; 12s ann/1 add 1 jam", "--rescue-after 10s") == """
+           0.091s  a1 opens ann's session, with c2 as buddy
+           0.132s  ann/1 add 2 tea: confirmed by a1+c2, basket: 2 tea
+          10.000s  a1 crashes
+          14.066s  c2 is promoted for ann's session, with a2 as buddy
+          14.091s  ann/1 add 1 jam: confirmed by c2+a2, basket: 2 tea, 1 jam
+
+      Basket       ann, preserved: 2 tea, 1 jam
+
+      Shop         6 servers on 3 racks, seed 1, 1m14.091s simulated
+      Baskets      1 preserved (1 through a crash), 0 expired, 0 lost, 0 never confirmed
+      Clicks       2 confirmed, 0 found the basket gone, 0 unanswered
+      Stale notes  0 clicks carried one, 0 redirects sent
+      New pairs    1 by promoting the backup, 0 otherwise
+      Rescues      0
+      One copy     1 period, 4.040s in all
+                   ann on c2: 4.040s from 10.000s, until it had a new buddy
+      Machines     1 crash, 0 planned restarts
+      Messages     1,969 sent, 0 lost, 0 duplicated, 0 delayed
+      Rules        all held
+
+      """
+  })
+}
+
+test "a session that expires in time isn't rescued" with scenarios {
+  with_tool(() => {
+    expect after_two_teas("29m crash a1; 35m wait", "--rescue-after 2m") == """
+           0.091s  a1 opens ann's session, with c2 as buddy
+           0.132s  ann/1 add 2 tea: confirmed by a1+c2, basket: 2 tea
+       29m00.000s  a1 crashes
+
+      Basket       ann, expired: 2 tea
+
+      Shop         6 servers on 3 racks, seed 1, 36m00.000s simulated
+      Baskets      0 preserved (0 through a crash), 1 expired, 0 lost, 0 never confirmed
+      Clicks       1 confirmed, 0 found the basket gone, 0 unanswered
+      Stale notes  0 clicks carried one, 0 redirects sent
+      New pairs    0 by promoting the backup, 0 otherwise
+      Rescues      0
+      One copy     1 period, 1m00.091s in all
+                   ann on c2: 1m00.091s from 29m00.000s, until it expired
+      Machines     1 crash, 0 planned restarts
+      Messages     62,726 sent, 0 lost, 0 duplicated, 0 delayed
+      Rules        all held
+
+      """
+  })
+}
+
+test "without the option, an idle basket is lost to a second crash" with scenarios {
+  with_tool(() => {
+    expect after_two_teas("10s crash a1; 1m crash c2; 2m start c2; 3m ann/1 view") == """
+           0.091s  a1 opens ann's session, with c2 as buddy
+           0.132s  ann/1 add 2 tea: confirmed by a1+c2, basket: 2 tea
+          10.000s  a1 crashes
+        1m00.000s  c2 crashes
+        2m00.000s  c2 is up, with no baskets
+        3m30.477s  ann/1 view: no answer, so the tab gives up
+
+      Basket       ann, lost: 2 tea
+
+      Shop         6 servers on 3 racks, seed 1, 4m30.477s simulated
+      Baskets      0 preserved (0 through a crash), 0 expired, 1 lost, 0 never confirmed
+      Clicks       1 confirmed, 0 found the basket gone, 1 unanswered
+      Stale notes  0 clicks carried one, 0 redirects sent
+      New pairs    0 by promoting the backup, 0 otherwise
+      One copy     1 period, 50.000s in all
+                   ann on c2: 50.000s from 10.000s, until it was lost
+      Machines     2 crashes, 0 planned restarts
+      Messages     6,777 sent, 0 lost, 0 duplicated, 0 delayed
+      Rules        all held
+
+      """
+  })
+}
+
+test "with it, that basket is rescued" with scenarios {
+  with_tool(() => {
+    stdout =
+      after_two_teas("10s crash a1; 1m crash c2; 2m start c2; 3m ann/1 view", "--rescue-after 10s")
+    expect stdout.contains("   20.106s  c2 rescues ann's session, with a2 as buddy\n")
+    expect stdout.contains("ann/1 view: confirmed by a2+c1, basket: 2 tea\n")
+
+    // c2 is the primary by the time it crashes, so that calls for a second rescue.
+    expect stdout.contains(" 1m09.160s  a2 rescues ann's session, with c1 as buddy\n")
+    expect stdout.contains("New pairs    2 by promoting the backup, 0 otherwise\nRescues      2\n")
+  })
+}
+
+test "a rescue doesn't prolong a session" with scenarios {
+  with_tool(() => {
+    stdout = after_two_teas("20m crash a1; 31m wait", "--rescue-after 10s")
+    expect stdout.contains("Rescues      1\n") and stdout.contains("ann, expired: 2 tea\n")
+  })
+}
+
+test "a basket doesn't fork when it's rescued from a primary that was only cut off" with scenarios {
+  with_tool(() => {
+    stdout = after_two_teas(
+      "10s split a1; 30s ann/1 add 1 jam; 1m heal; 2m ann/1 resend",
+      "--rescue-after 5s",
+    )
+    expect stdout.contains("   15.095s  c2 rescues ann's session, with a2 as buddy\n")
+    expect stdout.contains("ann, preserved: 2 tea, 1 jam\n")
   })
 }

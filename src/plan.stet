@@ -8,7 +8,12 @@ import ./tab { Click }
 // Durations stop at 36,000 years without saying so, and a year is already hours of work.
 pub const latest_time = 24h * 365
 
-pub data Setup { cluster: Cluster, faults: Faults = Faults {}, seed: Int = 1 }
+pub data Setup {
+  cluster: Cluster,
+  faults: Faults = Faults {},
+  seed: Int = 1,
+  rescue_after: Duration? = none,
+}
 
 pub data Cue { at: Time, action: Action }
 

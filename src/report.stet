@@ -42,6 +42,7 @@ pub fn summary(world: World) -> Text {
       "New pairs",
       "{tally.promotions.with_commas()} by promoting the backup, {tally.other_pairings.with_commas()} otherwise",
     ),
+    rescues(world),
     exposures(world),
     machines(world),
     row(
@@ -68,6 +69,11 @@ fn baskets(world: World) -> Text {
       + "{count_fate(world, :expired).with_commas()} expired, {count_fate(world, :lost).with_commas()} lost, "
       + "{count_fate(world, :never_confirmed).with_commas()} never confirmed",
   )
+}
+
+fn rescues(world: World) -> Text {
+  if world.setup.rescue_after is none { return "" }
+  row("Rescues", world.tally.rescues.with_commas())
 }
 
 fn length(exposure: Exposure) -> Duration { exposure.to - exposure.from }

@@ -1,5 +1,6 @@
 // Works the report's numbers out again from a run's story, which the user can read too.
 import ./cluster { Cluster }
+import ./messages { Effect }
 import ./network { Faults }
 import ./plan { Cue, Setup }
 import ./random_plan { Workload }
@@ -204,4 +205,17 @@ test "late word of an earlier pair changes no count" {
 
   cues = script.parse("1s ann/1 view", three_by_two) + [late]
   expect Run.new(Setup { cluster: three_by_two }, cues).numbers("New pairs") == [0, 0]
+}
+
+test "a takeover by a buddy that had been replaced isn't counted as a rescue" {
+  // The session's pair is a1+c2, from just after 0s.
+  (rescued_pair_began, deed, pairs): (Time, Str, List<Int>) =
+    each((0s, " takes over ", [0, 1]), (5s, " rescues ", [1, 0]))
+  rescued = note_of(rescued_pair_began, "a1", "b1").term()
+  settled = Frozen.of(Effect.settled(visit, :paired(note_of(9s, "b1", "c1")), rescued))
+  cues = script.parse("0s ann/1 view", three_by_two)
+    + [Cue { at: 9s, action: :misbehave(id("b1"), settled) }]
+  run = Run.new(Setup { cluster: three_by_two, rescue_after: 5s }, cues)
+  expect run.times(deed) == [9s]
+  expect run.numbers("New pairs") == pairs and run.numbers("Rescues") == pairs[..1]
 }

@@ -9,7 +9,7 @@ import ./messages { Effect, Message, Reply, Request }
 import ./network { Network }
 import ./plan { Action, Cue, Setup }
 import ./server { Server, tick_interval }
-import ./session { Note, Outcome, Time, Visit }
+import ./session { Note, Outcome, Term, Time, Visit }
 import ./tab { Click, Tab }
 
 // A run ends this long after the last cue, finished click or planned restart.
@@ -31,6 +31,7 @@ pub data Tally {
   stale_clicks: Int = 0,
   redirects: Int = 0,
   promotions: Int = 0,
+  rescues: Int = 0,  // these are among the promotions
   other_pairings: Int = 0,
   crashes: Int = 0,
   restarts: Int = 0,
@@ -78,7 +79,7 @@ fn World.new(setup: Setup, cues: [Cue]) -> World {
     rng: random.stream(setup.seed, 0),
     network: Network.new(setup.faults, random.stream(setup.seed, 1)),
     server_ids,
-    servers: Map.of(server_ids, id => (id, Server.new(setup.cluster, id))),
+    servers: Map.of(server_ids, id => (id, Server.new(setup.cluster, id, setup.rescue_after))),
   }
 
   // The servers' timers aren't in step.
@@ -139,7 +140,7 @@ fn World.carry_out(edit self, id: ServerId, effect: Effect) {
       @agenda.add(@now + latency, :message(id, to, message))
     }
     :reply(reply) => @send_reply(id, reply)
-    :settled(visit, outcome, _) => @count_takeover(visit, outcome)
+    :settled(visit, outcome, rescued) => @count_takeover(visit, outcome, rescued)
     :restart => @restart(id)
   }
 }

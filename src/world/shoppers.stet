@@ -90,13 +90,21 @@ fn World.describe(self, request: Request) -> Text {
   if change.id == request.id { "{tab} {change.step}" } else { "{tab} resend ({change.step})" }
 }
 
-fn World.count_takeover(edit self, visit: Visit, outcome: Outcome) {
+fn World.count_takeover(edit self, visit: Visit, outcome: Outcome, rescued: Term?) {
   :paired(note) = outcome else return
   before = @shopper(visit).pair
   if before is some(pair) and pair.term() > note.term() { return }
   @shopper(visit).pair = note
   primary = note.primary.server
+
+  // A server that had been replaced as the buddy, without knowing it, has rescued nothing.
+  is_rescue = rescued is some(term) and not (before is some(pair) and pair.term() > term)
   deed = match before {
+    _ if is_rescue => {
+      @tally.promotions += 1
+      @tally.rescues += 1
+      "rescues"
+    }
     none => "opens"
     some(pair) if pair.buddy.server == primary => {
       @tally.promotions += 1

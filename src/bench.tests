@@ -54,8 +54,8 @@ pub fn Bench.settle(edit self) {
 fn Bench.deliver(edit self, letter: Letter) {
   if @cut_off.has(letter.from) or @cut_off.has(letter.to) or @is_slow(letter.message) {
     @delayed.push(letter)
-  } else {
-    @servers[letter.to].on_message(letter.from, letter.message, @now)
+  } else if edit @servers.get(letter.to) is some(recipient) {
+    recipient.on_message(letter.from, letter.message, @now)
   }
 }
 
@@ -77,6 +77,14 @@ pub fn Bench.wait(edit self, duration: Duration) {
 }
 
 pub fn Bench.reboot(edit self, name: Str) { @servers[id(name)] = @servers[id(name)].rebooted(@now) }
+
+// Takes a server away, and tells the others. Its messages that were set aside are still on the way.
+pub fn Bench.retire(edit self, name: Str) {
+  @now += 1ms
+  @servers.retain((each_id, _) => each_id != id(name))
+  for _, edit each_server in @servers { each_server.on_retirement(id(name), @now) }
+  @settle()
+}
 
 // Sends a click to a server, and returns its answer if that comes at once.
 pub fn Bench.click(edit self, name: Str, number: Int, step: Step?, note: Note?) -> Text {

@@ -1,5 +1,5 @@
 // What a server believes about the others, from their heartbeats. A wrong belief can waste work or
-// delay a repair, but no basket's safety rests on it.
+// delay a repair, but no basket's safety rests on it. Retirements are known for certain.
 import ./cluster { Cluster, ServerId }
 import ./session { Life, Time }
 import ./takeover { can_back_up }
@@ -12,13 +12,23 @@ pub data Heartbeat { boot: Int, is_leaving: Bool, sent: Time }
 // The last heartbeat that a server sent, of those that have come, and when any last came.
 type Contact { beat: Heartbeat, heard: Time }
 
-pub type Peers { cluster: Cluster, own_id: ServerId, contacts: Map<ServerId, Contact> }
+pub type Peers {
+  cluster: Cluster,
+  own_id: ServerId,
+  contacts: Map<ServerId, Contact>,  // the other servers that aren't retired
+  pub readonly retired: Set<ServerId>,
+}
 
 // Until it has had time to hear from them, a server supposes that the others are up.
-pub fn Peers.new(cluster: Cluster, own_id: ServerId, now: Time) -> Peers {
-  others = cluster.servers().filter(id => id != own_id)
+pub fn Peers.new(cluster: Cluster, own_id: ServerId, retired: Set<ServerId>, now: Time) -> Peers {
+  others = cluster.servers().filter(id => id != own_id and not retired.has(id))
   supposed = Contact { beat: Heartbeat { boot: 0, is_leaving: false, sent: now }, heard: now }
-  Peers { cluster, own_id, contacts: Map.of(others, id => (id, supposed)) }
+  Peers { cluster, own_id, contacts: Map.of(others, id => (id, supposed)), retired }
+}
+
+pub fn Peers.retire(edit self, id: ServerId) {
+  @retired.add(id)
+  @contacts.retain((other, _) => other != id)
 }
 
 pub fn Peers.ids(self) -> List<ServerId> { @contacts.keys() }
@@ -39,11 +49,20 @@ pub fn Peers.hears_all(self, now: Time) -> Bool {
   @contacts.all((_, other) => other.is_recent(now))
 }
 
-pub fn Peers.has_rebooted(self, life: Life) -> Bool { @contacts[life.server].beat.boot > life.boot }
+// Whether the others could make a pair without this server.
+pub fn Peers.span_two_racks(self) -> Bool {
+  @contacts.any((id, _) => id.rack != @contacts.key_at(0).rack)
+}
 
-// For claims: a heartbeat has come from a later run of that server.
+// Whether that server has rebooted since, or been retired.
+pub fn Peers.has_ended(self, life: Life) -> Bool {
+  @retired.has(life.server) or @contacts[life.server].beat.boot > life.boot
+}
+
+// For claims: that server is retired, or a heartbeat has come from a later run of it.
 pub spec fn Peers.knows_is_over(self, life: Life) -> Bool {
-  @contacts.get(life.server) is some(contact) and contact.beat.boot > life.boot
+  @retired.has(life.server)
+    or (@contacts.get(life.server) is some(contact) and contact.beat.boot > life.boot)
 }
 
 // Whether a takeover seems likely to find a majority and a buddy. One that doesn't would shut the

@@ -1,6 +1,12 @@
 // The rules that each web server follows. A server sees only its own state, the time and what it's
 // sent, and acts only by the effects that it leaves in its outbox.
-part server/assurances, server/keeping, server/leading, server/leaving, server/rescue, server/upkeep
+part server/assurances
+part server/keeping
+part server/leading
+part server/leaving
+part server/rescue
+part server/retirement
+part server/upkeep
 
 import ./basket { Basket }
 import ./cluster { Cluster, ServerId }
@@ -17,7 +23,7 @@ pub const tick_interval = 200ms
 // How long a takeover or a store may take before it's given up.
 pub const patience = 2s
 
-// Only `life` and the slots' promises and outcomes are on disk.
+// Only `life`, the retirements and the slots' promises and outcomes are on disk.
 pub type Server {
   cluster: Cluster,
   rescue_after: Duration?,  // how long a buddy lets its primary go unheard
@@ -69,7 +75,7 @@ pub fn Server.new(cluster: Cluster, id: ServerId, rescue_after: Duration? = none
     cluster,
     rescue_after,
     life: Life { server: id, boot: 1 },
-    peers: Peers.new(cluster, id, 0s),
+    peers: Peers.new(cluster, id, Set(), 0s),
   }
 }
 
@@ -97,7 +103,7 @@ pub fn Server.rebooted(self, now: Time) -> Server {
     rescue_after: @rescue_after,
     life,
     slots,
-    peers: Peers.new(@cluster, life.server, now),
+    peers: Peers.new(@cluster, life.server, @peers.retired, now),
   }
 }
 
@@ -145,6 +151,7 @@ pub fn Server.on_message(edit self, from: ServerId, message: Message, now: Time)
   claim gathers_only(old @round, @round, message)
   claim wins_only_by_majority(old self, self, from, message)
 
+  if @peers.retired.has(from) { return }
   match message {
     :about(visit, body) => {
       @on_session_message(from, visit, body, now)

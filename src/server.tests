@@ -419,3 +419,76 @@ test "a buddy doesn't count the silence from before its pair began" {
   bench.wait(1s)
   expect bench.rescuers == [id("b1")]
 }
+
+test "a retired primary's session is rescued at once, and a retired buddy is replaced at once" {
+  var (bench, _) = with_one_tea()
+  (name, holders, rescuers): (Str, Str, List<ServerId>) =
+    each(("a1", "a2 b1", [id("b1")]), ("b1", "a1 b2", []))
+  bench.retire(name)
+  expect bench.holders() == holders and bench.rescuers == rescuers
+}
+
+test "a buddy that's waiting to restart rescues the session, and then hands it on" {
+  var (bench, _) = with_one_tea()
+  bench.servers[id("b1")].plan_restart()
+  bench.retire("a1")
+  expect bench.rescuers == [id("b1")]
+  bench.wait(1200ms)
+  expect bench.holders() == "a2 b2" and bench.cleared.has(id("b1"))
+}
+
+test "a session that expired a moment ago isn't rescued" {
+  var (bench, note) = with_one_tea()
+  bench.wait(30m - 1ms)
+  bench.retire("a1")
+  expect bench.holders() == "b1" and bench.servers[id("b1")].slots[visit].promised == note.term()
+}
+
+test "a change that was with a retired buddy is confirmed by another, and not by its late word" {
+  var (bench, note) = with_one_tea()
+  bench.is_slow = is_stored
+  expect bench.click("a1", 2, :add("jam", 1), note) == ""
+  bench.retire("b1")
+  bench.release(2)
+  expect bench.answered() == "1 tea, 1 jam on a1+b2"
+}
+
+fn is_recorded(message: Message) -> Bool { message is :about(_, :recorded(_)) }
+
+test "a takeover that had chosen a retired buddy starts again with another" {
+  var (bench, note) = with_one_tea()
+  bench.is_slow = each(is_store, is_stored, is_recorded)
+  expect bench.click("c1", 2, none, note) == ""
+  bench.is_slow = is_inventory
+  bench.retire("a1")
+  bench.release(9)
+  expect bench.click("c1", 2, none, note) == "1 tea on c1+a2"
+}
+
+test "word that a basket is gone stops waiting for a server as soon as that's retired" {
+  var (bench, note) = with_one_tea()
+  bench.cut_off.add(id("a1"))
+  bench.reboot("b1")
+  expect bench.click("b1", 2, none, note) == ""
+  bench.retire("a1")
+  expect bench.answered() == "gone"
+}
+
+test "a restart doesn't wait for a retired server, even after a reboot" {
+  var (bench, _) = with_one_tea()
+  bench.retire("c1")
+  bench.reboot("c2")
+  bench.wait(10s)
+  bench.servers[id("c2")].plan_restart()
+  bench.wait(200ms)
+  expect bench.cleared.has(id("c2"))
+}
+
+test "a server that retirements have left alone on its rack goes on serving while it waits" {
+  var bench = Bench.new(Cluster { racks: 2, per_rack: 2 })
+  bench.retire("b2")
+  bench.servers[id("b1")].plan_restart()
+  expect bench.click("a1", 1, :add("tea", 1), none) == "1 tea on a1+b1"
+  bench.wait(1m)
+  expect bench.cleared.is_empty()
+}

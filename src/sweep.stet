@@ -182,7 +182,7 @@ fn group_by_visit(inventories: [Inventory]) -> Map<Visit, List<Listing>> {
   groups
 }
 
-// Takes an inventory from every server, including the one that's leaving.
+// Takes an inventory from every server that isn't retired, including the one that's leaving.
 pub fn stragglers(leaving: ServerId, inventories: [Inventory], now: Time) -> List<Straggler> {
   claim if result.is_empty() { is_ready(leaving, inventories, now) }
   claim if is_ready(leaving, inventories, now) { result.is_empty() }

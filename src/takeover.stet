@@ -67,9 +67,29 @@ fn newest_live_replica(votes: Votes, now: Time) -> Replica? {
   newest
 }
 
-pub fn decide(cluster: Cluster, visit: Visit, votes: Votes, now: Time) -> Verdict {
+// The servers that have voted, or never will because they're retired.
+fn count_accounted_for(votes: Votes, retired: Set<ServerId>) -> Int {
+  claim result == votes.size + retired.keys().count(id => not votes.has(id))
+
+  votes.size + retired.count(id => not votes.has(id))
+}
+
+// A majority is of all the servers that the shop began with, since one that's now retired may have
+// been part of the majority that recorded the last pair.
+pub fn decide(
+  cluster: Cluster,
+  retired: Set<ServerId>,
+  visit: Visit,
+  votes: Votes,
+  now: Time,
+) -> Verdict {
   claim if result is not :undecided { 2 * votes.size > cluster.size() }
-  claim if votes.size == cluster.size() { result is not :undecided }
+
+  // It never waits for a retired server.
+  claim if count_accounted_for(votes, retired) == cluster.size()
+      and 2 * votes.size > cluster.size() {
+    result is not :undecided
+  }
 
   // It never goes on from an expired replica, or from one that any voter knows to be superseded.
   claim if result is :resume(chosen) {
@@ -90,8 +110,9 @@ pub fn decide(cluster: Cluster, visit: Visit, votes: Votes, now: Time) -> Verdic
   // An old visit may have been closed and forgotten, so it's never opened.
   claim if result is :open { now < visit.began + 30m }
 
-  // A session that has a pair is given up only once every server has said that it has no good copy.
-  claim if result is :gone and votes.size != cluster.size() {
+  // A session that has a pair is given up only once every server is retired, or has said that it
+  // has no good copy.
+  claim if result is :gone and count_accounted_for(votes, retired) != cluster.size() {
     every _, vote in votes {
       if vote.outcome is some(:paired(note)) {
         any _, other in votes { other.outcome is some(:closed(term)) and term >= note.term() }
@@ -111,7 +132,11 @@ pub fn decide(cluster: Cluster, visit: Visit, votes: Votes, now: Time) -> Verdic
     none => if now < visit.began + idle_limit { :open } else { :gone }
     some(:closed(_)) => :gone
     // A server that hasn't answered may still hold the basket.
-    some(:paired(_)) => if votes.size == cluster.size() { :gone } else { :undecided }
+    some(:paired(_)) => if count_accounted_for(votes, retired) == cluster.size() {
+      :gone
+    } else {
+      :undecided
+    }
   }
 }
 
@@ -121,19 +146,33 @@ pub fn can_back_up(primary: ServerId, candidate: ServerId, is_leaving: Bool) -> 
 
 // Chooses among the voters, since they were reachable a moment ago. The visit's number spreads
 // sessions over them.
-pub fn choose_buddy(primary: Life, began: Time, visit: Visit, votes: Votes) -> Note? {
+pub fn choose_buddy(
+  primary: Life,
+  began: Time,
+  visit: Visit,
+  votes: Votes,
+  retired: Set<ServerId>,
+) -> Note? {
   claim if result is some(note) {
     note.primary == primary
       and note.began == began
+      and not retired.has(note.buddy.server)
       and any _, vote in votes { vote.from == note.buddy and not vote.is_leaving }
   }
 
   claim every _, vote in votes {
-    if vote.from.server.rack != primary.server.rack and not vote.is_leaving { result is not none }
+    if vote.from.server.rack != primary.server.rack
+        and not vote.is_leaving
+        and not retired.has(vote.from.server) {
+      result is not none
+    }
   }
 
-  candidates =
-    votes.values().filter(vote => can_back_up(primary.server, vote.from.server, vote.is_leaving))
+  candidates = votes.values().filter(vote => {
+    can_back_up(primary.server, vote.from.server, vote.is_leaving)
+      and not retired.has(vote.from.server)
+  })
+
   if candidates.is_empty() { return none }
   Note.new(began, primary, candidates[visit.number.floor_mod(candidates.size)].from)
 }

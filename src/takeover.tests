@@ -9,7 +9,9 @@ fn blank_votes(names: Str) -> Votes {
   })
 }
 
-fn verdict(votes: Votes, now: Time = 1m) -> Verdict { decide(three_by_two, visit, votes, now) }
+fn verdict(votes: Votes, now: Time = 1m) -> Verdict {
+  decide(three_by_two, Set(), visit, votes, now)
+}
 
 test "half of the servers can't decide anything" {
   var votes = blank_votes("a1 b1 c1")
@@ -51,7 +53,21 @@ test "a closed session needs only a majority to stay closed" {
 test "a buddy is on another rack, and isn't about to restart" {
   var votes = blank_votes("a1 a2 b1 c1")
   votes[id("b1")].is_leaving = true
-  expect choose_buddy(first_life("a1"), 3s, visit, votes) == note_of(3s, "a1", "c1")
+  expect choose_buddy(first_life("a1"), 3s, visit, votes, Set()) == note_of(3s, "a1", "c1")
   votes[id("c1")].is_leaving = true
-  expect choose_buddy(first_life("a1"), 3s, visit, votes) is none
+  expect choose_buddy(first_life("a1"), 3s, visit, votes, Set()) is none
+}
+
+test "nor is it retired, though it voted" {
+  votes = blank_votes("a1 a2 b1 c1")
+  expect choose_buddy(first_life("a1"), 3s, visit, votes, Set.of([id("b1")]))
+    == note_of(3s, "a1", "c1")
+}
+
+test "a session is given up without a retired server's vote, but not without any other's" {
+  var votes = blank_votes("a1 a2 b1 b2")
+  votes[id("a2")].outcome = :paired(new_pair)
+  (retired, expected): (Str, Verdict) =
+    each(("c1 c2", :gone), ("c1", :undecided), ("a1 c1", :undecided))
+  expect decide(three_by_two, Set.of(retired.words().map(id)), visit, votes, 1m) == expected
 }

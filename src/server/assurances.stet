@@ -129,7 +129,7 @@ spec fn keeps_backups(before: Server, after: Server) -> Bool {
 }
 
 // The buddy on the note has acknowledged the very revision that the primary holds and shows, and
-// that has the click's change. The primary hasn't heard that the buddy has rebooted.
+// that has the click's change. The primary hasn't heard that the buddy has rebooted or retired.
 spec fn may_confirm(
   server: Server,
   reply: Reply,
@@ -190,7 +190,7 @@ spec fn Server.is_late_store(self, visit: Visit, now: Time) -> Bool {
 }
 
 // A restart needs a round that's under a second old, in which no server's inventory has a
-// straggler, or is from before a reboot that this server has heard of.
+// straggler, or is from before a reboot or a retirement that this server has heard of.
 spec fn may_restart(server: Server, began: Time, latest: Inventory, now: Time) -> Bool {
   server.round is some(round)
     and round.began == began
@@ -204,7 +204,8 @@ spec fn may_restart(server: Server, began: Time, latest: Inventory, now: Time) -
     }
 }
 
-// They cover every server. This one's is up to date, and the others came during its round.
+// They cover every server that isn't retired. This one's is up to date, and the others came during
+// its round.
 spec fn is_whole_sweep(
   inventories: [Inventory],
   server: Server,
@@ -212,7 +213,7 @@ spec fn is_whole_sweep(
   now: Time,
 ) -> Bool {
   (every id: ServerId {
-    if server.cluster.has(id) {
+    if server.cluster.has(id) and not server.peers.retired.has(id) {
       any inventory in inventories { inventory.from.server == id }
     }
   })

@@ -51,7 +51,8 @@ fn Server.serve(edit self, request: Request, take replica: Replica, now: Time) {
 }
 
 fn Server.can_take_over(self, visit: Visit, now: Time) -> Bool {
-  if @is_leaving(now) or not @peers.can_form_pair(now) { return false }
+  if @is_leaving(now) and @term_to_rescue(visit, now) is none { return false }
+  if not @peers.can_form_pair(now) { return false }
   slot = @slots.get(visit) else return true
 
   // Two takeovers at once would only overrule each other.
@@ -84,6 +85,15 @@ fn Server.take_over(edit self, visit: Visit, take waiting: List<Request>, now: T
 }
 
 fn Server.on_vote(edit self, visit: Visit, term: Term, vote: Vote, now: Time) {
+  if not @is_working_on(visit, term, now) { return }
+  :canvassing(votes) = edit @jobs[visit].stage else return
+  votes[vote.from.server] = vote
+  @count_votes(visit, now)
+}
+
+fn Server.count_votes(edit self, visit: Visit, now: Time) {
+  proved require @jobs.get(visit) is some(job) and job.stage is :canvassing(_)
+
   // It goes on from the basket that the verdict names, and gives a session up only if that says to.
   claim before Server.hold_own(_, _, placed) {
     last takeover.decide returned verdict and match verdict {
@@ -95,17 +105,16 @@ fn Server.on_vote(edit self, visit: Visit, term: Term, vote: Vote, now: Time) {
 
   claim before Server.start_recording { last takeover.decide returned :gone }
 
-  if not @is_working_on(visit, term, now) { return }
-  :canvassing(votes) = edit @jobs[visit].stage else return
-  votes[vote.from.server] = vote
-  (basket, expires) = match takeover.decide(@cluster, visit, votes, now) {
+  term = @jobs[visit].term
+  :canvassing(votes) = @jobs[visit].stage else panic("the job is canvassing")
+  (basket, expires) = match takeover.decide(@cluster, @peers.retired, visit, votes, now) {
     :undecided => return
     :resume(replica) => (replica.basket, replica.expires)
     :open => (Basket.new(), now + idle_limit)
     :gone => return @start_recording(visit, :closed(term))
   }
 
-  note = takeover.choose_buddy(@life, term.began, visit, votes) else return
+  note = takeover.choose_buddy(@life, term.began, visit, votes, @peers.retired) else return
   replica = Replica { note, revision: 0, basket, expires }
   @hold_own(visit, replica)
   @enter(visit, :placing(replica))
@@ -129,7 +138,7 @@ fn Server.on_stored(edit self, from: ServerId, visit: Visit, term: Term, revisio
   stage = @jobs[visit].stage
   :placing(replica) | :storing(replica) = stage else return
   if from != replica.note.buddy.server or revision != replica.revision { return }
-  if @peers.has_rebooted(replica.note.buddy) { return }
+  if @peers.has_ended(replica.note.buddy) { return }
   @unacknowledged.swap_remove(visit)
   if stage is :placing(_) { return @start_recording(visit, :paired(replica.note)) }
 
@@ -224,7 +233,7 @@ fn Server.ask(edit self, visit: Visit) {
   for id in recipients { @send_about(visit, id, question) }
 }
 
-// Asks again, or gives up. A primary whose buddy has stopped answering looks for another.
+// Asks again, or gives up.
 fn Server.chase(edit self, visit: Visit, now: Time) {
   claim every other: Visit { @copy_of(other) == (old self).copy_of(other) }
   claim not @is_late_store(visit, now)
@@ -232,7 +241,11 @@ fn Server.chase(edit self, visit: Visit, now: Time) {
     if @is_late_store(other, now) { (old self).is_late_store(other, now) }
   }
 
-  if now < @jobs[visit].deadline { return @ask(visit) }
+  if now < @jobs[visit].deadline { @ask(visit) } else { @give_up(visit, now) }
+}
+
+// A primary whose buddy won't be answering looks for another.
+fn Server.give_up(edit self, visit: Visit, now: Time) {
   was_storing = @jobs[visit].stage is :storing(_)
   if was_storing { @unacknowledged.add(visit) }
   waiting = @remove_job(visit)

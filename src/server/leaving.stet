@@ -1,6 +1,7 @@
 // A planned restart. The server sweeps the shop in rounds: it collects every server's inventory,
 // and has a new pair chosen for each session that would be left with fewer than two copies. It
-// restarts after a round that finds none.
+// restarts after a round that finds none. Retiring is the same to a server: it's just never
+// started.
 part of server
 
 // A round's inventories are out of date after this long.
@@ -14,8 +15,7 @@ pub fn Server.plan_restart(edit self) { @wants_restart = true }
 // Whether the server turns new sessions away. It doesn't while its restart is held up for other
 // reasons, since the shop may then need it as a buddy.
 fn Server.is_leaving(self, now: Time) -> Bool {
-  has_room_elsewhere = @cluster.racks > 2 or @cluster.per_rack > 1
-  @wants_restart and has_room_elsewhere and @peers.hears_all(now)
+  @wants_restart and @peers.span_two_racks() and @peers.hears_all(now)
 }
 
 fn Server.run_round(edit self, now: Time) {
@@ -62,8 +62,13 @@ fn Server.on_inventory(edit self, began: Time, inventory: Inventory, now: Time) 
   if began != round.began or now >= began + round_limit { return }
   round.inventories[inventory.from.server] = inventory
   own_id = @life.server
-  if not @cluster.servers().all(id => id == own_id or round.inventories.has(id)) { return }
-  if round.inventories.any((_, other) => @peers.has_rebooted(other.from)) { return }
+  retired = @peers.retired
+  if not @cluster.servers()
+      .all(id => id == own_id or retired.has(id) or round.inventories.has(id)) {
+    return
+  }
+
+  if round.inventories.any((_, other) => @peers.has_ended(other.from)) { return }
 
   // Its own comes last, so that nothing can reach this server between the check and the restart.
   inventories = round.inventories.values() + [@inventory(now)]

@@ -5,6 +5,7 @@ part of server
 // Takes the note of a replica that this server holds as the buddy. A pair's primary was up when the
 // pair began, which matters to a buddy that has been down and heard nobody for a while.
 fn Server.is_abandoned(self, note: Note, now: Time) -> Bool {
+  if @peers.retired.has(note.primary.server) { return true }
   limit = @rescue_after else return false
   now - max(@peers.last_heard(note.primary.server), note.began) >= limit
 }

@@ -49,7 +49,8 @@ fn Server.clear_out(edit self, now: Time) {
 fn Server.repair(edit self, now: Time) {
   var exposed = List<Visit>()
   for visit, slot in @slots {
-    if slot.replica is some(replica) and @needs_new_pair(visit, replica.note, slot.promised, now) {
+    if slot.live_replica(now) is some(replica)
+        and @needs_new_pair(visit, replica.note, slot.promised, now) {
       exposed.push(visit)
     }
   }
@@ -64,9 +65,9 @@ fn Server.repair(edit self, now: Time) {
 // when it's time for a rescue.
 fn Server.needs_new_pair(self, visit: Visit, note: Note, promised: Term, now: Time) -> Bool {
   if note.primary != @life {
-    return @peers.has_rebooted(note.primary) or @is_abandoned(note, now)
+    return @peers.has_ended(note.primary) or @is_abandoned(note, now)
   }
 
   was_interrupted = @won.get(visit) != promised or @unacknowledged.has(visit)
-  was_interrupted or @peers.has_rebooted(note.buddy) or @peers.is_silent(note.buddy.server, now)
+  was_interrupted or @peers.has_ended(note.buddy) or @peers.is_silent(note.buddy.server, now)
 }

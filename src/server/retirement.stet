@@ -1,0 +1,22 @@
+// What a server does when it's told that another has left the shop for good.
+part of server
+
+// Call this even if the server is down. It then has no jobs or replicas, and only takes note.
+pub fn Server.on_retirement(edit self, id: ServerId, now: Time) {
+  @peers.retire(id)
+  for visit in @jobs.keys() { @carry_on_without(id, visit, now) }
+  @repair(now)
+}
+
+fn Server.carry_on_without(edit self, id: ServerId, visit: Visit, now: Time) {
+  job = @jobs[visit]
+  match job.stage {
+    // Its vote may be the only one that a verdict was waiting for.
+    :canvassing(_) => if @is_working_on(visit, job.term, now) { @count_votes(visit, now) }
+    :placing(replica) | :storing(replica) => if replica.note.buddy.server == id {
+      @give_up(visit, now)
+    }
+    :recording(:paired(note), _) => if note.buddy.server == id { @give_up(visit, now) }
+    :recording(:closed(_), _) => {}
+  }
+}

@@ -19,16 +19,17 @@ const expiry_blind_spot = 3s
 // The audit has its own figure, so that it doesn't take the servers' word for when a session ends.
 const session_length = 30m
 
-pub table Breach  | message: Str {
-  confirmed_early | "a change was confirmed before two racks held it"
-  change_missing  | "a change was confirmed, but isn't in the basket"
-  older_basket    | "an older or a different basket was shown"
-  applied_twice   | "a change was applied twice, or was never made"
-  early_restart   | "a planned restart left fewer than two copies"
-  copy_dropped    | "a copy went missing without a crash"
-  wrong_expiry    | "a session wasn't kept for 30 minutes from its request"
-  wrongly_gone    | "a good basket was reported gone"
-  came_back       | "a basket came back after it was reported gone"
+pub table Breach   | message: Str {
+  confirmed_early  | "a change was confirmed before two racks held it"
+  change_missing   | "a change was confirmed, but isn't in the basket"
+  older_basket     | "an older or a different basket was shown"
+  applied_twice    | "a change was applied twice, or was never made"
+  early_restart    | "a planned restart left fewer than two copies"
+  early_retirement | "a running server retired, and left fewer than two copies"
+  copy_dropped     | "a copy went missing without a crash"
+  wrong_expiry     | "a session wasn't kept for 30 minutes from its request"
+  wrongly_gone     | "a good basket was reported gone"
+  came_back        | "a basket came back after it was reported gone"
 }
 
 pub data Violation { at: Time, visit: Visit, breach: Breach }
@@ -208,8 +209,15 @@ pub fn Audit.before_crash(edit self, victim: Server, now: Time) {
   }
 }
 
-// Call this just before a server goes down for a planned restart, and `observe_all` after.
-pub fn Audit.before_restart(edit self, leaving: ServerId, servers: Servers, now: Time) {
+// Call this just before a server goes down for a planned restart or retirement, and `observe_all`
+// after. `breach` is what to report if it goes too soon.
+pub fn Audit.before_departure(
+  edit self,
+  leaving: ServerId,
+  breach: Breach,
+  servers: Servers,
+  now: Time,
+) {
   for visit in @watches.keys() { @note_expiries(visit, now) }
   unready = @watches.filter_map((visit, watch) => {
     if not watch.is_live(now) or watch.is_lost { return none }
@@ -229,7 +237,7 @@ pub fn Audit.before_restart(edit self, leaving: ServerId, servers: Servers, now:
     if is_ready { none } else { visit }
   })
 
-  for visit in unready { @check(false, :early_restart, visit, now) }
+  for visit in unready { @check(false, breach, visit, now) }
 }
 
 pub fn Audit.observe_all(edit self, servers: Servers, now: Time) {

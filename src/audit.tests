@@ -104,8 +104,9 @@ test "a restart needs two copies elsewhere, apart from a crash in the last secon
   )
 
   if since_crash is not none { scene.crash("b1") }
-  scene.audit.before_restart(
+  scene.audit.before_departure(
     id(leaving),
+    :early_restart,
     scene.bench.servers,
     scene.bench.now + (since_crash else 0s),
   )
@@ -113,7 +114,7 @@ test "a restart needs two copies elsewhere, apart from a crash in the last secon
 }
 
 fn Scene.restart(edit self, name: Str) {
-  @audit.before_restart(id(name), @bench.servers, @bench.now)
+  @audit.before_departure(id(name), :early_restart, @bench.servers, @bench.now)
 }
 
 test "a restart may count a copy that expired in the last 3 seconds, but not its own" {

@@ -43,6 +43,13 @@ pub fn Cluster.is_majority(self, count: Size) -> Bool {
   count > @size() / 2
 }
 
+// Whether the servers that would be left are still a majority of them all.
+pub fn Cluster.can_retire(self, count: Int) -> Bool {
+  claim if count >= 0 { result == (@racks * @per_rack - count > count) }
+
+  count < @size() - @size() / 2
+}
+
 test "servers are named by rack and position" {
   cluster = Cluster { racks: 2, per_rack: 2 }
   expect cluster.servers().map(server => "{server}").join(" ") == "a1 a2 b1 b2"

@@ -331,3 +331,42 @@ test "a basket doesn't fork when it's rescued from a primary that was only cut o
     expect stdout.contains("ann, preserved: 2 tea, 1 jam\n")
   })
 }
+
+test "a script may not retire so many servers that the rest are no majority" with scenarios {
+  with_tool(() => {
+    expect run_command("play -", input: "4m retire c1\n1m retire a1\n2m retire a1\n3m retire b1\n")
+      == CommandResult {
+        exit_code: 2,
+        stderr: "buddies: line 1: the servers that aren't retired would no longer be a majority\n",
+      }
+
+    expect run_command("play -", input: "1s retire d1\n")
+      == CommandResult { exit_code: 2, stderr: "buddies: line 1: there's no such server\n" }
+  })
+}
+
+test "running servers retire in turn, and an old tab still finds its basket" with scenarios {
+  with_tool(() => {
+    stdout = after_two_teas("10s retire a1; 10s retire c2; 5m ann/1 view")
+    expect stdout.contains("ann/1 view: confirmed by b1+c1, basket: 2 tea\n")
+    expect stdout.contains("Rescues      0\nOne copy     never\n")
+    expect stdout.contains("Machines     0 crashes, 0 planned restarts, retired: a1 c2\n")
+  })
+}
+
+test "a shopper is told of a lost basket once its dead server is retired" with scenarios {
+  with_tool(() => {
+    stdout =
+      after_two_teas("10s crash a1; 10s crash c2; 20s start c2; 30s retire a1; 1m ann/1 view")
+    expect stdout.contains("ann/1 view: the basket is gone\n")
+    expect stdout.contains("ann, lost: 2 tea\n")
+  })
+}
+
+test "a server that waits to retire goes on serving" with scenarios {
+  with_tool(() => {
+    stdout = after_two_teas("10s crash b1; 20s retire a1; 4m ann/1 view; 5m wait")
+    expect stdout.contains("ann/1 view: confirmed by a1+c2") and stdout.contains("Rescues      0\n")
+    expect stdout.contains("1 crash, 0 planned restarts, still waiting: a1 (to retire)\n")
+  })
+}

@@ -39,6 +39,7 @@ pub fn plan(breach: Breach) -> List<Cue> {
     :older_basket => ("10s ann/1 view", answer(3, showing([first])))
     :applied_twice => ("10s ann/1 resend", answer(3, showing([first, second, third])))
     :early_restart => ("10s restart a1", by_a1(:restart))
+    :early_retirement => ("10s retire a1", by_a1(:restart))
     :copy_dropped => ("", by_a1(:send(id("c2"), :about(visit, :record(:closed(false_closure))))))
     :wrong_expiry => ("10s ann/1 view", answer(3, showing([first, second], 5m)))
     :wrongly_gone => ("", answer(2, :gone))
@@ -64,6 +65,10 @@ pub fn last_lines(breach: Breach) -> Text {
     ]
     :early_restart => [
       "10.000s, ann: a planned restart left fewer than two copies",
+      "10.000s, ann: a copy went missing without a crash",
+    ]
+    :early_retirement => [
+      "10.000s, ann: a running server retired, and left fewer than two copies",
       "10.000s, ann: a copy went missing without a crash",
     ]
     :copy_dropped => ["10.011s, ann: a copy went missing without a crash"]

@@ -22,6 +22,7 @@ pub type Action =
   | crash(ServerId)
   | start(ServerId)
   | restart(ServerId)      // plans a restart
+  | retire(ServerId)       // takes a server out of the shop for good
   | split(List<ServerId>)  // parts these servers from the others
   | heal
   | wait                                 // keeps the run going until this time

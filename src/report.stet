@@ -72,7 +72,9 @@ fn baskets(world: World) -> Text {
 }
 
 fn rescues(world: World) -> Text {
-  if world.setup.rescue_after is none { return "" }
+  is_retirement_asked =
+    not world.retired.is_empty() or world.planned.any(departure => departure.is_retirement)
+  if world.setup.rescue_after is none and not is_retirement_asked { return "" }
   row("Rescues", world.tally.rescues.with_commas())
 }
 
@@ -116,8 +118,16 @@ fn machines(world: World) -> Text {
     text += " (longest wait {clock(tally.longest_restart_wait)})"
   }
 
+  if not world.retired.is_empty() {
+    text += ", retired: {world.retired.map(id => "{id}").join(" ")}"
+  }
+
   if not world.planned.is_empty() {
-    text += ", still waiting: {world.planned.map(planned => "{planned.server}").join(" ")}"
+    waiting = world.planned.map(departure => {
+      if departure.is_retirement { "{departure.server} (to retire)" } else { "{departure.server}" }
+    })
+
+    text += ", still waiting: {waiting.join(" ")}"
   }
 
   row("Machines", text)

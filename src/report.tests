@@ -27,6 +27,8 @@ fn Run.times(self, words: Str) -> List<Time> {
   @story.filter_map(told => if told.line.contains(words) { told.at } else { none })
 }
 
+fn Run.lines(self) -> Text { @story.map(told => copy told.line).join("; ") }
+
 fn Run.count(self, words: Str) -> Int { @times(words).size }
 
 // Returns the rest of the report's line with this label.
@@ -177,14 +179,18 @@ test "the list of periods is cut short only if there are more than three" {
 
 test "a server that's down can't crash again, and splits are told" {
   run = play("1s crash a1\n2s crash a1\n3s split b1 c2\n4s heal")
-  expect run.story.map(told => copy told.line).join("; ")
+  expect run.lines()
     == "a1 crashes; a1 is already down; the network parts b1 c2 from the other servers; the network is whole"
   expect run.row("Machines") == "1 crash, 0 planned restarts"
 }
 
-test "a run ends a minute after its last cue, finished click or planned restart" {
+test "a run ends a minute after its last cue, finished click, planned restart or retirement" {
   expect play("").world.now == 1m and play("5s wait").world.now == 1m + 5s
-  (text, last_deed) = each(("5s ann/1 view", "confirmed"), ("5s restart a1", "goes down"))
+  (text, last_deed) = each(
+    ("5s ann/1 view", "confirmed"),
+    ("5s restart a1", "goes down"),
+    ("5s retire a1", "is retired"),
+  )
   run = play(text)
   expect run.times(last_deed) == [run.world.now - 1m]
 }
@@ -218,4 +224,57 @@ test "a takeover by a buddy that had been replaced isn't counted as a rescue" {
   run = Run.new(Setup { cluster: three_by_two, rescue_after: 5s }, cues)
   expect run.times(deed) == [9s]
   expect run.numbers("New pairs") == pairs and run.numbers("Rescues") == pairs[..1]
+}
+
+fn story_of(cues: Str) -> Text { play(cues.replace("; ", "\n")).lines() }
+
+test "a dead server's retirement rescues its session, and lets a restart go ahead" {
+  run = play("0s ann/1 add 2 tea\n10s crash a1\n20s restart b1\n1m retire a1\n2m start a1")
+  expect run.times("a1 is retired") == [1m] and run.count("retirement") == 0
+  expect run.lines().ends_with(
+    "a1 is retired; c2 rescues ann's session, with a2 as buddy; "
+      + "b1 goes down for its planned restart; b1 is up, with no baskets"
+  )
+
+  expect run.row("Machines").starts_with("1 crash, 1 planned restart (")
+  expect run.row("Machines").ends_with("), retired: a1") and run.row("Rescues") == "1"
+}
+
+test "cues about a retired server do nothing, and nor does a second one to retire it" {
+  expect story_of(
+    "1s retire a1; 1s retire a1; 9s crash a1; 9s start a1; 9s restart a1; 9s retire a1"
+  ) == "a retirement of a1 is planned; a1 is retired"
+}
+
+test "a server that goes down while it waits is retired ahead of the queue, and loses its restarts" {
+  run = play("""
+    1s crash b1
+    2s restart c1
+    2s restart a1
+    2s retire c2
+    2s retire a1
+    2s restart a1
+    2s restart b2
+    9s crash a1
+    """)
+  expect run.times("a1 is retired") == [9s]
+  expect run.row("Machines")
+    == "2 crashes, 0 planned restarts, retired: a1, still waiting: c1 c2 (to retire) b2"
+}
+
+test "a server that's down for a planned restart is retired at once, and doesn't come up" {
+  (retire_at, planned) = each(("5s", ""), ("1s", "a retirement of a1 is planned; "))
+  expect story_of("1s restart a1; {retire_at} retire a1")
+    == "a restart of a1 is planned; {planned}a1 goes down for its planned restart; a1 is retired"
+}
+
+test "retired servers are listed in the order they went, and their waits aren't a restart's" {
+  run = play("1s crash c1\n1s retire a1\n1m retire c1")
+  expect run.row("Machines") == "1 crash, 0 planned restarts, retired: c1 a1"
+}
+
+test "a server that was down or cut off at the time knows of a retirement" {
+  (trouble, relief) = each(("crash b1", "start b1"), ("split b1", "heal"))
+  run = play("1s crash a1\n1s {trouble}\n2s retire a1\n9s {relief}\n9s restart b1")
+  expect run.count("b1 goes down") == 1
 }

@@ -7,7 +7,7 @@ import ./tab { Click }
 
 pub table Problem | message: LogLine {
   bad_time        | "a line begins with a time of at most a year, such as 500ms, 20s, 1m30s or 2h"
-  bad_action      | "expected SHOPPER/TAB, or crash, start, restart, split, heal or wait"
+  bad_action      | "expected SHOPPER/TAB, or crash, start, restart, retire, split, heal or wait"
   bad_tab         | "a tab is a shopper's name, a slash and a number, such as ann/1"
   bad_click       | "expected add COUNT ITEM, remove COUNT ITEM, view or resend"
   bad_quantity    | "a count is a whole number from 1 up"
@@ -16,21 +16,43 @@ pub table Problem | message: LogLine {
   no_servers      | "expected the names of the servers on one side"
   extra_words     | "nothing should follow heal or wait"
   unprintable     | "the line has a control character"
+  no_majority     | "the servers that aren't retired would no longer be a majority"
 }
 
 pub data BadLine { number: Int, problem: Problem }
 
 pub fn parse(text: Str, cluster: Cluster) -> List<Cue> {
-  var cues = List<Cue>()
+  var cues = List<Cue>(), line_numbers = List<Int>()
   for index, line in text.lines() {
     (content, _) = line.cut('#')
     if content.is_blank() { continue }
     cues.push(parse_cue(content.words().list(), cluster) catch problem {
       fail BadLine { number: index + 1, problem }
     })
+
+    line_numbers.push(index + 1)
+  }
+
+  if find_retirement_too_many(cues, cluster) is some(position) {
+    fail BadLine { number: line_numbers[position], problem: :no_majority }
   }
 
   cues
+}
+
+// Returns the position of the first cue, in the order that they happen, that leaves no majority.
+fn find_retirement_too_many(cues: [Cue], cluster: Cluster) -> Int? {
+  var retirements = List<(Time, Int, ServerId)>(), retired = Set<ServerId>()
+  for position, cue in cues {
+    if cue.action is :retire(id) { retirements.push((cue.at, position, id)) }
+  }
+
+  for (_, position, id) in retirements.sorted() {
+    retired.add(id)
+    if not cluster.can_retire(retired.size) { return position }
+  }
+
+  none
 }
 
 fn parse_cue(words: [Str], cluster: Cluster) -> Cue {
@@ -45,6 +67,7 @@ fn parse_cue(words: [Str], cluster: Cluster) -> Cue {
     "crash" => :crash(one_server(rest, cluster))
     "start" => :start(one_server(rest, cluster))
     "restart" => :restart(one_server(rest, cluster))
+    "retire" => :retire(one_server(rest, cluster))
     "split" if rest.is_empty() => fail Problem.no_servers
     "split" => :split(rest.map(name => cluster.find(name) else fail Problem.bad_server))
     "heal" | "wait" if not rest.is_empty() => fail Problem.extra_words

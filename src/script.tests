@@ -11,6 +11,7 @@ test "every kind of line is read" {
     2h crash a1
     2h start a1
     2h restart c2
+    2h retire b1
     2h split a1 b2
     2h heal
     2h wait
@@ -23,6 +24,7 @@ test "every kind of line is read" {
     Cue { at: 2h, action: :crash(id("a1")) },
     Cue { at: 2h, action: :start(id("a1")) },
     Cue { at: 2h, action: :restart(id("c2")) },
+    Cue { at: 2h, action: :retire(id("b1")) },
     Cue { at: 2h, action: :split([id("a1"), id("b2")]) },
     Cue { at: 2h, action: :heal },
     Cue { at: 2h, action: :wait },
@@ -54,7 +56,26 @@ test problem_in {
   "5s ann/1 add 99999999999999999999 tea" => :bad_quantity
   "5s crash d1"                           => :bad_server
   "5s crash a1 a2"                        => :one_server
+  "5s retire d1"                          => :bad_server
+  "5s retire"                             => :one_server
   "5s split"                              => :no_servers
   "5s heal a1"                            => :extra_words
   "5s ann/1 add 1 \u{1b}[2J"              => :unprintable
+}
+
+fn line_too_far(lines: Str, racks: Int, per_rack: u8) -> Int? {
+  _ = parse(lines.replace("; ", "\n"), Cluster { racks, per_rack }) catch bad {
+    expect bad.problem == :no_majority
+    return bad.number
+  }
+
+  none
+}
+
+test line_too_far {
+  "1s retire a1; 2s retire a1; 3s retire b1; 4s retire b1", 3, 2 => none
+  "4m retire c1; 1m retire a1; 2m retire a1; 3m retire b1", 3, 2 => 1
+  "# A tie.; 1s retire c1; 1s retire b1; 1s retire a1; 1s retire a2", 3, 2 => 4
+  "1s retire a1", 2, 1               => 1
+  "1s retire a1; 2s retire b1", 3, 1 => 2
 }

@@ -12,7 +12,7 @@ import ./server { Server, tick_interval }
 import ./session { Note, Outcome, Term, Time, Visit }
 import ./tab { Click, Tab }
 
-// A run ends this long after the last cue, finished click or planned restart.
+// A run ends this long after the last cue, finished click, planned restart or retirement.
 const wind_down = 1m
 
 type Event =
@@ -45,10 +45,11 @@ pub type World {
   agenda: Agenda<Event>,
   rng: random.Rng,
   pub readonly network: Network,
-  server_ids: List<ServerId>,
+  server_ids: List<ServerId>,  // those that aren't retired
   servers: Servers,
   down: Set<ServerId> = Set(),
-  pub readonly planned: Deque<PlannedRestart> = Deque(),
+  pub readonly retired: Set<ServerId> = Set(),  // in the order that they went, and down for ever
+  pub readonly planned: Deque<Departure> = Deque(),
   shoppers: Map<Text, Shopper> = Map(),  // a visit's number is its position here
   pub readonly audit: Audit = Audit.new(),
   pub readonly tally: Tally = Tally {},
@@ -117,6 +118,7 @@ fn World.act(edit self, action: Action) {
     :crash(id) => @crash(id)
     :start(id) => @start(id)
     :restart(id) => @plan_restart(id)
+    :retire(id) => @plan_retirement(id)
     :split(side) => {
       @network.split(side)
       @news.push("the network parts {side.map(id => "{id}").join(" ")} from the other servers")
@@ -141,7 +143,7 @@ fn World.carry_out(edit self, id: ServerId, effect: Effect) {
     }
     :reply(reply) => @send_reply(id, reply)
     :settled(visit, outcome, rescued) => @count_takeover(visit, outcome, rescued)
-    :restart => @restart(id)
+    :restart => @depart(id)
   }
 }
 

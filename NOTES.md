@@ -61,6 +61,7 @@ The first six hold through every rescue and retirement, even if the silent prima
   hadn't heard that it was replaced.
 - A primary whose buddy is retired chooses another at once. That isn't a rescue either.
 - A buddy that's waiting to restart or retire still rescues its sessions, and then hands them on.
+- After a retirement, the next restart or retirement holds back for a second, so rescues can finish.
 - Servers send nothing to a retired server, and ignore its messages that are still on their way.
 - A tab that tries any server tries one that isn't retired. It does so straight away if its note
   names only retired servers.

@@ -348,7 +348,7 @@ test "a script may not retire so many servers that the rest are no majority" wit
 test "running servers retire in turn, and an old tab still finds its basket" with scenarios {
   with_tool(() => {
     stdout = after_two_teas("10s retire a1; 10s retire c2; 5m ann/1 view")
-    expect stdout.contains("ann/1 view: confirmed by b1+c1, basket: 2 tea\n")
+    expect stdout.contains("ann/1 view: confirmed by b1+a2, basket: 2 tea\n")
     expect stdout.contains("Rescues      0\nOne copy     never\n")
     expect stdout.contains("Machines     0 crashes, 0 planned restarts, retired: a1 c2\n")
   })

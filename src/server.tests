@@ -433,7 +433,7 @@ test "a buddy that's waiting to restart rescues the session, and then hands it o
   bench.servers[id("b1")].plan_restart()
   bench.retire("a1")
   expect bench.rescuers == [id("b1")]
-  bench.wait(1200ms)
+  bench.wait(2s)
   expect bench.holders() == "a2 b2" and bench.cleared.has(id("b1"))
 }
 

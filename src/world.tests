@@ -98,3 +98,12 @@ test "at the end of a run, the audit agrees with what the servers keep" (
     expect lone == if keepers.size == 1 { keepers } else { [] }
   }
 }
+
+test "the sweep that a retirement lets start doesn't get in the way of its rescues" (seed: Int) {
+  pair = play([add(0s, 1, "tea")], seed: seed).shopper(visit).pair else panic("it has opened")
+  dead = pair.primary.server
+  restarting = each(three_by_two.servers().filter(each_id => each_id != dead))
+  trouble = [cue(5s, :crash(dead)), cue(6s, :restart(restarting)), cue(20s, :retire(dead))]
+  world = play(trouble + [add(0s, 1, "tea")], seed: seed)
+  expect world.tally.rescues == 1 and world.tally.restarts == 1
+}

@@ -6,6 +6,9 @@ pub fn Server.on_retirement(edit self, id: ServerId, now: Time) {
   @peers.retire(id)
   for visit in @jobs.keys() { @carry_on_without(id, visit, now) }
   @repair(now)
+
+  // A sweep that began now could overrule the other servers' rescues just as they were finishing.
+  @next_round = now + round_limit
 }
 
 fn Server.carry_on_without(edit self, id: ServerId, visit: Visit, now: Time) {

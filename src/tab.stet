@@ -36,7 +36,7 @@ pub fn Tab.click(edit self, click: Click) { @queued.push_back(click) }
 // When `next_move` will next have something to do, if no reply comes first.
 pub fn Tab.due(self) -> Time? { @sending?.due }
 
-// Call this until it returns none.
+// Call this until it returns none. `servers` are those that aren't retired.
 pub fn Tab.next_move(edit self, servers: [ServerId], edit rng: random.Rng, now: Time) -> Move? {
   edit sending = @sending else {
     click = try @queued.pop_front()
@@ -50,18 +50,20 @@ pub fn Tab.next_move(edit self, servers: [ServerId], edit rng: random.Rng, now: 
     return :give_up(request)
   }
 
-  to = hinted_server(request.note, sending.tries) else servers[rng.below(servers.size)]
+  to = hinted_server(request.note, sending.tries, servers) else servers[rng.below(servers.size)]
   sending.tries += 1
   sending.due = now + reply_timeout
   :send(to, request)
 }
 
 // The primary gets two tries, so that one lost message doesn't move the session. Every fourth try
-// goes to any server, since both of those on an old note may be down.
-fn hinted_server(note: Note?, tries: Int) -> ServerId? {
+// goes to any server, since both of those on an old note may be down. If both are retired, all do.
+fn hinted_server(note: Note?, tries: Int, servers: [ServerId]) -> ServerId? {
+  (primary, buddy) = ((try note).primary.server, (try note).buddy.server)
+  if not servers.has(primary) and not servers.has(buddy) { return none }
   match tries % 4 {
-    0 | 1 => (try note).primary.server
-    2 => (try note).buddy.server
+    0 | 1 => primary
+    2 => buddy
     else => none
   }
 }

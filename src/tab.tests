@@ -1,14 +1,15 @@
 import ./basket { Basket }
 import ./messages { Answer, Confirmation }
-import ./samples { id, note_of, visit }
+import ./samples { id, note_of, three_by_two, visit }
 
 const first = note_of(1s, "a1", "b1")
 const second = note_of(2s, "b2", "c1")
+const whole_shop = three_by_two.servers()
 
-// Returns where the tab sends at this time, and what. Its only unhinted server is c2.
-fn Tab.sent(edit self, now: Time) -> (Text, Request)? {
-  var rng = random.new(1)
-  while @next_move([id("c2")], edit rng, now) is some(move) {
+// Returns where the tab sends at this time, and what. Of the whole shop, its dice choose c2.
+fn Tab.sent(edit self, now: Time, servers: [ServerId] = whole_shop) -> (Text, Request)? {
+  var rng = random.new(10)
+  while @next_move(servers, edit rng, now) is some(move) {
     if move is :send(to, request) { return ("{to}", request) }
   }
 
@@ -66,4 +67,9 @@ test "a form that's sent again has the same change and its old note" {
   tab.click(:resend)
   expect tab.sent(1s) is some(("a1", again)) and again.change == original.change
   expect not tab.tell(1, confirmed(second))
+}
+
+test "a tab ignores a note that names only retired servers" {
+  var tab = adding_tea()
+  for seconds in 0..4 { expect tab.sent(1s * seconds, [id("c1")]) is some(("c1", _)) }
 }

@@ -107,3 +107,11 @@ test "the sweep that a retirement lets start doesn't get in the way of its rescu
   world = play(trouble + [add(0s, 1, "tea")], seed: seed)
   expect world.tally.rescues == 1 and world.tally.restarts == 1
 }
+
+test "a tab whose note names only retired servers finds its basket at once" (seed: Int) {
+  pair = play([add(0s, 1, "tea")], seed: seed).shopper(visit).pair else panic("it has opened")
+  retirements = [cue(5s, :retire(pair.primary.server)), cue(5s, :retire(pair.buddy.server))]
+  world = play(retirements + [add(0s, 1, "tea"), add(20s, 1, "jam")], seed: seed)
+  expect world.ending() == (:preserved, "1 tea, 1 jam") and world.retired.size == 2
+  expect world.now < 21s + wind_down
+}

@@ -84,6 +84,12 @@ fn main() -> u8 {
   match options.command {
     :run(workload) => {
       setup = options.setup(usual_fault: 2)
+      if not setup.cluster.can_retire(workload.retirements) {
+        return cli.report(
+          cli.invalid("buddies", "--retirements has to leave a majority of the servers")
+        )
+      }
+
       simulate_and_print(setup, random_plan.make(setup, workload), tells_story: options.trace)
     }
     :play(file) => {

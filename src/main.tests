@@ -370,3 +370,23 @@ test "a server that waits to retire goes on serving" with scenarios {
     expect stdout.contains("1 crash, 0 planned restarts, still waiting: a1 (to retire)\n")
   })
 }
+
+test "a run may retire only so many servers as leaves a majority" with scenarios {
+  (shop, most) = each(
+    ("--racks 2 --per-rack 1", 0),
+    ("--racks 3 --per-rack 1", 1),
+    ("--racks 3 --per-rack 2", 2),
+  )
+  command = "run --shoppers 2 --duration 10s --restarts 0 {shop} --trace --retirements"
+  with_tool(() => {
+    allowed = run_command("{command} {most}")
+    expect allowed.exit_code == 0 and allowed.stdout.count(" is retired\n") == most
+    expect allowed.stdout.contains("\nRescues ") == (most > 0)
+    for too_many in [most + 1, Int.max_value()] {
+      expect run_command("{command} {too_many}") == CommandResult {
+        exit_code: 2,
+        stderr: "buddies: --retirements has to leave a majority of the servers (see --help)\n",
+      }
+    }
+  })
+}

@@ -17,6 +17,7 @@ pub data Workload {
   rack_outages: Count = 1,  // how many times a whole rack does
   splits: Count = 3,        // how many times the network splits, for up to 30 seconds
   restarts: Count = 6,      // how many restarts are planned
+  retirements: Count = 0,   // how many servers retire, each with an even chance of crashing first
 }
 
 pub Workload is cli.Cli
@@ -26,6 +27,8 @@ const items: List<Text> = ["tea", "jam", "oil", "rice", "soap", "figs"]
 type Planner { rng: random.Rng, duration: Duration, cues: List<Cue> = [] }
 
 pub fn make(setup: Setup, workload: Workload) -> List<Cue> {
+  require setup.cluster.can_retire(workload.retirements)
+
   rng = random.stream(setup.seed, 2)
   var planner = Planner { rng, duration: workload.duration }
   servers = setup.cluster.servers()
@@ -41,6 +44,7 @@ pub fn make(setup: Setup, workload: Workload) -> List<Cue> {
     planner.add(planner.any_time(), :restart(planner.one_of(servers)))
   }
 
+  for id in planner.rng.sample(servers, workload.retirements) { planner.add_retirement(id) }
   planner.add(workload.duration, :wait)
   planner.cues
 }
@@ -97,4 +101,10 @@ fn Planner.add_split(edit self, servers: [ServerId]) {
   size = @rng.between(1, servers.size / 2)
   @add(at, :split(@rng.sample(servers, size)))
   @add(at + @between(1s, 30s), :heal)
+}
+
+fn Planner.add_retirement(edit self, id: ServerId) {
+  at = @any_time()
+  if @rng.chance(0.5) { @add(at, :crash(id)) }
+  @add(at, :retire(id))
 }

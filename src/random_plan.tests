@@ -43,3 +43,27 @@ test "a rack's outage loses no basket" (seed: Int) {
   finished = run(Workload { ..quiet, rack_outages: 1, splits: 2 }, seed)
   expect finished.audit.watches.all((_, watch) => watch.fate(finished.now) != :lost)
 }
+
+test "retirements are of different servers, and are added to the plan that the seed gave" (
+  seed: Int,
+) {
+  setup = Setup { cluster: three_by_two, seed }
+  plain = make(setup, Workload { shoppers: 5 })
+  cues = make(setup, Workload { shoppers: 5, retirements: 2 })
+  expect cues[..plain.size - 1] == plain[..plain.size - 1]
+  retired = cues.filter_map(cue => if cue.action is :retire(id) { id } else { none })
+  expect retired is [first, second] and first != second
+}
+
+test "about half of the servers that retire crash just before" {
+  var crashes = 0
+  for seed in 1..=400 {
+    cues =
+      make(Setup { cluster: three_by_two, seed }, Workload { ..quiet, shoppers: 0, retirements: 1 })
+    [.., Cue { at, action: :retire(id) }, _] = cues else panic("the retirement is in the plan")
+    expect 0s <= at <= quiet.duration
+    if cues[0] == Cue { at, action: :crash(id) } { crashes += 1 }
+  }
+
+  expect 170 <= crashes <= 230
+}

@@ -15,7 +15,7 @@ pub table Shop | racks: Int | per_rack: Int {
 
 pub fn Shop.cluster(self) -> Cluster { Cluster { racks: @racks, per_rack: u8(@per_rack) } }
 
-fn soon_after(start: Time, span: Duration, edit rng: random.Rng) -> Time {
+pub fn soon_after(start: Time, span: Duration, edit rng: random.Rng) -> Time {
   start + Duration.from_ms(rng.below(span.ms()))
 }
 

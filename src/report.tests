@@ -72,6 +72,20 @@ test "the counts agree with the story" (seed: Int) {
     == [traffic.sent, traffic.lost, traffic.duplicated, traffic.delayed]
 }
 
+test "so do the counts of a run with rescues and retirements" (seed: Int) {
+  set_time_limit(120s)
+  setup = Setup { cluster: three_by_two, faults: Faults { loss: 10 }, seed, rescue_after: 5s }
+  workload = Workload { shoppers: 20, duration: 3m, crashes: 3, restarts: 2, retirements: 2 }
+  run = Run.new(setup, random_plan.make(setup, workload))
+  rescues = run.count(" rescues ")
+  expect run.numbers("Rescues") == [rescues]
+  expect run.numbers("New pairs")
+    == [run.count(" is promoted ") + rescues, run.count(" keeps ") + run.count(" takes over ")]
+  expect run.numbers("Machines") == [run.count(" crashes"), run.count(" goes down ")]
+  retired = run.story.filter_map(told => copy told.line.strip_suffix(" is retired"))
+  expect retired.size == 2 and run.row("Machines").ends_with("retired: {retired.join(" ")}")
+}
+
 test "the longest wait needn't be the first or the last" {
   run = play("0s restart a1\n1m crash b1\n1m restart a2\n1m30s start b1\n2m restart c1")
   [first, second, third] = run.times(" goes down ") else panic("all three restart")

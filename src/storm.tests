@@ -5,6 +5,7 @@ import ./cluster { Cluster }
 import ./lull { Shop }
 import ./network { Faults }
 import ./plan { Action, Cue, Setup }
+import ./session { Time }
 import ./tab { Click }
 import ./world
 
@@ -75,4 +76,105 @@ test "the rules hold and the shop recovers while sessions expire" (
   expect finished.audit.violations == []
   expect finished.audit.exposures.all(exposure => exposure.ending != :ongoing)
   expect finished.planned.is_empty() or shop == :pair
+}
+
+// Each of these can lose a server and still have a majority.
+const larger_shops = [
+  Cluster { racks: 3, per_rack: 1 },
+  Cluster { racks: 2, per_rack: 2 },
+  Cluster { racks: 3, per_rack: 2 },
+]
+
+// Retires as many servers as may be, within `span` of `start`. Half of them crash shortly before.
+fn retirements(cluster: Cluster, start: Time, span: Duration, edit rng: random.Rng) -> List<Cue> {
+  var cues = List<Cue>()
+  for id in rng.sample(cluster.servers(), (cluster.size() - 1) / 2) {
+    at = lull.soon_after(start, span, edit rng)
+    if rng.chance(0.5) { cues.push(Cue { at, action: :crash(id) }) }
+    cues.push(Cue { at: lull.soon_after(at, 50ms, edit rng), action: :retire(id) })
+  }
+
+  cues
+}
+
+// Runs the plan, and checks what has to hold whatever rescues and retirements are in it.
+fn check_recovery(setup: Setup, cues: [Cue]) {
+  var retired = List<Text>()
+  finished = world.run(setup, cues, (_, line) => {
+    for name in retired {
+      expect not line.starts_with("{name} ") and not line.ends_with("with {name} as buddy")
+    }
+
+    if line.strip_suffix(" is retired") is some(name) { retired.push(name) }
+  })
+
+  expect finished.audit.violations == []
+  expect finished.audit.exposures.all(exposure => exposure.ending != :ongoing)
+
+  // The queue is held up only by a server whose sessions have no two other racks to go to.
+  if finished.planned.first() is some(stuck) {
+    others =
+      setup.cluster.servers().filter(id => id != stuck.server and not finished.retired.has(id))
+    expect others.all(id => id.rack == others[0].rack) and not stuck.is_retirement
+  }
+}
+
+test "the rules hold through rescues and retirements in a storm" (
+  rescues: Bool,
+  loss: Chance,
+  delay: Chance,
+  seed: Int,
+) {
+  set_time_limit(120s)
+  var rng = random.stream(seed, 3)
+  cluster = larger_shops[rng.below(larger_shops.size)]
+  faults = Faults { loss, duplicate: 20, delay }
+  setup = Setup { cluster, faults, seed, rescue_after: if rescues { 5s } else { none } }
+  check_recovery(setup, storm(cluster, seed) + retirements(cluster, 0s, storm_length, edit rng))
+}
+
+test "they hold through rescues and retirements while sessions expire" (loss: Chance, seed: Int) {
+  set_time_limit(120s)
+  var rng = random.stream(seed, 3)
+  cluster = larger_shops[rng.below(2)]
+  setup = Setup { cluster, faults: Faults { loss }, seed, rescue_after: 5s }
+  check_recovery(setup, lull.plan(cluster, seed) + retirements(cluster, 30m, 30s, edit rng))
+}
+
+type RescueSeconds = Int where 5 <= it <= 12
+
+test "a lone crash leaves no basket with one copy for 5 seconds longer than a rescue waits" (
+  seconds: RescueSeconds,
+  seed: Int,
+) {
+  var rng = random.stream(seed, 3), cues = List<Cue>()
+  cluster = larger_shops[rng.below(larger_shops.size)]
+  [victim, other] = rng.sample(cluster.servers(), 2) else panic("two were asked for")
+  (rescue_after, crash_at) = (1s * seconds, lull.soon_after(20s, 1s, edit rng))
+  cues.push(Cue { at: crash_at, action: :crash(victim) })
+
+  // The crash finds some sessions idle, and others in the middle of opening or of a change.
+  for number in 0..30 {
+    for start in [0s, crash_at - 200ms].filter(_ => rng.chance(0.7)) {
+      at = lull.soon_after(start, 200ms, edit rng)
+      cues.push(Cue { at, action: :click("s{number}", 1, :change(:add("tea", 1))) })
+    }
+  }
+
+  if rng.chance(0.5) {
+    at = lull.soon_after(crash_at, rescue_after + 2s, edit rng)
+    cues.push(Cue { at, action: :start(victim) })
+  }
+
+  // Six servers have a majority even while another is moving its sessions off and going down.
+  if cluster.size() == 6 {
+    at = lull.soon_after(crash_at - 2s, 4s, edit rng)
+    cues.push(Cue { at, action: if rng.chance(0.5) { :restart(other) } else { :retire(other) } })
+  }
+
+  finished = world.run(Setup { cluster, seed, rescue_after }, cues, (_, _) => {})
+  expect finished.audit.violations == []
+  expect finished.audit.exposures.all(exposure => {
+    exposure.ending == :repaired and exposure.to - exposure.from <= rescue_after + 5s
+  })
 }

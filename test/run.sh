@@ -28,6 +28,19 @@ for racks in 2 3 4; do
   done
 done
 
+# The same trouble, with rescues and as many retirements as may be.
+for shop in '2 2 1' '3 2 2' '4 3 5'; do
+  set -- $shop
+  "$PROGRAM" run --racks $1 --per-rack $2 --retirements $3 --rescue-after 5s --duration 3h \
+    --loss 15 --duplicate 15 --delay 15 --crashes 60 --splits 60 --restarts 20 > out \
+    || { cat out; exit 1; }
+  expect_text "^Machines .*retired:( [a-d][1-3]){$3}(,|\$)"
+done
+
+# A busy hour with both.
+"$PROGRAM" run --shoppers 5000 --rescue-after 5s --retirements 2 > out
+expect_text '^Rescues +[1-9]'
+
 # The longest periods with one copy are listed first.
 "$PROGRAM" run > out
 expect_text 'more, none longer'

@@ -65,6 +65,9 @@ pub type Server {
   // Only a tick clears anything out, and `tick` says what.
   claim every method except [tick, keep_up, clear_out] { forgets_nothing(old @slots, @slots) }
 
+  // A server knows of just the retirements that it has been told of.
+  claim every method except [on_retirement] { @peers.retired == old @peers.retired }
+
   // Only a tick starts a round of the sweep, and only a message adds to it.
   claim every method except [tick, run_round, on_message, on_inventory] {
     identical(@round, old @round)
@@ -89,6 +92,7 @@ pub fn Server.rebooted(self, now: Time) -> Server {
   }
 
   claim result.life.server == @life.server and result.life.boot > @life.boot
+  claim result.peers.retired == @peers.retired
 
   // The simulated crash is a real one.
   claim every _, slot in result.slots { slot.replica is none }

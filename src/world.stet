@@ -48,13 +48,18 @@ pub type World {
   server_ids: List<ServerId>,  // those that aren't retired
   servers: Servers,
   down: Set<ServerId> = Set(),
-  pub readonly retired: Set<ServerId> = Set(),  // in the order that they went, and down for ever
+  pub readonly retired: Set<ServerId> = Set(),  // in the order that they went
   pub readonly planned: Deque<Departure> = Deque(),
   shoppers: Map<Text, Shopper> = Map(),  // a visit's number is its position here
   pub readonly audit: Audit = Audit.new(),
   pub readonly tally: Tally = Tally {},
   news: List<Text> = [],
 }
+  // A retired server never comes back.
+  claim every id in @retired { @down.has(id) }
+  claim every method except [shopper] {
+    every id in old @retired { @retired.has(id) }
+  }
 
 // Passes each thing that's worth telling to `narrate`, and returns the world as the run leaves it.
 pub fn run<E>(setup: Setup, cues: [Cue], narrate: fn(Time, Str) fails E) -> World {

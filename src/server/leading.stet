@@ -105,6 +105,11 @@ fn Server.count_votes(edit self, visit: Visit, now: Time) {
 
   claim before Server.start_recording { last takeover.decide returned :gone }
 
+  // It never chooses a retired server as the buddy.
+  claim before Server.hold_own(server, _, placed) {
+    not server.peers.retired.has(placed.note.buddy.server)
+  }
+
   term = @jobs[visit].term
   :canvassing(votes) = @jobs[visit].stage else panic("the job is canvassing")
   (basket, expires) = match takeover.decide(@cluster, @peers.retired, visit, votes, now) {

@@ -3,6 +3,10 @@ part of server
 
 // Call this even if the server is down. It then has no jobs or replicas, and only takes note.
 pub fn Server.on_retirement(edit self, id: ServerId, now: Time) {
+  claim every other: ServerId {
+    @peers.retired.has(other) == (other == id or (old @peers.retired).has(other))
+  }
+
   @peers.retire(id)
   for visit in @jobs.keys() { @carry_on_without(id, visit, now) }
   @repair(now)

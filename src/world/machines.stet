@@ -73,8 +73,10 @@ fn World.power_off(edit self, id: ServerId) {
   if @waits_to_retire(id) { @retire(id) }
 }
 
-// Takes a server that's down. The others are told directly, and not over the network.
+// The other servers are told directly, and not over the network.
 fn World.retire(edit self, id: ServerId) {
+  proved require @down.has(id)
+
   @news.push("{id} is retired")
   @retired.add(id)
   @server_ids.retain(other => other != id)

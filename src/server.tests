@@ -492,3 +492,13 @@ test "a server that retirements have left alone on its rack goes on serving whil
   bench.wait(1m)
   expect bench.cleared.is_empty()
 }
+
+test "a rescue doesn't wait for a takeover that the retired server had begun" {
+  var (bench, _) = with_one_tea()
+  bench.now += 1ms
+  bench.is_slow = is_store
+  bench.rehome("a1", bench.now)
+  bench.release(0)
+  bench.retire("a1")
+  expect bench.rescuers == [id("b1")]
+}

@@ -59,6 +59,7 @@ fn Server.can_take_over(self, visit: Visit, now: Time) -> Bool {
   is_recorded = slot.outcome is some(outcome) and outcome.term() == slot.promised
   is_rival_busy = slot.promised.leader != @life.server
     and not is_recorded
+    and not @peers.retired.has(slot.promised.leader)
     and now < slot.promised.began + patience
   not is_rival_busy and now > slot.promised.began
 }

@@ -2,8 +2,8 @@
 
 Simulated web servers pair up to protect shopping baskets. Each basket lives on a primary and on a
 buddy in another rack, and each browser tab carries a note that names the two. The command puts them
-through crashes, message faults, network splits and planned restarts. It reports the baskets that
-were preserved, the stale notes, and the periods with only one copy.
+through crashes, message faults, network splits, planned restarts and retirements. It reports the
+baskets that were preserved, the stale notes, and the periods with only one copy.
 
 ## Running it
 
@@ -36,6 +36,23 @@ breaks no rule.
 An hour with 50,000 shoppers takes about half a minute and 600 MB. Time also grows with the square
 of the number of servers: an hour with 100 takes about 15 seconds.
 
+### Rescue and retirement
+With `--rescue-after TIME` (5s or more), a buddy that hears no heartbeat from its primary for that
+long takes over their unexpired sessions without a click. That doesn't prolong them. Default runs
+with seeds 1 to 200 lose 820 baskets, or 171 with `--rescue-after 5s`.
+
+The cue `retire a1` takes a server out of the shop for good. One that's up waits in the queue of
+planned restarts. One that's down, or goes down while it waits, is retired at once, and its sessions
+are rescued straight away, with or without the option. `run --retirements N` retires N servers at
+drawn times, each with an even chance of crashing just before.
+
+**A majority is still more than half of the servers that the shop began with.** So each retirement
+leaves one fewer that can be down: once two of six have gone, opening or moving a session takes all
+four of the rest. A script or a run that would leave no majority is bad input.
+
+With the option or any retirement, a "Rescues" row says how many of the new pairs rescues made.
+"Machines" lists the retired servers, and marks those that still wait with "(to retire)".
+
 ### Scripts
 Each line of a script is a time, such as `500ms` or `1m30s`, and one of these. `#` starts a comment,
 and `play -` reads standard input. scripts/ has three examples.
@@ -47,6 +64,7 @@ and `play -` reads standard input. scripts/ has three examples.
 | `ann/1 resend` | The tab submits its last change again, with the note that it had then |
 | `crash a1`, `start a1` | Server 1 of rack a loses its memory, and stays down until it's started |
 | `restart a1` | A restart is planned. It happens when the shop is ready |
+| `retire a1` | The server leaves for good: at once if it's down, or else when the shop is ready |
 | `split a1 b2`, `heal` | Those servers are cut off from the others, but not from browsers |
 | `wait` | Nothing, but the run lasts until then |
 
@@ -61,9 +79,13 @@ The seed decides where a session opens, so play a script's first lines to see wh
 - **A note is only a hint.** A server that knows of a newer pair redirects the tab. One that doesn't
   can do no harm, since it can't answer without its buddy or a majority.
 - **Without a click,** a primary chooses a new pair if its buddy is silent or has missed a store,
-  and either holder does when its partner comes back empty.
-- **Before a planned restart,** the server sweeps every server's list of sessions. It has a new pair
-  chosen for each that it holds or that has one copy, and restarts when a sweep finds none.
+  and either holder does when its partner comes back empty or is retired. A rescue is the same
+  takeover that a click would start, so it's safe even if the primary was only cut off.
+- **Before a planned restart or retirement,** the server sweeps every server's list of sessions. It
+  has a new pair chosen for each that it holds or that has one copy, and goes down when a sweep
+  finds none.
+- **Every server is told of a retirement** as it happens, even if it's down or cut off. From then on
+  it doesn't write to the retired server, listen to it or wait for it.
 
 A server's rules are in src/server.stet and src/server/, with their decisions in slot.stet,
 takeover.stet and sweep.stet. tab.stet is the browser, world.stet the simulation, and audit.stet the
@@ -71,7 +93,7 @@ observer that checks the rules.
 
 ## What's proved, and what isn't
 The proofs are about one server at a time, whatever it's sent and in whatever order. That the
-servers **together** keep the six rules in NOTES.md is **tested, not proved**. So is that anything
+servers **together** keep the eight rules in NOTES.md is **tested, not proved**. So is that anything
 gets done: a server that never answered would meet most of the claims.
 
 ### Proved of each server
@@ -80,7 +102,8 @@ gets done: a server that never answered would meet most of the claims.
   that the primary holds and shows, and the basket has a change with the id of the click's. A buddy
   acknowledges a revision only once it holds that one or a later one of the same pair, and never
   after it has promised to ignore the pair. An acknowledgment counts for nothing once the primary
-  has noted a heartbeat from a later run of the buddy. That it's under 2 seconds old is tested.
+  has noted a heartbeat from a later run of the buddy, or its retirement. That it's under 2 seconds
+  old is tested.
 - **Never going back (rule 2).** A server replaces its copy only with a newer one. It keeps its
   promises and the pairs that it has recorded, through reboots too, until an hour after the latest
   promise. It votes only once it has promised, and its vote tells what it holds and has recorded. A
@@ -90,39 +113,49 @@ gets done: a server that never answered would meet most of the claims.
 - **No change twice (rule 3).** A basket never holds two changes with one id. Serving a click adds
   its change unless that id is there, and leaves the earlier ones alone. That a tab sends a repeat
   under its first id is only tested.
-- **Planned restarts (rule 4).** A server asks to restart only in a sweep that began under a second
-  ago, with an inventory from every other server in answer to it, and its own of that moment. None
-  is from before a reboot that it has noted. An inventory lists all that its server has. In the
-  inventories, each pair of a session that anyone holds has either been replaced, or is made of two
-  other servers that haven't rebooted since. While any copy is unexpired, both servers of such a
-  pair list one, if the pair is recorded and 3 seconds old. That a younger pair has both its copies
-  is only tested.
+- **Planned restarts and retirements (rules 4 and 7).** A server asks to go down only in a sweep
+  that began under a second ago, with an inventory in answer to it from every other server that
+  isn't retired, and its own of that moment. None is from before a reboot or a retirement that it
+  has noted. An inventory lists all that its server has. In the inventories, each pair of a session
+  that anyone holds has either been replaced, or is made of two other servers that answered and
+  haven't rebooted since. While any copy is unexpired, both servers of such a pair list one, if the
+  pair is recorded and 3 seconds old. That a younger pair has both its copies is only tested.
 - **Keeping a basket (rule 5).** Short of a reboot, a server drops a copy only when it has expired,
   when a later takeover's result is recorded, or an hour after the latest promise. Serving a click
   sets it to expire in 30 minutes. A verdict never gives a session up, or starts it empty, if a
-  voter has a good copy. It gives up one whose latest known result is a pair only on every server's
-  vote.
+  voter has a good copy. It gives up one whose latest known result is a pair only once its votes and
+  the retired servers that didn't vote add up to the whole shop. A takeover that goes on from a
+  copy, as a rescue does, keeps that copy's expiry.
 - **Gone (rule 6).** A server says that a basket is gone only once it has counted a majority as
   having recorded that. A verdict starts a basket empty only if no voter has recorded anything about
   it, and the visit is under 30 minutes old.
+- **Retired servers (rule 7).** A server remembers each retirement that it's told of, through
+  reboots too, and never then chooses that server as a buddy. A verdict that has a majority's votes
+  doesn't wait for a retired server's. That every server is told, that a takeover drops a buddy that
+  it had already chosen, and that a sweep doesn't wait for a retired server are only tested.
 
-It's also proved that the command doesn't exit with 0 after a run in which the audit found a breach.
+It's also proved that the simulation keeps a retired server down for ever, and that the command
+doesn't exit with 0 after a run in which the audit found a breach.
 
 The claims are in server.stet and its parts, slot.stet, takeover.stet, sweep.stet, basket.stet,
-session.stet and main.stet. server/assurances.stet and server/keeping.stet define their terms.
+session.stet, cluster.stet, world.stet and main.stet. server/assurances.stet and server/keeping.stet
+define their terms.
 
 ### Checked during every run
-The audit checks all six rules from outside the servers. It knows what each shopper did, and looks
-at the servers' copies at each request and reply, each message about a session, each crash or
-restart, and the end. It makes two allowances, for what a server may not have heard of yet:
+The audit checks the first six rules from outside the servers, and that a running server retires
+only with two copies elsewhere. It knows what each shopper did, and looks at the servers' copies at
+each request and reply, each message about a session, each crash, restart or retirement, and the
+end. It makes two allowances, for what a server may not have heard of yet:
 - A confirmation may count a copy that had the change, and crashed in the last 2 seconds.
-- A planned restart may count a current copy that crashed on another server in the last second, or
-  that expired there in the last 3. It needn't wait for a basket that's lost, or that turned up
-  again in the last second.
+- A planned restart or retirement may count a current copy that crashed on another server in the
+  last second, or that expired there in the last 3. It needn't wait for a basket that's lost, or
+  that turned up again in the last second.
 
 ### Only tested
 - The servers together: races that are staged by hand, and generated storms of quick reboots, splits
-  and racing tabs, and splits and restarts around the time that sessions expire.
+  and racing tabs, and splits and restarts around the time that sessions expire. Both kinds are also
+  run with rescues and retirements.
+- When a rescue starts, and that a lone crash is repaired in time (rule 8), on generated crashes.
 - The audit itself. For each kind of breach, a test has a server commit it in a whole run, and
   expects the "RULE BROKEN" line and exit code 1.
 - The report. Its numbers are worked out again from the run's story, or compared with known runs,

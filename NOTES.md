@@ -1,23 +1,18 @@
 # Notes
 
 ## Open questions
-- **Should the ticket's case A count one rescue, or two?** It says `Rescues      1`, and the program
-  prints 2. c2 rescues the session from a1 and so becomes its primary. When c2 crashes too, four of
-  the six servers are up, and its buddy rescues the session again. The rule for rescues calls for
-  that, and without it the basket would have one copy for a minute, so I followed the rule.
-- **What if a server's own restart is queued ahead of its retirement?** I take its queued restarts
-  to be dropped when it retires, and not when the cue comes. So that restart goes ahead and counts
-  as one, and the server, having gone down while it waited, is retired at once.
-- **Should a restart wait when it would leave no majority up?** It doesn't. Once as many servers
-  have retired as may, the rest can be a bare majority, and then no session is opened or moved for
-  the 10 seconds of each planned restart.
+- **Should a rack restart when only one other rack is left?** In a shop of two racks, or once a
+  whole rack has retired, its sessions have no two racks to go to. I keep rules 1 and 4, so it waits
+  until every session has expired, goes on serving meanwhile, and holds up the queue. So I don't
+  take a shop with a retired rack to have "every server up" in rule 10.
 
 ## Rules that must always hold
 1. When the shop confirms my change, two servers on different racks hold it.
 2. No tab, however old, shows me or brings back a basket that lacks a change that was confirmed
    before I clicked.
 3. No change of mine is applied twice, however often it's sent.
-4. A planned restart waits until every unexpired session has two copies on other servers.
+4. A planned restart waits until every unexpired session has two copies on other servers. For a
+   rack's restart, those are on other racks.
 5. My basket lasts until it expires, unless both servers that hold it crash. Lost messages, split
    networks and planned restarts never cost me it.
 6. Once I'm told that my basket is gone, it stays gone.
@@ -25,6 +20,9 @@
    server never comes back, and no restart or "gone" answer waits for it.
 8. With `--rescue-after`, no message faults or splits, and a majority up, a lone crash leaves no
    basket with one copy for longer than that time plus 5 seconds.
+9. A rack's servers go down for its restart together, or not at all.
+10. In the default shop, with every server up and no message faults or splits, a rack goes down
+    within 10 seconds of its turn.
 
 The first six hold through every rescue and retirement, even if the silent primary was only cut off.
 
@@ -51,6 +49,19 @@ The first six hold through every rescue and retirement, even if the silent prima
   miss a copy that expired in the last 3 seconds, while a click that the buddy never heard of kept
   the other.
 - **All the simulated servers read one clock.** Expiry relies on that.
+- **A restart that's queued ahead of its server's retirement goes ahead.** It counts as one, and the
+  server is retired as it goes down. Its other queued restarts are dropped then.
+- **A restart doesn't wait merely because it would leave no majority up.** No session is then opened
+  or moved for its 10 seconds.
+
+### A rack's restart
+- Its turn comes when it's first in the queue, and the restart before it is over.
+- It's for the rack's servers that aren't retired when they go down. If all are retired, the cue
+  does nothing and adds no line, and one that's queued is dropped.
+- Each server that goes down counts as one planned restart, whose wait runs from the cue.
+- The story tells of them going down, and coming up, in order of number. One that was waiting to
+  retire is retired after they have all gone down, and doesn't come up.
+- Starting one of them early leaves the others down, and the next in the queue waits for those.
 
 ### Rescue and retirement
 - A buddy counts its primary's silence from when it last received a heartbeat, however delayed, or

@@ -209,11 +209,11 @@ pub fn Audit.before_crash(edit self, victim: Server, now: Time) {
   }
 }
 
-// Call this just before a server goes down for a planned restart or retirement, and `observe_all`
-// after. `breach` is what to report if it goes too soon.
+// Call this just before servers go down for a planned restart or retirement, and `observe_all`
+// after. `breach` is what to report if they go too soon.
 pub fn Audit.before_departure(
   edit self,
-  leaving: ServerId,
+  leaving: [ServerId],
   breach: Breach,
   servers: Servers,
   now: Time,
@@ -227,10 +227,10 @@ pub fn Audit.before_departure(
       held.push(other)
     }
 
-    held.retain(holding => holding.server != leaving)
+    held.retain(holding => not leaving.has(holding.server))
     is_ready = spans_two_racks(held, watch.wrecks, wreck => {
       now - wreck.at < restart_blind_spot
-        and wreck.server != leaving
+        and not leaving.has(wreck.server)
         and watch.counts(wreck.replica)
     })
 

@@ -105,7 +105,7 @@ test "a restart needs two copies elsewhere, apart from a crash in the last secon
 
   if since_crash is not none { scene.crash("b1") }
   scene.audit.before_departure(
-    id(leaving),
+    [id(leaving)],
     :early_restart,
     scene.bench.servers,
     scene.bench.now + (since_crash else 0s),
@@ -113,8 +113,8 @@ test "a restart needs two copies elsewhere, apart from a crash in the last secon
   expect scene.breaches() == breaches
 }
 
-fn Scene.restart(edit self, name: Str) {
-  @audit.before_departure(id(name), :early_restart, @bench.servers, @bench.now)
+fn Scene.restart(edit self, names: Str) {
+  @audit.before_departure(names.words().map(id), :early_restart, @bench.servers, @bench.now)
 }
 
 test "a restart may count a copy that expired in the last 3 seconds, but not its own" {
@@ -152,6 +152,14 @@ test "a server's own crash doesn't excuse its restart" {
   scene.crash("b1")
   scene.restart("b1")
   expect scene.breaches() == [:early_restart]
+}
+
+test "servers that restart together can't count on each other's copies, or crashes" {
+  var scene = Scene.new()
+  if each(true, false) { scene.crash("b1") }
+  (leaving, breaches): (Str, List<Breach>) = each(("c1 c2", []), ("b2 b1", [:early_restart]))
+  scene.restart(leaving)
+  expect scene.breaches() == breaches
 }
 
 fn is_vote(message: Message) -> Bool { message is :about(_, :vote(_, _)) }

@@ -9,8 +9,20 @@ pub data ServerId { rack: Rack, position: Position }
 
 pub ServerId is Ordered
 
+fn letter(rack: Rack) -> Char { Char(u8('a' + rack)) }
+
 pub ServerId is Shown {
-  fn text(self) -> Text { "{Char(u8('a' + @rack))}{@position}" }
+  fn text(self) -> Text { "{letter(@rack)}{@position}" }
+}
+
+// The servers that a planned restart or retirement takes down together.
+pub type Group = server(ServerId) | rack(Rack)
+
+pub fn Group.has(self, id: ServerId) -> Bool {
+  match self {
+    :server(only) => id == only
+    :rack(rack) => id.rack == rack
+  }
 }
 
 pub data Cluster { racks: RackCount, per_rack: Position }

@@ -1,5 +1,5 @@
 // Decides, from every server's inventory, which sessions a planned restart has to wait for.
-import ./cluster { ServerId }
+import ./cluster { Group, ServerId }
 import ./session { Life, Note, Outcome, Time, Visit }
 
 // A takeover has 2 seconds and a sweep 1, so the inventories of a younger pair's servers may be
@@ -14,7 +14,7 @@ pub data Inventory { from: Life, listings: List<Listing> }
 // A session that has to be given a new pair, and the server that's best placed to do it.
 pub data Straggler { visit: Visit, nearest: ServerId? }
 
-// `staying` has the present life of each server but the one that's restarting.
+// `staying` has the present life of each server but those that are restarting.
 spec fn is_left_alone(note: Note, staying: Set<Life>) -> Bool {
   staying.has(note.primary) and staying.has(note.buddy)
 }
@@ -83,28 +83,23 @@ fn must_wait_for(listings: [Listing], staying: Set<Life>) -> Bool {
   })
 }
 
-// Whether the server answered the sweep without having rebooted, and isn't the one that's leaving.
-spec fn stays(life: Life, leaving: ServerId, inventories: [Inventory]) -> Bool {
-  life.server != leaving and any inventory in inventories { inventory.from == life }
+// Whether the server answered the sweep without having rebooted, and isn't leaving.
+spec fn stays(life: Life, leaving: Group, inventories: [Inventory]) -> Bool {
+  not leaving.has(life.server) and any inventory in inventories { inventory.from == life }
 }
 
 spec fn all_listings(inventories: [Inventory]) -> [Listing] {
   inventories.flat_map(inventory => inventory.listings)
 }
 
-spec fn is_out_of_harm(
-  visit: Visit,
-  note: Note,
-  leaving: ServerId,
-  inventories: [Inventory],
-) -> Bool {
+spec fn is_out_of_harm(visit: Visit, note: Note, leaving: Group, inventories: [Inventory]) -> Bool {
   (stays(note.primary, leaving, inventories) and stays(note.buddy, leaving, inventories))
     or is_superseded(visit, note, all_listings(inventories))
 }
 
 // In each session that anyone holds, every pair that's held or recorded has either been replaced,
 // or is made of two servers that stay.
-spec fn is_clear(leaving: ServerId, inventories: [Inventory]) -> Bool {
+spec fn is_clear(leaving: Group, inventories: [Inventory]) -> Bool {
   listings = all_listings(inventories)
   every listing in listings {
     if any holder in listings { holder.visit == listing.visit and holder.held is not none } {
@@ -148,7 +143,7 @@ spec fn is_backed_up(listing: Listing, listings: [Listing], now: Time) -> Bool {
 
 // Besides that, in each unexpired session, every recorded pair has either been replaced, or is
 // under 3 seconds old, or has an unexpired copy on both its servers.
-pub spec fn is_ready(leaving: ServerId, inventories: [Inventory], now: Time) -> Bool {
+pub spec fn is_ready(leaving: Group, inventories: [Inventory], now: Time) -> Bool {
   listings = all_listings(inventories)
   is_clear(leaving, inventories)
     and every listing in listings { is_backed_up(listing, listings, now) }
@@ -182,13 +177,14 @@ fn group_by_visit(inventories: [Inventory]) -> Map<Visit, List<Listing>> {
   groups
 }
 
-// Takes an inventory from every server that isn't retired, including the one that's leaving.
-pub fn stragglers(leaving: ServerId, inventories: [Inventory], now: Time) -> List<Straggler> {
+// Takes an inventory from every server that isn't retired, including those that are leaving.
+pub fn stragglers(leaving: Group, inventories: [Inventory], now: Time) -> List<Straggler> {
   claim if result.is_empty() { is_ready(leaving, inventories, now) }
   claim if is_ready(leaving, inventories, now) { result.is_empty() }
 
-  staying =
-    Set.of(inventories.map(inventory => inventory.from).filter(life => life.server != leaving))
+  staying = Set.of(
+    inventories.map(inventory => inventory.from).filter(life => not leaving.has(life.server))
+  )
   by_visit = group_by_visit(inventories)
 
   // Judging each session by its own listings comes to the same as judging them all together.
@@ -218,7 +214,8 @@ pub fn stragglers(leaving: ServerId, inventories: [Inventory], now: Time) -> Lis
 
   by_visit.filter_map((visit, listings) => {
     if not must_wait_for(listings, staying) and not lacks_a_copy(listings, now) { return none }
-    holder = listings.first_where(listing => listing.held is not none and listing.server != leaving)
+    holder =
+      listings.first_where(listing => listing.held is not none and not leaving.has(listing.server))
     Straggler { visit, nearest: holder?.server }
   })
 }

@@ -12,13 +12,15 @@ fn listing(name: Str, recorded: Note?, held: Note?, expires: Time = 30m) -> List
   }
 }
 
-fn waits(leaving: Str, listings: [Listing], rebooted: Str = "", now: Time = 1m) -> Bool {
-  inventories = three_by_two.servers().map(server => Inventory {
+fn inventories_of(listings: [Listing], rebooted: Str = "") -> List<Inventory> {
+  three_by_two.servers().map(server => Inventory {
     from: Life { server, boot: if "{server}" == rebooted { 2 } else { 1 } },
     listings: listings.filter(each_listing => each_listing.server == server),
   })
+}
 
-  not stragglers(id(leaving), inventories, now).is_empty()
+fn waits(leaving: Str, listings: [Listing], rebooted: Str = "", now: Time = 1m) -> Bool {
+  not stragglers(:server(id(leaving)), inventories_of(listings, rebooted), now).is_empty()
 }
 
 test "a restart waits for a session that the server holds" {
@@ -55,4 +57,12 @@ test "it waits from when one copy of a pair expires until the other does" {
 test "it doesn't wait for a pair that may have formed since one of the inventories was taken" {
   age = each(2999ms, 3s)
   expect waits("c1", [listing("a1", first, first)], now: first.began + age) == (age == 3s)
+}
+
+test "a rack waits for a session on any of its servers, which a holder elsewhere is to move" {
+  pair = note_of(1s, "a2", "b1")
+  inventories = inventories_of([listing("a2", pair, pair), listing("b1", pair, pair)])
+  expect stragglers(:rack(0), inventories, 1m) == [Straggler { visit, nearest: id("b1") }]
+  expect stragglers(:rack(1), inventories, 1m) == [Straggler { visit, nearest: id("a2") }]
+  expect stragglers(:rack(2), inventories, 1m) == []
 }

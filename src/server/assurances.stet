@@ -197,7 +197,7 @@ spec fn may_restart(server: Server, began: Time, latest: Inventory, now: Time) -
     and now < began + 1s
     and any inventories: List<Inventory> {
       is_whole_sweep(inventories, server, latest, now)
-        and sweep.is_ready(server.life.server, inventories, now)
+        and sweep.is_ready(:server(server.life.server), inventories, now)
         and every inventory in inventories {
           inventory.from == server.life or not server.peers.knows_is_over(inventory.from)
         }

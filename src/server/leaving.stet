@@ -72,7 +72,7 @@ fn Server.on_inventory(edit self, began: Time, inventory: Inventory, now: Time) 
 
   // Its own comes last, so that nothing can reach this server between the check and the restart.
   inventories = round.inventories.values() + [@inventory(now)]
-  stragglers = sweep.stragglers(own_id, inventories, now)
+  stragglers = sweep.stragglers(:server(own_id), inventories, now)
   prove is_whole_sweep(inventories, old self, inventory, now)
   @round = none
   if stragglers.is_empty() { return @outbox.push(:restart) }

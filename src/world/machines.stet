@@ -50,7 +50,7 @@ fn World.waits_to_retire(self, id: ServerId) -> Bool {
 fn World.depart(edit self, id: ServerId) {
   departure = @planned.first() else panic("a server leaves only when it's asked to")
   if not departure.is_retirement { return @restart(id, waited: @now - departure.asked) }
-  @audit.before_departure(id, :early_retirement, @servers, @now)
+  @audit.before_departure([id], :early_retirement, @servers, @now)
   @power_off(id)
 }
 
@@ -59,7 +59,7 @@ fn World.restart(edit self, id: ServerId, waited: Duration) {
   @news.push("{id} goes down for its planned restart")
   @tally.restarts += 1
   @tally.longest_restart_wait = max(@tally.longest_restart_wait, waited)
-  @audit.before_departure(id, :early_restart, @servers, @now)
+  @audit.before_departure([id], :early_restart, @servers, @now)
   @power_off(id)
   @agenda.add(@now + reboot_time, :reboot_done(id, @servers[id].life.boot))
   @keep_going()

@@ -40,7 +40,7 @@ pub fn Bench.settle(edit self) {
         match effect {
           :send(to, message) => letters.push(Letter { from, to, message })
           :reply(reply) => @answers.push(reply.answer)
-          :restart => _ = @cleared.add(from)
+          :restart | :rack_swept(_) => _ = @cleared.add(from)
           :settled(_, _, rescued) => if rescued is not none { @rescuers.push(from) }
         }
       }

@@ -40,5 +40,7 @@ pub type Effect =
   | send(to: ServerId, Message)
   | reply(Reply)
   | restart  // the planned restart may go ahead now
+  // So may the rack's, unless its other servers have taken something on since these inventories.
+  | rack_swept(List<Inventory>)
   // For the log: a takeover has finished. A rescue names the pair that it took over from.
   | settled(Visit, Outcome, rescued: Term?)

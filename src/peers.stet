@@ -1,6 +1,6 @@
 // What a server believes about the others, from their heartbeats. A wrong belief can waste work or
 // delay a repair, but no basket's safety rests on it. Retirements are known for certain.
-import ./cluster { Cluster, ServerId }
+import ./cluster { Cluster, Group, ServerId }
 import ./session { Life, Time }
 import ./takeover { can_back_up }
 
@@ -49,9 +49,14 @@ pub fn Peers.hears_all(self, now: Time) -> Bool {
   @contacts.all((_, other) => other.is_recent(now))
 }
 
-// Whether the others could make a pair without this server.
-pub fn Peers.span_two_racks(self) -> Bool {
-  @contacts.any((id, _) => id.rack != @contacts.key_at(0).rack)
+pub fn Peers.outside(self, group: Group) -> List<ServerId> {
+  @ids().filter(id => not group.has(id))
+}
+
+// Whether the others could make a pair without this server and those that leave with it.
+pub fn Peers.span_two_racks(self, leaving: Group) -> Bool {
+  staying = @outside(leaving)
+  staying.any(id => id.rack != staying[0].rack)
 }
 
 // Whether that server has rebooted since, or been retired.

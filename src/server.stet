@@ -9,7 +9,7 @@ part server/retirement
 part server/upkeep
 
 import ./basket { Basket }
-import ./cluster { Cluster, ServerId }
+import ./cluster { Cluster, Group, ServerId }
 import ./messages { Answer, Confirmation, Effect, Message, Reply, Request, SessionMessage }
 import ./peers { Heartbeat, Peers, heartbeat_interval }
 import ./session { Life, Note, Outcome, Replica, Term, Time, Visit, idle_limit, term_limit }
@@ -36,6 +36,7 @@ pub type Server {
   peers: Peers,
   next_upkeep: Time = 0s,
   wants_restart: Bool = false,
+  goes_with_rack: Bool = false,
   round: Round? = none,
   next_round: Time = 0s,
   outbox: List<Effect> = [],
@@ -231,7 +232,7 @@ pub fn Server.tick(edit self, now: Time) {
     @chase(visit, now)
   }
 
-  if @wants_restart { @run_round(now) }
+  if @wants_restart and @is_sweeper() { @run_round(now) }
   prove forgets_nothing(old @slots, @slots)
   prove every other: Visit { @copy_of(other) == (old self).copy_of(other) }
   if now >= @next_upkeep {

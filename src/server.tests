@@ -502,3 +502,45 @@ test "a rescue doesn't wait for a takeover that the retired server had begun" {
   bench.retire("a1")
   expect bench.rescuers == [id("b1")]
 }
+
+fn Bench.plan_rack_restart(edit self, rack: Int) {
+  for each_id, edit each_server in @servers {
+    if each_id.rack == rack { each_server.plan_rack_restart() }
+  }
+}
+
+test "a session is moved off a rack altogether, and the rack's first server says when" {
+  var (bench, _) = with_one_tea()
+  (rack, holders, sweeper) = each((0, "b1 c1", "a1"), (1, "a1 c1", "b1"))
+  bench.plan_rack_restart(rack)
+  bench.wait(200ms)
+  expect bench.holders() == holders and bench.cleared.is_empty()
+  bench.wait(1s)
+  expect bench.cleared == Set.of([id(sweeper)])
+}
+
+test "a rack that has the only copy hands it to servers on two others" {
+  var (bench, _) = with_one_tea()
+  bench.reboot("b1")
+  bench.plan_rack_restart(0)
+  bench.wait(1200ms)
+  expect bench.holders() == "b1 c1" and bench.cleared.has(id("a1"))
+}
+
+test "a rack's next server sweeps for it once the first is retired" {
+  var (bench, _) = with_one_tea()
+  bench.plan_rack_restart(2)
+  bench.retire("c1")
+  bench.wait(1s)
+  expect bench.cleared == Set.of([id("c2")])
+}
+
+test "with only one other rack, a rack goes on serving until its sessions expire" {
+  var bench = Bench.new(Cluster { racks: 2, per_rack: 2 })
+  bench.plan_rack_restart(1)
+  expect bench.click("a1", 1, :add("tea", 1), none) == "1 tea on a1+b1"
+  bench.wait(30m - 1s)
+  expect bench.cleared.is_empty()
+  bench.wait(3s)
+  expect bench.cleared.has(id("b1"))
+}

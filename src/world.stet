@@ -149,6 +149,7 @@ fn World.carry_out(edit self, id: ServerId, effect: Effect) {
     :reply(reply) => @send_reply(id, reply)
     :settled(visit, outcome, rescued) => @count_takeover(visit, outcome, rescued)
     :restart => @depart(id)
+    :rack_swept(_) => panic("no rack is asked to restart")
   }
 }
 

@@ -6,7 +6,7 @@ spec fn is_assurance(effect: Effect) -> Bool {
   match effect {
     :reply(reply) => reply.answer is :confirmed(_) | :gone
     :send(_, :about(_, body)) => body is :vote(_, _) | :stored(_, _) | :recorded(_)
-    :send(_, :inventory(_, _)) | :restart => true
+    :send(_, :inventory(_, _)) | :restart | :rack_swept(_) => true
     :send(_, :heartbeat(_) | :sweep(_)) | :settled(_, _, _) => false
   }
 }
@@ -48,7 +48,8 @@ spec fn is_justified(
       and replica.term() == term
       and replica.revision == revision
       and has_stored(server, after, visit, replica)
-    :restart => message is :inventory(began, latest) and may_restart(server, began, latest, now)
+    :restart | :rack_swept(_) =>
+      message is :inventory(began, latest) and is_cleared(effect, server, began, latest, now)
     :send(to, :inventory(began, inventory)) =>
       to == from and message == :sweep(began) and is_inventory_of(inventory, server, now)
     else => false
@@ -191,16 +192,34 @@ spec fn Server.is_late_store(self, visit: Visit, now: Time) -> Bool {
 
 // A restart needs a round that's under a second old, in which no server's inventory has a
 // straggler, or is from before a reboot or a retirement that this server has heard of.
-spec fn may_restart(server: Server, began: Time, latest: Inventory, now: Time) -> Bool {
-  server.round is some(round)
-    and round.began == began
-    and now < began + 1s
-    and any inventories: List<Inventory> {
-      is_whole_sweep(inventories, server, latest, now)
-        and sweep.is_ready(:server(server.life.server), inventories, now)
-        and every inventory in inventories {
-          inventory.from == server.life or not server.peers.knows_is_over(inventory.from)
-        }
+spec fn is_cleared(
+  effect: Effect,
+  server: Server,
+  began: Time,
+  latest: Inventory,
+  now: Time,
+) -> Bool {
+  own_id = server.life.server
+  server.round is some(round) and round.began == began and now < began + 1s and match effect {
+    :restart => not server.goes_with_rack and any inventories: List<Inventory> {
+      is_clean_sweep(inventories, :server(own_id), server, latest, now)
+    }
+    :rack_swept(inventories) => is_clean_sweep(inventories, :rack(own_id.rack), server, latest, now)
+    else => false
+  }
+}
+
+spec fn is_clean_sweep(
+  inventories: [Inventory],
+  leaving: Group,
+  server: Server,
+  latest: Inventory,
+  now: Time,
+) -> Bool {
+  is_whole_sweep(inventories, server, latest, now)
+    and sweep.is_ready(leaving, inventories, now)
+    and every inventory in inventories {
+      inventory.from == server.life or not server.peers.knows_is_over(inventory.from)
     }
 }
 

@@ -1,7 +1,7 @@
 // A planned restart. The server sweeps the shop in rounds: it collects every server's inventory,
 // and has a new pair chosen for each session that would be left with fewer than two copies. It
 // restarts after a round that finds none. Retiring is the same to a server: it's just never
-// started.
+// started. When a whole rack restarts, all its servers turn sessions away, and one sweeps for them.
 part of server
 
 // A round's inventories are out of date after this long.
@@ -12,10 +12,24 @@ type Round { began: Time, inventories: Map<ServerId, Inventory> }
 
 pub fn Server.plan_restart(edit self) { @wants_restart = true }
 
+pub fn Server.plan_rack_restart(edit self) {
+  @wants_restart = true
+  @goes_with_rack = true
+}
+
+fn Server.group(self) -> Group {
+  if @goes_with_rack { :rack(@life.server.rack) } else { :server(@life.server) }
+}
+
+// A rack's is the first of its servers that isn't retired.
+fn Server.is_sweeper(self) -> Bool {
+  not @peers.ids().any(id => @group().has(id) and id < @life.server)
+}
+
 // Whether the server turns new sessions away. It doesn't while its restart is held up for other
 // reasons, since the shop may then need it as a buddy.
 fn Server.is_leaving(self, now: Time) -> Bool {
-  @wants_restart and @peers.span_two_racks() and @peers.hears_all(now)
+  @wants_restart and @peers.span_two_racks(@group()) and @peers.hears_all(now)
 }
 
 fn Server.run_round(edit self, now: Time) {
@@ -33,7 +47,7 @@ fn Server.run_round(edit self, now: Time) {
   }
 }
 
-fn Server.inventory(self, now: Time) -> Inventory {
+pub fn Server.inventory(self, now: Time) -> Inventory {
   claim is_inventory_of(result, self, now)
 
   listings = @slots.map((visit, slot) => {
@@ -52,7 +66,7 @@ fn Server.inventory(self, now: Time) -> Inventory {
 fn Server.on_inventory(edit self, began: Time, inventory: Inventory, now: Time) {
   claim every effect in @outbox {
     if is_assurance(effect) and not (old @outbox).has(effect) {
-      effect is :restart and may_restart(old self, began, inventory, now)
+      is_cleared(effect, old self, began, inventory, now)
     }
   }
 
@@ -72,12 +86,15 @@ fn Server.on_inventory(edit self, began: Time, inventory: Inventory, now: Time) 
 
   // Its own comes last, so that nothing can reach this server between the check and the restart.
   inventories = round.inventories.values() + [@inventory(now)]
-  stragglers = sweep.stragglers(:server(own_id), inventories, now)
+  stragglers = sweep.stragglers(@group(), inventories, now)
   prove is_whole_sweep(inventories, old self, inventory, now)
   @round = none
-  if stragglers.is_empty() { return @outbox.push(:restart) }
+  if stragglers.is_empty() {
+    return @outbox.push(if @goes_with_rack { :rack_swept(inventories) } else { :restart })
+  }
+
   if not @is_leaving(now) { return }
-  others = @peers.ids()
+  others = @peers.outside(@group())
   for Straggler { visit, nearest } in stragglers {
     @send_about(visit, nearest else others[visit.number.floor_mod(others.size)], :rehome(began))
   }

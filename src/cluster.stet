@@ -25,6 +25,15 @@ pub fn Group.has(self, id: ServerId) -> Bool {
   }
 }
 
+pub Group is Shown {
+  fn text(self) -> Text {
+    match self {
+      :server(id) => "{id}"
+      :rack(rack) => "rack {letter(rack)}"
+    }
+  }
+}
+
 pub data Cluster { racks: RackCount, per_rack: Position }
 
 pub fn Cluster.size(self) -> Int { @racks * Int(@per_rack) }
@@ -46,6 +55,14 @@ pub fn Cluster.servers(self) -> List<ServerId> {
 
 pub fn Cluster.find(self, name: Str) -> ServerId? {
   @servers().first_where(server => "{server}" == name)
+}
+
+pub fn Cluster.find_rack(self, name: Str) -> Rack? {
+  for rack in 0..@racks {
+    if "{letter(rack)}" == name { return rack }
+  }
+
+  none
 }
 
 pub fn Cluster.is_majority(self, count: Size) -> Bool {

@@ -1,5 +1,5 @@
 // What shoppers, operators and bad luck do to the shop during a run.
-import ./cluster { Cluster, ServerId }
+import ./cluster { Cluster, Rack, ServerId }
 import ./messages { Effect }
 import ./network { Faults }
 import ./session { Time }
@@ -22,6 +22,7 @@ pub type Action =
   | crash(ServerId)
   | start(ServerId)
   | restart(ServerId)      // plans a restart
+  | restart_rack(Rack)     // plans one of all its servers at once
   | retire(ServerId)       // takes a server out of the shop for good
   | split(List<ServerId>)  // parts these servers from the others
   | heal

@@ -124,7 +124,7 @@ fn machines(world: World) -> Text {
 
   if not world.planned.is_empty() {
     waiting = world.planned.map(departure => {
-      if departure.is_retirement { "{departure.server} (to retire)" } else { "{departure.server}" }
+      if departure.is_retirement { "{departure.group} (to retire)" } else { "{departure.group}" }
     })
 
     text += ", still waiting: {waiting.join(" ")}"

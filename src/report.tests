@@ -292,3 +292,40 @@ test "a server that was down or cut off at the time knows of a retirement" {
   run = play("1s crash a1\n1s {trouble}\n2s retire a1\n9s {relief}\n9s restart b1")
   expect run.count("b1 goes down") == 1
 }
+
+test "a rack's servers go down together, and come up 10 seconds later" {
+  run = play("10s restart rack a")
+  expect run.lines()
+    == "a restart of rack a is planned; "
+      + "a1 goes down for its planned restart; a2 goes down for its planned restart; "
+      + "a1 is up, with no baskets; a2 is up, with no baskets"
+  down = run.times("a1 goes down")[0]
+  expect down < 20s and run.times(" goes down ") == [down, down]
+  expect run.times(" is up") == [down + 10s, down + 10s]
+  expect run.row("Machines") == "0 crashes, 2 planned restarts (longest wait {clock(down - 10s)})"
+}
+
+test "the next restart waits for the whole rack, even if one of its servers is started early" {
+  is_early = each(false, true)
+  run = play("10s restart rack a\n10s restart b1\n{if is_early { "12s start a1" } else { "" }}")
+  up = run.times("a2 goes down")[0] + 10s
+  expect run.times(" is up")[..2] == [if is_early { 12s } else { up }, up]
+  expect run.times("b1 goes down") is [down] and down > up
+  expect run.numbers("Machines") == [0, 3]
+}
+
+test "a rack restarts without its retired server" {
+  run = play("10s retire a1\n1m restart rack a")
+  expect run.lines()
+    .ends_with("rack a is planned; a2 goes down for its planned restart; a2 is up, with no baskets")
+
+  expect run.numbers("Machines") == [0, 1] and run.row("Machines").ends_with("retired: a1")
+}
+
+test "a rack waits while one of its servers is down" {
+  victim = each("a1", "a2")
+  run = play("10s crash {victim}\n20s restart rack a\n1m start {victim}")
+  expect run.times(" goes down ") is [first, second] and first == second and first > 1m
+  expect run.row("Machines")
+    == "1 crash, 2 planned restarts (longest wait {clock(run.times("a1 goes down")[0] - 20s)})"
+}

@@ -1,6 +1,6 @@
 // Reads a plan that's written by hand, with one cue on each line, as in "2s ann/1 add 3 tea".
 import ./basket { Quantity }
-import ./cluster { Cluster, ServerId }
+import ./cluster { Cluster, Rack, ServerId }
 import ./plan { Action, Cue, latest_time }
 import ./session { Time }
 import ./tab { Click }
@@ -13,6 +13,7 @@ pub table Problem | message: LogLine {
   bad_quantity    | "a count is a whole number from 1 up"
   bad_server      | "there's no such server"
   one_server      | "expected the name of one server, such as a1"
+  one_rack        | "expected the letter of one of the shop's racks, such as a"
   no_servers      | "expected the names of the servers on one side"
   extra_words     | "nothing should follow heal or wait"
   unprintable     | "the line has a control character"
@@ -56,7 +57,9 @@ fn find_retirement_too_many(cues: [Cue], cluster: Cluster) -> Int? {
 }
 
 fn parse_cue(words: [Str], cluster: Cluster) -> Cue {
-  if words.any(word => word.char_list().any(c => c.is_unsafe_to_print())) {
+  // Whatever is wrong with a rack's name, the message has to be about racks.
+  names_rack = words is [_, "restart", "rack", ..]
+  if not names_rack and words.any(word => word.char_list().any(c => c.is_unsafe_to_print())) {
     fail Problem.unprintable
   }
 
@@ -66,6 +69,7 @@ fn parse_cue(words: [Str], cluster: Cluster) -> Cue {
   action: Action = match verb {
     "crash" => :crash(one_server(rest, cluster))
     "start" => :start(one_server(rest, cluster))
+    "restart" if names_rack => :restart_rack(one_rack(rest[1..], cluster))
     "restart" => :restart(one_server(rest, cluster))
     "retire" => :retire(one_server(rest, cluster))
     "split" if rest.is_empty() => fail Problem.no_servers
@@ -87,6 +91,11 @@ fn parse_cue(words: [Str], cluster: Cluster) -> Cue {
 fn one_server(words: [Str], cluster: Cluster) -> ServerId {
   [name] = words else fail Problem.one_server
   cluster.find(name) else fail Problem.bad_server
+}
+
+fn one_rack(words: [Str], cluster: Cluster) -> Rack {
+  [name] = words else fail Problem.one_rack
+  cluster.find_rack(name) else fail Problem.one_rack
 }
 
 fn parse_click(words: [Str]) -> Click {

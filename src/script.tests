@@ -11,6 +11,7 @@ test "every kind of line is read" {
     2h crash a1
     2h start a1
     2h restart c2
+    2h restart rack c
     2h retire b1
     2h split a1 b2
     2h heal
@@ -24,6 +25,7 @@ test "every kind of line is read" {
     Cue { at: 2h, action: :crash(id("a1")) },
     Cue { at: 2h, action: :start(id("a1")) },
     Cue { at: 2h, action: :restart(id("c2")) },
+    Cue { at: 2h, action: :restart_rack(2) },
     Cue { at: 2h, action: :retire(id("b1")) },
     Cue { at: 2h, action: :split([id("a1"), id("b2")]) },
     Cue { at: 2h, action: :heal },
@@ -58,6 +60,14 @@ test problem_in {
   "5s crash a1 a2"                        => :one_server
   "5s retire d1"                          => :bad_server
   "5s retire"                             => :one_server
+  "5s restart rack"                       => :one_rack
+  "5s restart rack d"                     => :one_rack
+  "5s restart rack A"                     => :one_rack
+  "5s restart rack a1"                    => :one_rack
+  "5s restart rack a b"                   => :one_rack
+  "5s restart rack a\u{1b}"               => :one_rack
+  "5s restart racks"                      => :bad_server
+  "5s retire rack a"                      => :one_server
   "5s split"                              => :no_servers
   "5s heal a1"                            => :extra_words
   "5s ann/1 add 1 \u{1b}[2J"              => :unprintable

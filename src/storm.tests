@@ -114,7 +114,7 @@ fn check_recovery(setup: Setup, cues: [Cue]) {
   // The queue is held up only by a server whose sessions have no two other racks to go to.
   if finished.planned.first() is some(stuck) {
     others =
-      setup.cluster.servers().filter(id => id != stuck.server and not finished.retired.has(id))
+      setup.cluster.servers().filter(id => not stuck.group.has(id) and not finished.retired.has(id))
     expect others.all(id => id.rack == others[0].rack) and not stuck.is_retirement
   }
 }

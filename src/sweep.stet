@@ -1,5 +1,5 @@
 // Decides, from every server's inventory, which sessions a planned restart has to wait for.
-import ./cluster { Group, ServerId }
+import ./cluster { Group, Rack, ServerId }
 import ./session { Life, Note, Outcome, Time, Visit }
 
 // A takeover has 2 seconds and a sweep 1, so the inventories of a younger pair's servers may be
@@ -218,4 +218,12 @@ pub fn stragglers(leaving: Group, inventories: [Inventory], now: Time) -> List<S
       listings.first_where(listing => listing.held is not none and not leaving.has(listing.server))
     Straggler { visit, nearest: holder?.server }
   })
+}
+
+// Whether a sweep clears a rack to restart, once `present` has replaced what its servers answered.
+// One that has rebooted since may have lost a copy that no inventory lists.
+pub fn is_still_ready(rack: Rack, swept: [Inventory], present: [Inventory], now: Time) -> Bool {
+  if not present.all(own => swept.any(answer => answer.from == own.from)) { return false }
+  others = swept.filter(answer => answer.from.server.rack != rack)
+  stragglers(:rack(rack), others + present, now).is_empty()
 }

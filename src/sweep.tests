@@ -66,3 +66,16 @@ test "a rack waits for a session on any of its servers, which a holder elsewhere
   expect stragglers(:rack(1), inventories, 1m) == [Straggler { visit, nearest: id("a2") }]
   expect stragglers(:rack(2), inventories, 1m) == []
 }
+
+test "a rack isn't ready if one of its servers has taken a copy or rebooted since the sweep" {
+  settled = [listing("b1", second, second), listing("c1", second, second)]
+  (taken, rebooted, is_ready): (Note?, Str, Bool) = each(
+    (none, "", true),
+    (first, "", true),  // That pair has been replaced.
+    (note_of(3s, "b1", "a2"), "", false),
+    (none, "a2", false),
+  )
+
+  present = inventories_of([listing("a2", none, taken)], rebooted)
+  expect is_still_ready(0, inventories_of(settled), present[..2], 1m) == is_ready
+}

@@ -4,12 +4,13 @@ part world/machines, world/shoppers
 import random
 import ./agenda { Agenda }
 import ./audit { Audit, Servers }
-import ./cluster { ServerId }
+import ./cluster { Group, Rack, ServerId }
 import ./messages { Effect, Message, Reply, Request }
 import ./network { Network }
 import ./plan { Action, Cue, Setup }
 import ./server { Server, tick_interval }
 import ./session { Note, Outcome, Term, Time, Visit }
+import ./sweep { Inventory }
 import ./tab { Click, Tab }
 
 // A run ends this long after the last cue, finished click, planned restart or retirement.
@@ -122,7 +123,8 @@ fn World.act(edit self, action: Action) {
     :click(shopper, tab, click) => @click(shopper, tab, click)
     :crash(id) => @crash(id)
     :start(id) => @start(id)
-    :restart(id) => @plan_restart(id)
+    :restart(id) => @plan_restart(:server(id))
+    :restart_rack(rack) => @plan_restart(:rack(rack))
     :retire(id) => @plan_retirement(id)
     :split(side) => {
       @network.split(side)
@@ -148,8 +150,8 @@ fn World.carry_out(edit self, id: ServerId, effect: Effect) {
     }
     :reply(reply) => @send_reply(id, reply)
     :settled(visit, outcome, rescued) => @count_takeover(visit, outcome, rescued)
-    :restart => @depart(id)
-    :rack_swept(_) => panic("no rack is asked to restart")
+    :restart => @depart(:server(id))
+    :rack_swept(swept) => if @is_rack_ready(id.rack, swept) { @depart(:rack(id.rack)) }
   }
 }
 

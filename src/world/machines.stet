@@ -4,15 +4,28 @@ part of world
 const reboot_time = 10s
 
 // A planned restart or retirement.
-pub data Departure { server: ServerId, asked: Time, is_retirement: Bool }
+pub data Departure { group: Group, asked: Time, is_retirement: Bool }
 
-// The operator restarts one server at a time, and asks again if a crash has made it forget.
+// Those that aren't retired, in order of number.
+fn World.members(self, group: Group) -> List<ServerId> { @server_ids.filter(id => group.has(id)) }
+
+// The operator restarts one server or rack at a time, and asks again if a crash has made it forget.
 fn World.tick(edit self, id: ServerId) {
   @agenda.add(@now + tick_interval, :tick(id))
   if @down.has(id) { return }
-  if @planned.first()?.server == id { @servers[id].plan_restart() }
+  if @planned.first() is some(next) and next.group.has(id) { @ask_to_leave(next.group) }
   @servers[id].tick(@now)
   @carry_out_effects(id)
+}
+
+fn World.ask_to_leave(edit self, group: Group) {
+  match group {
+    :server(id) => @servers[id].plan_restart()
+    // While a server is down the rack can't go, and may be needed for new pairs.
+    :rack(_) => if @server_ids.all(id => not @down.has(id)) {
+      for id in @members(group) { @servers[id].plan_rack_restart() }
+    }
+  }
 }
 
 fn World.crash(edit self, id: ServerId) {
@@ -21,7 +34,7 @@ fn World.crash(edit self, id: ServerId) {
   @news.push("{id} crashes")
   @tally.crashes += 1
   @audit.before_crash(@servers[id], @now)
-  @power_off(id)
+  @power_off([id])
 }
 
 fn World.start(edit self, id: ServerId) {
@@ -29,48 +42,66 @@ fn World.start(edit self, id: ServerId) {
   if @down.swap_remove(id) { @news.push("{id} is up, with no baskets") }
 }
 
-fn World.plan_restart(edit self, id: ServerId) {
-  if @retired.has(id) { return }
-  @news.push("a restart of {id} is planned")
-  @planned.push_back(Departure { server: id, asked: @now, is_retirement: false })
+fn World.plan_restart(edit self, group: Group) {
+  if @members(group).is_empty() { return }
+  @news.push("a restart of {group} is planned")
+  @planned.push_back(Departure { group, asked: @now, is_retirement: false })
 }
 
 fn World.plan_retirement(edit self, id: ServerId) {
   if @retired.has(id) or @waits_to_retire(id) { return }
   if @down.has(id) { return @retire(id) }
   @news.push("a retirement of {id} is planned")
-  @planned.push_back(Departure { server: id, asked: @now, is_retirement: true })
+  @planned.push_back(Departure { group: :server(id), asked: @now, is_retirement: true })
 }
 
 fn World.waits_to_retire(self, id: ServerId) -> Bool {
-  @planned.any(departure => departure.server == id and departure.is_retirement)
+  @planned.any(departure => departure.group.has(id) and departure.is_retirement)
 }
 
-// The server has said that the shop is ready to do without it.
-fn World.depart(edit self, id: ServerId) {
+// A server of the rack may have crashed, or taken a session on, since it answered the sweep. So the
+// operator looks at each of them directly, in the moment before they go.
+fn World.is_rack_ready(self, rack: Rack, swept: [Inventory]) -> Bool {
+  members = @members(:rack(rack))
+  if members.any(id => @down.has(id)) { return false }
+  sweep.is_still_ready(rack, swept, members.map(id => @servers[id].inventory(@now)), @now)
+}
+
+// The shop is ready to do without these servers.
+fn World.depart(edit self, group: Group) {
   departure = @planned.first() else panic("a server leaves only when it's asked to")
-  if not departure.is_retirement { return @restart(id, waited: @now - departure.asked) }
-  @audit.before_departure([id], :early_retirement, @servers, @now)
-  @power_off(id)
+  ids = @members(group)
+  if not departure.is_retirement { return @restart(ids, waited: @now - departure.asked) }
+  @audit.before_departure(ids, :early_retirement, @servers, @now)
+  @power_off(ids)
 }
 
-fn World.restart(edit self, id: ServerId, waited: Duration) {
+fn World.restart(edit self, ids: [ServerId], waited: Duration) {
   _ = @planned.pop_front()
-  @news.push("{id} goes down for its planned restart")
-  @tally.restarts += 1
+  for id in ids { @news.push("{id} goes down for its planned restart") }
+  @tally.restarts += ids.size
   @tally.longest_restart_wait = max(@tally.longest_restart_wait, waited)
-  @audit.before_departure([id], :early_restart, @servers, @now)
-  @power_off(id)
-  @agenda.add(@now + reboot_time, :reboot_done(id, @servers[id].life.boot))
+  @audit.before_departure(ids, :early_restart, @servers, @now)
+  @power_off(ids)
+  for id in ids {
+    @agenda.add(@now + reboot_time, :reboot_done(id, @servers[id].life.boot))
+  }
+
   @keep_going()
 }
 
-// A server that's waiting to retire does so as soon as it's down, whatever the cause.
-fn World.power_off(edit self, id: ServerId) {
-  @down.add(id)
-  @servers[id] = @servers[id].rebooted(@now)
+// A server that's waiting to retire does so as soon as it's down, whatever the cause. They all go
+// down first, so that none of them acts on the news.
+fn World.power_off(edit self, ids: [ServerId]) {
+  for id in ids {
+    @down.add(id)
+    @servers[id] = @servers[id].rebooted(@now)
+  }
+
   @audit.observe_all(@servers, @now)
-  if @waits_to_retire(id) { @retire(id) }
+  for id in ids {
+    if @waits_to_retire(id) { @retire(id) }
+  }
 }
 
 // The other servers are told directly, and not over the network.
@@ -80,7 +111,11 @@ fn World.retire(edit self, id: ServerId) {
   @news.push("{id} is retired")
   @retired.add(id)
   @server_ids.retain(other => other != id)
-  @planned.retain(departure => departure.server != id)
+  is_rack_empty = @members(:rack(id.rack)).is_empty()
+  @planned.retain(
+    departure => departure.group != :server(id)
+      and not (is_rack_empty and departure.group == :rack(id.rack))
+  )
   for other in copy @server_ids {
     @servers[other].on_retirement(id, @now)
     @carry_out_effects(other)

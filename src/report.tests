@@ -329,3 +329,30 @@ test "a rack waits while one of its servers is down" {
   expect run.row("Machines")
     == "1 crash, 2 planned restarts (longest wait {clock(run.times("a1 goes down")[0] - 20s)})"
 }
+
+test "a crash just before a rack goes down holds the rest of it up" {
+  due = play("10s restart rack a").times("a1 goes down")[0]
+  (victim, lead) = (each("a1", "a2"), each(0..40))
+  run = play("10s restart rack a\n{due.ms() - lead}ms crash {victim}")
+  expect run.row("Machines") == "1 crash, 0 planned restarts, still waiting: rack a"
+}
+
+test "a waiting rack goes ahead without a server that crashes and is retired" {
+  (victim, other) = each(("a1", "a2"), ("a2", "a1"))
+  expect story_of("10s restart rack a; 10s100ms crash {victim}; 20s retire {victim}").ends_with(
+    "{victim} is retired; {other} goes down for its planned restart; {other} is up, with no baskets"
+  )
+}
+
+test "a server that waits to retire behind its rack's restart is retired once they're all down" {
+  expect story_of("1s restart rack a; 1s retire a1").ends_with(
+    "a1 goes down for its planned restart; a2 goes down for its planned restart; "
+      + "a1 is retired; a2 is up, with no baskets"
+  )
+}
+
+test "a rack that's next goes on taking sessions while the one before it is down" {
+  run = play("10s restart rack a\n10s restart rack b\n11s ann/1 view")
+  expect run.times("a1 goes down")[0] < 11s and run.times("confirmed")[0] < 14s
+  expect run.numbers("Machines") == [0, 4]
+}

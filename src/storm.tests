@@ -1,10 +1,11 @@
 // Far more trouble than `run` makes: a few sessions, tabs that race, and servers that are back
 // within milliseconds, while their old messages are still on the way.
 import random
-import ./cluster { Cluster }
+import ./cluster { Cluster, ServerId }
 import ./lull { Shop }
 import ./network { Faults }
 import ./plan { Action, Cue, Setup }
+import ./samples { three_by_two }
 import ./session { Time }
 import ./tab { Click }
 import ./world
@@ -111,7 +112,7 @@ fn check_recovery(setup: Setup, cues: [Cue]) {
   expect finished.audit.violations == []
   expect finished.audit.exposures.all(exposure => exposure.ending != :ongoing)
 
-  // The queue is held up only by a server whose sessions have no two other racks to go to.
+  // The queue is held up only by servers whose sessions have no two other racks to go to.
   if finished.planned.first() is some(stuck) {
     others =
       setup.cluster.servers().filter(id => not stuck.group.has(id) and not finished.retired.has(id))
@@ -177,4 +178,83 @@ test "a lone crash leaves no basket with one copy for 5 seconds longer than a re
   expect finished.audit.exposures.all(exposure => {
     exposure.ending == :repaired and exposure.to - exposure.from <= rescue_after + 5s
   })
+}
+
+// Makes each planned restart one of its server's whole rack.
+fn by_rack(cues: [Cue]) -> List<Cue> {
+  cues.map(cue => if cue.action is :restart(id) {
+    Cue { at: cue.at, action: :restart_rack(id.rack) }
+  } else {
+    cue
+  })
+}
+
+const shops_of_many_racks = [
+  three_by_two,
+  Cluster { racks: 3, per_rack: 3 },
+  Cluster { racks: 4, per_rack: 2 },
+]
+
+test "the rules hold when racks restart in a storm, and each goes down whole" (
+  retires: Bool,
+  loss: Chance,
+  delay: Chance,
+  seed: Int,
+) {
+  set_time_limit(120s)
+  var rng = random.stream(seed, 3)
+  cluster = shops_of_many_racks[rng.below(shops_of_many_racks.size)]
+  var cues = by_rack(storm(cluster, seed))
+  if retires { cues += retirements(cluster, 0s, storm_length, edit rng) }
+  faults = Faults { loss, duplicate: 20, delay }
+  setup = Setup { cluster, faults, seed, rescue_after: if retires { 5s } else { none } }
+  check_recovery(setup, cues)
+
+  // The story has to go on with the rest of a rack, once it tells of one server going down.
+  var in_shop = cluster.servers(), due = List<Text>(), went = 0s
+  _ = world.run(setup, cues, (at, line) => {
+    if line.strip_suffix(" is retired") is some(name) { in_shop.retain(id => "{id}" != name) }
+    if due.is_empty() and line.ends_with(" planned restart") {
+      due = in_shop
+        .filter(id => "{id}"[0] == line[0])
+        .map(id => "{id} goes down for its planned restart")
+      went = at
+    }
+
+    if not due.is_empty() { expect at == went and line == due.remove(0) }
+  })
+
+  expect due.is_empty()
+}
+
+test "they hold when a rack restarts while sessions expire" (loss: Chance, seed: Int) {
+  set_time_limit(120s)
+  setup = Setup { cluster: three_by_two, faults: Faults { loss }, seed }
+  check_recovery(setup, by_rack(lull.plan(three_by_two, seed)))
+}
+
+test "with nothing wrong, each rack goes within 10 seconds of its turn, however busy the shop" (
+  seed: Int,
+) {
+  set_time_limit(120s)
+  var rng = random.stream(seed, 3), cues = List<Cue>()
+  asked = lull.soon_after(2s, 2s, edit rng)
+  for _ in 0..3 {
+    cues.push(Cue { at: asked, action: :restart_rack(rng.below(3)) })
+  }
+
+  for _ in 0..600 {
+    at = lull.soon_after(0s, 40s, edit rng)
+    click = Action.click("s{rng.below(100)}", rng.below(3), :change(:add("tea", 1)))
+    cues.push(Cue { at, action: click })
+  }
+
+  var turn = asked
+  finished = world.run(Setup { cluster: three_by_two, seed }, cues, (at, line) => {
+    if line.ends_with(" planned restart") { expect at - turn <= 10s }
+    if line.ends_with(" is up, with no baskets") { turn = at }
+  })
+
+  expect finished.tally.restarts == 6 and finished.tally.confirmed == 600
+  expect finished.audit.violations == [] and finished.audit.exposures == []
 }

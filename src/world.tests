@@ -2,6 +2,7 @@ import ./audit { Fate }
 import ./lull { Shop }
 import ./network { Faults }
 import ./samples { id, three_by_two, visit }
+import ./session { Life }
 
 fn play(cues: [Cue], faults: Faults = Faults {}, seed: Int = 1) -> World {
   world = run(Setup { cluster: three_by_two, faults, seed }, cues, (_, _) => {})
@@ -114,4 +115,33 @@ test "a tab whose note names only retired servers finds its basket at once" (see
   world = play(retirements + [add(0s, 1, "tea"), add(20s, 1, "jam")], seed: seed)
   expect world.ending() == (:preserved, "1 tea, 1 jam") and world.retired.size == 2
   expect world.now < 21s + wind_down
+}
+
+// At 10 seconds, this server says that its sweep has found no sessions at all.
+fn blind_sweep(name: Str) -> Cue {
+  blank =
+    three_by_two.servers().map(server => Inventory { from: Life { server, boot: 1 }, listings: [] })
+  cue(10s, :misbehave(id(name), Frozen.of(:rack_swept(blank))))
+}
+
+test "a rack doesn't go on a sweep that missed a copy on one of its servers" {
+  // a1 and c2 hold the basket, and the split keeps it there.
+  world = play([
+    add(0s, 1, "tea"),
+    cue(10s, :split([id("b1")])),
+    cue(10s, :restart_rack(2)),
+    blind_sweep("c1"),
+  ])
+  expect world.tally.restarts == 0 and world.planned.size == 1
+}
+
+test "the audit would see a rack go while a session elsewhere has one copy" {
+  cues = [
+    add(0s, 1, "tea"),
+    cue(5s, :crash(id("a1"))),
+    cue(10s, :restart_rack(1)),
+    blind_sweep("b1"),
+  ]
+  world = run(Setup { cluster: three_by_two }, cues, (_, _) => {})
+  expect world.audit.violations is [only] and only.breach == :early_restart
 }

@@ -19,6 +19,8 @@ pub ServerId is Shown {
 pub type Group = server(ServerId) | rack(Rack)
 
 pub fn Group.has(self, id: ServerId) -> Bool {
+  claim result == (self == :server(id) or self == :rack(id.rack))
+
   match self {
     :server(only) => id == only
     :rack(rack) => id.rack == rack

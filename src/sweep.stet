@@ -223,6 +223,16 @@ pub fn stragglers(leaving: Group, inventories: [Inventory], now: Time) -> List<S
 // Whether a sweep clears a rack to restart, once `present` has replaced what its servers answered.
 // One that has rebooted since may have lost a copy that no inventory lists.
 pub fn is_still_ready(rack: Rack, swept: [Inventory], present: [Inventory], now: Time) -> Bool {
+  claim result
+    == ((every own in present {
+      any answer in swept { answer.from == own.from }
+    })
+      and is_ready(
+        :rack(rack),
+        swept.filter(answer => answer.from.server.rack != rack) + present,
+        now,
+      ))
+
   if not present.all(own => swept.any(answer => answer.from == own.from)) { return false }
   others = swept.filter(answer => answer.from.server.rack != rack)
   stragglers(:rack(rack), others + present, now).is_empty()

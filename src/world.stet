@@ -62,6 +62,15 @@ pub type World {
     every id in old @retired { @retired.has(id) }
   }
 
+  claim every id: ServerId {
+    @server_ids.has(id) == (@setup.cluster.has(id) and not @retired.has(id))
+  }
+
+  // A server that's down stays down until it's started.
+  claim every method except [shopper, handle, act, start] {
+    every id in old @down { @down.has(id) }
+  }
+
 // Passes each thing that's worth telling to `narrate`, and returns the world as the run leaves it.
 pub fn run<E>(setup: Setup, cues: [Cue], narrate: fn(Time, Str) fails E) -> World {
   var world = World.new(setup, cues)
@@ -151,7 +160,7 @@ fn World.carry_out(edit self, id: ServerId, effect: Effect) {
     :reply(reply) => @send_reply(id, reply)
     :settled(visit, outcome, rescued) => @count_takeover(visit, outcome, rescued)
     :restart => @depart(:server(id))
-    :rack_swept(swept) => if @is_rack_ready(id.rack, swept) { @depart(:rack(id.rack)) }
+    :rack_swept(swept) => @restart_rack_if_ready(id.rack, swept)
   }
 }
 

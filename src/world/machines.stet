@@ -61,14 +61,35 @@ fn World.waits_to_retire(self, id: ServerId) -> Bool {
 
 // A server of the rack may have crashed, or taken a session on, since it answered the sweep. So the
 // operator looks at each of them directly, in the moment before they go.
-fn World.is_rack_ready(self, rack: Rack, swept: [Inventory]) -> Bool {
+fn World.restart_rack_if_ready(edit self, rack: Rack, swept: [Inventory]) {
+  // The rack's servers that aren't retired all go from up to down, or else nothing happens.
+  claim identical(self, old self) or every id: ServerId {
+    if id.rack == rack and (old @setup).cluster.has(id) and not (old @retired).has(id) {
+      not (old @down).has(id) and @down.has(id)
+    }
+  }
+
+  // They go only if the sweep still holds with what each of them has now.
+  claim identical(self, old self)
+    or sweep.is_ready(
+      :rack(rack),
+      swept.filter(answer => answer.from.server.rack != rack)
+        + (old self).members(:rack(rack)).map(id => (old @servers)[id].inventory(old @now)),
+      old @now,
+    )
+
   members = @members(:rack(rack))
-  if members.any(id => @down.has(id)) { return false }
-  sweep.is_still_ready(rack, swept, members.map(id => @servers[id].inventory(@now)), @now)
+  if members.any(id => @down.has(id)) { return }
+  present = members.map(id => @servers[id].inventory(@now))
+  if sweep.is_still_ready(rack, swept, present, @now) { @depart(:rack(rack)) }
 }
 
 // The shop is ready to do without these servers.
 fn World.depart(edit self, group: Group) {
+  claim every id in old @server_ids {
+    if group.has(id) { @down.has(id) }
+  }
+
   departure = @planned.first() else panic("a server leaves only when it's asked to")
   ids = @members(group)
   if not departure.is_retirement { return @restart(ids, waited: @now - departure.asked) }
@@ -77,6 +98,8 @@ fn World.depart(edit self, group: Group) {
 }
 
 fn World.restart(edit self, ids: [ServerId], waited: Duration) {
+  claim every id in ids { @down.has(id) }
+
   _ = @planned.pop_front()
   for id in ids { @news.push("{id} goes down for its planned restart") }
   @tally.restarts += ids.size
@@ -93,6 +116,8 @@ fn World.restart(edit self, ids: [ServerId], waited: Duration) {
 // A server that's waiting to retire does so as soon as it's down, whatever the cause. They all go
 // down first, so that none of them acts on the news.
 fn World.power_off(edit self, ids: [ServerId]) {
+  claim every id in ids { @down.has(id) }
+
   for id in ids {
     @down.add(id)
     @servers[id] = @servers[id].rebooted(@now)

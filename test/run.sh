@@ -55,6 +55,16 @@ sed -n '/^    Shop  /,/^    Rules  /s/^    //p' "$(dirname "$0")/../README.md" |
 seq 1 2000 | sed 's|$|s ann/1 add 1 tea|' | "$PROGRAM" play - | tail -n 12 > out
 expect_text 'ann, preserved: 2000 tea'
 
+# Each rack of a busy shop restarts in turn, and no basket is ever down to one copy.
+for per_rack in 2 6; do
+  { seq 1 5000 | sed 's|.*|&0ms s&/1 add 1 tea|'; printf '30s restart rack %s\n' a b c; } \
+    | "$PROGRAM" play - --per-rack $per_rack | tail -n 12 > out
+  expect_text '^Baskets +5,000 preserved'
+  expect_text '^One copy +never'
+  expect_text "^Machines +0 crashes, $((3 * per_rack)) planned restarts"
+  expect_text '^Rules +all held'
+done
+
 # A report that can't be written is an error.
 if [ -w /dev/full ]; then
   code=0

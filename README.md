@@ -64,11 +64,17 @@ and `play -` reads standard input. scripts/ has three examples.
 | `ann/1 resend` | The tab submits its last change again, with the note that it had then |
 | `crash a1`, `start a1` | Server 1 of rack a loses its memory, and stays down until it's started |
 | `restart a1` | A restart is planned. It happens when the shop is ready |
+| `restart rack a` | The same for a whole rack. Its servers go down together, for 10 seconds |
 | `retire a1` | The server leaves for good: at once if it's down, or else when the shop is ready |
 | `split a1 b2`, `heal` | Those servers are cut off from the others, but not from browsers |
 | `wait` | Nothing, but the run lasts until then |
 
 The seed decides where a session opens, so play a script's first lines to see which server to crash.
+
+A rack's restart takes one place in the queue of planned restarts. It waits while any server is
+down, and leaves retired servers out. `start a1` ends a1's part early. "Machines" counts a planned
+restart for each server that goes down, and lists a rack that still waits as `rack a`. Its sessions
+need two other racks to go to, so in a shop of two racks it waits until they have all expired.
 
 ## How it works
 - **A click** goes to the note's primary, which answers once its buddy has stored the result. A
@@ -84,6 +90,9 @@ The seed decides where a session opens, so play a script's first lines to see wh
 - **Before a planned restart or retirement,** the server sweeps every server's list of sessions. It
   has a new pair chosen for each that it holds or that has one copy, and goes down when a sweep
   finds none.
+- **Before a rack's restart,** all its servers turn new sessions away, and the first sweeps for them
+  all. The others may have crashed or taken a copy since they answered, so the operator looks at
+  each directly, checks the sweep again with what they have now, and takes them down in that moment.
 - **Every server is told of a retirement** as it happens, even if it's down or cut off. From then on
   it doesn't write to the retired server, listen to it or wait for it.
 
@@ -93,7 +102,7 @@ observer that checks the rules.
 
 ## What's proved, and what isn't
 The proofs are about one server at a time, whatever it's sent and in whatever order. That the
-servers **together** keep the eight rules in NOTES.md is **tested, not proved**. So is that anything
+servers **together** keep the ten rules in NOTES.md is **tested, not proved**. So is that anything
 gets done: a server that never answered would meet most of the claims.
 
 ### Proved of each server
@@ -119,7 +128,8 @@ gets done: a server that never answered would meet most of the claims.
   has noted. An inventory lists all that its server has. In the inventories, each pair of a session
   that anyone holds has either been replaced, or is made of two other servers that answered and
   haven't rebooted since. While any copy is unexpired, both servers of such a pair list one, if the
-  pair is recorded and 3 seconds old. That a younger pair has both its copies is only tested.
+  pair is recorded and 3 seconds old. That a younger pair has both its copies is only tested. A
+  sweep for a rack is held to the same, and each such pair has to be on other racks.
 - **Keeping a basket (rule 5).** Short of a reboot, a server drops a copy only when it has expired,
   when a later takeover's result is recorded, or an hour after the latest promise. Serving a click
   sets it to expire in 30 minutes. A verdict never gives a session up, or starts it empty, if a
@@ -136,6 +146,10 @@ gets done: a server that never answered would meet most of the claims.
 
 It's also proved that the simulation keeps a retired server down for ever, and that the command
 doesn't exit with 0 after a run in which the audit found a breach.
+
+When the simulation acts on a rack's sweep, either all the rack's servers that aren't retired go
+from up to down, or nothing changes (rule 9). They go only if the sweep's inventories still pass
+with each of theirs taken afresh (rule 4). That a rack's restart starts no other way is only tested.
 
 The claims are in server.stet and its parts, slot.stet, takeover.stet, sweep.stet, basket.stet,
 session.stet, cluster.stet, world.stet and main.stet. server/assurances.stet and server/keeping.stet
@@ -154,7 +168,9 @@ end. It makes two allowances, for what a server may not have heard of yet:
 ### Only tested
 - The servers together: races that are staged by hand, and generated storms of quick reboots, splits
   and racing tabs, and splits and restarts around the time that sessions expire. Both kinds are also
-  run with rescues and retirements.
+  run with rescues and retirements, and with restarts of whole racks.
+- That a rack goes down within 10 seconds of its turn (rule 10), in generated busy shops, and that
+  its servers come up together.
 - When a rescue starts, and that a lone crash is repaired in time (rule 8), on generated crashes.
 - The audit itself. For each kind of breach, a test has a server commit it in a whole run, and
   expects the "RULE BROKEN" line and exit code 1.

@@ -29,9 +29,10 @@ The same options always give the same run. The first of those prints:
     Messages     151,079 sent, 4,875 lost, 2,909 duplicated, 2,931 delayed
     Rules        all held
 
-It exits with 0 if the rules in NOTES.md held, 1 if one broke, 2 for bad input, and 3 if the output
-couldn't be written (141 for a closed pipe). A basket that's lost because both its servers crashed
-breaks no rule.
+It exits with 0 if the rules that it checks held, 1 if one broke, 2 for bad input, and 3 if the
+output couldn't be written (141 for a closed pipe). A run checks rules 1 to 6 in NOTES.md and part
+of rule 7, so "all held" says nothing of rules 8 to 10. A basket that's lost because both its
+servers crashed breaks no rule.
 
 An hour with 50,000 shoppers takes about half a minute and 600 MB. Time also grows with the square
 of the number of servers: an hour with 100 takes about 15 seconds.
@@ -101,55 +102,62 @@ takeover.stet and sweep.stet. tab.stet is the browser, world.stet the simulation
 observer that checks the rules.
 
 ## What's proved, and what isn't
-The proofs are about one server at a time, whatever it's sent and in whatever order. That the
-servers **together** keep the ten rules in NOTES.md is **tested, not proved**. So is that anything
-gets done: a server that never answered would meet most of the claims.
+Nearly all the proofs are about one server at a time, whatever it's sent and in whatever order. That
+the servers **together** keep the ten rules in NOTES.md is **tested, not proved**. So is that
+anything gets done: a server that never answered would meet most of the claims.
+
+A server goes by what it has heard, so no proof rules out a crash that it hasn't heard of yet. That
+it takes proper note of heartbeats, and collects the others' answers to a takeover, is only tested.
 
 ### Proved of each server
-- **Confirming (rule 1).** A server confirms a click only as the note's primary, and only on an
-  acknowledgment from the note's buddy, which is on another rack. That has to name the very revision
-  that the primary holds and shows, and the basket has a change with the id of the click's. A buddy
-  acknowledges a revision only once it holds that one or a later one of the same pair, and never
-  after it has promised to ignore the pair. An acknowledgment counts for nothing once the primary
-  has noted a heartbeat from a later run of the buddy, or its retirement. That it's under 2 seconds
-  old is tested.
-- **Never going back (rule 2).** A server replaces its copy only with a newer one. It keeps its
-  promises and the pairs that it has recorded, through reboots too, until an hour after the latest
-  promise. It votes only once it has promised, and its vote tells what it holds and has recorded. A
-  takeover's verdict needs a majority's votes, and never goes on from a copy that has expired or
-  that a voter knows to be superseded. A new pair confirms nothing until its primary has counted a
-  majority as having recorded it. Collecting those votes and answers is only tested.
+A *pair* is a session's primary and buddy. A *takeover* chooses a new pair, or finds that the basket
+is gone. A copy is *good* if it's unexpired, and no server that answered the takeover has recorded
+that the copy's pair was replaced or given up.
+
+- **Confirming (rule 1).** A primary confirms a click only when its buddy, on another rack, says
+  that it has stored the very basket that's shown. That basket has the click's change, going by its
+  id. The buddy says so only if it holds that basket or a later one from the same pair, and hasn't
+  promised to ignore the pair. Its word counts for nothing once the primary knows that it has
+  rebooted or retired. That its word is under 2 seconds old is only tested.
+- **Never going back (rule 2).** A server replaces its copy only with a newer one. It answers a
+  takeover only after promising to ignore earlier pairs, and tells it what it holds and has
+  recorded. It keeps its promises and records for a session, through reboots too, until an hour
+  after the latest promise. A takeover needs answers from a majority, and goes on from a copy only
+  if it's good. The new pair confirms nothing until its primary has counted a majority as having
+  recorded it.
 - **No change twice (rule 3).** A basket never holds two changes with one id. Serving a click adds
   its change unless that id is there, and leaves the earlier ones alone. That a tab sends a repeat
   under its first id is only tested.
-- **Planned restarts and retirements (rules 4 and 7).** A server asks to go down only in a sweep
-  that began under a second ago, with an inventory in answer to it from every other server that
-  isn't retired, and its own of that moment. None is from before a reboot or a retirement that it
-  has noted. An inventory lists all that its server has. In the inventories, each pair of a session
-  that anyone holds has either been replaced, or is made of two other servers that answered and
-  haven't rebooted since. While any copy is unexpired, both servers of such a pair list one, if the
-  pair is recorded and 3 seconds old. That a younger pair has both its copies is only tested. A
-  sweep for a rack is held to the same, and each such pair has to be on other racks.
+- **Planned restarts and retirements (rules 4 and 7).** A server asks to go down, alone or with its
+  rack, only once every server that isn't retired has listed all its sessions within the last
+  second. A list doesn't count if its sender is known to have rebooted or retired since. In those
+  lists, each unexpired session's current pair is two servers that are staying up, and that hadn't
+  rebooted since they were paired. If the pair is recorded and at least 3 seconds old, both list an
+  unexpired copy. That a younger pair has both its copies is only tested.
 - **Keeping a basket (rule 5).** Short of a reboot, a server drops a copy only when it has expired,
   when a later takeover's result is recorded, or an hour after the latest promise. Serving a click
-  sets it to expire in 30 minutes. A verdict never gives a session up, or starts it empty, if a
-  voter has a good copy. It gives up one whose latest known result is a pair only once its votes and
-  the retired servers that didn't vote add up to the whole shop. A takeover that goes on from a
-  copy, as a rescue does, keeps that copy's expiry.
+  sets the primary's copy to expire in 30 minutes, and a takeover doesn't change when it expires. A
+  takeover that's told of a good copy never gives the basket up, or starts it empty. If the latest
+  result that it's told of is a pair, it gives up only once all the servers have answered or
+  retired. None of this keeps a basket from expiring while its clicks go unanswered.
 - **Gone (rule 6).** A server says that a basket is gone only once it has counted a majority as
-  having recorded that. A verdict starts a basket empty only if no voter has recorded anything about
-  it, and the visit is under 30 minutes old.
+  having recorded that. A takeover starts a basket empty only if no server that answered has
+  recorded anything about it, and the visit is under 30 minutes old.
 - **Retired servers (rule 7).** A server remembers each retirement that it's told of, through
-  reboots too, and never then chooses that server as a buddy. A verdict that has a majority's votes
-  doesn't wait for a retired server's. That every server is told, that a takeover drops a buddy that
-  it had already chosen, and that a sweep doesn't wait for a retired server are only tested.
+  reboots too, and never then chooses that server as a buddy. A takeover that has a majority's
+  answers doesn't wait for a retired server's. That every server is told, that a takeover drops a
+  buddy that it had already chosen, and that a restart doesn't wait for a retired server are only
+  tested.
 
-It's also proved that the simulation keeps a retired server down for ever, and that the command
-doesn't exit with 0 after a run in which the audit found a breach.
+### Proved of the simulation
+- **A retired server stays down for ever (rule 7).**
+- **A rack goes down whole (rules 4 and 9).** When a rack asks to restart, either all its servers
+  that aren't retired go from up to down, or nothing changes. They go only if the lists still pass
+  with their own taken afresh. The other racks' lists may be up to a second old.
+- **The command never exits with 0 after the audit has found a rule broken.**
 
-When the simulation acts on a rack's sweep, either all the rack's servers that aren't retired go
-from up to down, or nothing changes (rule 9). They go only if the sweep's inventories still pass
-with each of theirs taken afresh (rule 4). That a rack's restart starts no other way is only tested.
+That a restart starts only when it's asked for in that way, that a server loses its baskets as it
+goes down, and that it serves nobody while it's down are only tested.
 
 The claims are in server.stet and its parts, slot.stet, takeover.stet, sweep.stet, basket.stet,
 session.stet, cluster.stet, world.stet and main.stet. server/assurances.stet and server/keeping.stet

@@ -75,3 +75,71 @@ Already accepted in NOTES.md, and seen as described:
   `10s retire b1; 10s retire c1; 1m restart a2; 61s bob/1 add 1 jam`.
 - **A restart can wait indefinitely in a large, lossy shop.** With no shoppers and `--racks 10
   --per-rack 10 --loss 20 --delay 20`, one was still waiting after 10 minutes.
+
+## 2027-01-09, a second review, at 245a621
+The code is the same as above, so those findings still stand. Scripts are written in the same way.
+
+### What I tried
+I looked mostly at `run`, the report's rows, and whether clicks get answers and the queue empties.
+- 60,000 runs of `run`, with up to 70% loss, 50% delay, 300 crashes, 300 splits and 200 restarts,
+  and 220,000 generated scripts without message faults. None panicked or broke a rule of the
+  audit's. I compared their "One copy" and "Basket" rows with their stories, which showed bugs 2
+  and 3. In the scripts, no click went unanswered in a healthy shop, and the queue stuck only with
+  one other rack left.
+- About 55,000 of those scripts, with no `restart rack`, print just what they did at 7ec472d, as the
+  ticket asks. README.md's sample report and its 820 and 171 lost baskets are right.
+- By hand: the rules on rescues in NOTES.md, clicks just before expiry, odd option values, and
+  control characters, Unicode spaces and a byte order mark in scripts.
+- Size: 50,000 shoppers with two servers (46 s), with a fifth of messages lost and a fifth delayed
+  (78 s), and over a troubled week (46 s). None took more than 650 MB.
+
+### Bugs, worst first
+**1. A retired primary's sessions aren't rescued "straight away" while a third server waits to
+restart.** It's like bug 2 above, but here the server that waits holds no copy. With `--racks 2`:
+
+    0s ann/1 add 2 tea; 10s crash b1; 10s restart b2; 12200ms retire b1
+    13s crash a2; 20s start a2; 30s ann/1 view
+
+- Right: the view shows 2 tea. README.md says that a retired server's "sessions are rescued straight
+  away", and a1, a2 and b2 are a majority. Without the restart cue, a2 rescues it at 12.280s.
+- Seen: there's no rescue by 13s, and the basket is lost. If a2 doesn't crash, the rescue comes at
+  13.168s.
+
+**2. The report calls a basket lost that isn't, and misses its time with one copy.** With
+`--rescue-after 5s`:
+
+    0s ann/1 add 2 tea; 10s split a1; 15062ms split c2 a2
+    15100ms crash c2; 15100ms crash a2; 15100ms split a1; 10m heal; 11m ann/1 view
+
+- Right: one period of about 9m46s on a1, from 15.100s until it had a new buddy. a1 never crashes
+  and has the only copy all that time, and the view at 11m shows 2 tea.
+- Seen: `2 periods, 0.019s in all`. One ends at 15.100s with "until it was lost", in a report that
+  also says "0 lost". With `5m wait` in place of the last two cues, it says `ann, lost: 2 tea`.
+- It needs no split or option to say both "until it was lost" and "0 lost":
+  `0s ann/1 add 2 tea; 10s crash c2; 10s retire c2; 10028ms crash a1; 20s start a1; 30s ann/1 view`.
+
+**3. A planned restart or retirement makes "One copy" count an earlier period twice.**
+
+    0s ann/1 add 2 tea; 20m split a1 a2 b1; 20m1s ann/1 view; 55m heal; 56m restart b2
+
+- Right: `1 period, 20m00.911s in all`, as with `56m wait`. The basket expired six minutes before
+  the restart, and b2 never held it.
+- Seen: `2 periods, 40m01.822s in all`, and the line `ann on a1: 20m00.911s from 30m00.091s, until
+  it expired` twice. `retire b2` and `restart rack b` do the same.
+
+**4. A rescue goes on after the buddy has heard from the primary again.** I saw no basket harmed by
+this. With `--rescue-after 5s`:
+
+    0s ann/1 add 2 tea; 10s split a1; 15s split a1 c2; 16500ms heal
+
+- Right: no rescue. c2 gets a1's heartbeats from 15s on, and can't choose a buddy before 16.5s.
+  NOTES.md says that it "stops trying if it hears from the primary again before it has chosen a new
+  buddy".
+- Seen: `16.682s  c2 rescues ann's session, with a1 as buddy`, and `Rescues      1`.
+
+### For the owner to decide
+- **A planned restart or retirement can cost a basket whose shopper clicks in time.** After
+  `0s ann/1 add 2 tea`, `29m59s ann/1 view` shows 2 tea. Add `29m55s restart a1` or `10s retire a1`,
+  and it's told that the basket is gone, since the tab spends 2 seconds on a1, even if a1 retired
+  long ago. NOTES.md allows that an unconfirmed click may not count, but rule 5 says that planned
+  restarts never cost a basket.

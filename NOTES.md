@@ -1,10 +1,7 @@
 # Notes
 
 ## Open questions
-- **Should a rack restart when only one other rack is left?** In a shop of two racks, or once a
-  whole rack has retired, its sessions have no two racks to go to. I keep rules 1 and 4, so it waits
-  until every session has expired, goes on serving meanwhile, and holds up the queue. So I don't
-  take a shop with a retired rack to have "every server up" in rule 10.
+None.
 
 ## Rules that must always hold
 1. When the shop confirms my change, two servers on different racks hold it.
@@ -22,7 +19,7 @@
    basket with one copy for longer than that time plus 5 seconds.
 9. A rack's servers go down for its restart together, or not at all.
 10. In the default shop, with every server up and no message faults or splits, a rack goes down
-    within 10 seconds of its turn.
+    within 10 seconds of its turn, if two other racks are left.
 
 The first six hold through every rescue and retirement, even if the silent primary was only cut off.
 
@@ -53,6 +50,13 @@ The first six hold through every rescue and retirement, even if the silent prima
   server is retired as it goes down. Its other queued restarts are dropped then.
 - **A restart doesn't wait merely because it would leave no majority up.** No session is then opened
   or moved for its 10 seconds.
+- **With only one other rack left, a rack's restart waits until every session has expired,** since
+  they have no two racks to go to. The rack goes on serving, and holds up the queue.
+- **A click in a session's last few seconds may reach it too late,** as when the tab first spends 2
+  seconds on a primary that's restarting or retired.
+- **If an unanswered click reached only one copy,** one crash may lose the basket once the other has
+  expired.
+- **A replaced server's copy doesn't save a basket,** even if that server never crashed.
 
 ### A rack's restart
 - Its turn comes when it's first in the queue, and the restart before it is over.
@@ -65,14 +69,15 @@ The first six hold through every rescue and retirement, even if the silent prima
 
 ### Rescue and retirement
 - A buddy counts its primary's silence from when it last received a heartbeat, however delayed, or
-  from when their pair began if that's later. It looks once a second, and stops trying if it hears
-  from the primary again before it has chosen a new buddy.
+  from when their pair began if that's later. It looks once a second. A rescue that's under way
+  may finish though the primary is heard again.
 - A rescue counts under "by promoting the backup". A takeover that a click starts isn't a rescue,
   nor is one that follows a heartbeat from the rebooted primary, nor one by a former buddy that
   hadn't heard that it was replaced.
 - A primary whose buddy is retired chooses another at once. That isn't a rescue either.
 - A buddy that's waiting to restart or retire still rescues its sessions, and then hands them on.
 - After a retirement, the next restart or retirement holds back for a second, so rescues can finish.
+  One whose sweep is already under way needn't.
 - Servers send nothing to a retired server, and ignore its messages that are still on their way.
 - A tab that tries any server tries one that isn't retired. It does so straight away if its note
   names only retired servers.

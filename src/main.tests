@@ -539,3 +539,37 @@ test "a restart that's queued ahead of its server's retirement goes ahead" with 
       """
   })
 }
+
+test "clicks keep a basket while a takeover that a split broke off leaves them unanswered"
+    with scenarios {
+  trouble = each(
+    "10s split a1 a2 b1; 11s ann/1 view; 15s split a1 c2 b1",
+    "10s restart a1; 10200ms split a1 c2 b1",
+  )
+
+  with_tool(() => {
+    stdout = after_two_teas("{trouble}; 5m ann/1 view; 20m ann/1 view; 35m heal; 36m ann/1 view")
+    expect last_line_of_story(stdout).ends_with(", basket: 2 tea")
+  })
+}
+
+fn last_line_of_story(stdout: Str) -> Text { copy stdout.cut_text("\n\n").0.lines().last() else "" }
+
+test "an unanswered click counts for both the copies that it reaches" with scenarios {
+  with_tool(() => {
+    stdout = after_two_teas(
+      "20m split a1 a2 b1; 20m1s ann/1 view; 31m crash a1; 32m start a1; 35m heal; 45m ann/1 view"
+    )
+    expect last_line_of_story(stdout).ends_with(", basket: 2 tea")
+  })
+}
+
+test "clicks don't keep a basket whose pair is over 30 minutes old" with scenarios {
+  with_tool(() => {
+    stdout = after_two_teas(
+      "10s split a1 c2 b1; 20m ann/1 view; 31m ann/1 view; 49m ann/1 view; 55m heal; 56m ann/1 view"
+    )
+    expect last_line_of_story(stdout) == " 56m00.080s  ann/1 view: the basket is gone"
+    expect stdout.contains("ann, expired: 2 tea\n") and stdout.contains("One copy     never\n")
+  })
+}

@@ -258,3 +258,41 @@ test "with nothing wrong, each rack goes within 10 seconds of its turn, however 
   expect finished.tally.restarts == 6 and finished.tally.confirmed == 600
   expect finished.audit.violations == [] and finished.audit.exposures == []
 }
+
+// Each shopper's second click comes amid splits that are short enough to break takeovers off, or
+// after them. The last split is healed just before the basket would expire by that click.
+test "splits never expire a basket within 30 minutes of a click, answered or not" (
+  rescues: Bool,
+  seed: Int,
+) {
+  set_time_limit(120s)
+  var rng = random.stream(seed, 3), cues = List<Cue>()
+  cluster = larger_shops[rng.below(larger_shops.size)]
+  servers = cluster.servers()
+  trouble = lull.soon_after(1m, 27m, edit rng)
+  for _ in 0..rng.between(1, 4) {
+    side = rng.sample(servers, servers.size / 2)
+    cues.push(Cue { at: lull.soon_after(trouble, 6s, edit rng), action: :split(side) })
+  }
+
+  if rng.chance(0.3) {
+    cues.push(Cue { at: trouble - 200ms, action: :restart(servers[rng.below(servers.size)]) })
+  }
+
+  for number in 0..shoppers {
+    name = "s{number}"
+    at = lull.soon_after(trouble, 12s, edit rng)
+    cues.push(Cue { at: 0s, action: :click(name, 1, :change(:add("tea", 1))) })
+    cues.push(Cue { at, action: :click(name, 1, :view) })
+    cues.push(Cue { at: at + 29m + 55s, action: :click(name, 1, :view) })
+  }
+
+  cues.push(Cue { at: trouble + 29m + 30s, action: :heal })
+  var shown = 0
+  setup = Setup { cluster, seed, rescue_after: if rescues { 5s } else { none } }
+  finished = world.run(setup, cues, (at, line) => {
+    if at > trouble + 29m and line.ends_with(", basket: 1 tea") { shown += 1 }
+  })
+
+  expect shown == shoppers and finished.audit.violations == []
+}

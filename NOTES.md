@@ -20,6 +20,8 @@ None.
 9. A rack's servers go down for its restart together, or not at all.
 10. In the default shop, with every server up and no message faults or splits, a rack goes down
     within 10 seconds of its turn, if two other racks are left.
+11. Without crashes or message faults, a split never expires my basket within 30 minutes of a click
+    that reached it while its pair was under 30 minutes old.
 
 The first six hold through every rescue and retirement, even if the silent primary was only cut off.
 
@@ -31,6 +33,8 @@ The first six hold through every rescue and retirement, even if the silent prima
 - **Without a majority, a pair serves until it's 30 minutes old.** It then has to be chosen again,
   so that servers can forget old pairs after an hour. Its clicks go unanswered, and if that lasts,
   the basket expires though its shopper keeps clicking and both its servers are up.
+- **A server that can't tell whether the basket has moved doesn't answer.** So even a younger pair
+  stops serving once a takeover has begun, until a majority is in reach. Its clicks still count.
 - **Baskets don't survive a reboot.** If both holders crash before a new buddy has a copy, the
   basket is lost, and the shopper is told that it's gone.
 - **"Every unexpired session" means the whole shop's.** A planned restart or retirement also waits
@@ -86,8 +90,10 @@ The first six hold through every rescue and retirement, even if the silent prima
 - In `run`, a crash just before a retirement comes in the same millisecond.
 
 ### The rest
-- A session expires 30 minutes after its last request, and a look at the basket counts as one. A
-  click that isn't confirmed may or may not count.
+- A session expires 30 minutes after its last request, and a look at the basket counts as one.
+- Answered or not, a click counts for each unexpired copy that it reaches, if that copy's pair was
+  under 30 minutes old. It counts from when its tab first sent it, by the servers' clock, or from
+  when a primary served it. A new pair gets the latest expiry of the copies that it was told of.
 - A shopper can't tell an expired basket from a lost one: both are "gone". Saying so can need an
   answer from every server that isn't retired, so while one is down the click may go unanswered.
 - Each shopper makes one visit. Once the basket is gone, later clicks don't open another.

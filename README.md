@@ -31,11 +31,17 @@ The same options always give the same run. The first of those prints:
 
 It exits with 0 if the rules that it checks held, 1 if one broke, 2 for bad input, and 3 if the
 output couldn't be written (141 for a closed pipe). A run checks rules 1 to 6 in NOTES.md and part
-of rule 7, so "all held" says nothing of rules 8 to 10. A basket that's lost because both its
+of rule 7, so "all held" says nothing of the later rules. A basket that's lost because both its
 servers crashed breaks no rule.
 
 An hour with 50,000 shoppers takes about half a minute and 600 MB. Time also grows with the square
 of the number of servers: an hour with 100 takes about 15 seconds.
+
+### Clicks during a split
+A server that has answered a takeover can't tell whether the basket has since moved. So if a split
+breaks a takeover off, **clicks get no answer until a majority is in reach again,** even if both the
+basket's servers are up and can hear each other. Each click still keeps the unexpired copies that it
+reaches for 30 minutes, as long as their pair is under 30 minutes old.
 
 ### Rescue and retirement
 With `--rescue-after TIME` (5s or more), a buddy that hears no heartbeat from its primary for that
@@ -103,7 +109,7 @@ observer that checks the rules.
 
 ## What's proved, and what isn't
 Nearly all the proofs are about one server at a time, whatever it's sent and in whatever order. That
-the servers **together** keep the ten rules in NOTES.md is **tested, not proved**. So is that
+the servers **together** keep the rules in NOTES.md is **tested, not proved**. So is that
 anything gets done: a server that never answered would meet most of the claims.
 
 A server goes by what it has heard, so no proof rules out a crash that it hasn't heard of yet. That
@@ -135,11 +141,14 @@ that the copy's pair was replaced or given up.
   rebooted since they were paired. If the pair is recorded and at least 3 seconds old, both list an
   unexpired copy. That a younger pair has both its copies is only tested.
 - **Keeping a basket (rule 5).** Short of a reboot, a server drops a copy only when it has expired,
-  when a later takeover's result is recorded, or an hour after the latest promise. Serving a click
-  sets the primary's copy to expire in 30 minutes, and a takeover doesn't change when it expires. A
-  takeover that's told of a good copy never gives the basket up, or starts it empty. If the latest
-  result that it's told of is a pair, it gives up only once all the servers have answered or
-  retired. None of this keeps a basket from expiring while its clicks go unanswered.
+  when a later takeover's result is recorded, or an hour after the latest promise. A takeover that's
+  told of a good copy never gives the basket up, or starts it empty. If the latest result that it's
+  told of is a pair, it gives up only once all the servers have answered or retired.
+- **Expiry (rule 11).** A click that reaches an unexpired copy keeps it until 30 minutes after the
+  click, answered or not, if its pair was under 30 minutes old. Serving a click keeps the primary's
+  copy for 30 minutes from then. Until a copy may be dropped, nothing brings its expiry forward. A
+  takeover goes on with the latest expiry that it was told of. That a click gets as far as the copy
+  that a takeover then goes on from is only tested.
 - **Gone (rule 6).** A server says that a basket is gone only once it has counted a majority as
   having recorded that. A takeover starts a basket empty only if no server that answered has
   recorded anything about it, and the visit is under 30 minutes old.
@@ -177,6 +186,7 @@ end. It makes two allowances, for what a server may not have heard of yet:
 - The servers together: races that are staged by hand, and generated storms of quick reboots, splits
   and racing tabs, and splits and restarts around the time that sessions expire. Both kinds are also
   run with rescues and retirements, and with restarts of whole racks.
+- That a split never expires a basket within 30 minutes of a click (rule 11), in generated splits.
 - That a rack goes down within 10 seconds of its turn (rule 10), in generated busy shops, and that
   its servers come up together.
 - When a rescue starts, and that a lone crash is repaired in time (rule 8), on generated crashes.

@@ -17,7 +17,11 @@ fn Scene.new() -> Scene {
 fn Scene.tell(edit self, take answer: Answer, click: Click = :view, change: Change? = none) {
   @clicks += 1
   click_id = ClickId { tab: 1, number: @clicks }
-  @audit.on_click(click, Request { visit, id: click_id, change, note: none }, @bench.now)
+  @audit.on_click(
+    click,
+    Request { visit, id: click_id, made: @bench.now, change, note: none },
+    @bench.now,
+  )
   @audit.on_reply(Reply { visit, id: click_id, answer }, @bench.servers, @bench.now)
 }
 

@@ -92,7 +92,7 @@ pub fn Bench.click(edit self, name: Str, number: Int, step: Step?, note: Note?) 
   @answers.clear()
   click_id = ClickId { tab: 1, number }
   change = step.map(each_step => Change { id: click_id, step: each_step })
-  request = Request { visit, id: click_id, change, note }
+  request = Request { visit, id: click_id, made: @now, change, note }
   @servers[id(name)].on_request(request, @now)
   @settle()
   @answered()

@@ -44,11 +44,12 @@ test "an idle backup is the only copy until it expires" with scenarios {
 }
 
 test "a basket that an unanswered click kept on one server is reported there" with scenarios {
-  input = "0s ann/1 add 1 tea\n20m split a1\n20m10s ann/1 view"
+  // The buddy's copy has expired by the time that the tab tries it.
+  input = "0s ann/1 add 1 tea\n20m split a1\n29m59s ann/1 view"
   (last_cue, fate, period) = each(
     ("40m wait", "preserved", "10m59.921s from 30m00.079s, until the run ended"),
     ("40m crash b1", "lost", "9m59.921s from 30m00.079s, until it was lost"),
-    ("51m wait", "expired", "20m39.863s from 30m00.079s, until it expired"),
+    ("60m wait", "expired", "29m58.939s from 30m00.079s, until it expired"),
   )
 
   with_tool(() => {

@@ -7,8 +7,8 @@ import ./sweep { Inventory }
 import ./takeover { Vote }
 
 // A request with no change just asks to see the basket. A form that's submitted again is a new
-// click, but carries the first one's change.
-pub data Request { visit: Visit, id: ClickId, change: Change?, note: Note? }
+// click, but carries the first one's change. `made` is when the tab first sent the click.
+pub data Request { visit: Visit, id: ClickId, made: Time, change: Change?, note: Note? }
 pub data Reply { visit: Visit, id: ClickId, answer: Answer }
 
 pub type Answer =

@@ -122,7 +122,15 @@ pub fn Server.take_effects(edit self) -> List<Effect> {
 pub fn Server.on_request(edit self, request: Request, now: Time) {
   claim keeps_backups(old self, self)
 
+  // Whatever comes of a click, it keeps an unexpired copy whose pair was under 30 minutes old.
+  claim if (old self).copy_of(request.visit) is some(before)
+      and now < before.expires
+      and request.made < before.note.began + 30m {
+    @copy_of(request.visit) is some(after) and after.expires >= request.made + 30m
+  }
+
   visit = request.visit
+  if edit @slots.get(visit) is some(slot) { slot.count_click(request.made, now) }
   if edit @jobs.get(visit) is some(job) {
     if not job.waiting.any(other => other.id == request.id) { job.waiting.push(request) }
   } else if @led_replica(visit, now) is some(replica) {

@@ -40,10 +40,19 @@ pub Note is Shown {
   fn text(self) -> Text { "{@primary.server}+{@buddy.server}" }
 }
 
-// One server's copy of a session. Within a term, each revision extends the one before it.
+// One server's copy of a session. Within a term, each revision extends the one before it. Two
+// copies of a revision may expire at different times, if a click reached only one of them.
 pub data Replica { note: Note, revision: Int, basket: Basket, expires: Time }
 
 pub fn Replica.term(self) -> Term { @note.term() }
+
+// For claims: it's the same as `other`, except that it may expire later.
+pub spec fn Replica.prolongs(self, other: Replica) -> Bool {
+  @note == other.note
+    and @revision == other.revision
+    and @basket == other.basket
+    and @expires >= other.expires
+}
 
 // How a takeover ended: with a new pair, or with the finding that no basket is left.
 pub type Outcome = paired(Note) | closed(Term)

@@ -48,7 +48,7 @@ pub fn Slot.hold(edit self, take replica: Replica) -> Bool {
   claim if result {
     @replica is some(held)
       and held.term() == (old replica).term()
-      and (held == old replica
+      and (held.prolongs(old replica)
         or (@replica == old @replica and held.revision >= old replica.revision))
   }
 
@@ -58,10 +58,33 @@ pub fn Slot.hold(edit self, take replica: Replica) -> Bool {
   }
 
   if not @promise(replica.term()) { return false }
-  is_repeat =
-    @replica is some(held) and held.term() == replica.term() and held.revision >= replica.revision
-  if not is_repeat { @replica = replica }
+  if @replica is some(held) {
+    if held.term() == replica.term() and held.revision >= replica.revision { return true }
+
+    // The sender may not know of a click that reached this server.
+    replica.expires = max(replica.expires, held.expires)
+  }
+
+  @replica = replica
   true
+}
+
+// Keeps an unexpired replica for a click that has reached it, whatever has been promised since.
+// Going by when the click was made, every replica that it reaches gets the same expiry, and its
+// repeats change nothing.
+pub fn Slot.count_click(edit self, made: Time, now: Time) {
+  // It revives nothing, and keeps nothing until its slot may be forgotten.
+  claim self == old self
+    or (old @replica is some(before)
+      and now < before.expires
+      and @replica is some(after)
+      and after.expires == made + 30m
+      and after.expires <= after.note.began + 30m + 30m)
+
+  edit held = @replica else return
+  if now < held.expires and made < held.note.began + term_limit {
+    held.expires = max(held.expires, made + idle_limit)
+  }
 }
 
 // Writes down how a takeover ended. Returns false if it comes too late.

@@ -38,6 +38,14 @@ fn has_later_outcome(note: Note, listings: [Listing]) -> Bool {
 
 fn Listing.has_copy(self, now: Time) -> Bool { @held is some(held) and now < held.expires }
 
+// A takeover that broke off leaves its leader with a copy whose pair is young, however old the copy
+// is. So a click may have prolonged that since it was listed.
+fn Listing.may_have_copy(self, now: Time) -> Bool {
+  @held is some(held)
+    and (now < held.expires
+      or (held.note.primary.server == @server and @outcome != :paired(held.note)))
+}
+
 fn is_kept_by(life: Life, listings: [Listing], now: Time) -> Bool {
   listings.any(listing => listing.server == life.server and listing.has_copy(now))
 }
@@ -49,7 +57,7 @@ fn lacks_a_copy(listings: [Listing], now: Time) -> Bool {
     result == any listing in listings { not is_backed_up(listing, listings, now) }
   }
 
-  listings.any(listing => listing.has_copy(now)) and listings.any(listing => {
+  listings.any(listing => listing.may_have_copy(now)) and listings.any(listing => {
     listing.outcome is some(:paired(note))
       and now >= note.began + settling_time
       and not (is_kept_by(note.primary, listings, now) and is_kept_by(note.buddy, listings, now))
@@ -121,8 +129,17 @@ spec fn is_on(server: ServerId, visit: Visit, listings: [Listing], now: Time) ->
   any listing in listings { listing.server == server and lists_copy(listing, visit, now) }
 }
 
-spec fn is_unexpired(visit: Visit, listings: [Listing], now: Time) -> Bool {
-  any listing in listings { lists_copy(listing, visit, now) }
+spec fn lists_unfinished_takeover(listing: Listing, visit: Visit) -> Bool {
+  listing.visit == visit
+    and listing.held is some(held)
+    and held.note.primary.server == listing.server
+    and listing.outcome != :paired(held.note)
+}
+
+spec fn may_be_unexpired(visit: Visit, listings: [Listing], now: Time) -> Bool {
+  any listing in listings {
+    lists_copy(listing, visit, now) or lists_unfinished_takeover(listing, visit)
+  }
 }
 
 spec fn is_superseded(visit: Visit, note: Note, listings: [Listing]) -> Bool {
@@ -133,7 +150,7 @@ spec fn is_superseded(visit: Visit, note: Note, listings: [Listing]) -> Bool {
 
 spec fn is_backed_up(listing: Listing, listings: [Listing], now: Time) -> Bool {
   visit = listing.visit
-  if listing.outcome is some(:paired(note)) and is_unexpired(visit, listings, now) {
+  if listing.outcome is some(:paired(note)) and may_be_unexpired(visit, listings, now) {
     is_superseded(visit, note, listings)
       or now < note.began + 3s
       or (is_on(note.primary.server, visit, listings, now)

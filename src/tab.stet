@@ -15,7 +15,7 @@ pub type Click =
   | view
   | resend  // goes back to the last form, and submits it again with the note that it had
 
-type Sending { request: Request, began: Time, tries: Int, due: Time }
+type Sending { request: Request, tries: Int, due: Time }
 
 pub type Tab {
   visit: Visit,
@@ -45,7 +45,7 @@ pub fn Tab.next_move(edit self, servers: [ServerId], edit rng: random.Rng, now: 
 
   if now < sending.due { return none }
   request = copy sending.request
-  if now >= sending.began + give_up_after {
+  if now >= request.made + give_up_after {
     @sending = none
     return :give_up(request)
   }
@@ -71,15 +71,15 @@ fn hinted_server(note: Note?, tries: Int, servers: [ServerId]) -> ServerId? {
 fn Tab.begin(edit self, click: Click, now: Time) -> Request {
   @clicks_sent += 1
   id = ClickId { tab: @number, number: @clicks_sent }
-  look = Request { visit: @visit, id, change: none, note: @note }
+  look = Request { visit: @visit, id, made: now, change: none, note: @note }
   request = match click {
     :change(step) => Request { ..look, change: Change { id, step } }
     :view => look
-    :resend => Request { ..@last_form else look, id }
+    :resend => Request { ..@last_form else look, id, made: now }
   }
 
   if request.change is not none { @last_form = request }
-  @sending = Sending { request, began: now, tries: 0, due: now }
+  @sending = Sending { request, tries: 0, due: now }
   request
 }
 

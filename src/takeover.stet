@@ -12,7 +12,7 @@ pub type Votes = Map<ServerId, Vote>
 
 pub type Verdict =
   | undecided        // wait for more votes
-  | resume(Replica)  // go on from this replica
+  | resume(Replica)  // go on from this replica, which has the latest of the voters' expiries
   | open             // the session is new
   | gone             // it has expired or been lost
 
@@ -67,6 +67,15 @@ fn newest_live_replica(votes: Votes, now: Time) -> Replica? {
   newest
 }
 
+// A click that wasn't answered may have reached an older replica, and not this one.
+fn with_latest_expiry(take replica: Replica, votes: Votes) -> Replica {
+  for _, vote in votes {
+    if vote.replica is some(other) { replica.expires = max(replica.expires, other.expires) }
+  }
+
+  replica
+}
+
 // The servers that have voted, or never will because they're retired.
 fn count_accounted_for(votes: Votes, retired: Set<ServerId>) -> Int {
   claim result == votes.size + retired.keys().count(id => not votes.has(id))
@@ -93,7 +102,19 @@ pub fn decide(
 
   // It never goes on from an expired replica, or from one that any voter knows to be superseded.
   claim if result is :resume(chosen) {
-    is_current(chosen, votes, now) and any _, vote in votes { vote.replica == chosen }
+    any _, vote in votes {
+      vote.replica is some(held) and is_current(held, votes, now) and chosen.prolongs(held)
+    }
+  }
+
+  // The session expires just when the last of the voters' replicas would have.
+  claim if result is :resume(chosen) {
+    (every _, vote in votes {
+      if vote.replica is some(held) { held.expires <= chosen.expires }
+    })
+      and any _, vote in votes {
+        vote.replica is some(held) and held.expires == chosen.expires
+      }
   }
 
   // It never throws away a good replica, or starts again from an empty basket.
@@ -124,7 +145,7 @@ pub fn decide(
   latest = latest_outcome(votes)
   if newest_live_replica(votes, now) is some(replica) {
     is_superseded = latest is some(outcome) and outcome.term() > replica.term()
-    if not is_superseded { return :resume(replica) }
+    if not is_superseded { return :resume(with_latest_expiry(replica, votes)) }
   }
 
   match latest {

@@ -113,18 +113,20 @@ spec fn has_stored(before: Server, after: Server, visit: Visit, replica: Replica
   replica.note.buddy == before.life
     and (if before.slots.get(visit) is some(slot) { slot.promised <= replica.term() })
     and after.copy_of(visit) is some(held)
-    and (held == replica
-      or (before.copy_of(visit) == held
+    and (held.prolongs(replica)
+      or (before.copy_of(visit) is some(had)
+        and held.prolongs(had)
         and held.term() == replica.term()
         and held.revision >= replica.revision))
 }
 
-// Handling requests changes no outcome, and no copy that's held for another primary.
+// Handling requests changes no outcome, and at most prolongs a copy that's held for another
+// primary.
 spec fn keeps_backups(before: Server, after: Server) -> Bool {
   every visit: Visit {
     after.outcome_of(visit) == before.outcome_of(visit)
       and if before.copy_of(visit) is some(held) and held.term().leader != before.life.server {
-        after.copy_of(visit) == held
+        after.copy_of(visit) is some(kept) and kept.prolongs(held)
       }
   }
 }
@@ -146,8 +148,13 @@ spec fn may_confirm(
     and told.note.term() == term
     and server.slots.get(reply.visit) is some(slot)
     and slot.promised == term
-    and slot.replica
-      == Replica { note: told.note, revision, basket: told.basket, expires: told.expires }
+    and slot.replica is some(held)
+    and held.prolongs(Replica {
+      note: told.note,
+      revision,
+      basket: told.basket,
+      expires: told.expires,
+    })
     and server.won.get(reply.visit) == term
     and server.jobs.get(reply.visit) is some(job)
     and now < job.deadline
@@ -178,7 +185,8 @@ spec fn is_sound(job: Job, visit: Visit, slot: Slot?, won: Term?, own_id: Server
         and job.waiting.first() is some(request)
         and has_change_of(request, replica.basket)
         and slot is some(kept)
-        and (kept.promised > job.term or (kept.promised == job.term and kept.replica == replica))
+        and (kept.promised > job.term
+          or (kept.promised == job.term and kept.replica is some(held) and held.prolongs(replica)))
     }
 }
 

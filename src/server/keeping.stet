@@ -25,14 +25,13 @@ spec fn keeps_word(earlier: Slot, later: Slot) -> Bool {
     }
 }
 
-// A copy gives way only to a newer one, or to word that a later takeover has finished. Its expiry
-// is never brought forward.
+// Until word comes that a later takeover has finished, a copy gives way only to a newer one, and
+// its expiry is never brought forward.
 spec fn keeps_copy(earlier: Slot, later: Slot) -> Bool {
   if earlier.replica is some(held) {
-    match later.replica {
-      some(next) => next.expires >= held.expires
-        and (next == held or (next.term(), next.revision) > (held.term(), held.revision))
-      none => later.outcome is some(outcome) and outcome.term() > held.term()
-    }
+    (later.outcome is some(outcome) and outcome.term() > held.term())
+      or (later.replica is some(next)
+        and next.expires >= held.expires
+        and (next.prolongs(held) or (next.term(), next.revision) > (held.term(), held.revision)))
   }
 }

@@ -29,7 +29,7 @@ fn Server.serve(edit self, request: Request, take replica: Replica, now: Time) {
     and @copy_of(request.visit) is some(after)
     and after.note == before.note
     and after.revision == before.revision + 1
-    and after.expires == now + 30m
+    and after.expires == max(before.expires, now + 30m)
     and after.basket.changes
       == if request.change is some(change) and not before.basket.has(change.id) {
         before.basket.changes + [change]
@@ -37,8 +37,9 @@ fn Server.serve(edit self, request: Request, take replica: Replica, now: Time) {
         before.basket.changes
       }
 
-  // It expires before its slot may be forgotten.
-  claim @copy_of(request.visit) is some(after) and after.expires <= after.note.began + 30m + 30m
+  // Serving doesn't keep it until its slot may be forgotten.
+  claim @copy_of(request.visit) is some(after)
+    and after.expires <= max((old replica).expires, after.note.began + 30m + 30m)
 
   // The buddy has 2 seconds to acknowledge it.
   claim @jobs.get(request.visit) is some(job) and job.deadline == now + 2s
@@ -117,7 +118,13 @@ fn Server.count_votes(edit self, visit: Visit, now: Time) {
     :undecided => return
     :resume(replica) => (replica.basket, replica.expires)
     :open => (Basket.new(), now + idle_limit)
-    :gone => return @start_recording(visit, :closed(term))
+    :gone => {
+      // A replica that has expired since it was reported may have been prolonged by a click. The
+      // next takeover will see.
+      if takeover.decide(@cluster, @peers.retired, visit, votes, term.began) is not :gone { return }
+
+      return @start_recording(visit, :closed(term))
+    }
   }
 
   note = takeover.choose_buddy(@life, term.began, visit, votes, @peers.retired) else return

@@ -574,3 +574,26 @@ test "clicks don't keep a basket whose pair is over 30 minutes old" with scenari
     expect stdout.contains("ann, expired: 2 tea\n") and stdout.contains("One copy     never\n")
   })
 }
+
+test "a primary that waits to restart replaces a retired buddy at once" with scenarios {
+  restart = each("restart a1", "restart rack a")
+  with_tool(() => {
+    stdout = after_two_teas(
+      "10s crash c2; 10s {restart}; 12s retire c2; 12500ms crash a1; 20s start a1; 30s ann/1 view"
+    )
+    expect stdout.cut_text("a1 crashes").0.contains("a1 keeps ann's session")
+    expect last_line_of_story(stdout).ends_with(", basket: 2 tea")
+  })
+}
+
+test "a rescue doesn't wait for the only possible buddy to stop waiting to restart" with scenarios {
+  crash_at = each(12_700ms, 13s)
+  with_tool(() => {
+    stdout = after_two_teas(
+      "10s crash b1; 10s restart b2; 12200ms retire b1; {crash_at.ms()}ms crash a2; 20s start a2; 30s ann/1 view",
+      "--racks 2",
+    )
+    expect stdout.cut_text("a2 crashes").0.contains("a2 rescues ann's session")
+    expect last_line_of_story(stdout).ends_with(", basket: 2 tea")
+  })
+}

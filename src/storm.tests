@@ -296,3 +296,53 @@ test "splits never expire a basket within 30 minutes of a click, answered or not
 
   expect shown == shoppers and finished.audit.violations == []
 }
+
+// A takeover is three round trips of at most 40 milliseconds, and may have to yield to another.
+const takeover_time = 200ms
+
+test "a waiting restart or retirement never delays the new pairs that follow a retirement" (
+  seed: Int,
+) {
+  var rng = random.stream(seed, 3), cues = List<Cue>()
+  cluster = Cluster { racks: rng.between(2, 3), per_rack: u8(rng.between(2, 3)) }
+  [victim, absent] = rng.sample(cluster.servers(), 2) else panic("two were asked for")
+  for number in 0..30 {
+    cues.push(Cue { at: 0s, action: :click("s{number}", 1, :change(:add("tea", 1))) })
+  }
+
+  waiting = cluster.servers()[rng.below(cluster.size())]
+  departure: Action = match rng.below(3) {
+    0 if cluster.size() > 4 => :retire(waiting)
+    1 => :restart_rack(waiting.rack)
+    else => :restart(waiting)
+  }
+
+  // A third server may be cut off in the middle of the sweep, if that leaves a majority.
+  is_cut_off = cluster.size() > 4 and rng.chance(0.7)
+  cut_at = lull.soon_after(10s, 300ms, edit rng)
+  if is_cut_off { cues.push(Cue { at: cut_at, action: :split([absent]) }) }
+  crash_at = cut_at + takeover_time
+  retire_at = lull.soon_after(crash_at, 4s, edit rng)
+  cues += [
+    Cue { at: if rng.chance(0.7) { 10s } else { crash_at }, action: departure },
+    Cue { at: crash_at, action: :crash(victim) },
+    Cue { at: retire_at, action: :retire(victim) },
+  ]
+
+  var pairs = Map<Text, List<Text>>(), due: Time? = none, has_left = false
+  finished = world.run(Setup { cluster, seed }, cues, (at, line) => {
+    if due is some(limit) and at > limit { return }
+    if line == "{victim} is retired" {
+      due = at + takeover_time
+    } else if line.ends_with(" planned restart") or line.ends_with(" is retired") {
+      has_left = true
+    } else if line.words().list() is [primary, .., shopper, "session,", "with", buddy, "as", _] {
+      pairs[shopper] = [primary, buddy]
+    }
+  })
+
+  expect pairs.size == 30 and finished.audit.violations == []
+  for _, pair in pairs {
+    expect has_left or not pair.has("{victim}") or (is_cut_off and pair.has("{absent}"))
+  }
+}

@@ -22,6 +22,7 @@ None.
     within 10 seconds of its turn, if two other racks are left.
 11. Without crashes or message faults, a split never expires my basket within 30 minutes of a click
     that reached it while its pair was under 30 minutes old.
+12. A waiting restart or retirement never delays the new pairs that follow a retirement.
 
 The first six hold through every rescue and retirement, even if the silent primary was only cut off.
 
@@ -80,6 +81,8 @@ The first six hold through every rescue and retirement, even if the silent prima
   hadn't heard that it was replaced.
 - A primary whose buddy is retired chooses another at once. That isn't a rescue either.
 - A buddy that's waiting to restart or retire still rescues its sessions, and then hands them on.
+- After a retirement, a server that's waiting to go also replaces its retired buddy, and is chosen
+  as a buddy if no other has answered yet. It hands those sessions on too.
 - After a retirement, the next restart or retirement holds back for a second, so rescues can finish.
   One whose sweep is already under way needn't.
 - Servers send nothing to a retired server, and ignore its messages that are still on their way.

@@ -50,8 +50,9 @@ with seeds 1 to 200 lose 820 baskets, or 171 with `--rescue-after 5s`.
 
 The cue `retire a1` takes a server out of the shop for good. One that's up waits in the queue of
 planned restarts. One that's down, or goes down while it waits, is retired at once, and its sessions
-are rescued straight away, with or without the option. `run --retirements N` retires N servers at
-drawn times, each with an even chance of crashing just before.
+are rescued straight away, with or without the option, and whatever is waiting in the queue.
+`run --retirements N` retires N servers at drawn times, each with an even chance of crashing just
+before.
 
 **A majority is still more than half of the servers that the shop began with.** So each retirement
 leaves one fewer that can be down: once two of six have gone, opening or moving a session takes all
@@ -187,6 +188,7 @@ end. It makes two allowances, for what a server may not have heard of yet:
   and racing tabs, and splits and restarts around the time that sessions expire. Both kinds are also
   run with rescues and retirements, and with restarts of whole racks.
 - That a split never expires a basket within 30 minutes of a click (rule 11), in generated splits.
+- That nothing in the queue delays the new pairs after a retirement (rule 12), in generated shops.
 - That a rack goes down within 10 seconds of its turn (rule 10), in generated busy shops, and that
   its servers come up together.
 - When a rescue starts, and that a lone crash is repaired in time (rule 8), on generated crashes.

@@ -1,7 +1,7 @@
 // What a server believes about the others, from their heartbeats. A wrong belief can waste work or
 // delay a repair, but no basket's safety rests on it. Retirements are known for certain.
 import ./cluster { Cluster, Group, ServerId }
-import ./session { Life, Time }
+import ./session { Life, Note, Time }
 import ./takeover { can_back_up }
 
 pub const heartbeat_interval = 1s
@@ -64,6 +64,10 @@ pub fn Peers.has_ended(self, life: Life) -> Bool {
   @retired.has(life.server) or @contacts[life.server].beat.boot > life.boot
 }
 
+pub fn Peers.is_either_retired(self, note: Note) -> Bool {
+  @retired.has(note.primary.server) or @retired.has(note.buddy.server)
+}
+
 // For claims: that server is retired, or a heartbeat has come from a later run of it.
 pub spec fn Peers.knows_is_over(self, life: Life) -> Bool {
   @retired.has(life.server)
@@ -72,9 +76,10 @@ pub spec fn Peers.knows_is_over(self, life: Life) -> Bool {
 
 // Whether a takeover seems likely to find a majority and a buddy. One that doesn't would shut the
 // present pair out for nothing.
-pub fn Peers.can_form_pair(self, now: Time) -> Bool {
+pub fn Peers.can_form_pair(self, now: Time, is_urgent: Bool = false) -> Bool {
   @cluster.is_majority(1 + @contacts.count((_, other) => other.is_recent(now)))
     and @contacts.any(
-      (id, other) => other.is_recent(now) and can_back_up(@own_id, id, other.beat.is_leaving)
+      (id, other) => other.is_recent(now)
+        and can_back_up(@own_id, id, other.beat.is_leaving, is_urgent)
     )
 }

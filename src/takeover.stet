@@ -161,39 +161,49 @@ pub fn decide(
   }
 }
 
-pub fn can_back_up(primary: ServerId, candidate: ServerId, is_leaving: Bool) -> Bool {
-  candidate.rack != primary.rack and not is_leaving
+pub fn can_back_up(
+  primary: ServerId,
+  candidate: ServerId,
+  is_leaving: Bool,
+  is_urgent: Bool,
+) -> Bool {
+  candidate.rack != primary.rack and (is_urgent or not is_leaving)
 }
 
 // Chooses among the voters, since they were reachable a moment ago. The visit's number spreads
-// sessions over them.
+// sessions over them. If it's urgent, a server that's leaving is better than waiting for more
+// votes.
 pub fn choose_buddy(
   primary: Life,
   began: Time,
   visit: Visit,
   votes: Votes,
   retired: Set<ServerId>,
+  is_urgent: Bool = false,
 ) -> Note? {
   claim if result is some(note) {
     note.primary == primary
       and note.began == began
       and not retired.has(note.buddy.server)
-      and any _, vote in votes { vote.from == note.buddy and not vote.is_leaving }
+      and any _, vote in votes {
+        vote.from == note.buddy and (is_urgent or not vote.is_leaving)
+      }
   }
 
   claim every _, vote in votes {
     if vote.from.server.rack != primary.server.rack
-        and not vote.is_leaving
+        and (is_urgent or not vote.is_leaving)
         and not retired.has(vote.from.server) {
       result is not none
     }
   }
 
-  candidates = votes.values().filter(vote => {
-    can_back_up(primary.server, vote.from.server, vote.is_leaving)
+  var candidates = votes.values().filter(vote => {
+    can_back_up(primary.server, vote.from.server, vote.is_leaving, is_urgent)
       and not retired.has(vote.from.server)
   })
 
+  if candidates.any(vote => not vote.is_leaving) { candidates.retain(vote => not vote.is_leaving) }
   if candidates.is_empty() { return none }
   Note.new(began, primary, candidates[visit.number.floor_mod(candidates.size)].from)
 }

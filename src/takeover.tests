@@ -58,7 +58,17 @@ test "a buddy is on another rack, and isn't about to restart" {
   expect choose_buddy(first_life("a1"), 3s, visit, votes, Set()) is none
 }
 
-test "nor is it retired, though it voted" {
+test "if it's urgent, one that's about to restart will do, but only as a last resort" {
+  var votes = blank_votes("a1 a2 b1 c1")
+  votes[id("b1")].is_leaving = true
+  expect choose_buddy(first_life("a1"), 3s, visit, votes, Set(), is_urgent: true)
+    == note_of(3s, "a1", "c1")
+  votes[id("c1")].is_leaving = true
+  expect choose_buddy(first_life("a1"), 3s, visit, votes, Set(), is_urgent: true)
+    == note_of(3s, "a1", "b1")
+}
+
+test "a buddy isn't retired, though it voted" {
   votes = blank_votes("a1 a2 b1 c1")
   expect choose_buddy(first_life("a1"), 3s, visit, votes, Set.of([id("b1")]))
     == note_of(3s, "a1", "c1")

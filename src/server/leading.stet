@@ -52,8 +52,9 @@ fn Server.serve(edit self, request: Request, take replica: Replica, now: Time) {
 }
 
 fn Server.can_take_over(self, visit: Visit, now: Time) -> Bool {
-  if @is_leaving(now) and @term_to_rescue(visit, now) is none { return false }
-  if not @peers.can_form_pair(now) { return false }
+  is_urgent = @has_retired_holder(visit)
+  if @is_leaving(now) and not is_urgent and @term_to_rescue(visit, now) is none { return false }
+  if not @peers.can_form_pair(now, is_urgent) { return false }
   slot = @slots.get(visit) else return true
 
   // Two takeovers at once would only overrule each other.
@@ -127,7 +128,9 @@ fn Server.count_votes(edit self, visit: Visit, now: Time) {
     }
   }
 
-  note = takeover.choose_buddy(@life, term.began, visit, votes, @peers.retired) else return
+  is_urgent = @has_retired_holder(visit)
+  note =
+    takeover.choose_buddy(@life, term.began, visit, votes, @peers.retired, is_urgent) else return
   replica = Replica { note, revision: 0, basket, expires }
   @hold_own(visit, replica)
   @enter(visit, :placing(replica))

@@ -27,3 +27,11 @@ fn Server.carry_on_without(edit self, id: ServerId, visit: Visit, now: Time) {
     :recording(:closed(_), _) => {}
   }
 }
+
+// Whether a retired server is in the pair that this one holds a replica of, or last recorded. The
+// session then can't wait for a new pair, even if that means using a server that's leaving.
+fn Server.has_retired_holder(self, visit: Visit) -> Bool {
+  slot = @slots.get(visit) else return false
+  (slot.replica is some(held) and @peers.is_either_retired(held.note))
+    or (slot.outcome is some(:paired(note)) and @peers.is_either_retired(note))
+}

@@ -633,3 +633,14 @@ test "nor does a restart go ahead on such word, when that's the only copy" {
   bench.release(5)
   expect bench.holders() == "a1" and bench.cleared.is_empty()
 }
+
+test "a new pair after a retirement doesn't wait for a sweep's takeover that's stuck" {
+  var (bench, _) = with_one_tea()
+  bench.is_slow = each(is_vote, is_store, is_stored)
+  bench.servers[id("a1")].plan_restart()
+  bench.wait(200ms)
+  expect bench.servers[id("b1")].jobs.has(visit)
+  bench.release(0)
+  bench.retire("a1")
+  expect bench.holders() == "a2 b1" and bench.servers[id("b1")].won.has(visit)
+}

@@ -2,7 +2,13 @@
 part of server
 
 // A session has one job at a time, and the requests that arrive meanwhile wait for it.
-type Job { term: Term, stage: Stage, deadline: Time, waiting: List<Request> }
+type Job {
+  term: Term,
+  stage: Stage,
+  deadline: Time,
+  waiting: List<Request>,
+  is_for_sweep: Bool = false,
+}
 
 // A takeover goes through the first three stages in order.
 type Stage =

@@ -17,6 +17,12 @@ pub fn Server.on_retirement(edit self, id: ServerId, now: Time) {
 
 fn Server.carry_on_without(edit self, id: ServerId, visit: Visit, now: Time) {
   job = @jobs[visit]
+
+  // A sweep's takeover may be stuck, and the new pair would have to wait for it to time out.
+  if job.is_for_sweep and @has_retired_holder(visit) and @can_take_over(visit, now) {
+    return @take_over(visit, @remove_job(visit), now)
+  }
+
   match job.stage {
     // Its vote may be the only one that a verdict was waiting for.
     :canvassing(_) => if @is_working_on(visit, job.term, now) { @count_votes(visit, now) }

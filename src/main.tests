@@ -597,3 +597,88 @@ test "a rescue doesn't wait for the only possible buddy to stop waiting to resta
     expect last_line_of_story(stdout).ends_with(", basket: 2 tea")
   })
 }
+
+// Returns the report's lines about periods with one copy.
+fn one_copy(stdout: Str) -> Text {
+  (_, some(rest)) = stdout.cut_text("One copy     ") else panic("the report has that row")
+  rest.cut_text("\nMachines").0
+}
+
+const unfinished_rescue =
+  "10s split a1; 15062ms split c2 a2; 15100ms crash c2; 15100ms crash a2; 15100ms split a1"
+
+test "a copy that an unfinished rescue replaced counts all along, if it's used again"
+    with scenarios {
+  with_tool(() => {
+    expect after_two_teas("{unfinished_rescue}; 10m heal; 11m ann/1 view", "--rescue-after 5s")
+      == """
+             0.091s  a1 opens ann's session, with c2 as buddy
+             0.132s  ann/1 add 2 tea: confirmed by a1+c2, basket: 2 tea
+            10.000s  the network parts a1 from the other servers
+            15.062s  the network parts c2 a2 from the other servers
+            15.100s  c2 crashes
+            15.100s  a2 crashes
+            15.100s  the network parts a1 from the other servers
+         10m00.000s  the network is whole
+         10m01.235s  a1 keeps ann's session, with c1 as buddy
+         11m00.000s  ann/1 view: its note is stale, and says a1+c2
+         11m00.037s  ann/1 view: confirmed by a1+c1, basket: 2 tea
+
+        Basket       ann, preserved: 2 tea
+
+        Shop         6 servers on 3 racks, seed 1, 12m00.037s simulated
+        Baskets      1 preserved (1 through a crash), 0 expired, 0 lost, 0 never confirmed
+        Clicks       2 confirmed, 0 found the basket gone, 0 unanswered
+        Stale notes  1 click carried one, 0 redirects sent
+        New pairs    0 by promoting the backup, 1 otherwise
+        Rescues      0
+        One copy     1 period, 9m46.093s in all
+                     ann on a1: 9m46.093s from 15.100s, until it had a new buddy
+        Machines     2 crashes, 0 planned restarts
+        Messages     14,620 sent, 4,737 lost, 0 duplicated, 0 delayed
+        Rules        all held
+
+        """
+  })
+}
+
+test "so it's the only copy from the second crash, and not from the first" with scenarios {
+  with_tool(() => {
+    stdout = after_two_teas(
+      "10s split a1; 15062ms split c2 a2; 15100ms crash c2; 15100ms split a1 a2; 20s crash a2; 10m heal",
+      "--rescue-after 5s",
+    )
+    expect one_copy(stdout).starts_with("1 period, 9m41.")
+    expect one_copy(stdout).ends_with(" from 20.000s, until it had a new buddy")
+  })
+}
+
+test "it doesn't count if the run ends first, or the basket is given up" with scenarios {
+  sequel = each("5m wait", "1m start c2; 1m start a2; 1m split b1; 2m heal; 3m ann/1 view")
+  with_tool(() => {
+    stdout = after_two_teas("{unfinished_rescue}; {sequel}", "--rescue-after 5s")
+    expect stdout.contains("ann, lost: 2 tea\n")
+    expect one_copy(stdout).starts_with("1 period, 0.000s in all\n")
+  })
+}
+
+test "nor does a copy that a finished takeover replaced" with scenarios {
+  with_tool(() => {
+    stdout = after_two_teas(
+      "10s split a1; 20s ann/1 view; 40s crash c2; 41s crash b1; 50s start c2; 50s start b1; 55s heal; 1m ann/1 view"
+    )
+    expect last_line_of_story(stdout).ends_with("the basket is gone")
+    expect one_copy(stdout).ends_with("ann on b1: 1.000s from 40.000s, until it was lost")
+  })
+}
+
+test "a basket that's on its way to a new buddy when its last holder crashes isn't lost"
+    with scenarios {
+  with_tool(() => {
+    stdout =
+      after_two_teas("10s crash c2; 10s retire c2; 10028ms crash a1; 20s start a1; 30s ann/1 view")
+    expect last_line_of_story(stdout).ends_with(", basket: 2 tea")
+    expect one_copy(stdout).starts_with("1 period, 11.")
+    expect one_copy(stdout).ends_with(" from 10.000s, until it had a new buddy")
+  })
+}

@@ -1,3 +1,4 @@
+import random
 import ./audit { Fate }
 import ./lull { Shop }
 import ./network { Faults }
@@ -144,4 +145,46 @@ test "the audit would see a rack go while a session elsewhere has one copy" {
   ]
   world = run(Setup { cluster: three_by_two }, cues, (_, _) => {})
   expect world.audit.violations is [only] and only.breach == :early_restart
+}
+
+// One server is cut off, and clicks have its sessions taken over. Amid those takeovers, two others
+// may be cut off in turn, and then crash.
+fn broken_takeovers(seed: Int) -> List<Cue> {
+  var rng = random.new(seed), cues = List<Cue>()
+  servers = rng.sample(three_by_two.servers(), 3)
+  for number in 0..200 {
+    cues.push(cue(0s, :click("s{number}", 1, :change(:add("tea", 1)))))
+    cues.push(cue(lull.soon_after(20s, 60ms, edit rng), :click("s{number}", 1, :view)))
+  }
+
+  at = lull.soon_after(22s + 30ms, 60ms, edit rng)
+  cues += [cue(19s, :split(servers[..1])), cue(at, :split(servers[1..]))]
+  for victim in servers[1..] { cues.push(cue(at + 50ms * rng.below(2), :crash(victim))) }
+  if rng.chance(0.4) { cues.push(cue(at, :crash(servers[0]))) }
+  cues + [cue(at + 50ms, :split(servers[..1]))]
+}
+
+test "a basket that lasts is never said to be lost, and its time on one server is counted" (
+  seed: Int,
+) {
+  set_time_limit(120s)
+  trouble = broken_takeovers(seed)
+  midway = play(trouble, seed: seed)
+  expect midway.now < 2m
+  starts = three_by_two.servers().map(each_id => cue(2m + 10s, :start(each_id)))
+  world = play(trouble + [cue(2m, :heal)] + starts, seed: seed)
+  for session, watch in world.audit.watches {
+    if watch.fate(world.now) != :preserved { continue }
+    periods = world.audit.exposures.filter(exposure => exposure.visit == session)
+    expect periods.all(period => period.ending != :lost)
+
+    // However the copy was judged then, it must be the one that the basket came through on.
+    holders = midway.server_ids.filter(each_id => {
+      midway.servers[each_id].slots.get(session) is some(slot) and slot.replica is not none
+    })
+
+    if holders is [only] {
+      expect periods.any(period => period.holder == only and period.from <= midway.now < period.to)
+    }
+  }
 }

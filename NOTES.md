@@ -23,6 +23,8 @@ None.
 11. Without crashes or message faults, a split never expires my basket within 30 minutes of a click
     that reached it while its pair was under 30 minutes old.
 12. A waiting restart or retirement never delays the new pairs that follow a retirement.
+13. The report counts a basket's time with one copy once, and never says that it was lost if its
+    shopper got it back afterwards.
 
 The first six hold through every rescue and retirement, even if the silent primary was only cut off.
 
@@ -121,4 +123,6 @@ The first six hold through every rescue and retirement, even if the silent prima
   confirmed changes, that no later pair has superseded. It came through a crash if a server crashed
   with any copy of it. A note is stale if the session has had a new pair since, even of the same two
   servers.
+- A period with one copy goes on while the basket is only in a message on its way, and then names
+  the server that got it.
 - There are 2 to 26 racks, named by letter, with 1 to 255 servers in each.

@@ -34,6 +34,11 @@ output couldn't be written (141 for a closed pipe). A run checks rules 1 to 6 in
 of rule 7, so "all held" says nothing of the later rules. A basket that's lost because both its
 servers crashed breaks no rule.
 
+The report stops counting a copy once any server has recorded a later pair. Until a majority has,
+the copy may yet be used, and if the basket comes back from it, it counts for all that time. **If
+the run ends before then, it doesn't count,** so a basket that a longer run would get back can be
+reported lost.
+
 An hour with 50,000 shoppers takes about half a minute and 600 MB. Time also grows with the square
 of the number of servers: an hour with 100 takes about 15 seconds.
 
@@ -195,5 +200,6 @@ end. It makes two allowances, for what a server may not have heard of yet:
 - The audit itself. For each kind of breach, a test has a server commit it in a whole run, and
   expects the "RULE BROKEN" line and exit code 1.
 - The report. Its numbers are worked out again from the run's story, or compared with known runs,
-  and stale notes with a plain model.
+  and stale notes with a plain model. Its periods with one copy (rule 13) are checked on generated
+  runs in which takeovers break off.
 - Repair, a basket's totals, the tabs, the network, scripts and the command line.

@@ -46,8 +46,16 @@ type Asked { at: Time, change: Change?, confirmed_changes: Size, was_gone: Bool 
 // A replica that a crash destroyed.
 type Wreck { at: Time, server: ServerId, replica: Replica }
 
-// A server's copy of a session, and when that expires.
-type Holding { server: ServerId, expires: Time }
+// A server's copy of a session, its pair's term, and when it expires.
+type Holding { server: ServerId, term: Term, expires: Time }
+
+// What's needed to correct a session's periods, if it turns up after it seemed to have no copy. It
+// may have been in a message, or in a copy that was replaced by a takeover that never finished.
+type Hindsight {
+  doubled_until: Time? = none,  // when it last had two usable copies, or will have
+  doubted_since: Time? = none,  // since when the copies that count may not have been all there is
+  is_back: Bool = false,  // it has turned up, and the usable copies count until the doubt is over
+}
 
 pub type Watch {
   pub readonly basket: Basket = Basket.new(),  // the fullest that has been confirmed
@@ -61,6 +69,7 @@ pub type Watch {
   exposed: (ServerId, Time)? = none,  // the only holder, and since when
   is_lost: Bool = false,
   found_again: Time? = none,  // when a message on its way last brought a lost basket back
+  hindsight: Hindsight = Hindsight {},
   is_told_gone: Bool = false,
 }
 
@@ -80,10 +89,28 @@ fn Watch.is_live(self, now: Time) -> Bool {
   @is_promised(now) or @holdings.any(holding => now < holding.expires)
 }
 
+fn Watch.is_superseded(self, term: Term) -> Bool { @latest_pair is some(latest) and term < latest }
+
+fn Watch.is_whole(self, replica: Replica) -> Bool {
+  begins_with(replica.basket.changes, @basket.changes)
+}
+
 // Whether the replica has every confirmed change, and hasn't been superseded.
 fn Watch.counts(self, replica: Replica) -> Bool {
-  if @latest_pair is some(latest) and replica.term() < latest { return false }
-  begins_with(replica.basket.changes, @basket.changes)
+  not @is_superseded(replica.term()) and @is_whole(replica)
+}
+
+// A takeover may go on from a superseded replica, until a majority has recorded a later outcome.
+fn Watch.is_usable(self, replica: Replica, visit: Visit, servers: Servers) -> Bool {
+  is_ruled_out = @is_superseded(replica.term())
+    and servers.size
+      < 2 * servers.count((_, witness) => {
+        witness.slots.get(visit) is some(slot)
+          and slot.outcome is some(outcome)
+          and outcome.term() > replica.term()
+      })
+
+  not is_ruled_out and @is_whole(replica)
 }
 
 pub fn Watch.fate(self, now: Time) -> Fate {
@@ -103,7 +130,7 @@ fn holdings(
   servers.filter_map((id, holder) => {
     replica = try (try holder.slots.get(visit)).replica
     if now >= replica.expires or not is_wanted(replica) { return none }
-    Holding { server: id, expires: replica.expires }
+    Holding { server: id, term: replica.term(), expires: replica.expires }
   })
 }
 
@@ -255,8 +282,9 @@ pub fn Audit.observe(edit self, visit: Visit, servers: Servers, now: Time) {
   }
 
   if watch.expires is none { return }
-  var held = holdings(visit, servers, now, replica => watch.counts(replica))
-  held.sort_by(holding => -holding.expires)
+  var usable = holdings(visit, servers, now, replica => watch.is_usable(replica, visit, servers))
+  usable.sort_by(holding => -holding.expires)
+  held = usable.filter(holding => not watch.is_superseded(holding.term))
   is_promised = watch.is_promised(now)
   is_accounted_for =
     not is_promised or spans_two_racks(held, watch.wrecks, wreck => watch.counts(wreck.replica))
@@ -264,14 +292,48 @@ pub fn Audit.observe(edit self, visit: Visit, servers: Servers, now: Time) {
     watch.wrecks.last() is some(wreck) and wreck.at == now and watch.counts(wreck.replica)
   if watch.is_lost and not held.is_empty() { watch.found_again = now }
   watch.is_lost = held.is_empty() and (watch.is_lost or is_promised or has_just_crashed)
-  watch.holdings = held
-  match watch.holdings {
+  if watch.holdings.is_empty() and not held.is_empty() { @correct_exposures(visit, usable, now) }
+  @track_exposure(visit, held, usable, now)
+  @watches[visit].holdings = held
+  @check(is_accounted_for, :copy_dropped, visit, now)
+}
+
+// The session has turned up, so it has had at least one copy all along, and the usable ones
+// counted.
+fn Audit.correct_exposures(edit self, visit: Visit, usable: [Holding], now: Time) {
+  edit watch = @watches[visit]
+  alone_since = watch.hindsight.doubled_until else return
+  wrong_since = min(watch.hindsight.doubted_since else now, alone_since)
+  @exposures.retain(
+    past => past.visit != visit or (past.to <= wrong_since and past.ending != :lost)
+  )
+
+  // A takeover that went on from another server's copy has only just made its own.
+  holder = usable.min_by(holding => holding.term) else panic("the session has a copy")
+  if alone_since <= now { watch.exposed = (holder.server, alone_since) }
+  watch.hindsight.doubted_since = none
+  watch.hindsight.is_back = true
+}
+
+fn Audit.track_exposure(edit self, visit: Visit, held: [Holding], usable: [Holding], now: Time) {
+  edit watch = @watches[visit]
+  before = watch.hindsight
+  has_superseded = usable.size > held.size
+  watch.hindsight = Hindsight {
+    doubled_until: usable.get(1)?.expires else min(before.doubled_until else now, now),
+    doubted_since: if has_superseded or held.is_empty() {
+      before.doubted_since else now
+    } else {
+      none
+    },
+    is_back: before.is_back and has_superseded and not held.is_empty(),
+  }
+
+  match if watch.hindsight.is_back { usable } else { held } {
     [] => @end_exposure(visit, if watch.is_lost { :lost } else { :expired }, now)
     [only] => if watch.exposed is none { watch.exposed = (only.server, now) }
     else => @end_exposure(visit, :repaired, now)
   }
-
-  @check(is_accounted_for, :copy_dropped, visit, now)
 }
 
 // Copies expire while nobody is looking, and not always together.

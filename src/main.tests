@@ -682,3 +682,13 @@ test "a basket that's on its way to a new buddy when its last holder crashes isn
     expect one_copy(stdout).ends_with(" from 10.000s, until it had a new buddy")
   })
 }
+
+test "a planned restart or retirement doesn't count an earlier period again" with scenarios {
+  departure = each("restart b2", "retire b2", "restart rack b")
+  trouble = "20m split a1 a2 b1; 20m1s ann/1 view; 55m heal"
+  with_tool(() => {
+    periods = one_copy(after_two_teas("{trouble}; 56m wait"))
+    expect periods.starts_with("1 period, ")
+    expect one_copy(after_two_teas("{trouble}; 56m {departure}")) == periods
+  })
+}

@@ -173,6 +173,7 @@ test "a basket that lasts is never said to be lost, and its time on one server i
   expect midway.now < 2m
   starts = three_by_two.servers().map(each_id => cue(2m + 10s, :start(each_id)))
   world = play(trouble + [cue(2m, :heal)] + starts, seed: seed)
+  expect_no_overlap(world)
   for session, watch in world.audit.watches {
     if watch.fate(world.now) != :preserved { continue }
     periods = world.audit.exposures.filter(exposure => exposure.visit == session)
@@ -186,5 +187,29 @@ test "a basket that lasts is never said to be lost, and its time on one server i
     if holders is [only] {
       expect periods.any(period => period.holder == only and period.from <= midway.now < period.to)
     }
+  }
+}
+
+test "a basket's periods with one copy never overlap" (shop: Shop, seed: Int) {
+  set_time_limit(120s)
+  var rng = random.stream(seed, 3)
+  cluster = shop.cluster()
+  var cues = lull.plan(cluster, seed).filter(planned => planned.action is not :heal)
+
+  // These come as the copies that unanswered clicks kept are expiring, or afterwards.
+  cues.push(cue(lull.soon_after(33m, 2m, edit rng), :heal))
+  for each_id in rng.sample(cluster.servers(), 2) {
+    action: Action = if rng.chance(0.8) { :restart(each_id) } else { :crash(each_id) }
+    cues.push(cue(lull.soon_after(33m, 2m, edit rng), action))
+  }
+
+  expect_no_overlap(run(Setup { cluster, seed }, cues, (_, _) => {}))
+}
+
+fn expect_no_overlap(world: World) {
+  var counted_until = Map<Visit, Time>()
+  for period in world.audit.exposures {
+    expect (counted_until.get(period.visit) else 0s) <= period.from <= period.to
+    counted_until[period.visit] = period.to
   }
 }

@@ -336,7 +336,7 @@ fn Audit.track_exposure(edit self, visit: Visit, held: [Holding], usable: [Holdi
   }
 }
 
-// Copies expire while nobody is looking, and not always together.
+// Copies expire while nobody is looking, and not always together. Each expiry is noted just once.
 fn Audit.note_expiries(edit self, visit: Visit, now: Time) {
   edit watch = @watches[visit]
   last = watch.holdings.first() else return
@@ -348,6 +348,7 @@ fn Audit.note_expiries(edit self, visit: Visit, now: Time) {
   }
 
   if last.expires <= now { @end_exposure(visit, :expired, last.expires) }
+  @watches[visit].holdings.retain(holding => now < holding.expires)
 }
 
 fn Audit.end_exposure(edit self, visit: Visit, ending: Ending, to: Time) {

@@ -692,3 +692,103 @@ test "a planned restart or retirement doesn't count an earlier period again" wit
     expect one_copy(after_two_teas("{trouble}; 56m {departure}")) == periods
   })
 }
+
+test "a young pair goes on serving through splits that break no takeover off" with scenarios {
+  cues = "10s split a1 a2 b1; 15s split a1 c2 b1; 5m ann/1 view; 20m ann/1 view; 35m heal; 36m ann/1 view"
+  with_tool(() => {
+    expect after_two_teas(cues) == """
+           0.091s  a1 opens ann's session, with c2 as buddy
+           0.132s  ann/1 add 2 tea: confirmed by a1+c2, basket: 2 tea
+          10.000s  the network parts a1 a2 b1 from the other servers
+          15.000s  the network parts a1 c2 b1 from the other servers
+        5m00.047s  ann/1 view: confirmed by a1+c2, basket: 2 tea
+       20m00.056s  ann/1 view: confirmed by a1+c2, basket: 2 tea
+       35m00.000s  the network is whole
+       36m00.085s  a1 keeps ann's session, with b1 as buddy
+       36m00.129s  ann/1 view: confirmed by a1+b1, basket: 2 tea
+
+      Basket       ann, preserved: 2 tea
+
+      Shop         6 servers on 3 racks, seed 1, 37m00.129s simulated
+      Baskets      1 preserved (0 through a crash), 0 expired, 0 lost, 0 never confirmed
+      Clicks       4 confirmed, 0 found the basket gone, 0 unanswered
+      Stale notes  0 clicks carried one, 0 redirects sent
+      New pairs    0 by promoting the backup, 1 otherwise
+      One copy     never
+      Machines     0 crashes, 0 planned restarts
+      Messages     66,680 sent, 37,620 lost, 0 duplicated, 0 delayed
+      Rules        all held
+
+      """
+  })
+}
+
+test "a retired buddy is replaced in time for its primary's crash" with scenarios {
+  cues = "10s crash c2; 12s retire c2; 12500ms crash a1; 20s start a1; 30s ann/1 view"
+  with_tool(() => {
+    expect after_two_teas(cues) == """
+           0.091s  a1 opens ann's session, with c2 as buddy
+           0.132s  ann/1 add 2 tea: confirmed by a1+c2, basket: 2 tea
+          10.000s  c2 crashes
+          12.000s  c2 is retired
+          12.056s  a1 keeps ann's session, with b1 as buddy
+          12.500s  a1 crashes
+          20.000s  a1 is up, with no baskets
+          21.168s  b1 is promoted for ann's session, with a1 as buddy
+          30.000s  ann/1 view: its note is stale, and says a1+c2
+          30.017s  a1 redirects ann/1 to b1+a1
+          30.080s  ann/1 view: confirmed by b1+a1, basket: 2 tea
+
+      Basket       ann, preserved: 2 tea
+
+      Shop         6 servers on 3 racks, seed 1, 1m30.080s simulated
+      Baskets      1 preserved (1 through a crash), 0 expired, 0 lost, 0 never confirmed
+      Clicks       2 confirmed, 0 found the basket gone, 0 unanswered
+      Stale notes  1 click carried one, 1 redirect sent
+      New pairs    1 by promoting the backup, 1 otherwise
+      Rescues      0
+      One copy     2 periods, 10.676s in all
+                   ann on b1: 8.646s from 12.500s, until it had a new buddy
+                   ann on a1: 2.030s from 10.000s, until it had a new buddy
+      Machines     2 crashes, 0 planned restarts, retired: c2
+      Messages     1,954 sent, 0 lost, 0 duplicated, 0 delayed
+      Rules        all held
+
+      """
+  })
+}
+
+test "a retired primary's session is rescued in time for its buddy's crash" with scenarios {
+  cues = "10s crash b1; 12200ms retire b1; 13s crash a2; 20s start a2; 30s ann/1 view"
+  with_tool(() => {
+    expect after_two_teas(cues, "--racks 2") == """
+           0.067s  b1 opens ann's session, with a2 as buddy
+           0.091s  ann/1 add 2 tea: confirmed by b1+a2, basket: 2 tea
+          10.000s  b1 crashes
+          12.200s  b1 is retired
+          12.280s  a2 rescues ann's session, with b2 as buddy
+          13.000s  a2 crashes
+          20.000s  a2 is up, with no baskets
+          21.156s  b2 is promoted for ann's session, with a1 as buddy
+          30.000s  ann/1 view: its note is stale, and says b1+a2
+          32.008s  a2 redirects ann/1 to b2+a1
+          32.051s  ann/1 view: confirmed by b2+a1, basket: 2 tea
+
+      Basket       ann, preserved: 2 tea
+
+      Shop         4 servers on 2 racks, seed 1, 1m32.051s simulated
+      Baskets      1 preserved (1 through a crash), 0 expired, 0 lost, 0 never confirmed
+      Clicks       2 confirmed, 0 found the basket gone, 0 unanswered
+      Stale notes  1 click carried one, 1 redirect sent
+      New pairs    2 by promoting the backup, 0 otherwise
+      Rescues      1
+      One copy     2 periods, 10.352s in all
+                   ann on b2: 8.107s from 13.000s, until it had a new buddy
+                   ann on a2: 2.245s from 10.000s, until it had a new buddy
+      Machines     2 crashes, 0 planned restarts, retired: b1
+      Messages     653 sent, 0 lost, 0 duplicated, 0 delayed
+      Rules        all held
+
+      """
+  })
+}

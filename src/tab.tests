@@ -73,3 +73,11 @@ test "a tab ignores a note that names only retired servers" {
   var tab = adding_tea()
   for seconds in 0..4 { expect tab.sent(1s * seconds, [id("c1")]) is some(("c1", _)) }
 }
+
+test "a click's repeats say when it was made, and a form that's sent again is a new click" {
+  var tab = adding_tea()
+  expect tab.sent(5s)?.1.made == 5s and tab.sent(6s)?.1.made == 5s
+  expect tab.tell(1, confirmed(first))
+  tab.click(:resend)
+  expect tab.sent(9s)?.1.made == 9s
+}

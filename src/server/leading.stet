@@ -30,6 +30,8 @@ fn Server.led_replica(self, visit: Visit, now: Time) -> Replica? {
 fn Server.serve(edit self, request: Request, take replica: Replica, now: Time) {
   proved require not @jobs.has(request.visit) and @led_replica(request.visit, now) == replica
 
+  claim keeps_backups(old self, self)
+
   // The next revision adds the click's change, unless it's a repeat, and nothing else.
   claim (old self).copy_of(request.visit) is some(before)
     and @copy_of(request.visit) is some(after)
@@ -77,6 +79,8 @@ fn Server.take_over(edit self, visit: Visit, take waiting: List<Request>, now: T
 
   // No term is used twice, or an answer to one takeover could pass for an answer to the next.
   proved require if @slots.get(visit) is some(slot) { slot.promised.began < now }
+
+  claim keeps_backups(old self, self)
 
   if waiting.is_empty() and @term_to_rescue(visit, now) is some(abandoned) {
     @rescues[visit] = abandoned

@@ -37,7 +37,8 @@ The first six hold through every rescue and retirement, even if the silent prima
   so that servers can forget old pairs after an hour. Its clicks go unanswered, and if that lasts,
   the basket expires though its shopper keeps clicking and both its servers are up.
 - **A server that can't tell whether the basket has moved doesn't answer.** So even a younger pair
-  stops serving once a takeover has begun, until a majority is in reach. Its clicks still count.
+  stops serving once either server has answered a takeover, until a majority is in reach. Its clicks
+  still count.
 - **Baskets don't survive a reboot.** If both holders crash before a new buddy has a copy, the
   basket is lost, and the shopper is told that it's gone.
 - **"Every unexpired session" means the whole shop's.** A planned restart or retirement also waits

@@ -35,9 +35,9 @@ of rule 7, so "all held" says nothing of the later rules. A basket that's lost b
 servers crashed breaks no rule.
 
 The report stops counting a copy once any server has recorded a later pair. Until a majority has,
-the copy may yet be used, and if the basket comes back from it, it counts for all that time. **If
-the run ends before then, it doesn't count,** so a basket that a longer run would get back can be
-reported lost.
+the copy may yet be used, and if a basket that seemed lost comes back from it, it counts for all
+that time. **If the run ends before then, it doesn't count,** so a basket that a longer run would
+get back can be reported lost.
 
 An hour with 50,000 shoppers takes about half a minute and 600 MB. Time also grows with the square
 of the number of servers: an hour with 100 takes about 15 seconds.
@@ -153,8 +153,8 @@ that the copy's pair was replaced or given up.
 - **Expiry (rule 11).** A click that reaches an unexpired copy keeps it until 30 minutes after the
   click, answered or not, if its pair was under 30 minutes old. Serving a click keeps the primary's
   copy for 30 minutes from then. Until a copy may be dropped, nothing brings its expiry forward. A
-  takeover goes on with the latest expiry that it was told of. That a click gets as far as the copy
-  that a takeover then goes on from is only tested.
+  takeover goes on with the latest expiry that it was told of. That a tab gives its click's true
+  time, and that the click reaches a copy that the next takeover is told of, are only tested.
 - **Gone (rule 6).** A server says that a basket is gone only once it has counted a majority as
   having recorded that. A takeover starts a basket empty only if no server that answered has
   recorded anything about it, and the visit is under 30 minutes old.

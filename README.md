@@ -30,9 +30,9 @@ The same options always give the same run. The first of those prints:
     Rules        all held
 
 It exits with 0 if the rules that it checks held, 1 if one broke, 2 for bad input, and 3 if the
-output couldn't be written (141 for a closed pipe). A run checks rules 1 to 6 in NOTES.md and part
-of rule 7, so "all held" says nothing of the later rules. A basket that's lost because both its
-servers crashed breaks no rule.
+output couldn't be written (141 for a closed pipe). A run checks rules 1 to 6 in NOTES.md, so
+"all held" says nothing of the later rules. Baskets don't survive a reboot, and one that's lost
+because both its servers crashed before a new buddy had a copy breaks no rule.
 
 The report stops counting a copy once any server has recorded a later pair. Until a majority has,
 the copy may yet be used, and if a basket that seemed lost comes back from it, it counts for all
@@ -59,7 +59,8 @@ are rescued straight away, with or without the option, and whatever is waiting i
 `run --retirements N` retires N servers at drawn times, each with an even chance of crashing just
 before.
 
-**A majority is still more than half of the servers that the shop began with.** So each retirement
+**A new pair needs a majority,** which writes its names on disk, or the basket could fork. That's
+more than half of the servers that the shop began with, retired or not. So each retirement
 leaves one fewer that can be down: once two of six have gone, opening or moving a session takes all
 four of the rest. A script or a run that would leave no majority is bad input.
 
@@ -87,7 +88,8 @@ The seed decides where a session opens, so play a script's first lines to see wh
 A rack's restart takes one place in the queue of planned restarts. It waits while any server is
 down, and leaves retired servers out. `start a1` ends a1's part early. "Machines" counts a planned
 restart for each server that goes down, and lists a rack that still waits as `rack a`. Its sessions
-need two other racks to go to, so in a shop of two racks it waits until they have all expired.
+need two other racks to go to, so with only one other rack left it waits until they have all expired.
+Meanwhile it goes on serving, and holds up the queue.
 
 ## How it works
 - **A click** goes to the note's primary, which answers once its buddy has stored the result. A
@@ -140,7 +142,7 @@ that the copy's pair was replaced or given up.
 - **No change twice (rule 3).** A basket never holds two changes with one id. Serving a click adds
   its change unless that id is there, and leaves the earlier ones alone. That a tab sends a repeat
   under its first id is only tested.
-- **Planned restarts and retirements (rules 4 and 7).** A server asks to go down, alone or with its
+- **Planned restarts and retirements (rule 4).** A server asks to go down, alone or with its
   rack, only once every server that isn't retired has listed all its sessions within the last
   second. A list doesn't count if its sender is known to have rebooted or retired since. In those
   lists, each unexpired session's current pair is two servers that are staying up, and that hadn't
@@ -179,8 +181,7 @@ session.stet, cluster.stet, world.stet and main.stet. server/assurances.stet and
 define their terms.
 
 ### Checked during every run
-The audit checks the first six rules from outside the servers, and that a running server retires
-only with two copies elsewhere. It knows what each shopper did, and looks at the servers' copies at
+The audit checks the first six rules from outside the servers. It knows what each shopper did, and looks at the servers' copies at
 each request and reply, each message about a session, each crash, restart or retirement, and the
 end. It makes two allowances, for what a server may not have heard of yet:
 - A confirmation may count a copy that had the change, and crashed in the last 2 seconds.

@@ -1,5 +1,5 @@
 // These tests run the real main on a simulated machine.
-import server/scenarios { CommandResult, run_command, write_file }
+import server/scenarios { CommandResult, run_command }
 import ./audit { Breach }
 import ./misdeeds
 import ./samples { three_by_two }
@@ -9,85 +9,94 @@ const old_tab_story: [u8] = embed "../test/old-tab.out"
 const split: [u8] = embed "../scripts/split.txt"
 const double_crash: [u8] = embed "../scripts/double-crash.txt"
 
-fn with_tool(scene: fn()) {
-  scenarios.run(main, autostart: false, files: [("old-tab.txt", old_tab.utf8_lossy())], scene)
+// As a script's first line, this opens Ann's session on a1 and c2 in the default shop.
+pub const two_teas = "0s ann/1 add 2 tea"
+
+// Runs the command on a new machine.
+pub fn buddies(arguments: Str, input: Str = "", files: [(Str, [u8])] = []) -> CommandResult {
+  var result = CommandResult {}
+  scenarios.run(main, autostart: false, files: files, () => {
+    result = run_command(arguments, input: input)
+  })
+
+  result
+}
+
+// A test's script may have "; " between its lines.
+fn try_to_play(cues: Str, options: Str = "") -> CommandResult {
+  buddies("play - {options}", input: cues.replace("; ", "\n"))
+}
+
+// Returns what a script prints. It has to break no rule.
+pub fn play(cues: Str, options: Str = "") -> Text {
+  played = try_to_play(cues, options)
+  expect played.exit_code == 0 and played.stderr == ""
+  played.stdout
+}
+
+// Returns the message that a bad script is refused with.
+pub fn refusal_of(cues: Str) -> Text {
+  played = try_to_play(cues)
+  expect played.exit_code == 2 and played.stdout == ""
+  played.stderr
 }
 
 test "the old tab's story is told in full" with scenarios {
-  with_tool(() => {
-    expect run_command("play old-tab.txt") == CommandResult { stdout: old_tab_story.utf8_lossy() }
-  })
+  expect buddies("play old-tab.txt", files: [("old-tab.txt", old_tab)])
+    == CommandResult { stdout: old_tab_story.utf8_lossy() }
 }
 
 test "a cut-off primary's basket doesn't fork" with scenarios {
-  with_tool(() => {
-    stdout = run_command("play -", input: split.utf8_lossy()).stdout
-    expect stdout.contains("c2 is promoted for ann's session")
-    expect stdout.contains("ann, preserved: 1 tea, 1 jam, 1 oil\n")
-  })
+  stdout = play(split.utf8_lossy())
+  expect stdout.contains("c2 is promoted for ann's session")
+  expect stdout.contains("ann, preserved: 1 tea, 1 jam, 1 oil\n")
 }
 
 test "after a double crash, the basket is gone and its older copy stays buried" with scenarios {
-  with_tool(() => {
-    stdout = run_command("play -", input: double_crash.utf8_lossy()).stdout
-    expect stdout.contains("ann/2 view: the basket is gone\n")
-    expect stdout.contains("ann, lost: 1 tea, 1 jam\n") and stdout.ends_with("all held\n")
-  })
+  stdout = play(double_crash.utf8_lossy())
+  expect stdout.contains("ann/2 view: the basket is gone\n")
+  expect stdout.contains("ann, lost: 1 tea, 1 jam\n") and stdout.ends_with("all held\n")
 }
 
 test "an idle backup is the only copy until it expires" with scenarios {
-  with_tool(() => {
-    stdout = run_command("play -", input: "0s ann/1 add 1 tea\n5s crash a1\n31m wait").stdout
-    expect stdout.contains("ann, expired: 1 tea\n")
-    expect stdout.contains("ann on c2: 29m55.091s from 5.000s, until it expired\n")
-  })
+  stdout = play("0s ann/1 add 1 tea; 5s crash a1; 31m wait")
+  expect stdout.contains("ann, expired: 1 tea\n")
+  expect stdout.contains("ann on c2: 29m55.091s from 5.000s, until it expired\n")
 }
 
 test "a basket that an unanswered click kept on one server is reported there" with scenarios {
   // The buddy's copy has expired by the time that the tab tries it.
-  input = "0s ann/1 add 1 tea\n20m split a1\n29m59s ann/1 view"
+  cues = "0s ann/1 add 1 tea; 20m split a1; 29m59s ann/1 view"
   (last_cue, fate, period) = each(
     ("40m wait", "preserved", "10m59.921s from 30m00.079s, until the run ended"),
     ("40m crash b1", "lost", "9m59.921s from 30m00.079s, until it was lost"),
     ("60m wait", "expired", "29m58.939s from 30m00.079s, until it expired"),
   )
 
-  with_tool(() => {
-    stdout = run_command("play - --racks 2 --per-rack 1", input: "{input}\n{last_cue}").stdout
-    expect stdout.contains("ann, {fate}: 1 tea\n") and stdout.contains("ann on b1: {period}\n")
-  })
+  stdout = play("{cues}; {last_cue}", "--racks 2 --per-rack 1")
+  expect stdout.contains("ann, {fate}: 1 tea\n") and stdout.contains("ann on b1: {period}\n")
 }
 
 test "that period begins on time when the click comes just before the expiry" with scenarios {
-  with_tool(() => {
-    input = "0s ann/1 add 1 tea\n20m split a1\n29m59s500ms ann/1 view"
-    stdout = run_command("play - --racks 2 --per-rack 1", input: input).stdout
-    expect stdout.contains(" from 30m00.079s, until the run ended\n")
-  })
+  cues = "0s ann/1 add 1 tea; 20m split a1; 29m59s500ms ann/1 view"
+  stdout = play(cues, "--racks 2 --per-rack 1")
+  expect stdout.contains(" from 30m00.079s, until the run ended\n")
 }
 
 test "the report shows a lost basket, a lone copy and a restart that has to wait" with scenarios {
-  input = """
-    0s ann/1 add 1 tea
-    5s crash a1
-    6s restart b2
-    """
-  with_tool(() => {
-    lone = run_command("play -", input: input).stdout
-    expect lone.contains("ann on c2: 1m01.000s from 5.000s, until the run ended\n")
-    expect lone.contains("1 crash, 0 planned restarts, still waiting: b2\n")
-    lost = run_command("play -", input: "{input}\n9s crash c2").stdout
-    expect lost.contains("ann, lost: 1 tea\n") and lost.contains("0 expired, 1 lost")
-    expect lost.contains("ann on c2: 4.000s from 5.000s, until it was lost\n")
-  })
+  cues = "0s ann/1 add 1 tea; 5s crash a1; 6s restart b2"
+  lone = play(cues)
+  expect lone.contains("ann on c2: 1m01.000s from 5.000s, until the run ended\n")
+  expect lone.contains("1 crash, 0 planned restarts, still waiting: b2\n")
+  lost = play("{cues}; 9s crash c2")
+  expect lost.contains("ann, lost: 1 tea\n") and lost.contains("0 expired, 1 lost")
+  expect lost.contains("ann on c2: 4.000s from 5.000s, until it was lost\n")
 }
 
 test "a network that loses everything confirms nothing" with scenarios {
-  with_tool(() => {
-    stdout = run_command("play - --loss 100", input: "0s ann/1 view").stdout
-    expect stdout.contains("30.000s  ann/1 view: no answer, so the tab gives up\n")
-    expect stdout.contains("ann, never confirmed\n") and stdout.contains("1 unanswered\n")
-  })
+  stdout = play("0s ann/1 view", "--loss 100")
+  expect stdout.contains("30.000s  ann/1 view: no answer, so the tab gives up\n")
+  expect stdout.contains("ann, never confirmed\n") and stdout.contains("1 unanswered\n")
 }
 
 test "each option goes to its own part of the setup" {
@@ -112,25 +121,19 @@ test "each option goes to its own part of the setup" {
 }
 
 test "bad input exits with 2" with scenarios {
-  with_tool(() => {
-    expect run_command("play -", input: "\n1s crash z9")
-      == CommandResult { exit_code: 2, stderr: "buddies: line 2: there's no such server\n" }
-    expect run_command("play x")
-      == CommandResult { exit_code: 2, stderr: "buddies: \"x\": no such file or folder\n" }
-    write_file("binary", [u8(255)])
-    expect run_command("play binary")
-      == CommandResult { exit_code: 2, stderr: "buddies: the script isn't UTF-8\n" }
-    for option in ["--racks 1", "--racks 27", "--per-rack 0", "--loss 101", "--duration 0s"] {
-      expect run_command("run {option}").exit_code == 2
-    }
-  })
+  expect refusal_of("\n1s crash z9") == "buddies: line 2: there's no such server\n"
+  expect buddies("play x")
+    == CommandResult { exit_code: 2, stderr: "buddies: \"x\": no such file or folder\n" }
+  expect buddies("play binary", files: [("binary", [u8(255)])])
+    == CommandResult { exit_code: 2, stderr: "buddies: the script isn't UTF-8\n" }
+  for option in ["--racks 1", "--racks 27", "--per-rack 0", "--loss 101", "--duration 0s"] {
+    expect buddies("run {option}").exit_code == 2
+  }
 }
 
 test "too many servers in a rack are refused with the true range" with scenarios {
-  with_tool(() => {
-    expect run_command("run --per-rack 256").stderr
-      == "buddies: --per-rack must be 1 to 255 (see --help)\n"
-  })
+  expect buddies("run --per-rack 256").stderr
+    == "buddies: --per-rack must be 1 to 255 (see --help)\n"
 }
 
 test "a number that's outside an option's range, at either end, is told that range" with scenarios {
@@ -143,21 +146,16 @@ test "a number that's outside an option's range, at either end, is told that ran
   )
 
   number = each(low - 1, high + 1)
-  with_tool(() => {
-    expect run_command("run --{option} {number}").stderr
-      .ends_with(" {low} to {high} (see --help)\n")
-  })
+  expect buddies("run --{option} {number}").stderr.ends_with(" {low} to {high} (see --help)\n")
 }
 
 test "a run is repeated by its seed, and tracing doesn't change it" with scenarios {
-  with_tool(() => {
-    command = "run --shoppers 5 --duration 1m --crashes 1"
-    plain = run_command(command)
-    expect plain.exit_code == 0 and plain.stdout.ends_with("Rules        all held\n")
-    traced = run_command("{command} --trace").stdout
-    expect traced.ends_with(plain.stdout) and traced.contains(" crashes\n")
-    expect run_command("{command} --seed 2").stdout.cut('\n').1 != plain.stdout.cut('\n').1
-  })
+  command = "run --shoppers 5 --duration 1m --crashes 1"
+  plain = buddies(command)
+  expect plain.exit_code == 0 and plain.stdout.ends_with("Rules        all held\n")
+  traced = buddies("{command} --trace").stdout
+  expect traced.ends_with(plain.stdout) and traced.contains(" crashes\n")
+  expect buddies("{command} --seed 2").stdout.cut('\n').1 != plain.stdout.cut('\n').1
 }
 
 // No script can make a server misbehave, so this stands in for main's reading of one.
@@ -176,200 +174,164 @@ test "each kind of breach is reported as it happens, and exits with 1" with scen
 }
 
 test "a rescue can't come sooner than 5 seconds" with scenarios {
-  with_tool(() => {
-    expect run_command("run --rescue-after 4999ms") == CommandResult {
-      exit_code: 2,
-      stderr: "buddies: --rescue-after: must be at least 5s (see --help)\n",
-    }
+  expect buddies("run --rescue-after 4999ms") == CommandResult {
+    exit_code: 2,
+    stderr: "buddies: --rescue-after: must be at least 5s (see --help)\n",
+  }
 
-    expect run_command("play - --rescue-after 5s").stdout.contains("\nRescues      0\n")
-  })
-}
-
-// Plays these cues after Ann's first click, which opens her session on a1 and c2.
-fn after_two_teas(cues: Str, options: Str = "") -> Text {
-  played = run_command("play - {options}", input: "0s ann/1 add 2 tea\n{cues.replace("; ", "\n")}")
-  expect played.exit_code == 0 and played.stderr == ""
-  played.stdout
+  expect play("", "--rescue-after 5s").contains("\nRescues      0\n")
 }
 
 test "a primary that's back in time is replaced by a promotion, and not a rescue" with scenarios {
-  with_tool(() => {
-    expect after_two_teas("10s crash a1; 20s start a1; 1m ann/1 view", "--rescue-after 30s") == """
-           0.091s  a1 opens ann's session, with c2 as buddy
-           0.132s  ann/1 add 2 tea: confirmed by a1+c2, basket: 2 tea
-          10.000s  a1 crashes
-          20.000s  a1 is up, with no baskets
-          21.087s  c2 is promoted for ann's session, with b2 as buddy
-        1m00.000s  ann/1 view: its note is stale, and says a1+c2
-        1m00.011s  a1 redirects ann/1 to c2+b2
-        1m00.052s  ann/1 view: confirmed by c2+b2, basket: 2 tea
+  expect play("{two_teas}; 10s crash a1; 20s start a1; 1m ann/1 view", "--rescue-after 30s") == """
+         0.091s  a1 opens ann's session, with c2 as buddy
+         0.132s  ann/1 add 2 tea: confirmed by a1+c2, basket: 2 tea
+        10.000s  a1 crashes
+        20.000s  a1 is up, with no baskets
+        21.087s  c2 is promoted for ann's session, with b2 as buddy
+      1m00.000s  ann/1 view: its note is stale, and says a1+c2
+      1m00.011s  a1 redirects ann/1 to c2+b2
+      1m00.052s  ann/1 view: confirmed by c2+b2, basket: 2 tea
 
-      Basket       ann, preserved: 2 tea
+    Basket       ann, preserved: 2 tea
 
-      Shop         6 servers on 3 racks, seed 1, 2m00.052s simulated
-      Baskets      1 preserved (1 through a crash), 0 expired, 0 lost, 0 never confirmed
-      Clicks       2 confirmed, 0 found the basket gone, 0 unanswered
-      Stale notes  1 click carried one, 1 redirect sent
-      New pairs    1 by promoting the backup, 0 otherwise
-      Rescues      0
-      One copy     1 period, 11.064s in all
-                   ann on c2: 11.064s from 10.000s, until it had a new buddy
-      Machines     1 crash, 0 planned restarts
-      Messages     3,609 sent, 0 lost, 0 duplicated, 0 delayed
-      Rules        all held
+    Shop         6 servers on 3 racks, seed 1, 2m00.052s simulated
+    Baskets      1 preserved (1 through a crash), 0 expired, 0 lost, 0 never confirmed
+    Clicks       2 confirmed, 0 found the basket gone, 0 unanswered
+    Stale notes  1 click carried one, 1 redirect sent
+    New pairs    1 by promoting the backup, 0 otherwise
+    Rescues      0
+    One copy     1 period, 11.064s in all
+                 ann on c2: 11.064s from 10.000s, until it had a new buddy
+    Machines     1 crash, 0 planned restarts
+    Messages     3,609 sent, 0 lost, 0 duplicated, 0 delayed
+    Rules        all held
 
-      """
-  })
+    """
 }
 
 test "a click that comes in time promotes the backup, and there's no rescue" with scenarios {
-  with_tool(() => {
-    expect after_two_teas("10s crash a1; 12s ann/1 add 1 jam", "--rescue-after 10s") == """
-           0.091s  a1 opens ann's session, with c2 as buddy
-           0.132s  ann/1 add 2 tea: confirmed by a1+c2, basket: 2 tea
-          10.000s  a1 crashes
-          14.066s  c2 is promoted for ann's session, with a2 as buddy
-          14.091s  ann/1 add 1 jam: confirmed by c2+a2, basket: 2 tea, 1 jam
+  expect play("{two_teas}; 10s crash a1; 12s ann/1 add 1 jam", "--rescue-after 10s") == """
+         0.091s  a1 opens ann's session, with c2 as buddy
+         0.132s  ann/1 add 2 tea: confirmed by a1+c2, basket: 2 tea
+        10.000s  a1 crashes
+        14.066s  c2 is promoted for ann's session, with a2 as buddy
+        14.091s  ann/1 add 1 jam: confirmed by c2+a2, basket: 2 tea, 1 jam
 
-      Basket       ann, preserved: 2 tea, 1 jam
+    Basket       ann, preserved: 2 tea, 1 jam
 
-      Shop         6 servers on 3 racks, seed 1, 1m14.091s simulated
-      Baskets      1 preserved (1 through a crash), 0 expired, 0 lost, 0 never confirmed
-      Clicks       2 confirmed, 0 found the basket gone, 0 unanswered
-      Stale notes  0 clicks carried one, 0 redirects sent
-      New pairs    1 by promoting the backup, 0 otherwise
-      Rescues      0
-      One copy     1 period, 4.040s in all
-                   ann on c2: 4.040s from 10.000s, until it had a new buddy
-      Machines     1 crash, 0 planned restarts
-      Messages     1,969 sent, 0 lost, 0 duplicated, 0 delayed
-      Rules        all held
+    Shop         6 servers on 3 racks, seed 1, 1m14.091s simulated
+    Baskets      1 preserved (1 through a crash), 0 expired, 0 lost, 0 never confirmed
+    Clicks       2 confirmed, 0 found the basket gone, 0 unanswered
+    Stale notes  0 clicks carried one, 0 redirects sent
+    New pairs    1 by promoting the backup, 0 otherwise
+    Rescues      0
+    One copy     1 period, 4.040s in all
+                 ann on c2: 4.040s from 10.000s, until it had a new buddy
+    Machines     1 crash, 0 planned restarts
+    Messages     1,969 sent, 0 lost, 0 duplicated, 0 delayed
+    Rules        all held
 
-      """
-  })
+    """
 }
 
 test "a session that expires in time isn't rescued" with scenarios {
-  with_tool(() => {
-    expect after_two_teas("29m crash a1; 35m wait", "--rescue-after 2m") == """
-           0.091s  a1 opens ann's session, with c2 as buddy
-           0.132s  ann/1 add 2 tea: confirmed by a1+c2, basket: 2 tea
-       29m00.000s  a1 crashes
+  expect play("{two_teas}; 29m crash a1; 35m wait", "--rescue-after 2m") == """
+         0.091s  a1 opens ann's session, with c2 as buddy
+         0.132s  ann/1 add 2 tea: confirmed by a1+c2, basket: 2 tea
+     29m00.000s  a1 crashes
 
-      Basket       ann, expired: 2 tea
+    Basket       ann, expired: 2 tea
 
-      Shop         6 servers on 3 racks, seed 1, 36m00.000s simulated
-      Baskets      0 preserved (0 through a crash), 1 expired, 0 lost, 0 never confirmed
-      Clicks       1 confirmed, 0 found the basket gone, 0 unanswered
-      Stale notes  0 clicks carried one, 0 redirects sent
-      New pairs    0 by promoting the backup, 0 otherwise
-      Rescues      0
-      One copy     1 period, 1m00.091s in all
-                   ann on c2: 1m00.091s from 29m00.000s, until it expired
-      Machines     1 crash, 0 planned restarts
-      Messages     62,726 sent, 0 lost, 0 duplicated, 0 delayed
-      Rules        all held
+    Shop         6 servers on 3 racks, seed 1, 36m00.000s simulated
+    Baskets      0 preserved (0 through a crash), 1 expired, 0 lost, 0 never confirmed
+    Clicks       1 confirmed, 0 found the basket gone, 0 unanswered
+    Stale notes  0 clicks carried one, 0 redirects sent
+    New pairs    0 by promoting the backup, 0 otherwise
+    Rescues      0
+    One copy     1 period, 1m00.091s in all
+                 ann on c2: 1m00.091s from 29m00.000s, until it expired
+    Machines     1 crash, 0 planned restarts
+    Messages     62,726 sent, 0 lost, 0 duplicated, 0 delayed
+    Rules        all held
 
-      """
-  })
+    """
 }
 
 test "without the option, an idle basket is lost to a second crash" with scenarios {
-  with_tool(() => {
-    expect after_two_teas("10s crash a1; 1m crash c2; 2m start c2; 3m ann/1 view") == """
-           0.091s  a1 opens ann's session, with c2 as buddy
-           0.132s  ann/1 add 2 tea: confirmed by a1+c2, basket: 2 tea
-          10.000s  a1 crashes
-        1m00.000s  c2 crashes
-        2m00.000s  c2 is up, with no baskets
-        3m30.477s  ann/1 view: no answer, so the tab gives up
+  expect play("{two_teas}; 10s crash a1; 1m crash c2; 2m start c2; 3m ann/1 view") == """
+         0.091s  a1 opens ann's session, with c2 as buddy
+         0.132s  ann/1 add 2 tea: confirmed by a1+c2, basket: 2 tea
+        10.000s  a1 crashes
+      1m00.000s  c2 crashes
+      2m00.000s  c2 is up, with no baskets
+      3m30.477s  ann/1 view: no answer, so the tab gives up
 
-      Basket       ann, lost: 2 tea
+    Basket       ann, lost: 2 tea
 
-      Shop         6 servers on 3 racks, seed 1, 4m30.477s simulated
-      Baskets      0 preserved (0 through a crash), 0 expired, 1 lost, 0 never confirmed
-      Clicks       1 confirmed, 0 found the basket gone, 1 unanswered
-      Stale notes  0 clicks carried one, 0 redirects sent
-      New pairs    0 by promoting the backup, 0 otherwise
-      One copy     1 period, 50.000s in all
-                   ann on c2: 50.000s from 10.000s, until it was lost
-      Machines     2 crashes, 0 planned restarts
-      Messages     6,777 sent, 0 lost, 0 duplicated, 0 delayed
-      Rules        all held
+    Shop         6 servers on 3 racks, seed 1, 4m30.477s simulated
+    Baskets      0 preserved (0 through a crash), 0 expired, 1 lost, 0 never confirmed
+    Clicks       1 confirmed, 0 found the basket gone, 1 unanswered
+    Stale notes  0 clicks carried one, 0 redirects sent
+    New pairs    0 by promoting the backup, 0 otherwise
+    One copy     1 period, 50.000s in all
+                 ann on c2: 50.000s from 10.000s, until it was lost
+    Machines     2 crashes, 0 planned restarts
+    Messages     6,777 sent, 0 lost, 0 duplicated, 0 delayed
+    Rules        all held
 
-      """
-  })
+    """
 }
 
 test "with it, that basket is rescued" with scenarios {
-  with_tool(() => {
-    stdout =
-      after_two_teas("10s crash a1; 1m crash c2; 2m start c2; 3m ann/1 view", "--rescue-after 10s")
-    expect stdout.contains("   20.106s  c2 rescues ann's session, with a2 as buddy\n")
-    expect stdout.contains("ann/1 view: confirmed by a2+c1, basket: 2 tea\n")
+  stdout =
+    play("{two_teas}; 10s crash a1; 1m crash c2; 2m start c2; 3m ann/1 view", "--rescue-after 10s")
+  expect stdout.contains("   20.106s  c2 rescues ann's session, with a2 as buddy\n")
+  expect stdout.contains("ann/1 view: confirmed by a2+c1, basket: 2 tea\n")
 
-    // c2 is the primary by the time it crashes, so that calls for a second rescue.
-    expect stdout.contains(" 1m09.160s  a2 rescues ann's session, with c1 as buddy\n")
-    expect stdout.contains("New pairs    2 by promoting the backup, 0 otherwise\nRescues      2\n")
-  })
+  // c2 is the primary by the time it crashes, so that calls for a second rescue.
+  expect stdout.contains(" 1m09.160s  a2 rescues ann's session, with c1 as buddy\n")
+  expect stdout.contains("New pairs    2 by promoting the backup, 0 otherwise\nRescues      2\n")
 }
 
 test "a rescue doesn't prolong a session" with scenarios {
-  with_tool(() => {
-    stdout = after_two_teas("20m crash a1; 31m wait", "--rescue-after 10s")
-    expect stdout.contains("Rescues      1\n") and stdout.contains("ann, expired: 2 tea\n")
-  })
+  stdout = play("{two_teas}; 20m crash a1; 31m wait", "--rescue-after 10s")
+  expect stdout.contains("Rescues      1\n") and stdout.contains("ann, expired: 2 tea\n")
 }
 
 test "a basket doesn't fork when it's rescued from a primary that was only cut off" with scenarios {
-  with_tool(() => {
-    stdout = after_two_teas(
-      "10s split a1; 30s ann/1 add 1 jam; 1m heal; 2m ann/1 resend",
-      "--rescue-after 5s",
-    )
-    expect stdout.contains("   15.095s  c2 rescues ann's session, with a2 as buddy\n")
-    expect stdout.contains("ann, preserved: 2 tea, 1 jam\n")
-  })
+  stdout = play(
+    "{two_teas}; 10s split a1; 30s ann/1 add 1 jam; 1m heal; 2m ann/1 resend",
+    "--rescue-after 5s",
+  )
+  expect stdout.contains("   15.095s  c2 rescues ann's session, with a2 as buddy\n")
+  expect stdout.contains("ann, preserved: 2 tea, 1 jam\n")
 }
 
 test "a script may not retire so many servers that the rest are no majority" with scenarios {
-  with_tool(() => {
-    expect run_command("play -", input: "4m retire c1\n1m retire a1\n2m retire a1\n3m retire b1\n")
-      == CommandResult {
-        exit_code: 2,
-        stderr: "buddies: line 1: the servers that aren't retired would no longer be a majority\n",
-      }
-
-    expect run_command("play -", input: "1s retire d1\n")
-      == CommandResult { exit_code: 2, stderr: "buddies: line 1: there's no such server\n" }
-  })
+  expect refusal_of("4m retire c1; 1m retire a1; 2m retire a1; 3m retire b1\n")
+    == "buddies: line 1: the servers that aren't retired would no longer be a majority\n"
+  expect refusal_of("1s retire d1\n") == "buddies: line 1: there's no such server\n"
 }
 
 test "running servers retire in turn, and an old tab still finds its basket" with scenarios {
-  with_tool(() => {
-    stdout = after_two_teas("10s retire a1; 10s retire c2; 5m ann/1 view")
-    expect stdout.contains("ann/1 view: confirmed by b1+a2, basket: 2 tea\n")
-    expect stdout.contains("Rescues      0\nOne copy     never\n")
-    expect stdout.contains("Machines     0 crashes, 0 planned restarts, retired: a1 c2\n")
-  })
+  stdout = play("{two_teas}; 10s retire a1; 10s retire c2; 5m ann/1 view")
+  expect stdout.contains("ann/1 view: confirmed by b1+a2, basket: 2 tea\n")
+  expect stdout.contains("Rescues      0\nOne copy     never\n")
+  expect stdout.contains("Machines     0 crashes, 0 planned restarts, retired: a1 c2\n")
 }
 
 test "a shopper is told of a lost basket once its dead server is retired" with scenarios {
-  with_tool(() => {
-    stdout =
-      after_two_teas("10s crash a1; 10s crash c2; 20s start c2; 30s retire a1; 1m ann/1 view")
-    expect stdout.contains("ann/1 view: the basket is gone\n")
-    expect stdout.contains("ann, lost: 2 tea\n")
-  })
+  stdout =
+    play("{two_teas}; 10s crash a1; 10s crash c2; 20s start c2; 30s retire a1; 1m ann/1 view")
+  expect stdout.contains("ann/1 view: the basket is gone\n")
+  expect stdout.contains("ann, lost: 2 tea\n")
 }
 
 test "a server that waits to retire goes on serving" with scenarios {
-  with_tool(() => {
-    stdout = after_two_teas("10s crash b1; 20s retire a1; 4m ann/1 view; 5m wait")
-    expect stdout.contains("ann/1 view: confirmed by a1+c2") and stdout.contains("Rescues      0\n")
-    expect stdout.contains("1 crash, 0 planned restarts, still waiting: a1 (to retire)\n")
-  })
+  stdout = play("{two_teas}; 10s crash b1; 20s retire a1; 4m ann/1 view; 5m wait")
+  expect stdout.contains("ann/1 view: confirmed by a1+c2") and stdout.contains("Rescues      0\n")
+  expect stdout.contains("1 crash, 0 planned restarts, still waiting: a1 (to retire)\n")
 }
 
 test "a run may retire only so many servers as leaves a majority" with scenarios {
@@ -379,166 +341,137 @@ test "a run may retire only so many servers as leaves a majority" with scenarios
     ("--racks 3 --per-rack 2", 2),
   )
   command = "run --shoppers 2 --duration 10s --restarts 0 {shop} --trace --retirements"
-  with_tool(() => {
-    allowed = run_command("{command} {most}")
-    expect allowed.exit_code == 0 and allowed.stdout.count(" is retired\n") == most
-    expect allowed.stdout.contains("\nRescues ") == (most > 0)
-    for too_many in [most + 1, Int.max_value()] {
-      expect run_command("{command} {too_many}") == CommandResult {
-        exit_code: 2,
-        stderr: "buddies: --retirements has to leave a majority of the servers (see --help)\n",
-      }
+  allowed = buddies("{command} {most}")
+  expect allowed.exit_code == 0 and allowed.stdout.count(" is retired\n") == most
+  expect allowed.stdout.contains("\nRescues ") == (most > 0)
+  for too_many in [most + 1, Int.max_value()] {
+    expect buddies("{command} {too_many}") == CommandResult {
+      exit_code: 2,
+      stderr: "buddies: --retirements has to leave a majority of the servers (see --help)\n",
     }
-  })
+  }
 }
 
-fn play(cues: Str) -> CommandResult { run_command("play -", input: cues.replace("; ", "\n")) }
-
 test "only the letter of one of the shop's racks may follow restart rack" with scenarios {
-  with_tool(() => {
-    expect play("1s restart rack{each(" d", "", " a b")}") == CommandResult {
-      exit_code: 2,
-      stderr: "buddies: line 1: expected the letter of one of the shop's racks, such as a\n",
-    }
-
-    expect run_command("play - --racks 4", input: "1s restart rack d").exit_code == 0
-  })
+  expect refusal_of("1s restart rack{each(" d", "", " a b")}")
+    == "buddies: line 1: expected the letter of one of the shop's racks, such as a\n"
+  expect play("1s restart rack d", "--racks 4").contains("a restart of rack d is planned")
 }
 
 test "a rack that still waits is listed in its place in the queue" with scenarios {
-  with_tool(() => {
-    played = play(
-      "0s ann/1 add 2 tea; 10s crash b2; 20s restart b1; 21s restart rack a; 22s restart c2; 2m wait"
-    )
-    expect played.exit_code == 0 and played.stderr == ""
-    expect played.stdout == """
-           0.091s  a1 opens ann's session, with c2 as buddy
-           0.132s  ann/1 add 2 tea: confirmed by a1+c2, basket: 2 tea
-          10.000s  b2 crashes
-          20.000s  a restart of b1 is planned
-          21.000s  a restart of rack a is planned
-          22.000s  a restart of c2 is planned
+  expect play(
+    "{two_teas}; 10s crash b2; 20s restart b1; 21s restart rack a; 22s restart c2; 2m wait"
+  ) == """
+         0.091s  a1 opens ann's session, with c2 as buddy
+         0.132s  ann/1 add 2 tea: confirmed by a1+c2, basket: 2 tea
+        10.000s  b2 crashes
+        20.000s  a restart of b1 is planned
+        21.000s  a restart of rack a is planned
+        22.000s  a restart of c2 is planned
 
-      Basket       ann, preserved: 2 tea
+    Basket       ann, preserved: 2 tea
 
-      Shop         6 servers on 3 racks, seed 1, 3m00.000s simulated
-      Baskets      1 preserved (0 through a crash), 0 expired, 0 lost, 0 never confirmed
-      Clicks       1 confirmed, 0 found the basket gone, 0 unanswered
-      Stale notes  0 clicks carried one, 0 redirects sent
-      New pairs    0 by promoting the backup, 0 otherwise
-      One copy     never
-      Machines     1 crash, 0 planned restarts, still waiting: b1 rack a c2
-      Messages     4,576 sent, 0 lost, 0 duplicated, 0 delayed
-      Rules        all held
+    Shop         6 servers on 3 racks, seed 1, 3m00.000s simulated
+    Baskets      1 preserved (0 through a crash), 0 expired, 0 lost, 0 never confirmed
+    Clicks       1 confirmed, 0 found the basket gone, 0 unanswered
+    Stale notes  0 clicks carried one, 0 redirects sent
+    New pairs    0 by promoting the backup, 0 otherwise
+    One copy     never
+    Machines     1 crash, 0 planned restarts, still waiting: b1 rack a c2
+    Messages     4,576 sent, 0 lost, 0 duplicated, 0 delayed
+    Rules        all held
 
-      """
-  })
+    """
 }
 
 test "a restart of a rack that's all retired does nothing" with scenarios {
-  with_tool(() => {
-    played = play("10s retire a1; 10s retire a2; 1m restart rack a")
-    expect played.exit_code == 0 and played.stderr == ""
-    expect played.stdout == """
-          10.000s  a retirement of a1 is planned
-          10.000s  a retirement of a2 is planned
-          10.173s  a1 is retired
-          11.335s  a2 is retired
+  expect play("10s retire a1; 10s retire a2; 1m restart rack a") == """
+        10.000s  a retirement of a1 is planned
+        10.000s  a retirement of a2 is planned
+        10.173s  a1 is retired
+        11.335s  a2 is retired
 
 
-      Shop         6 servers on 3 racks, seed 1, 2m00.000s simulated
-      Baskets      0 preserved (0 through a crash), 0 expired, 0 lost, 0 never confirmed
-      Clicks       0 confirmed, 0 found the basket gone, 0 unanswered
-      Stale notes  0 clicks carried one, 0 redirects sent
-      New pairs    0 by promoting the backup, 0 otherwise
-      Rescues      0
-      One copy     never
-      Machines     0 crashes, 0 planned restarts, retired: a1 a2
-      Messages     1,664 sent, 0 lost, 0 duplicated, 0 delayed
-      Rules        all held
+    Shop         6 servers on 3 racks, seed 1, 2m00.000s simulated
+    Baskets      0 preserved (0 through a crash), 0 expired, 0 lost, 0 never confirmed
+    Clicks       0 confirmed, 0 found the basket gone, 0 unanswered
+    Stale notes  0 clicks carried one, 0 redirects sent
+    New pairs    0 by promoting the backup, 0 otherwise
+    Rescues      0
+    One copy     never
+    Machines     0 crashes, 0 planned restarts, retired: a1 a2
+    Messages     1,664 sent, 0 lost, 0 duplicated, 0 delayed
+    Rules        all held
 
-      """
-  })
+    """
 }
 
 test "a rack's queued restart is dropped when its last server retires" with scenarios {
-  with_tool(() => {
-    played = play("10s crash a1; 10s crash a2; 20s restart rack a; 30s retire a1; 30s retire a2")
-    expect played.exit_code == 0 and played.stderr == ""
-    expect played.stdout == """
-          10.000s  a1 crashes
-          10.000s  a2 crashes
-          20.000s  a restart of rack a is planned
-          30.000s  a1 is retired
-          30.000s  a2 is retired
+  expect play("10s crash a1; 10s crash a2; 20s restart rack a; 30s retire a1; 30s retire a2") == """
+        10.000s  a1 crashes
+        10.000s  a2 crashes
+        20.000s  a restart of rack a is planned
+        30.000s  a1 is retired
+        30.000s  a2 is retired
 
 
-      Shop         6 servers on 3 racks, seed 1, 1m30.000s simulated
-      Baskets      0 preserved (0 through a crash), 0 expired, 0 lost, 0 never confirmed
-      Clicks       0 confirmed, 0 found the basket gone, 0 unanswered
-      Stale notes  0 clicks carried one, 0 redirects sent
-      New pairs    0 by promoting the backup, 0 otherwise
-      Rescues      0
-      One copy     never
-      Machines     2 crashes, 0 planned restarts, retired: a1 a2
-      Messages     1,420 sent, 0 lost, 0 duplicated, 0 delayed
-      Rules        all held
+    Shop         6 servers on 3 racks, seed 1, 1m30.000s simulated
+    Baskets      0 preserved (0 through a crash), 0 expired, 0 lost, 0 never confirmed
+    Clicks       0 confirmed, 0 found the basket gone, 0 unanswered
+    Stale notes  0 clicks carried one, 0 redirects sent
+    New pairs    0 by promoting the backup, 0 otherwise
+    Rescues      0
+    One copy     never
+    Machines     2 crashes, 0 planned restarts, retired: a1 a2
+    Messages     1,420 sent, 0 lost, 0 duplicated, 0 delayed
+    Rules        all held
 
-      """
-  })
+    """
 }
 
 test "two servers of a rack that restart singly go in turn" with scenarios {
-  with_tool(() => {
-    played = play("10s restart a1; 10s restart a2")
-    expect played.exit_code == 0 and played.stderr == ""
-    expect played.stdout == """
-          10.000s  a restart of a1 is planned
-          10.000s  a restart of a2 is planned
-          10.173s  a1 goes down for its planned restart
-          20.173s  a1 is up, with no baskets
-          20.543s  a2 goes down for its planned restart
-          30.543s  a2 is up, with no baskets
+  expect play("10s restart a1; 10s restart a2") == """
+        10.000s  a restart of a1 is planned
+        10.000s  a restart of a2 is planned
+        10.173s  a1 goes down for its planned restart
+        20.173s  a1 is up, with no baskets
+        20.543s  a2 goes down for its planned restart
+        30.543s  a2 is up, with no baskets
 
 
-      Shop         6 servers on 3 racks, seed 1, 1m20.543s simulated
-      Baskets      0 preserved (0 through a crash), 0 expired, 0 lost, 0 never confirmed
-      Clicks       0 confirmed, 0 found the basket gone, 0 unanswered
-      Stale notes  0 clicks carried one, 0 redirects sent
-      New pairs    0 by promoting the backup, 0 otherwise
-      One copy     never
-      Machines     0 crashes, 2 planned restarts (longest wait 10.543s)
-      Messages     2,420 sent, 0 lost, 0 duplicated, 0 delayed
-      Rules        all held
+    Shop         6 servers on 3 racks, seed 1, 1m20.543s simulated
+    Baskets      0 preserved (0 through a crash), 0 expired, 0 lost, 0 never confirmed
+    Clicks       0 confirmed, 0 found the basket gone, 0 unanswered
+    Stale notes  0 clicks carried one, 0 redirects sent
+    New pairs    0 by promoting the backup, 0 otherwise
+    One copy     never
+    Machines     0 crashes, 2 planned restarts (longest wait 10.543s)
+    Messages     2,420 sent, 0 lost, 0 duplicated, 0 delayed
+    Rules        all held
 
-      """
-  })
+    """
 }
 
 test "a restart that's queued ahead of its server's retirement goes ahead" with scenarios {
-  with_tool(() => {
-    played = play("10s restart a1; 10s retire a1")
-    expect played.exit_code == 0 and played.stderr == ""
-    expect played.stdout == """
-          10.000s  a restart of a1 is planned
-          10.000s  a retirement of a1 is planned
-          10.173s  a1 goes down for its planned restart
-          10.173s  a1 is retired
+  expect play("10s restart a1; 10s retire a1") == """
+        10.000s  a restart of a1 is planned
+        10.000s  a retirement of a1 is planned
+        10.173s  a1 goes down for its planned restart
+        10.173s  a1 is retired
 
 
-      Shop         6 servers on 3 racks, seed 1, 1m10.173s simulated
-      Baskets      0 preserved (0 through a crash), 0 expired, 0 lost, 0 never confirmed
-      Clicks       0 confirmed, 0 found the basket gone, 0 unanswered
-      Stale notes  0 clicks carried one, 0 redirects sent
-      New pairs    0 by promoting the backup, 0 otherwise
-      Rescues      0
-      One copy     never
-      Machines     0 crashes, 1 planned restart (longest wait 0.173s), retired: a1
-      Messages     1,540 sent, 0 lost, 0 duplicated, 0 delayed
-      Rules        all held
+    Shop         6 servers on 3 racks, seed 1, 1m10.173s simulated
+    Baskets      0 preserved (0 through a crash), 0 expired, 0 lost, 0 never confirmed
+    Clicks       0 confirmed, 0 found the basket gone, 0 unanswered
+    Stale notes  0 clicks carried one, 0 redirects sent
+    New pairs    0 by promoting the backup, 0 otherwise
+    Rescues      0
+    One copy     never
+    Machines     0 crashes, 1 planned restart (longest wait 0.173s), retired: a1
+    Messages     1,540 sent, 0 lost, 0 duplicated, 0 delayed
+    Rules        all held
 
-      """
-  })
+    """
 }
 
 test "clicks keep a basket while a takeover that a split broke off leaves them unanswered"
@@ -548,54 +481,44 @@ test "clicks keep a basket while a takeover that a split broke off leaves them u
     "10s restart a1; 10200ms split a1 c2 b1",
   )
 
-  with_tool(() => {
-    stdout = after_two_teas("{trouble}; 5m ann/1 view; 20m ann/1 view; 35m heal; 36m ann/1 view")
-    expect last_line_of_story(stdout).ends_with(", basket: 2 tea")
-  })
+  stdout = play("{two_teas}; {trouble}; 5m ann/1 view; 20m ann/1 view; 35m heal; 36m ann/1 view")
+  expect last_line_of_story(stdout).ends_with(", basket: 2 tea")
 }
 
 fn last_line_of_story(stdout: Str) -> Text { copy stdout.cut_text("\n\n").0.lines().last() else "" }
 
 test "an unanswered click counts for both the copies that it reaches" with scenarios {
-  with_tool(() => {
-    stdout = after_two_teas(
-      "20m split a1 a2 b1; 20m1s ann/1 view; 31m crash a1; 32m start a1; 35m heal; 45m ann/1 view"
-    )
-    expect last_line_of_story(stdout).ends_with(", basket: 2 tea")
-  })
+  stdout = play(
+    "{two_teas}; 20m split a1 a2 b1; 20m1s ann/1 view; 31m crash a1; 32m start a1; 35m heal; 45m ann/1 view"
+  )
+  expect last_line_of_story(stdout).ends_with(", basket: 2 tea")
 }
 
 test "clicks don't keep a basket whose pair is over 30 minutes old" with scenarios {
-  with_tool(() => {
-    stdout = after_two_teas(
-      "10s split a1 c2 b1; 20m ann/1 view; 31m ann/1 view; 49m ann/1 view; 55m heal; 56m ann/1 view"
-    )
-    expect last_line_of_story(stdout) == " 56m00.080s  ann/1 view: the basket is gone"
-    expect stdout.contains("ann, expired: 2 tea\n") and stdout.contains("One copy     never\n")
-  })
+  stdout = play(
+    "{two_teas}; 10s split a1 c2 b1; 20m ann/1 view; 31m ann/1 view; 49m ann/1 view; 55m heal; 56m ann/1 view"
+  )
+  expect last_line_of_story(stdout) == " 56m00.080s  ann/1 view: the basket is gone"
+  expect stdout.contains("ann, expired: 2 tea\n") and stdout.contains("One copy     never\n")
 }
 
 test "a primary that waits to restart replaces a retired buddy at once" with scenarios {
   restart = each("restart a1", "restart rack a")
-  with_tool(() => {
-    stdout = after_two_teas(
-      "10s crash c2; 10s {restart}; 12s retire c2; 12500ms crash a1; 20s start a1; 30s ann/1 view"
-    )
-    expect stdout.cut_text("a1 crashes").0.contains("a1 keeps ann's session")
-    expect last_line_of_story(stdout).ends_with(", basket: 2 tea")
-  })
+  stdout = play(
+    "{two_teas}; 10s crash c2; 10s {restart}; 12s retire c2; 12500ms crash a1; 20s start a1; 30s ann/1 view"
+  )
+  expect stdout.cut_text("a1 crashes").0.contains("a1 keeps ann's session")
+  expect last_line_of_story(stdout).ends_with(", basket: 2 tea")
 }
 
 test "a rescue doesn't wait for the only possible buddy to stop waiting to restart" with scenarios {
   crash_at = each(12_700ms, 13s)
-  with_tool(() => {
-    stdout = after_two_teas(
-      "10s crash b1; 10s restart b2; 12200ms retire b1; {crash_at.ms()}ms crash a2; 20s start a2; 30s ann/1 view",
-      "--racks 2",
-    )
-    expect stdout.cut_text("a2 crashes").0.contains("a2 rescues ann's session")
-    expect last_line_of_story(stdout).ends_with(", basket: 2 tea")
-  })
+  stdout = play(
+    "{two_teas}; 10s crash b1; 10s restart b2; 12200ms retire b1; {crash_at.ms()}ms crash a2; 20s start a2; 30s ann/1 view",
+    "--racks 2",
+  )
+  expect stdout.cut_text("a2 crashes").0.contains("a2 rescues ann's session")
+  expect last_line_of_story(stdout).ends_with(", basket: 2 tea")
 }
 
 // Returns the report's lines about periods with one copy.
@@ -609,186 +532,168 @@ const unfinished_rescue =
 
 test "a copy that an unfinished rescue replaced counts all along, if it's used again"
     with scenarios {
-  with_tool(() => {
-    expect after_two_teas("{unfinished_rescue}; 10m heal; 11m ann/1 view", "--rescue-after 5s")
-      == """
-             0.091s  a1 opens ann's session, with c2 as buddy
-             0.132s  ann/1 add 2 tea: confirmed by a1+c2, basket: 2 tea
-            10.000s  the network parts a1 from the other servers
-            15.062s  the network parts c2 a2 from the other servers
-            15.100s  c2 crashes
-            15.100s  a2 crashes
-            15.100s  the network parts a1 from the other servers
-         10m00.000s  the network is whole
-         10m01.235s  a1 keeps ann's session, with c1 as buddy
-         11m00.000s  ann/1 view: its note is stale, and says a1+c2
-         11m00.037s  ann/1 view: confirmed by a1+c1, basket: 2 tea
+  expect play("{two_teas}; {unfinished_rescue}; 10m heal; 11m ann/1 view", "--rescue-after 5s")
+    == """
+           0.091s  a1 opens ann's session, with c2 as buddy
+           0.132s  ann/1 add 2 tea: confirmed by a1+c2, basket: 2 tea
+          10.000s  the network parts a1 from the other servers
+          15.062s  the network parts c2 a2 from the other servers
+          15.100s  c2 crashes
+          15.100s  a2 crashes
+          15.100s  the network parts a1 from the other servers
+       10m00.000s  the network is whole
+       10m01.235s  a1 keeps ann's session, with c1 as buddy
+       11m00.000s  ann/1 view: its note is stale, and says a1+c2
+       11m00.037s  ann/1 view: confirmed by a1+c1, basket: 2 tea
 
-        Basket       ann, preserved: 2 tea
+      Basket       ann, preserved: 2 tea
 
-        Shop         6 servers on 3 racks, seed 1, 12m00.037s simulated
-        Baskets      1 preserved (1 through a crash), 0 expired, 0 lost, 0 never confirmed
-        Clicks       2 confirmed, 0 found the basket gone, 0 unanswered
-        Stale notes  1 click carried one, 0 redirects sent
-        New pairs    0 by promoting the backup, 1 otherwise
-        Rescues      0
-        One copy     1 period, 9m46.093s in all
-                     ann on a1: 9m46.093s from 15.100s, until it had a new buddy
-        Machines     2 crashes, 0 planned restarts
-        Messages     14,620 sent, 4,737 lost, 0 duplicated, 0 delayed
-        Rules        all held
+      Shop         6 servers on 3 racks, seed 1, 12m00.037s simulated
+      Baskets      1 preserved (1 through a crash), 0 expired, 0 lost, 0 never confirmed
+      Clicks       2 confirmed, 0 found the basket gone, 0 unanswered
+      Stale notes  1 click carried one, 0 redirects sent
+      New pairs    0 by promoting the backup, 1 otherwise
+      Rescues      0
+      One copy     1 period, 9m46.093s in all
+                   ann on a1: 9m46.093s from 15.100s, until it had a new buddy
+      Machines     2 crashes, 0 planned restarts
+      Messages     14,620 sent, 4,737 lost, 0 duplicated, 0 delayed
+      Rules        all held
 
-        """
-  })
+      """
 }
 
 test "so it's the only copy from the second crash, and not from the first" with scenarios {
-  with_tool(() => {
-    stdout = after_two_teas(
-      "10s split a1; 15062ms split c2 a2; 15100ms crash c2; 15100ms split a1 a2; 20s crash a2; 10m heal",
-      "--rescue-after 5s",
-    )
-    expect one_copy(stdout).starts_with("1 period, 9m41.")
-    expect one_copy(stdout).ends_with(" from 20.000s, until it had a new buddy")
-  })
+  stdout = play(
+    "{two_teas}; 10s split a1; 15062ms split c2 a2; 15100ms crash c2; 15100ms split a1 a2; 20s crash a2; 10m heal",
+    "--rescue-after 5s",
+  )
+  expect one_copy(stdout).starts_with("1 period, 9m41.")
+  expect one_copy(stdout).ends_with(" from 20.000s, until it had a new buddy")
 }
 
 test "it doesn't count if the run ends first, or the basket is given up" with scenarios {
   sequel = each("5m wait", "1m start c2; 1m start a2; 1m split b1; 2m heal; 3m ann/1 view")
-  with_tool(() => {
-    stdout = after_two_teas("{unfinished_rescue}; {sequel}", "--rescue-after 5s")
-    expect stdout.contains("ann, lost: 2 tea\n")
-    expect one_copy(stdout).starts_with("1 period, 0.000s in all\n")
-  })
+  stdout = play("{two_teas}; {unfinished_rescue}; {sequel}", "--rescue-after 5s")
+  expect stdout.contains("ann, lost: 2 tea\n")
+  expect one_copy(stdout).starts_with("1 period, 0.000s in all\n")
 }
 
 test "nor does a copy that a finished takeover replaced" with scenarios {
-  with_tool(() => {
-    stdout = after_two_teas(
-      "10s split a1; 20s ann/1 view; 40s crash c2; 41s crash b1; 50s start c2; 50s start b1; 55s heal; 1m ann/1 view"
-    )
-    expect last_line_of_story(stdout).ends_with("the basket is gone")
-    expect one_copy(stdout).ends_with("ann on b1: 1.000s from 40.000s, until it was lost")
-  })
+  stdout = play(
+    "{two_teas}; 10s split a1; 20s ann/1 view; 40s crash c2; 41s crash b1; 50s start c2; 50s start b1; 55s heal; 1m ann/1 view"
+  )
+  expect last_line_of_story(stdout).ends_with("the basket is gone")
+  expect one_copy(stdout).ends_with("ann on b1: 1.000s from 40.000s, until it was lost")
 }
 
 test "a basket that's on its way to a new buddy when its last holder crashes isn't lost"
     with scenarios {
-  with_tool(() => {
-    stdout =
-      after_two_teas("10s crash c2; 10s retire c2; 10028ms crash a1; 20s start a1; 30s ann/1 view")
-    expect last_line_of_story(stdout).ends_with(", basket: 2 tea")
-    expect one_copy(stdout).starts_with("1 period, 11.")
-    expect one_copy(stdout).ends_with(" from 10.000s, until it had a new buddy")
-  })
+  stdout =
+    play("{two_teas}; 10s crash c2; 10s retire c2; 10028ms crash a1; 20s start a1; 30s ann/1 view")
+  expect last_line_of_story(stdout).ends_with(", basket: 2 tea")
+  expect one_copy(stdout).starts_with("1 period, 11.")
+  expect one_copy(stdout).ends_with(" from 10.000s, until it had a new buddy")
 }
 
 test "a planned restart or retirement doesn't count an earlier period again" with scenarios {
   departure = each("restart b2", "retire b2", "restart rack b")
   trouble = "20m split a1 a2 b1; 20m1s ann/1 view; 55m heal"
-  with_tool(() => {
-    periods = one_copy(after_two_teas("{trouble}; 56m wait"))
-    expect periods.starts_with("1 period, ")
-    expect one_copy(after_two_teas("{trouble}; 56m {departure}")) == periods
-  })
+  periods = one_copy(play("{two_teas}; {trouble}; 56m wait"))
+  expect periods.starts_with("1 period, ")
+  expect one_copy(play("{two_teas}; {trouble}; 56m {departure}")) == periods
 }
 
 test "a young pair goes on serving through splits that break no takeover off" with scenarios {
-  cues = "10s split a1 a2 b1; 15s split a1 c2 b1; 5m ann/1 view; 20m ann/1 view; 35m heal; 36m ann/1 view"
-  with_tool(() => {
-    expect after_two_teas(cues) == """
-           0.091s  a1 opens ann's session, with c2 as buddy
-           0.132s  ann/1 add 2 tea: confirmed by a1+c2, basket: 2 tea
-          10.000s  the network parts a1 a2 b1 from the other servers
-          15.000s  the network parts a1 c2 b1 from the other servers
-        5m00.047s  ann/1 view: confirmed by a1+c2, basket: 2 tea
-       20m00.056s  ann/1 view: confirmed by a1+c2, basket: 2 tea
-       35m00.000s  the network is whole
-       36m00.085s  a1 keeps ann's session, with b1 as buddy
-       36m00.129s  ann/1 view: confirmed by a1+b1, basket: 2 tea
+  cues = "{two_teas}; 10s split a1 a2 b1; 15s split a1 c2 b1; 5m ann/1 view; 20m ann/1 view; 35m heal; 36m ann/1 view"
+  expect play(cues) == """
+         0.091s  a1 opens ann's session, with c2 as buddy
+         0.132s  ann/1 add 2 tea: confirmed by a1+c2, basket: 2 tea
+        10.000s  the network parts a1 a2 b1 from the other servers
+        15.000s  the network parts a1 c2 b1 from the other servers
+      5m00.047s  ann/1 view: confirmed by a1+c2, basket: 2 tea
+     20m00.056s  ann/1 view: confirmed by a1+c2, basket: 2 tea
+     35m00.000s  the network is whole
+     36m00.085s  a1 keeps ann's session, with b1 as buddy
+     36m00.129s  ann/1 view: confirmed by a1+b1, basket: 2 tea
 
-      Basket       ann, preserved: 2 tea
+    Basket       ann, preserved: 2 tea
 
-      Shop         6 servers on 3 racks, seed 1, 37m00.129s simulated
-      Baskets      1 preserved (0 through a crash), 0 expired, 0 lost, 0 never confirmed
-      Clicks       4 confirmed, 0 found the basket gone, 0 unanswered
-      Stale notes  0 clicks carried one, 0 redirects sent
-      New pairs    0 by promoting the backup, 1 otherwise
-      One copy     never
-      Machines     0 crashes, 0 planned restarts
-      Messages     66,680 sent, 37,620 lost, 0 duplicated, 0 delayed
-      Rules        all held
+    Shop         6 servers on 3 racks, seed 1, 37m00.129s simulated
+    Baskets      1 preserved (0 through a crash), 0 expired, 0 lost, 0 never confirmed
+    Clicks       4 confirmed, 0 found the basket gone, 0 unanswered
+    Stale notes  0 clicks carried one, 0 redirects sent
+    New pairs    0 by promoting the backup, 1 otherwise
+    One copy     never
+    Machines     0 crashes, 0 planned restarts
+    Messages     66,680 sent, 37,620 lost, 0 duplicated, 0 delayed
+    Rules        all held
 
-      """
-  })
+    """
 }
 
 test "a retired buddy is replaced in time for its primary's crash" with scenarios {
-  cues = "10s crash c2; 12s retire c2; 12500ms crash a1; 20s start a1; 30s ann/1 view"
-  with_tool(() => {
-    expect after_two_teas(cues) == """
-           0.091s  a1 opens ann's session, with c2 as buddy
-           0.132s  ann/1 add 2 tea: confirmed by a1+c2, basket: 2 tea
-          10.000s  c2 crashes
-          12.000s  c2 is retired
-          12.056s  a1 keeps ann's session, with b1 as buddy
-          12.500s  a1 crashes
-          20.000s  a1 is up, with no baskets
-          21.168s  b1 is promoted for ann's session, with a1 as buddy
-          30.000s  ann/1 view: its note is stale, and says a1+c2
-          30.017s  a1 redirects ann/1 to b1+a1
-          30.080s  ann/1 view: confirmed by b1+a1, basket: 2 tea
+  cues = "{two_teas}; 10s crash c2; 12s retire c2; 12500ms crash a1; 20s start a1; 30s ann/1 view"
+  expect play(cues) == """
+         0.091s  a1 opens ann's session, with c2 as buddy
+         0.132s  ann/1 add 2 tea: confirmed by a1+c2, basket: 2 tea
+        10.000s  c2 crashes
+        12.000s  c2 is retired
+        12.056s  a1 keeps ann's session, with b1 as buddy
+        12.500s  a1 crashes
+        20.000s  a1 is up, with no baskets
+        21.168s  b1 is promoted for ann's session, with a1 as buddy
+        30.000s  ann/1 view: its note is stale, and says a1+c2
+        30.017s  a1 redirects ann/1 to b1+a1
+        30.080s  ann/1 view: confirmed by b1+a1, basket: 2 tea
 
-      Basket       ann, preserved: 2 tea
+    Basket       ann, preserved: 2 tea
 
-      Shop         6 servers on 3 racks, seed 1, 1m30.080s simulated
-      Baskets      1 preserved (1 through a crash), 0 expired, 0 lost, 0 never confirmed
-      Clicks       2 confirmed, 0 found the basket gone, 0 unanswered
-      Stale notes  1 click carried one, 1 redirect sent
-      New pairs    1 by promoting the backup, 1 otherwise
-      Rescues      0
-      One copy     2 periods, 10.676s in all
-                   ann on b1: 8.646s from 12.500s, until it had a new buddy
-                   ann on a1: 2.030s from 10.000s, until it had a new buddy
-      Machines     2 crashes, 0 planned restarts, retired: c2
-      Messages     1,954 sent, 0 lost, 0 duplicated, 0 delayed
-      Rules        all held
+    Shop         6 servers on 3 racks, seed 1, 1m30.080s simulated
+    Baskets      1 preserved (1 through a crash), 0 expired, 0 lost, 0 never confirmed
+    Clicks       2 confirmed, 0 found the basket gone, 0 unanswered
+    Stale notes  1 click carried one, 1 redirect sent
+    New pairs    1 by promoting the backup, 1 otherwise
+    Rescues      0
+    One copy     2 periods, 10.676s in all
+                 ann on b1: 8.646s from 12.500s, until it had a new buddy
+                 ann on a1: 2.030s from 10.000s, until it had a new buddy
+    Machines     2 crashes, 0 planned restarts, retired: c2
+    Messages     1,954 sent, 0 lost, 0 duplicated, 0 delayed
+    Rules        all held
 
-      """
-  })
+    """
 }
 
 test "a retired primary's session is rescued in time for its buddy's crash" with scenarios {
-  cues = "10s crash b1; 12200ms retire b1; 13s crash a2; 20s start a2; 30s ann/1 view"
-  with_tool(() => {
-    expect after_two_teas(cues, "--racks 2") == """
-           0.067s  b1 opens ann's session, with a2 as buddy
-           0.091s  ann/1 add 2 tea: confirmed by b1+a2, basket: 2 tea
-          10.000s  b1 crashes
-          12.200s  b1 is retired
-          12.280s  a2 rescues ann's session, with b2 as buddy
-          13.000s  a2 crashes
-          20.000s  a2 is up, with no baskets
-          21.156s  b2 is promoted for ann's session, with a1 as buddy
-          30.000s  ann/1 view: its note is stale, and says b1+a2
-          32.008s  a2 redirects ann/1 to b2+a1
-          32.051s  ann/1 view: confirmed by b2+a1, basket: 2 tea
+  cues = "{two_teas}; 10s crash b1; 12200ms retire b1; 13s crash a2; 20s start a2; 30s ann/1 view"
+  expect play(cues, "--racks 2") == """
+         0.067s  b1 opens ann's session, with a2 as buddy
+         0.091s  ann/1 add 2 tea: confirmed by b1+a2, basket: 2 tea
+        10.000s  b1 crashes
+        12.200s  b1 is retired
+        12.280s  a2 rescues ann's session, with b2 as buddy
+        13.000s  a2 crashes
+        20.000s  a2 is up, with no baskets
+        21.156s  b2 is promoted for ann's session, with a1 as buddy
+        30.000s  ann/1 view: its note is stale, and says b1+a2
+        32.008s  a2 redirects ann/1 to b2+a1
+        32.051s  ann/1 view: confirmed by b2+a1, basket: 2 tea
 
-      Basket       ann, preserved: 2 tea
+    Basket       ann, preserved: 2 tea
 
-      Shop         4 servers on 2 racks, seed 1, 1m32.051s simulated
-      Baskets      1 preserved (1 through a crash), 0 expired, 0 lost, 0 never confirmed
-      Clicks       2 confirmed, 0 found the basket gone, 0 unanswered
-      Stale notes  1 click carried one, 1 redirect sent
-      New pairs    2 by promoting the backup, 0 otherwise
-      Rescues      1
-      One copy     2 periods, 10.352s in all
-                   ann on b2: 8.107s from 13.000s, until it had a new buddy
-                   ann on a2: 2.245s from 10.000s, until it had a new buddy
-      Machines     2 crashes, 0 planned restarts, retired: b1
-      Messages     653 sent, 0 lost, 0 duplicated, 0 delayed
-      Rules        all held
+    Shop         4 servers on 2 racks, seed 1, 1m32.051s simulated
+    Baskets      1 preserved (1 through a crash), 0 expired, 0 lost, 0 never confirmed
+    Clicks       2 confirmed, 0 found the basket gone, 0 unanswered
+    Stale notes  1 click carried one, 1 redirect sent
+    New pairs    2 by promoting the backup, 0 otherwise
+    Rescues      1
+    One copy     2 periods, 10.352s in all
+                 ann on b2: 8.107s from 13.000s, until it had a new buddy
+                 ann on a2: 2.245s from 10.000s, until it had a new buddy
+    Machines     2 crashes, 0 planned restarts, retired: b1
+    Messages     653 sent, 0 lost, 0 duplicated, 0 delayed
+    Rules        all held
 
-      """
-  })
+    """
 }

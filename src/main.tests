@@ -697,3 +697,249 @@ test "a retired primary's session is rescued in time for its buddy's crash" with
 
     """
 }
+
+test "a form that's sent again after a promotion doesn't bring back what another tab removed"
+    with scenarios {
+  cues = "0s ann/1 view; 1s ann/1 add 2 tea; 2s ann/2 add 1 jam; 5s crash a1; "
+    + "10s ann/2 remove 5 tea; 20s start a1; 30s ann/1 resend"
+  expect play(cues) == """
+         0.091s  a1 opens ann's session, with c2 as buddy
+         0.132s  ann/1 view: confirmed by a1+c2, basket: empty
+         1.036s  ann/1 add 2 tea: confirmed by a1+c2, basket: 2 tea
+         2.044s  ann/2 add 1 jam: confirmed by a1+c2, basket: 2 tea, 1 jam
+         5.000s  a1 crashes
+        12.060s  c2 is promoted for ann's session, with b2 as buddy
+        12.093s  ann/2 remove 5 tea: confirmed by c2+b2, basket: 1 jam
+        20.000s  a1 is up, with no baskets
+        30.000s  ann/1 resend (add 2 tea): its note is stale, and says a1+c2
+        30.509s  ann/1 resend (add 2 tea): confirmed by c2+b2, basket: 1 jam
+
+    Basket       ann, preserved: 1 jam
+
+    Shop         6 servers on 3 racks, seed 1, 1m30.509s simulated
+    Baskets      1 preserved (1 through a crash), 0 expired, 0 lost, 0 never confirmed
+    Clicks       5 confirmed, 0 found the basket gone, 0 unanswered
+    Stale notes  1 click carried one, 0 redirects sent
+    New pairs    1 by promoting the backup, 0 otherwise
+    One copy     1 period, 7.044s in all
+                 ann on c2: 7.044s from 5.000s, until it had a new buddy
+    Machines     1 crash, 0 planned restarts
+    Messages     2,730 sent, 0 lost, 0 duplicated, 0 delayed
+    Rules        all held
+
+    """
+}
+
+test "a rack hands its sessions on before it restarts, and its retiring server stays down"
+    with scenarios {
+  cues = "{two_teas}; 1s bob/1 add 1 jam; 10s restart rack a; 10s retire a2; "
+    + "1m ann/1 view; 1m bob/1 view"
+  expect play(cues) == """
+         0.091s  a1 opens ann's session, with c2 as buddy
+         0.132s  ann/1 add 2 tea: confirmed by a1+c2, basket: 2 tea
+         1.070s  b1 opens bob's session, with c2 as buddy
+         1.101s  bob/1 add 1 jam: confirmed by b1+c2, basket: 1 jam
+        10.000s  a restart of rack a is planned
+        10.000s  a retirement of a2 is planned
+        10.239s  c2 is promoted for ann's session, with b2 as buddy
+        11.175s  a1 goes down for its planned restart
+        11.175s  a2 goes down for its planned restart
+        11.175s  a2 is retired
+        21.175s  a1 is up, with no baskets
+      1m00.000s  ann/1 view: its note is stale, and says a1+c2
+      1m00.006s  a1 redirects ann/1 to c2+b2
+      1m00.042s  bob/1 view: confirmed by b1+c2, basket: 1 jam
+      1m00.057s  ann/1 view: confirmed by c2+b2, basket: 2 tea
+
+    Basket       ann, preserved: 2 tea
+    Basket       bob, preserved: 1 jam
+
+    Shop         6 servers on 3 racks, seed 1, 2m00.057s simulated
+    Baskets      2 preserved (0 through a crash), 0 expired, 0 lost, 0 never confirmed
+    Clicks       4 confirmed, 0 found the basket gone, 0 unanswered
+    Stale notes  1 click carried one, 1 redirect sent
+    New pairs    1 by promoting the backup, 0 otherwise
+    Rescues      0
+    One copy     never
+    Machines     0 crashes, 2 planned restarts (longest wait 1.175s), retired: a2
+    Messages     2,605 sent, 0 lost, 0 duplicated, 0 delayed
+    Rules        all held
+
+    """
+}
+
+test "a rescued session still expires 30 minutes after its last click" with scenarios {
+  cues = "{two_teas}; 20m crash a1; 25m start a1; 31m ann/1 view"
+  expect play(cues, "--rescue-after 10s") == """
+         0.091s  a1 opens ann's session, with c2 as buddy
+         0.132s  ann/1 add 2 tea: confirmed by a1+c2, basket: 2 tea
+     20m00.000s  a1 crashes
+     20m10.107s  c2 rescues ann's session, with b2 as buddy
+     25m00.000s  a1 is up, with no baskets
+     31m00.000s  ann/1 view: its note is stale, and says a1+c2
+     31m00.456s  c2 redirects ann/1 to c2+b2
+     31m00.571s  ann/1 view: the basket is gone
+
+    Basket       ann, expired: 2 tea
+
+    Shop         6 servers on 3 racks, seed 1, 32m00.571s simulated
+    Baskets      0 preserved (0 through a crash), 1 expired, 0 lost, 0 never confirmed
+    Clicks       1 confirmed, 1 found the basket gone, 0 unanswered
+    Stale notes  1 click carried one, 1 redirect sent
+    New pairs    1 by promoting the backup, 0 otherwise
+    Rescues      1
+    One copy     1 period, 10.058s in all
+                 ann on c2: 10.058s from 20m00.000s, until it had a new buddy
+    Machines     1 crash, 0 planned restarts
+    Messages     56,204 sent, 0 lost, 0 duplicated, 0 delayed
+    Rules        all held
+
+    """
+}
+
+test "a basket outlasts a split in which its clicks get no answer" with scenarios {
+  cues = "{two_teas}; 10s split a1 a2 b1; 11s ann/1 view; 15s split a1 c2 b1; "
+    + "20m ann/1 view; 35m heal; 36m ann/1 view"
+  expect play(cues) == """
+         0.091s  a1 opens ann's session, with c2 as buddy
+         0.132s  ann/1 add 2 tea: confirmed by a1+c2, basket: 2 tea
+        10.000s  the network parts a1 a2 b1 from the other servers
+        15.000s  the network parts a1 c2 b1 from the other servers
+        41.129s  ann/1 view: no answer, so the tab gives up
+     20m30.042s  ann/1 view: no answer, so the tab gives up
+     35m00.000s  the network is whole
+     35m00.214s  a1 keeps ann's session, with c1 as buddy
+     36m00.000s  ann/1 view: its note is stale, and says a1+c2
+     36m00.063s  ann/1 view: confirmed by a1+c1, basket: 2 tea
+
+    Basket       ann, preserved: 2 tea
+
+    Shop         6 servers on 3 racks, seed 1, 37m00.063s simulated
+    Baskets      1 preserved (0 through a crash), 0 expired, 0 lost, 0 never confirmed
+    Clicks       2 confirmed, 0 found the basket gone, 2 unanswered
+    Stale notes  1 click carried one, 0 redirects sent
+    New pairs    0 by promoting the backup, 1 otherwise
+    One copy     never
+    Machines     0 crashes, 0 planned restarts
+    Messages     67,333 sent, 37,787 lost, 0 duplicated, 0 delayed
+    Rules        all held
+
+    """
+}
+
+test "a retired primary's session is rescued onto a server that's waiting to restart"
+    with scenarios {
+  cues = "{two_teas}; 10s crash b1; 10s restart b2; 12200ms retire b1; 13s crash a2; "
+    + "20s start a2; 30s ann/1 view"
+  expect play(cues, "--racks 2") == """
+         0.067s  b1 opens ann's session, with a2 as buddy
+         0.091s  ann/1 add 2 tea: confirmed by b1+a2, basket: 2 tea
+        10.000s  b1 crashes
+        10.000s  a restart of b2 is planned
+        12.200s  b1 is retired
+        12.273s  a2 rescues ann's session, with b2 as buddy
+        13.000s  a2 crashes
+        20.000s  a2 is up, with no baskets
+        21.163s  b2 is promoted for ann's session, with a1 as buddy
+        30.000s  ann/1 view: its note is stale, and says b1+a2
+        32.004s  a2 redirects ann/1 to b2+a1
+        32.026s  ann/1 view: confirmed by b2+a1, basket: 2 tea
+
+    Basket       ann, preserved: 2 tea
+
+    Shop         4 servers on 2 racks, seed 1, 1m32.026s simulated
+    Baskets      1 preserved (1 through a crash), 0 expired, 0 lost, 0 never confirmed
+    Clicks       2 confirmed, 0 found the basket gone, 0 unanswered
+    Stale notes  1 click carried one, 1 redirect sent
+    New pairs    2 by promoting the backup, 0 otherwise
+    Rescues      1
+    One copy     2 periods, 10.353s in all
+                 ann on b2: 8.108s from 13.000s, until it had a new buddy
+                 ann on a2: 2.245s from 10.000s, until it had a new buddy
+    Machines     2 crashes, 0 planned restarts, retired: b1, still waiting: b2
+    Messages     992 sent, 0 lost, 0 duplicated, 0 delayed
+    Rules        all held
+
+    """
+}
+
+test "a period with one copy goes on while the basket is only in a message, and names who got it"
+    with scenarios {
+  cues = "{two_teas}; 10s crash c2; 10s retire c2; 10028ms crash a1; 20s start a1; 30s ann/1 view"
+  expect play(cues) == """
+         0.091s  a1 opens ann's session, with c2 as buddy
+         0.132s  ann/1 add 2 tea: confirmed by a1+c2, basket: 2 tea
+        10.000s  c2 crashes
+        10.000s  c2 is retired
+        10.028s  a1 crashes
+        20.000s  a1 is up, with no baskets
+        21.137s  b2 takes over ann's session, with a2 as buddy
+        30.000s  ann/1 view: its note is stale, and says a1+c2
+        30.016s  a1 redirects ann/1 to b2+a2
+        30.086s  ann/1 view: confirmed by b2+a2, basket: 2 tea
+
+    Basket       ann, preserved: 2 tea
+
+    Shop         6 servers on 3 racks, seed 1, 1m30.086s simulated
+    Baskets      1 preserved (1 through a crash), 0 expired, 0 lost, 0 never confirmed
+    Clicks       2 confirmed, 0 found the basket gone, 0 unanswered
+    Stale notes  1 click carried one, 1 redirect sent
+    New pairs    0 by promoting the backup, 1 otherwise
+    Rescues      0
+    One copy     1 period, 11.107s in all
+                 ann on b2: 11.107s from 10.000s, until it had a new buddy
+    Machines     2 crashes, 0 planned restarts, retired: c2
+    Messages     1,924 sent, 0 lost, 0 duplicated, 0 delayed
+    Rules        all held
+
+    """
+}
+
+test "a traced run tells the story of its made-up shoppers and trouble" with scenarios {
+  ran = buddies(
+    "run --shoppers 3 --duration 40s --crashes 1 --rack-outages 0 --splits 1 "
+      + "--restarts 1 --retirements 1 --loss 10 --seed 3 --trace"
+  )
+  expect ran.exit_code == 0 and ran.stderr == ""
+  expect ran.stdout == """
+         0.812s  a2 opens shopper3's session, with c2 as buddy
+         1.773s  shopper3/2 remove 1 rice: confirmed by a2+c2, basket: empty
+         9.922s  c2 opens shopper2's session, with b2 as buddy
+         9.963s  shopper2/1 add 2 jam: confirmed by c2+b2, basket: 2 jam
+        19.222s  shopper3/2 add 3 soap: confirmed by a2+c2, basket: 3 soap
+        20.978s  c1 crashes
+        22.599s  the network parts c2 a1 b2 from the other servers
+        29.813s  the network is whole
+        31.554s  shopper2/2 view: confirmed by c2+b2, basket: 2 jam
+        37.259s  a2 opens shopper1's session, with b1 as buddy
+        37.352s  shopper1/1 view: confirmed by a2+b1, basket: empty
+        37.409s  shopper1/1 add 1 rice: confirmed by a2+b1, basket: 1 rice
+        37.690s  a restart of a1 is planned
+        39.738s  c1 is already down
+        39.738s  c1 is retired
+        40.967s  a1 goes down for its planned restart
+        50.967s  a1 is up, with no baskets
+
+    Basket       shopper3, preserved: 3 soap
+    Basket       shopper2, preserved: 2 jam
+    Basket       shopper1, preserved: 1 rice
+
+    Shop         6 servers on 3 racks, seed 3, 1m59.005s simulated
+    Baskets      3 preserved (0 through a crash), 0 expired, 0 lost, 0 never confirmed
+    Clicks       6 confirmed, 0 found the basket gone, 0 unanswered
+    Stale notes  0 clicks carried one, 0 redirects sent
+    New pairs    0 by promoting the backup, 0 otherwise
+    Rescues      0
+    One copy     never
+    Machines     1 crash, 1 planned restart (longest wait 3.277s), retired: c1
+    Messages     2,758 sent, 368 lost, 32 duplicated, 47 delayed
+    Rules        all held
+
+    """
+}
+
+test "a control character in place of a rack is refused with the message about racks"
+    with scenarios {
+  expect refusal_of("1s restart rack \u{1}\n")
+    == "buddies: line 1: expected the letter of one of the shop's racks, such as a\n"
+}

@@ -2,6 +2,7 @@
 // looks at what the servers hold and what browsers are told, and shares none of their decisions.
 import ./basket { Basket, Change, ClickId }
 import ./cluster { ServerId }
+import ./exposure { Exposures }
 import ./messages { Confirmation, Reply, Request }
 import ./server { Server }
 import ./session { Replica, Term, Time, Visit }
@@ -34,10 +35,6 @@ pub table Breach   | message: Str {
 
 pub data Violation { at: Time, visit: Visit, breach: Breach }
 
-// A time during which a session had only one copy.
-pub data Exposure { visit: Visit, holder: ServerId, from: Time, to: Time, ending: Ending }
-pub type Ending = repaired | lost | expired | ongoing
-
 pub type Fate = preserved | expired | lost | never_confirmed
 
 // How things stood when a click was made.
@@ -47,35 +44,36 @@ type Asked { at: Time, change: Change?, confirmed_changes: Size, was_gone: Bool 
 type Wreck { at: Time, server: ServerId, replica: Replica }
 
 // A server's copy of a session, its pair's term, and when it expires.
-type Holding { server: ServerId, term: Term, expires: Time }
+pub data Holding { server: ServerId, term: Term, expires: Time }
 
-// What's needed to correct a session's periods, if it turns up after it seemed to have no copy. It
-// may have been in a message, or in a copy that was replaced by a takeover that never finished.
-type Hindsight {
-  doubled_until: Time? = none,  // when it last had two usable copies, or will have
-  doubted_since: Time? = none,  // since when the copies that count may not have been all there is
-  is_back: Bool = false,  // it has turned up, and the usable copies count until the doubt is over
+// A session's copies at one moment, longest-lasting first.
+pub data Census {
+  counted: List<Holding>,
+  usable: List<Holding>,  // those, and any superseded ones that a takeover may yet go on from
+  has_turned_up: Bool,    // some count now, and none did before
+  is_lost: Bool,
 }
+
+// Copies expire while nobody is looking, and not always together.
+pub type Expiry = one_left(survivor: ServerId, expired: Holding) | none_left(at: Time)
 
 pub type Watch {
   pub readonly basket: Basket = Basket.new(),  // the fullest that has been confirmed
   expires: Time? = none,  // none until something is confirmed
   latest_pair: Term? = none,  // the latest that any server has recorded
-  holdings: List<Holding> = [],  // the copies that counted when last seen, longest-lasting first
+  counted: List<Holding> = [],  // the copies that counted when last seen, longest-lasting first
   outlasted: Holding? = none,  // the latest copy to expire and leave just one
   asked: Map<ClickId, Asked> = Map(),
   unconfirmed: List<Change> = [],  // the changes that the shopper has made and `basket` lacks
   wrecks: List<Wreck> = [],
-  exposed: (ServerId, Time)? = none,  // the only holder, and since when
   is_lost: Bool = false,
   found_again: Time? = none,  // when a message on its way last brought a lost basket back
-  hindsight: Hindsight = Hindsight {},
   is_told_gone: Bool = false,
 }
 
 pub type Audit {
   pub readonly watches: Map<Visit, Watch> = Map(),
-  pub readonly exposures: List<Exposure> = [],
+  pub readonly exposures: Exposures = Exposures.new(),
   pub readonly violations: List<Violation> = [],
 }
 
@@ -86,7 +84,7 @@ fn Watch.is_promised(self, now: Time) -> Bool { @expires is some(expires) and no
 
 // A click that wasn't confirmed can keep a session for longer than that.
 fn Watch.is_live(self, now: Time) -> Bool {
-  @is_promised(now) or @holdings.any(holding => now < holding.expires)
+  @is_promised(now) or @counted.any(holding => now < holding.expires)
 }
 
 fn Watch.is_superseded(self, term: Term) -> Bool { @latest_pair is some(latest) and term < latest }
@@ -275,88 +273,65 @@ pub fn Audit.observe_all(edit self, servers: Servers, now: Time) {
 pub fn Audit.observe(edit self, visit: Visit, servers: Servers, now: Time) {
   @note_expiries(visit, now)
   edit watch = @watches[visit]
-  for _, witness in servers {
-    if witness.slots.get(visit) is some(slot) and slot.outcome is some(:paired(note)) {
-      watch.latest_pair = max(watch.latest_pair else note.term(), note.term())
-    }
-  }
-
-  if watch.expires is none { return }
-  var usable = holdings(visit, servers, now, replica => watch.is_usable(replica, visit, servers))
-  usable.sort_by(holding => -holding.expires)
-  held = usable.filter(holding => not watch.is_superseded(holding.term))
-  is_promised = watch.is_promised(now)
-  is_accounted_for =
-    not is_promised or spans_two_racks(held, watch.wrecks, wreck => watch.counts(wreck.replica))
-  has_just_crashed =
-    watch.wrecks.last() is some(wreck) and wreck.at == now and watch.counts(wreck.replica)
-  if watch.is_lost and not held.is_empty() { watch.found_again = now }
-  watch.is_lost = held.is_empty() and (watch.is_lost or is_promised or has_just_crashed)
-  if watch.holdings.is_empty() and not held.is_empty() { @correct_exposures(visit, usable, now) }
-  @track_exposure(visit, held, usable, now)
-  @watches[visit].holdings = held
+  watch.note_latest_pair(visit, servers)
+  census = watch.census(visit, servers, now) else return
+  @exposures.on_census(visit, census, now)
+  is_accounted_for = not watch.is_promised(now)
+    or spans_two_racks(census.counted, watch.wrecks, wreck => watch.counts(wreck.replica))
+  if watch.is_lost and census.has_turned_up { watch.found_again = now }
+  watch.accept(census)
   @check(is_accounted_for, :copy_dropped, visit, now)
 }
 
-// The session has turned up, so it has had at least one copy all along, and the usable ones
-// counted.
-fn Audit.correct_exposures(edit self, visit: Visit, usable: [Holding], now: Time) {
-  edit watch = @watches[visit]
-  alone_since = watch.hindsight.doubled_until else return
-  wrong_since = min(watch.hindsight.doubted_since else now, alone_since)
-  @exposures.retain(
-    past => past.visit != visit or (past.to <= wrong_since and past.ending != :lost)
-  )
-
-  // A takeover that went on from another server's copy has only just made its own.
-  holder = usable.min_by(holding => holding.term) else panic("the session has a copy")
-  if alone_since <= now { watch.exposed = (holder.server, alone_since) }
-  watch.hindsight.doubted_since = none
-  watch.hindsight.is_back = true
-}
-
-fn Audit.track_exposure(edit self, visit: Visit, held: [Holding], usable: [Holding], now: Time) {
-  edit watch = @watches[visit]
-  before = watch.hindsight
-  has_superseded = usable.size > held.size
-  watch.hindsight = Hindsight {
-    doubled_until: usable.get(1)?.expires else min(before.doubled_until else now, now),
-    doubted_since: if has_superseded or held.is_empty() {
-      before.doubted_since else now
-    } else {
-      none
-    },
-    is_back: before.is_back and has_superseded and not held.is_empty(),
-  }
-
-  match if watch.hindsight.is_back { usable } else { held } {
-    [] => @end_exposure(visit, if watch.is_lost { :lost } else { :expired }, now)
-    [only] => if watch.exposed is none { watch.exposed = (only.server, now) }
-    else => @end_exposure(visit, :repaired, now)
-  }
-}
-
-// Copies expire while nobody is looking, and not always together. Each expiry is noted just once.
 fn Audit.note_expiries(edit self, visit: Visit, now: Time) {
   edit watch = @watches[visit]
-  last = watch.holdings.first() else return
-  if watch.holdings.get(1) is some(other)
-      and other.expires <= now
-      and other.expires < last.expires {
-    watch.exposed = (last.server, other.expires)
-    watch.outlasted = other
+  for expiry in watch.take_expiries(now) {
+    if expiry is :one_left(_, expired) { watch.outlasted = expired }
+    @exposures.on_expiry(visit, expiry)
   }
-
-  if last.expires <= now { @end_exposure(visit, :expired, last.expires) }
-  @watches[visit].holdings.retain(holding => now < holding.expires)
-}
-
-fn Audit.end_exposure(edit self, visit: Visit, ending: Ending, to: Time) {
-  (holder, from) = @watches[visit].exposed.take() else return
-  @exposures.push(Exposure { visit, holder, from, to, ending })
 }
 
 pub fn Audit.finish(edit self, servers: Servers, now: Time) {
   @observe_all(servers, now)
-  for visit in @watches.keys() { @end_exposure(visit, :ongoing, now) }
+  for visit, _ in @watches { @exposures.end(visit, :ongoing, now) }
+}
+
+// Returns the expiries since the last call, each just once.
+fn Watch.take_expiries(edit self, now: Time) -> List<Expiry> {
+  var expiries = List<Expiry>()
+  if @counted is [last, other, ..] and other.expires <= now and other.expires < last.expires {
+    expiries.push(:one_left(last.server, other))
+  }
+
+  if @counted is [last, ..] and last.expires <= now { expiries.push(:none_left(last.expires)) }
+  @counted.retain(holding => now < holding.expires)
+  expiries
+}
+
+fn Watch.note_latest_pair(edit self, visit: Visit, servers: Servers) {
+  for _, witness in servers {
+    if witness.slots.get(visit) is some(slot) and slot.outcome is some(:paired(note)) {
+      @latest_pair = max(@latest_pair else note.term(), note.term())
+    }
+  }
+}
+
+// Returns none until something has been confirmed.
+fn Watch.census(self, visit: Visit, servers: Servers, now: Time) -> Census? {
+  if @expires is none { return none }
+  var usable = holdings(visit, servers, now, replica => @is_usable(replica, visit, servers))
+  usable.sort_by(holding => -holding.expires)
+  counted = usable.filter(holding => not @is_superseded(holding.term))
+  has_turned_up = @counted.is_empty() and not counted.is_empty()
+  is_lost = counted.is_empty() and (@is_lost or @is_promised(now) or @has_just_crashed(now))
+  Census { counted, usable, has_turned_up, is_lost }
+}
+
+fn Watch.has_just_crashed(self, now: Time) -> Bool {
+  @wrecks.last() is some(wreck) and wreck.at == now and @counts(wreck.replica)
+}
+
+fn Watch.accept(edit self, take census: Census) {
+  @is_lost = census.is_lost
+  @counted = census.counted
 }

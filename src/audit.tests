@@ -1,5 +1,6 @@
 // Each test here stages a misdeed, to show that the audit would notice it.
 import ./bench { Bench, with_one_tea }
+import ./exposure { Ending }
 import ./messages { Answer, Message }
 import ./samples { add_tea, basket_with, id, note_of, replica_of, visit }
 
@@ -212,6 +213,8 @@ test "a period with one copy ends in a repair, a loss, an expiry or the end of t
   if ending == :repaired { scene.bench.wait(length) } else { scene.bench.now += length }
   if ending == :lost { scene.crash("b1") }
   scene.audit.finish(scene.bench.servers, scene.bench.now)
-  expect scene.audit.exposures is [only] and only.ending == ending and only.to - only.from == length
+  expect scene.audit.exposures.periods is [only]
+    and only.ending == ending
+    and only.to - only.from == length
   expect scene.audit.watches[visit].fate(scene.bench.now) == fate and scene.breaches() == []
 }

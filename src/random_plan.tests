@@ -35,7 +35,7 @@ test "a plan has what was asked for, and every server that crashes starts again"
 
 test "without a crash, no basket is ever down to one copy" (seed: Int) {
   finished = run(Workload { ..quiet, splits: 5, restarts: 3 }, seed)
-  expect finished.audit.exposures == [] and finished.tally.told_gone == 0
+  expect finished.audit.exposures.periods == [] and finished.tally.told_gone == 0
   expect finished.tally.confirmed > 0
 }
 

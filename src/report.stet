@@ -1,5 +1,6 @@
 // Words the result of a run.
-import ./audit { Exposure, Fate }
+import ./audit { Fate }
+import ./exposure { Exposure }
 import ./world { World }
 
 const longest_exposures_shown = 3
@@ -81,7 +82,7 @@ fn rescues(world: World) -> Text {
 fn length(exposure: Exposure) -> Duration { exposure.to - exposure.from }
 
 fn exposures(world: World) -> Text {
-  all = world.audit.exposures
+  all = world.audit.exposures.periods
   if all.is_empty() { return row("One copy", "never") }
   var total = 0s
   for exposure in all { total += length(exposure) }

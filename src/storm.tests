@@ -60,7 +60,7 @@ test "the rules hold in a storm, and the shop recovers after it" (
   finished = world.run(setup, storm(cluster, seed), (_, _) => {})
   expect finished.audit.violations == []
   expect finished.tally.confirmed > 0
-  expect finished.audit.exposures.all(exposure => exposure.ending != :ongoing)
+  expect finished.audit.exposures.periods.all(exposure => exposure.ending != :ongoing)
 
   // Two servers have nowhere to move a session to.
   expect finished.planned.is_empty() or cluster.size() == 2
@@ -75,7 +75,7 @@ test "the rules hold and the shop recovers while sessions expire" (
   setup = Setup { cluster: shop.cluster(), faults: Faults { loss }, seed }
   finished = world.run(setup, lull.plan(setup.cluster, seed), (_, _) => {})
   expect finished.audit.violations == []
-  expect finished.audit.exposures.all(exposure => exposure.ending != :ongoing)
+  expect finished.audit.exposures.periods.all(exposure => exposure.ending != :ongoing)
   expect finished.planned.is_empty() or shop == :pair
 }
 
@@ -110,7 +110,7 @@ fn check_recovery(setup: Setup, cues: [Cue]) {
   })
 
   expect finished.audit.violations == []
-  expect finished.audit.exposures.all(exposure => exposure.ending != :ongoing)
+  expect finished.audit.exposures.periods.all(exposure => exposure.ending != :ongoing)
 
   // The queue is held up only by servers whose sessions have no two other racks to go to.
   if finished.planned.first() is some(stuck) {
@@ -175,7 +175,7 @@ test "a lone crash leaves no basket with one copy for 5 seconds longer than a re
 
   finished = world.run(Setup { cluster, seed, rescue_after }, cues, (_, _) => {})
   expect finished.audit.violations == []
-  expect finished.audit.exposures.all(exposure => {
+  expect finished.audit.exposures.periods.all(exposure => {
     exposure.ending == :repaired and exposure.to - exposure.from <= rescue_after + 5s
   })
 }
@@ -256,7 +256,7 @@ test "with nothing wrong, each rack goes within 10 seconds of its turn, however 
   })
 
   expect finished.tally.restarts == 6 and finished.tally.confirmed == 600
-  expect finished.audit.violations == [] and finished.audit.exposures == []
+  expect finished.audit.violations == [] and finished.audit.exposures.periods == []
 }
 
 // Each shopper's second click comes amid splits that are short enough to break takeovers off, or

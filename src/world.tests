@@ -29,8 +29,8 @@ test "a basket survives each server's crash in turn" (seed: Int) {
 
   world = play(cues, seed: seed)
   expect world.ending() == (:preserved, "7 tea") and world.tally.confirmed == 7
-  expect world.audit.exposures.size >= 2
-  expect world.audit.exposures.all(exposure => exposure.ending == :repaired)
+  expect world.audit.exposures.periods.size >= 2
+  expect world.audit.exposures.periods.all(exposure => exposure.ending == :repaired)
 }
 
 test "an old tab that resends its form after a rolling restart changes nothing" (seed: Int) {
@@ -44,7 +44,7 @@ test "an old tab that resends its form after a rolling restart changes nothing" 
   world = play(restarts + clicks, seed: seed)
   expect world.ending() == (:preserved, "1 tea, 1 jam") and world.tally.confirmed == 4
   expect world.tally.restarts == 6 and world.tally.stale_clicks == 2
-  expect world.audit.exposures == []
+  expect world.audit.exposures.periods == []
 }
 
 test "three tabs that click at once on a bad network each count once" (seed: Int) {
@@ -93,7 +93,7 @@ test "at the end of a run, the audit agrees with what the servers keep" (
   for session, watch in world.audit.watches {
     keepers = world.keepers(session)
     expect (watch.fate(world.now) == :preserved) == not keepers.is_empty()
-    lone = world.audit.exposures.filter_map(exposure => {
+    lone = world.audit.exposures.periods.filter_map(exposure => {
       if exposure.visit == session and exposure.ending == :ongoing { exposure.holder } else { none }
     })
 
@@ -176,7 +176,7 @@ test "a basket that lasts is never said to be lost, and its time on one server i
   expect_no_overlap(world)
   for session, watch in world.audit.watches {
     if watch.fate(world.now) != :preserved { continue }
-    periods = world.audit.exposures.filter(exposure => exposure.visit == session)
+    periods = world.audit.exposures.periods.filter(exposure => exposure.visit == session)
     expect periods.all(period => period.ending != :lost)
 
     // However the copy was judged then, it must be the one that the basket came through on.
@@ -208,7 +208,7 @@ test "a basket's periods with one copy never overlap" (shop: Shop, seed: Int) {
 
 fn expect_no_overlap(world: World) {
   var counted_until = Map<Visit, Time>()
-  for period in world.audit.exposures {
+  for period in world.audit.exposures.periods {
     expect (counted_until.get(period.visit) else 0s) <= period.from <= period.to
     counted_until[period.visit] = period.to
   }

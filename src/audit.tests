@@ -1,15 +1,18 @@
 // Each test here stages a misdeed, to show that the audit would notice it.
 import ./bench { Bench, with_one_tea }
 import ./exposure { Ending }
-import ./messages { Answer, Message }
+import ./messages { Answer, Message, Reply }
+import ./observer { Observer }
 import ./samples { add_tea, basket_with, id, note_of, replica_of, visit }
+import ./session { Replica }
+import ./watch { Fate }
 
-type Scene { bench: Bench, audit: Audit, clicks: Int = 0 }
+type Scene { bench: Bench, observer: Observer, clicks: Int = 0 }
 
 // a1 and b1 hold a basket with 1 tea, which has been confirmed.
 fn Scene.new() -> Scene {
   var (bench, _) = with_one_tea()
-  var scene = Scene { bench, audit: Audit.new() }
+  var scene = Scene { bench, observer: Observer.new() }
   scene.tell(scene.bench.answers[0], :change(add_tea(1).step))
   scene
 }
@@ -18,25 +21,27 @@ fn Scene.new() -> Scene {
 fn Scene.tell(edit self, take answer: Answer, click: Click = :view, change: Change? = none) {
   @clicks += 1
   click_id = ClickId { tab: 1, number: @clicks }
-  @audit.on_click(
+  @observer.on_click(
     click,
     Request { visit, id: click_id, made: @bench.now, change, note: none },
     @bench.now,
   )
-  @audit.on_reply(Reply { visit, id: click_id, answer }, @bench.servers, @bench.now)
+  @observer.on_reply(Reply { visit, id: click_id, answer }, @bench.servers, @bench.now)
 }
 
 fn Scene.crash(edit self, name: Str) {
-  @audit.before_crash(@bench.servers[id(name)], @bench.now)
+  @observer.before_crash(@bench.servers[id(name)], @bench.now)
   @wipe(name)
 }
 
 fn Scene.wipe(edit self, name: Str) {
   @bench.reboot(name)
-  @audit.observe_all(@bench.servers, @bench.now)
+  @observer.observe_all(@bench.servers, @bench.now)
 }
 
-fn Scene.breaches(self) -> List<Breach> { @audit.violations.map(violation => violation.breach) }
+fn Scene.breaches(self) -> List<Breach> {
+  @observer.audit.violations.map(violation => violation.breach)
+}
 
 fn Scene.showing(self, changes: [Change], lifetime: Duration = 30m) -> Answer {
   basket = basket_with(changes)
@@ -109,7 +114,7 @@ test "a restart needs two copies elsewhere, apart from a crash in the last secon
   )
 
   if since_crash is not none { scene.crash("b1") }
-  scene.audit.before_departure(
+  scene.observer.before_departure(
     [id(leaving)],
     :early_restart,
     scene.bench.servers,
@@ -119,7 +124,7 @@ test "a restart needs two copies elsewhere, apart from a crash in the last secon
 }
 
 fn Scene.restart(edit self, names: Str) {
-  @audit.before_departure(names.words().map(id), :early_restart, @bench.servers, @bench.now)
+  @observer.before_departure(names.words().map(id), :early_restart, @bench.servers, @bench.now)
 }
 
 test "a restart may count a copy that expired in the last 3 seconds, but not its own" {
@@ -128,7 +133,7 @@ test "a restart may count a copy that expired in the last 3 seconds, but not its
   scene.bench.now += 1m
   scene.bench.cut_off.add(id("b1"))
   expect scene.bench.click("a1", 2, none, scene.bench.note()) == ""
-  scene.audit.observe(visit, scene.bench.servers, scene.bench.now)
+  scene.observer.observe(visit, scene.bench.servers, scene.bench.now)
   (leaving, since, breaches): (Str, Duration, List<Breach>) = each(
     ("c1", 2999ms, []),
     ("c1", 3s, [:early_restart]),
@@ -184,7 +189,7 @@ test "a lost basket holds up no restart, until a second after it has turned up i
     scene.bench.servers[letter.to].on_message(letter.from, letter.message, scene.bench.now)
   }
 
-  scene.audit.observe(visit, scene.bench.servers, scene.bench.now)
+  scene.observer.observe(visit, scene.bench.servers, scene.bench.now)
   expect scene.bench.holders() == "c1"
   (since, breaches): (Duration, List<Breach>) = each((999ms, []), (1s, [:early_restart]))
   scene.bench.now += since
@@ -196,7 +201,7 @@ test "a copy with other changes doesn't count, however many it has" {
   var scene = Scene.new()
   forked = Replica { ..replica_of(scene.bench.note(), 9), basket: basket_with([add_tea(7)]) }
   scene.bench.servers[id("b1")].on_message(id("a1"), :about(visit, :store(forked)), scene.bench.now)
-  scene.audit.observe(visit, scene.bench.servers, scene.bench.now)
+  scene.observer.observe(visit, scene.bench.servers, scene.bench.now)
   expect scene.breaches() == [:copy_dropped]
 }
 
@@ -212,9 +217,9 @@ test "a period with one copy ends in a repair, a loss, an expiry or the end of t
 
   if ending == :repaired { scene.bench.wait(length) } else { scene.bench.now += length }
   if ending == :lost { scene.crash("b1") }
-  scene.audit.finish(scene.bench.servers, scene.bench.now)
-  expect scene.audit.exposures.periods is [only]
+  scene.observer.finish(scene.bench.servers, scene.bench.now)
+  expect scene.observer.exposures.periods is [only]
     and only.ending == ending
     and only.to - only.from == length
-  expect scene.audit.watches[visit].fate(scene.bench.now) == fate and scene.breaches() == []
+  expect scene.observer.watches[visit].fate(scene.bench.now) == fate and scene.breaches() == []
 }

@@ -3,9 +3,9 @@
 // A period goes by the copies that count. But a session can seem to have none, and then turn up: it
 // was in a message on its way, or in a copy that was superseded by a takeover that never finished.
 // Its periods are then corrected, to what they would have been by all its usable copies.
-import ./audit { Census, Expiry, Holding }
 import ./cluster { ServerId }
 import ./session { Time, Visit }
+import ./watch { Census, Expiry, Holding }
 
 // A time during which a session had only one copy.
 pub data Exposure { visit: Visit, holder: ServerId, from: Time, to: Time, ending: Ending }

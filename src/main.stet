@@ -58,7 +58,7 @@ fn read_script(file: cli.FileOrDash, cluster: Cluster) -> List<Cue> {
 fn simulate_and_print(setup: Setup, cues: [Cue], tells_story: Bool) -> u8 {
   // A run in which the audit found a breach never exits with 0.
   claim if result == 0 {
-    last world.run returned finished and finished.audit.violations.is_empty()
+    last world.run returned finished and finished.observer.audit.violations.is_empty()
   }
 
   var all_held = true
@@ -69,7 +69,7 @@ fn simulate_and_print(setup: Setup, cues: [Cue], tells_story: Bool) -> u8 {
 
     if tells_story { print("\n{report.each_basket(finished)}\n") }
     print(report.summary(finished))
-    all_held = finished.audit.violations.is_empty()
+    all_held = finished.observer.audit.violations.is_empty()
   }) catch e {
     return io.report(exit_output_lost, "buddies: output was lost: {e}")
   }

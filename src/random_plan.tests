@@ -19,7 +19,7 @@ fn run(workload: Workload, seed: Int) -> world.World {
   }
 
   finished = world.run(setup, make(setup, workload), (_, _) => {})
-  expect finished.audit.violations == []
+  expect finished.observer.audit.violations == []
   finished
 }
 
@@ -35,13 +35,13 @@ test "a plan has what was asked for, and every server that crashes starts again"
 
 test "without a crash, no basket is ever down to one copy" (seed: Int) {
   finished = run(Workload { ..quiet, splits: 5, restarts: 3 }, seed)
-  expect finished.audit.exposures.periods == [] and finished.tally.told_gone == 0
+  expect finished.observer.exposures.periods == [] and finished.tally.told_gone == 0
   expect finished.tally.confirmed > 0
 }
 
 test "a rack's outage loses no basket" (seed: Int) {
   finished = run(Workload { ..quiet, rack_outages: 1, splits: 2 }, seed)
-  expect finished.audit.watches.all((_, watch) => watch.fate(finished.now) != :lost)
+  expect finished.observer.watches.all((_, watch) => watch.fate(finished.now) != :lost)
 }
 
 test "retirements are of different servers, and are added to the plan that the seed gave" (

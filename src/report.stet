@@ -1,6 +1,6 @@
 // Words the result of a run.
-import ./audit { Fate }
 import ./exposure { Exposure }
+import ./watch { Fate }
 import ./world { World }
 
 const longest_exposures_shown = 3
@@ -56,11 +56,11 @@ pub fn summary(world: World) -> Text {
 }
 
 fn count_fate(world: World, fate: Fate) -> Int {
-  world.audit.watches.count((_, watch) => watch.fate(world.now) == fate)
+  world.observer.watches.count((_, watch) => watch.fate(world.now) == fate)
 }
 
 fn baskets(world: World) -> Text {
-  survivors = world.audit.watches.count((_, watch) => {
+  survivors = world.observer.watches.count((_, watch) => {
     watch.fate(world.now) == :preserved and watch.was_hit_by_crash()
   })
 
@@ -82,7 +82,7 @@ fn rescues(world: World) -> Text {
 fn length(exposure: Exposure) -> Duration { exposure.to - exposure.from }
 
 fn exposures(world: World) -> Text {
-  all = world.audit.exposures.periods
+  all = world.observer.exposures.periods
   if all.is_empty() { return row("One copy", "never") }
   var total = 0s
   for exposure in all { total += length(exposure) }
@@ -135,8 +135,8 @@ fn machines(world: World) -> Text {
 }
 
 fn rules(world: World) -> Text {
-  if world.audit.violations.is_empty() { return row("Rules", "all held") }
-  world.audit.violations
+  if world.observer.audit.violations.is_empty() { return row("Rules", "all held") }
+  world.observer.audit.violations
     .map(violation => {
       shopper = world.shopper_name(violation.visit)
       row("RULE BROKEN", "{clock(violation.at)}, {shopper}: {violation.breach.message}")
@@ -146,7 +146,7 @@ fn rules(world: World) -> Text {
 
 // Lists each shopper's last confirmed basket, and what became of it.
 pub fn each_basket(world: World) -> Text {
-  world.audit.watches
+  world.observer.watches
     .map((visit, watch) => {
       state = match watch.fate(world.now) {
         :preserved => "preserved: {watch.basket}"

@@ -15,7 +15,7 @@ data Run { story: List<Told>, world: World }
 fn Run.new(setup: Setup, cues: [Cue]) -> Run {
   var story = List<Told>()
   world = simulation.run(setup, cues, (at, line) => story.push(Told { at, line }))
-  expect world.audit.violations == []
+  expect world.observer.audit.violations == []
   Run { story, world }
 }
 

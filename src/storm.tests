@@ -58,9 +58,9 @@ test "the rules hold in a storm, and the shop recovers after it" (
   cluster = Cluster { racks, per_rack }
   setup = Setup { cluster, faults: Faults { loss, duplicate: 20, delay }, seed }
   finished = world.run(setup, storm(cluster, seed), (_, _) => {})
-  expect finished.audit.violations == []
+  expect finished.observer.audit.violations == []
   expect finished.tally.confirmed > 0
-  expect finished.audit.exposures.periods.all(exposure => exposure.ending != :ongoing)
+  expect finished.observer.exposures.periods.all(exposure => exposure.ending != :ongoing)
 
   // Two servers have nowhere to move a session to.
   expect finished.planned.is_empty() or cluster.size() == 2
@@ -74,8 +74,8 @@ test "the rules hold and the shop recovers while sessions expire" (
   set_time_limit(120s)
   setup = Setup { cluster: shop.cluster(), faults: Faults { loss }, seed }
   finished = world.run(setup, lull.plan(setup.cluster, seed), (_, _) => {})
-  expect finished.audit.violations == []
-  expect finished.audit.exposures.periods.all(exposure => exposure.ending != :ongoing)
+  expect finished.observer.audit.violations == []
+  expect finished.observer.exposures.periods.all(exposure => exposure.ending != :ongoing)
   expect finished.planned.is_empty() or shop == :pair
 }
 
@@ -109,8 +109,8 @@ fn check_recovery(setup: Setup, cues: [Cue]) {
     if line.strip_suffix(" is retired") is some(name) { retired.push(name) }
   })
 
-  expect finished.audit.violations == []
-  expect finished.audit.exposures.periods.all(exposure => exposure.ending != :ongoing)
+  expect finished.observer.audit.violations == []
+  expect finished.observer.exposures.periods.all(exposure => exposure.ending != :ongoing)
 
   // The queue is held up only by servers whose sessions have no two other racks to go to.
   if finished.planned.first() is some(stuck) {
@@ -174,8 +174,8 @@ test "a lone crash leaves no basket with one copy for 5 seconds longer than a re
   }
 
   finished = world.run(Setup { cluster, seed, rescue_after }, cues, (_, _) => {})
-  expect finished.audit.violations == []
-  expect finished.audit.exposures.periods.all(exposure => {
+  expect finished.observer.audit.violations == []
+  expect finished.observer.exposures.periods.all(exposure => {
     exposure.ending == :repaired and exposure.to - exposure.from <= rescue_after + 5s
   })
 }
@@ -256,7 +256,7 @@ test "with nothing wrong, each rack goes within 10 seconds of its turn, however 
   })
 
   expect finished.tally.restarts == 6 and finished.tally.confirmed == 600
-  expect finished.audit.violations == [] and finished.audit.exposures.periods == []
+  expect finished.observer.audit.violations == [] and finished.observer.exposures.periods == []
 }
 
 // Each shopper's second click comes amid splits that are short enough to break takeovers off, or
@@ -294,7 +294,7 @@ test "splits never expire a basket within 30 minutes of a click, answered or not
     if at > trouble + 29m and line.ends_with(", basket: 1 tea") { shown += 1 }
   })
 
-  expect shown == shoppers and finished.audit.violations == []
+  expect shown == shoppers and finished.observer.audit.violations == []
 }
 
 // A takeover is three round trips of at most 40 milliseconds, and may have to yield to another.
@@ -341,7 +341,7 @@ test "a waiting restart or retirement never delays the new pairs that follow a r
     }
   })
 
-  expect pairs.size == 30 and finished.audit.violations == []
+  expect pairs.size == 30 and finished.observer.audit.violations == []
   for _, pair in pairs {
     expect has_left or not pair.has("{victim}") or (is_cut_off and pair.has("{absent}"))
   }

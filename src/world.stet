@@ -1,17 +1,18 @@
-// Runs a plan: carries messages between tabs and servers, and has the audit watch it all.
+// Runs a plan: carries messages between tabs and servers, and has the observer watch it all.
 part world/machines, world/shoppers
 
 import random
 import ./agenda { Agenda }
-import ./audit { Audit, Servers }
 import ./cluster { Group, Rack, ServerId }
 import ./messages { Effect, Message, Reply, Request }
 import ./network { Network }
+import ./observer { Observer }
 import ./plan { Action, Cue, Setup }
 import ./server { Server, tick_interval }
 import ./session { Note, Outcome, Term, Time, Visit }
 import ./sweep { Inventory }
 import ./tab { Click, Tab }
+import ./watch { Servers }
 
 // A run ends this long after the last cue, finished click, planned restart or retirement.
 const wind_down = 1m
@@ -52,7 +53,7 @@ pub type World {
   pub readonly retired: Set<ServerId> = Set(),  // in the order that they went
   pub readonly planned: Deque<Departure> = Deque(),
   shoppers: Map<Text, Shopper> = Map(),  // a visit's number is its position here
-  pub readonly audit: Audit = Audit.new(),
+  pub readonly observer: Observer = Observer.new(),
   pub readonly tally: Tally = Tally {},
   news: List<Text> = [],
 }
@@ -82,7 +83,7 @@ pub fn run<E>(setup: Setup, cues: [Cue], narrate: fn(Time, Str) fails E) -> Worl
   }
 
   world.now = world.end
-  world.audit.finish(world.servers, world.now)
+  world.observer.finish(world.servers, world.now)
   world
 }
 
@@ -114,12 +115,12 @@ fn World.handle(edit self, event: Event) {
     :reboot_done(id, boot) => if @servers[id].life.boot == boot { @start(id) }
     :message(from, to, message) => if not @down.has(to) {
       @servers[to].on_message(from, message, @now)
-      if message is :about(visit, _) { @audit.observe(visit, @servers, @now) }
+      if message is :about(visit, _) { @observer.observe(visit, @servers, @now) }
       @carry_out_effects(to)
     }
     :request(to, request) => if not @down.has(to) {
       @servers[to].on_request(request, @now)
-      @audit.observe(request.visit, @servers, @now)
+      @observer.observe(request.visit, @servers, @now)
       @carry_out_effects(to)
     }
     :reply(reply) => @receive(reply)

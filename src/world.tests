@@ -1,13 +1,13 @@
 import random
-import ./audit { Fate }
 import ./lull { Shop }
 import ./network { Faults }
 import ./samples { id, three_by_two, visit }
 import ./session { Life }
+import ./watch { Fate }
 
 fn play(cues: [Cue], faults: Faults = Faults {}, seed: Int = 1) -> World {
   world = run(Setup { cluster: three_by_two, faults, seed }, cues, (_, _) => {})
-  expect world.audit.violations == []
+  expect world.observer.audit.violations == []
   world
 }
 
@@ -16,7 +16,7 @@ fn cue(at: Time, action: Action) -> Cue { Cue { at, action } }
 fn add(at: Time, tab: Int, item: Str) -> Cue { cue(at, :click("ann", tab, :change(:add(item, 1)))) }
 
 fn World.ending(self) -> (Fate, Text) {
-  watch = @audit.watches[visit]
+  watch = @observer.watches[visit]
   (watch.fate(@now), "{watch.basket}")
 }
 
@@ -29,8 +29,8 @@ test "a basket survives each server's crash in turn" (seed: Int) {
 
   world = play(cues, seed: seed)
   expect world.ending() == (:preserved, "7 tea") and world.tally.confirmed == 7
-  expect world.audit.exposures.periods.size >= 2
-  expect world.audit.exposures.periods.all(exposure => exposure.ending == :repaired)
+  expect world.observer.exposures.periods.size >= 2
+  expect world.observer.exposures.periods.all(exposure => exposure.ending == :repaired)
 }
 
 test "an old tab that resends its form after a rolling restart changes nothing" (seed: Int) {
@@ -44,7 +44,7 @@ test "an old tab that resends its form after a rolling restart changes nothing" 
   world = play(restarts + clicks, seed: seed)
   expect world.ending() == (:preserved, "1 tea, 1 jam") and world.tally.confirmed == 4
   expect world.tally.restarts == 6 and world.tally.stale_clicks == 2
-  expect world.audit.exposures.periods == []
+  expect world.observer.exposures.periods == []
 }
 
 test "three tabs that click at once on a bad network each count once" (seed: Int) {
@@ -90,10 +90,10 @@ test "at the end of a run, the audit agrees with what the servers keep" (
   set_time_limit(120s)
   cues = lull.plan(shop.cluster(), seed).filter(planned => heals or planned.action is not :heal)
   world = run(Setup { cluster: shop.cluster(), seed }, cues, (_, _) => {})
-  for session, watch in world.audit.watches {
+  for session, watch in world.observer.watches {
     keepers = world.keepers(session)
     expect (watch.fate(world.now) == :preserved) == not keepers.is_empty()
-    lone = world.audit.exposures.periods.filter_map(exposure => {
+    lone = world.observer.exposures.periods.filter_map(exposure => {
       if exposure.visit == session and exposure.ending == :ongoing { exposure.holder } else { none }
     })
 
@@ -144,7 +144,7 @@ test "the audit would see a rack go while a session elsewhere has one copy" {
     blind_sweep("b1"),
   ]
   world = run(Setup { cluster: three_by_two }, cues, (_, _) => {})
-  expect world.audit.violations is [only] and only.breach == :early_restart
+  expect world.observer.audit.violations is [only] and only.breach == :early_restart
 }
 
 // One server is cut off, and clicks have its sessions taken over. Amid those takeovers, two others
@@ -174,9 +174,9 @@ test "a basket that lasts is never said to be lost, and its time on one server i
   starts = three_by_two.servers().map(each_id => cue(2m + 10s, :start(each_id)))
   world = play(trouble + [cue(2m, :heal)] + starts, seed: seed)
   expect_no_overlap(world)
-  for session, watch in world.audit.watches {
+  for session, watch in world.observer.watches {
     if watch.fate(world.now) != :preserved { continue }
-    periods = world.audit.exposures.periods.filter(exposure => exposure.visit == session)
+    periods = world.observer.exposures.periods.filter(exposure => exposure.visit == session)
     expect periods.all(period => period.ending != :lost)
 
     // However the copy was judged then, it must be the one that the basket came through on.
@@ -208,7 +208,7 @@ test "a basket's periods with one copy never overlap" (shop: Shop, seed: Int) {
 
 fn expect_no_overlap(world: World) {
   var counted_until = Map<Visit, Time>()
-  for period in world.audit.exposures.periods {
+  for period in world.observer.exposures.periods {
     expect (counted_until.get(period.visit) else 0s) <= period.from <= period.to
     counted_until[period.visit] = period.to
   }

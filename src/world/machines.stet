@@ -33,7 +33,7 @@ fn World.crash(edit self, id: ServerId) {
   if @down.has(id) { return @news.push("{id} is already down") }
   @news.push("{id} crashes")
   @tally.crashes += 1
-  @audit.before_crash(@servers[id], @now)
+  @observer.before_crash(@servers[id], @now)
   @power_off([id])
 }
 
@@ -93,7 +93,7 @@ fn World.depart(edit self, group: Group) {
   departure = @planned.first() else panic("a server leaves only when it's asked to")
   ids = @members(group)
   if not departure.is_retirement { return @restart(ids, waited: @now - departure.asked) }
-  @audit.before_departure(ids, :early_retirement, @servers, @now)
+  @observer.before_departure(ids, :early_retirement, @servers, @now)
   @power_off(ids)
 }
 
@@ -104,7 +104,7 @@ fn World.restart(edit self, ids: [ServerId], waited: Duration) {
   for id in ids { @news.push("{id} goes down for its planned restart") }
   @tally.restarts += ids.size
   @tally.longest_restart_wait = max(@tally.longest_restart_wait, waited)
-  @audit.before_departure(ids, :early_restart, @servers, @now)
+  @observer.before_departure(ids, :early_restart, @servers, @now)
   @power_off(ids)
   for id in ids {
     @agenda.add(@now + reboot_time, :reboot_done(id, @servers[id].life.boot))
@@ -123,7 +123,7 @@ fn World.power_off(edit self, ids: [ServerId]) {
     @servers[id] = @servers[id].rebooted(@now)
   }
 
-  @audit.observe_all(@servers, @now)
+  @observer.observe_all(@servers, @now)
   for id in ids {
     if @waits_to_retire(id) { @retire(id) }
   }
@@ -146,6 +146,6 @@ fn World.retire(edit self, id: ServerId) {
     @carry_out_effects(other)
   }
 
-  @audit.observe_all(@servers, @now)
+  @observer.observe_all(@servers, @now)
   @keep_going()
 }

@@ -44,7 +44,7 @@ fn World.set_alarm(edit self, visit: Visit, tab: Int) {
 }
 
 fn World.begin_click(edit self, click: Click, request: Request) {
-  @audit.on_click(click, request, @now)
+  @observer.on_click(click, request, @now)
   if request.note is some(note)
       and @shopper(request.visit).pair is some(pair)
       and note.term() < pair.term() {
@@ -54,7 +54,7 @@ fn World.begin_click(edit self, click: Click, request: Request) {
 }
 
 fn World.send_reply(edit self, from: ServerId, reply: Reply) {
-  @audit.on_reply(reply, @servers, @now)
+  @observer.on_reply(reply, @servers, @now)
   if reply.answer is :moved(note) {
     @tally.redirects += 1
     @news.push("{from} redirects {@shopper_name(reply.visit)}/{reply.id.tab} to {note}")

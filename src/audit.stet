@@ -9,7 +9,7 @@ import ./watch { Census, Expiry, Holding, Servers, Watch, Wreck, begins_with }
 
 // A server can't be blamed for a crash that's too recent for it to have heard of.
 const confirmation_blind_spot = 2s
-const restart_blind_spot = 1s
+const departure_blind_spot = 1s
 
 // Nor for a copy that expired while its sweep, or a takeover just before that, was under way.
 const expiry_blind_spot = 3s
@@ -141,7 +141,7 @@ pub fn Audit.on_departure(
 ) {
   if not watch.is_live(now) or watch.is_lost { return }
   dossier = @dossiers[watch.visit]
-  if dossier.found_again is some(at) and now - at < restart_blind_spot { return }
+  if dossier.found_again is some(at) and now - at < departure_blind_spot { return }
   var held = watch.holdings(servers, now, replica => watch.counts(replica))
   if dossier.outlasted is some(other) and now - other.expires < expiry_blind_spot {
     held.push(other)
@@ -149,7 +149,7 @@ pub fn Audit.on_departure(
 
   held.retain(holding => not leaving.has(holding.server))
   is_ready = spans_two_racks(held, watch.wrecks, wreck => {
-    now - wreck.at < restart_blind_spot
+    now - wreck.at < departure_blind_spot
       and not leaving.has(wreck.server)
       and watch.counts(wreck.replica)
   })

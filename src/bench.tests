@@ -1,6 +1,6 @@
 // Servers wired together by hand, so that a test decides what is delivered and when.
 import ./basket { Change, ClickId, Step }
-import ./cluster { Cluster, ServerId }
+import ./cluster { Cluster, Group, ServerId }
 import ./messages { Answer, Message, Request }
 import ./samples { id, three_by_two, visit }
 import ./server { Server, tick_interval }
@@ -16,7 +16,7 @@ pub data Bench {
   is_slow: fn(Message) -> Bool = nothing,  // So are these messages.
   delayed: List<Letter> = [],
   answers: List<Answer> = [],
-  cleared: Set<ServerId> = Set(),  // the servers that have said they may restart
+  cleared: Set<ServerId> = Set(),  // the servers that have said they may go down
   rescuers: List<ServerId> = [],   // the servers that have said they finished a rescue
 }
 
@@ -40,7 +40,7 @@ pub fn Bench.settle(edit self) {
         match effect {
           :send(to, message) => letters.push(Letter { from, to, message })
           :reply(reply) => @answers.push(reply.answer)
-          :restart | :rack_swept(_) => _ = @cleared.add(from)
+          :depart | :rack_swept(_) => _ = @cleared.add(from)
           :settled(_, _, rescued) => if rescued is not none { @rescuers.push(from) }
         }
       }
@@ -77,6 +77,12 @@ pub fn Bench.wait(edit self, duration: Duration) {
 }
 
 pub fn Bench.reboot(edit self, name: Str) { @servers[id(name)] = @servers[id(name)].rebooted(@now) }
+
+pub fn Bench.plan_departure(edit self, group: Group) {
+  for each_id, edit each_server in @servers {
+    if group.has(each_id) { each_server.plan_departure(group) }
+  }
+}
 
 // Takes a server away, and tells the others. Its messages that were set aside are still on the way.
 pub fn Bench.retire(edit self, name: Str) {

@@ -44,7 +44,7 @@ pub fn plan(cluster: Cluster, seed: Int) -> List<Cue> {
 
   if rng.chance(0.7) {
     leaving = servers[rng.below(servers.size)]
-    cues.push(Cue { at: soon_after(30m, 30s, edit rng), action: :restart(leaving) })
+    cues.push(Cue { at: soon_after(30m, 30s, edit rng), action: :restart(:server(leaving)) })
   }
 
   cues + [Cue { at: soon_after(31m + 1s, 29s, edit rng), action: :wait }]

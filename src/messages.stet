@@ -22,7 +22,7 @@ pub data Confirmation { note: Note, basket: Basket, expires: Time }
 pub type Message =
   | about(Visit, SessionMessage)
   | heartbeat(Heartbeat)
-  | sweep(round_began: Time)  // asks for an inventory, before a planned restart
+  | sweep(round_began: Time)  // asks for an inventory, before a planned restart or retirement
   | inventory(round_began: Time, Inventory)
 
 // The first six are three questions, each with its answer.
@@ -39,8 +39,8 @@ pub type SessionMessage =
 pub type Effect =
   | send(to: ServerId, Message)
   | reply(Reply)
-  | restart  // the planned restart may go ahead now
-  // So may the rack's, unless its other servers have taken something on since these inventories.
+  | depart  // the server's planned restart or retirement may go ahead now
+  // So may its rack's restart, unless the others there have taken something on since these lists.
   | rack_swept(List<Inventory>)
   // For the log: a takeover has finished. A rescue names the pair that it took over from.
   | settled(Visit, Outcome, rescued: Term?)

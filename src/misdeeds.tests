@@ -38,8 +38,8 @@ pub fn plan(breach: Breach) -> List<Cue> {
     :change_missing => ("10s ann/1 add 1 tea", answer(3, showing([first, second])))
     :older_basket => ("10s ann/1 view", answer(3, showing([first])))
     :applied_twice => ("10s ann/1 resend", answer(3, showing([first, second, third])))
-    :early_restart => ("10s restart a1", by_a1(:restart))
-    :early_retirement => ("10s retire a1", by_a1(:restart))
+    :early_restart => ("10s restart a1", by_a1(:depart))
+    :early_retirement => ("10s retire a1", by_a1(:depart))
     :copy_dropped => ("", by_a1(:send(id("c2"), :about(visit, :record(:closed(false_closure))))))
     :wrong_expiry => ("10s ann/1 view", answer(3, showing([first, second], 5m)))
     :wrongly_gone => ("", answer(2, :gone))

@@ -1,5 +1,5 @@
 // What shoppers, operators and bad luck do to the shop during a run.
-import ./cluster { Cluster, Rack, ServerId }
+import ./cluster { Cluster, Group, ServerId }
 import ./messages { Effect }
 import ./network { Faults }
 import ./session { Time }
@@ -21,8 +21,7 @@ pub type Action =
   | click(shopper: Text, tab: Int, Click)
   | crash(ServerId)
   | start(ServerId)
-  | restart(ServerId)      // plans a restart
-  | restart_rack(Rack)     // plans one of all its servers at once
+  | restart(Group)         // plans a restart of a server, or of a whole rack at once
   | retire(ServerId)       // takes a server out of the shop for good
   | split(List<ServerId>)  // parts these servers from the others
   | heal

@@ -41,7 +41,7 @@ pub fn make(setup: Setup, workload: Workload) -> List<Cue> {
 
   for _ in 0..workload.splits { planner.add_split(servers) }
   for _ in 0..workload.restarts {
-    planner.add(planner.any_time(), :restart(planner.one_of(servers)))
+    planner.add(planner.any_time(), :restart(:server(planner.one_of(servers))))
   }
 
   for id in planner.rng.sample(servers, workload.retirements) { planner.add_retirement(id) }

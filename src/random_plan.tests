@@ -28,7 +28,7 @@ test "a plan has what was asked for, and every server that crashes starts again"
   expect cues.count(cue => cue.action is :crash(_)) == 12
   expect cues.count(cue => cue.action is :start(_)) == 12
   expect cues.count(cue => cue.action is :split(_)) == 3
-  expect cues.count(cue => cue.action is :restart(_)) == 6
+  expect cues.count(cue => cue.action is :restart(:server(_))) == 6
   shoppers = cues.filter_map(cue => if cue.action is :click(name, _, _) { name } else { none })
   expect Set.of(shoppers).size == 5
 }

@@ -69,8 +69,8 @@ fn parse_cue(words: [Str], cluster: Cluster) -> Cue {
   action: Action = match verb {
     "crash" => :crash(one_server(rest, cluster))
     "start" => :start(one_server(rest, cluster))
-    "restart" if names_rack => :restart_rack(one_rack(rest[1..], cluster))
-    "restart" => :restart(one_server(rest, cluster))
+    "restart" if names_rack => :restart(:rack(one_rack(rest[1..], cluster)))
+    "restart" => :restart(:server(one_server(rest, cluster)))
     "retire" => :retire(one_server(rest, cluster))
     "split" if rest.is_empty() => fail Problem.no_servers
     "split" => :split(rest.map(name => cluster.find(name) else fail Problem.bad_server))

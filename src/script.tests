@@ -24,8 +24,8 @@ test "every kind of line is read" {
     Cue { at: 1s, action: :click("ann", 1, :resend) },
     Cue { at: 2h, action: :crash(id("a1")) },
     Cue { at: 2h, action: :start(id("a1")) },
-    Cue { at: 2h, action: :restart(id("c2")) },
-    Cue { at: 2h, action: :restart_rack(2) },
+    Cue { at: 2h, action: :restart(:server(id("c2"))) },
+    Cue { at: 2h, action: :restart(:rack(2)) },
     Cue { at: 2h, action: :retire(id("b1")) },
     Cue { at: 2h, action: :split([id("a1"), id("b2")]) },
     Cue { at: 2h, action: :heal },

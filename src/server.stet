@@ -35,12 +35,12 @@ pub type Server {
   rescues: Map<Visit, Term> = Map(),   // the unfinished ones, each with the abandoned pair's term
   peers: Peers,
   next_upkeep: Time = 0s,
-  wants_restart: Bool = false,
-  goes_with_rack: Bool = false,
+  departing: Group? = none,  // this server or its rack, if that's waiting to restart or retire
   round: Round? = none,
   next_round: Time = 0s,
   outbox: List<Effect> = [],
 }
+  claim if @departing is some(group) { group.has(@life.server) }
   claim every _, term in @won { term.leader == @life.server }
   claim every visit, job in @jobs {
     is_sound(job, visit, @slots.get(visit), @won.get(visit), @life.server)
@@ -240,7 +240,7 @@ pub fn Server.tick(edit self, now: Time) {
     @chase(visit, now)
   }
 
-  if @wants_restart and @is_sweeper() { @run_round(now) }
+  if @is_sweeper() { @run_round(now) }
   prove forgets_nothing(old @slots, @slots)
   prove every other: Visit { @copy_of(other) == (old self).copy_of(other) }
   if now >= @next_upkeep {

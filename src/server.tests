@@ -149,7 +149,7 @@ test "an expired session is cleared out, and its first request can't open it aga
 test "an idle session is moved off its primary or its buddy before a planned restart" {
   var (bench, _) = with_one_tea()
   (leaving, holders) = each(("a1", "a2 b1"), ("b1", "a1 b2"))
-  bench.servers[id(leaving)].plan_restart()
+  bench.plan_departure(:server(id(leaving)))
   bench.wait(200ms)
   expect bench.holders() == holders and bench.cleared.is_empty()
   bench.wait(1s)
@@ -159,7 +159,7 @@ test "an idle session is moved off its primary or its buddy before a planned res
 test "a planned restart waits while a server is silent" {
   var (bench, _) = with_one_tea()
   bench.cut_off.add(id("a1"))
-  bench.servers[id("c2")].plan_restart()
+  bench.plan_departure(:server(id("c2")))
   bench.wait(1m)
   expect bench.cleared.is_empty()
   bench.cut_off.clear()
@@ -169,7 +169,7 @@ test "a planned restart waits while a server is silent" {
 
 test "with nowhere to move a session, a server goes on serving it until it expires" {
   var bench = Bench.new(Cluster { racks: 2, per_rack: 1 })
-  bench.servers[id("b1")].plan_restart()
+  bench.plan_departure(:server(id("b1")))
   expect bench.click("a1", 1, :add("tea", 1), none) == "1 tea on a1+b1"
   bench.wait(30m - 1s)
   expect bench.cleared.is_empty()
@@ -203,7 +203,7 @@ test "word from the buddy is too old after 2 seconds, even between ticks" {
 test "inventories are too old after a second, whether or not another round has begun" {
   var bench = Bench.new()
   bench.is_slow = is_inventory
-  bench.servers[id("a1")].plan_restart()
+  bench.plan_departure(:server(id("a1")))
   bench.wait(200ms)
   lateness = each(999ms, 1s)
   if each(true, false) { bench.wait(lateness) } else { bench.now += lateness }
@@ -226,7 +226,7 @@ test "a sweep moves a session that's in the middle of a request" {
   var (bench, note) = with_one_tea()
   bench.is_slow = is_store
   expect bench.click("a1", 2, :add("jam", 1), note) == ""
-  bench.servers[id("b1")].plan_restart()
+  bench.plan_departure(:server(id("b1")))
   bench.wait(200ms)
   bench.release(0)
   bench.wait(200ms)
@@ -236,7 +236,7 @@ test "a sweep moves a session that's in the middle of a request" {
 test "a leaving server that has the only copy hands it to others" {
   var (bench, _) = with_one_tea()
   bench.reboot("a1")
-  bench.servers[id("b1")].plan_restart()
+  bench.plan_departure(:server(id("b1")))
   bench.wait(1200ms)
   expect bench.holders() == "a1 b2" and bench.cleared.has(id("b1"))
 }
@@ -267,7 +267,7 @@ test "a sweep moves a session once in each round, and never onto a server that's
   bench.now += 1ms
   bench.rehome("b2", round_began)
   expect bench.holders() == "a1 c1"
-  bench.servers[id("b2")].plan_restart()
+  bench.plan_departure(:server(id("b2")))
   bench.rehome("b2", bench.now)
   expect bench.holders() == "a1 c1"
 }
@@ -289,7 +289,7 @@ test "a planned restart waits for a session whose buddy's copy has expired" {
   bench.wait(11m)
   bench.release(0)
   bench.is_slow = is_store
-  bench.servers[id("c2")].plan_restart()
+  bench.plan_departure(:server(id("c2")))
   bench.wait(5s)
   expect bench.holders() == "a1" and bench.cleared.is_empty()
   bench.release(0)
@@ -335,7 +335,7 @@ test "nor does it make the old pair give up its copies" {
 test "an inventory clears no restart once its server is known to have rebooted" {
   var (bench, _) = with_one_tea()
   bench.is_slow = is_inventory
-  bench.servers[id("c2")].plan_restart()
+  bench.plan_departure(:server(id("c2")))
   bench.wait(200ms)
   bench.reboot("b1")
   bench.is_slow = is_not_heartbeat
@@ -430,7 +430,7 @@ test "a retired primary's session is rescued at once, and a retired buddy is rep
 
 test "a buddy that's waiting to restart rescues the session, and then hands it on" {
   var (bench, _) = with_one_tea()
-  bench.servers[id("b1")].plan_restart()
+  bench.plan_departure(:server(id("b1")))
   bench.retire("a1")
   expect bench.rescuers == [id("b1")]
   bench.wait(2s)
@@ -479,7 +479,7 @@ test "a restart doesn't wait for a retired server, even after a reboot" {
   bench.retire("c1")
   bench.reboot("c2")
   bench.wait(10s)
-  bench.servers[id("c2")].plan_restart()
+  bench.plan_departure(:server(id("c2")))
   bench.wait(200ms)
   expect bench.cleared.has(id("c2"))
 }
@@ -487,7 +487,7 @@ test "a restart doesn't wait for a retired server, even after a reboot" {
 test "a server that retirements have left alone on its rack goes on serving while it waits" {
   var bench = Bench.new(Cluster { racks: 2, per_rack: 2 })
   bench.retire("b2")
-  bench.servers[id("b1")].plan_restart()
+  bench.plan_departure(:server(id("b1")))
   expect bench.click("a1", 1, :add("tea", 1), none) == "1 tea on a1+b1"
   bench.wait(1m)
   expect bench.cleared.is_empty()
@@ -503,16 +503,10 @@ test "a rescue doesn't wait for a takeover that the retired server had begun" {
   expect bench.rescuers == [id("b1")]
 }
 
-fn Bench.plan_rack_restart(edit self, rack: Int) {
-  for each_id, edit each_server in @servers {
-    if each_id.rack == rack { each_server.plan_rack_restart() }
-  }
-}
-
 test "a session is moved off a rack altogether, and the rack's first server says when" {
   var (bench, _) = with_one_tea()
   (rack, holders, sweeper) = each((0, "b1 c1", "a1"), (1, "a1 c1", "b1"))
-  bench.plan_rack_restart(rack)
+  bench.plan_departure(:rack(rack))
   bench.wait(200ms)
   expect bench.holders() == holders and bench.cleared.is_empty()
   bench.wait(1s)
@@ -522,14 +516,14 @@ test "a session is moved off a rack altogether, and the rack's first server says
 test "a rack that has the only copy hands it to servers on two others" {
   var (bench, _) = with_one_tea()
   bench.reboot("b1")
-  bench.plan_rack_restart(0)
+  bench.plan_departure(:rack(0))
   bench.wait(1200ms)
   expect bench.holders() == "b1 c1" and bench.cleared.has(id("a1"))
 }
 
 test "a rack's next server sweeps for it once the first is retired" {
   var (bench, _) = with_one_tea()
-  bench.plan_rack_restart(2)
+  bench.plan_departure(:rack(2))
   bench.retire("c1")
   bench.wait(1s)
   expect bench.cleared == Set.of([id("c2")])
@@ -537,7 +531,7 @@ test "a rack's next server sweeps for it once the first is retired" {
 
 test "with only one other rack, a rack goes on serving until its sessions expire" {
   var bench = Bench.new(Cluster { racks: 2, per_rack: 2 })
-  bench.plan_rack_restart(1)
+  bench.plan_departure(:rack(1))
   expect bench.click("a1", 1, :add("tea", 1), none) == "1 tea on a1+b1"
   bench.wait(30m - 1s)
   expect bench.cleared.is_empty()
@@ -625,7 +619,7 @@ test "nor does a restart go ahead on such word, when that's the only copy" {
   bench.is_slow = is_store
   bench.wait(30m - 2500ms)
   bench.is_slow = is_store_or_inventory
-  bench.servers[id("c2")].plan_restart()
+  bench.plan_departure(:server(id("c2")))
   bench.wait(200ms)
   bench.delayed.retain(letter => is_inventory(letter.message))
   expect bench.click("a1", 3, none, note) == ""
@@ -637,7 +631,7 @@ test "nor does a restart go ahead on such word, when that's the only copy" {
 test "a new pair after a retirement doesn't wait for a sweep's takeover that's stuck" {
   var (bench, _) = with_one_tea()
   bench.is_slow = each(is_vote, is_store, is_stored)
-  bench.servers[id("a1")].plan_restart()
+  bench.plan_departure(:server(id("a1")))
   bench.wait(200ms)
   expect bench.servers[id("b1")].jobs.has(visit)
   bench.release(0)

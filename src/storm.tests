@@ -34,7 +34,7 @@ fn storm(cluster: Cluster, seed: Int) -> List<Cue> {
     shopper = "s{at / (storm_length / shoppers) + rng.below(2)}"
     click: Click = if rng.chance(0.7) { :change(:add("tea", 1)) } else { :resend }
     action: Action = match rng.below(200) {
-      0 => :restart(victim)
+      0 => :restart(:server(victim))
       1..=3 => :split(rng.sample(servers, rng.between(1, servers.size / 2)))
       4..=9 => :heal
       10..=99 => :wait
@@ -170,7 +170,10 @@ test "a lone crash leaves no basket with one copy for 5 seconds longer than a re
   // Six servers have a majority even while another is moving its sessions off and going down.
   if cluster.size() == 6 {
     at = lull.soon_after(crash_at - 2s, 4s, edit rng)
-    cues.push(Cue { at, action: if rng.chance(0.5) { :restart(other) } else { :retire(other) } })
+    cues.push(Cue {
+      at,
+      action: if rng.chance(0.5) { :restart(:server(other)) } else { :retire(other) },
+    })
   }
 
   finished = world.run(Setup { cluster, seed, rescue_after }, cues, (_, _) => {})
@@ -182,8 +185,8 @@ test "a lone crash leaves no basket with one copy for 5 seconds longer than a re
 
 // Makes each planned restart one of its server's whole rack.
 fn by_rack(cues: [Cue]) -> List<Cue> {
-  cues.map(cue => if cue.action is :restart(id) {
-    Cue { at: cue.at, action: :restart_rack(id.rack) }
+  cues.map(cue => if cue.action is :restart(:server(id)) {
+    Cue { at: cue.at, action: :restart(:rack(id.rack)) }
   } else {
     cue
   })
@@ -240,7 +243,7 @@ test "with nothing wrong, each rack goes within 10 seconds of its turn, however 
   var rng = random.stream(seed, 3), cues = List<Cue>()
   asked = lull.soon_after(2s, 2s, edit rng)
   for _ in 0..3 {
-    cues.push(Cue { at: asked, action: :restart_rack(rng.below(3)) })
+    cues.push(Cue { at: asked, action: :restart(:rack(rng.below(3))) })
   }
 
   for _ in 0..600 {
@@ -276,7 +279,10 @@ test "splits never expire a basket within 30 minutes of a click, answered or not
   }
 
   if rng.chance(0.3) {
-    cues.push(Cue { at: trouble - 200ms, action: :restart(servers[rng.below(servers.size)]) })
+    cues.push(Cue {
+      at: trouble - 200ms,
+      action: :restart(:server(servers[rng.below(servers.size)])),
+    })
   }
 
   for number in 0..shoppers {
@@ -313,8 +319,8 @@ test "a waiting restart or retirement never delays the new pairs that follow a r
   waiting = cluster.servers()[rng.below(cluster.size())]
   departure: Action = match rng.below(3) {
     0 if cluster.size() > 4 => :retire(waiting)
-    1 => :restart_rack(waiting.rack)
-    else => :restart(waiting)
+    1 => :restart(:rack(waiting.rack))
+    else => :restart(:server(waiting))
   }
 
   // A third server may be cut off in the middle of the sweep, if that leaves a majority.

@@ -1,4 +1,4 @@
-// Decides, from every server's inventory, which sessions a planned restart has to wait for.
+// Decides, from every server's inventory, which sessions a restart or retirement has to wait for.
 import ./cluster { Group, Rack, ServerId }
 import ./session { Life, Note, Outcome, Time, Visit }
 
@@ -14,7 +14,7 @@ pub data Inventory { from: Life, listings: List<Listing> }
 // A session that has to be given a new pair, and the server that's best placed to do it.
 pub data Straggler { visit: Visit, nearest: ServerId? }
 
-// `staying` has the present life of each server but those that are restarting.
+// `staying` has the present life of each server but those that are leaving.
 spec fn is_left_alone(note: Note, staying: Set<Life>) -> Bool {
   staying.has(note.primary) and staying.has(note.buddy)
 }

@@ -133,8 +133,7 @@ fn World.act(edit self, action: Action) {
     :click(shopper, tab, click) => @click(shopper, tab, click)
     :crash(id) => @crash(id)
     :start(id) => @start(id)
-    :restart(id) => @plan_restart(:server(id))
-    :restart_rack(rack) => @plan_restart(:rack(rack))
+    :restart(group) => @plan_restart(group)
     :retire(id) => @plan_retirement(id)
     :split(side) => {
       @network.split(side)
@@ -160,7 +159,7 @@ fn World.carry_out(edit self, id: ServerId, effect: Effect) {
     }
     :reply(reply) => @send_reply(id, reply)
     :settled(visit, outcome, rescued) => @count_takeover(visit, outcome, rescued)
-    :restart => @depart(:server(id))
+    :depart => @depart(:server(id))
     :rack_swept(swept) => @restart_rack_if_ready(id.rack, swept)
   }
 }

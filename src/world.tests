@@ -34,7 +34,7 @@ test "a basket survives each server's crash in turn" (seed: Int) {
 }
 
 test "an old tab that resends its form after a rolling restart changes nothing" (seed: Int) {
-  restarts = three_by_two.servers().map(each_id => cue(10s, :restart(each_id)))
+  restarts = three_by_two.servers().map(each_id => cue(10s, :restart(:server(each_id))))
   clicks = [
     cue(0s, :click("ann", 1, :view)),  // This gets the note that the form will carry.
     add(1s, 1, "tea"),
@@ -66,7 +66,11 @@ test "a power cut loses the basket, and the shopper is told" {
 }
 
 test "a planned restart is asked for again after a crash" {
-  world = play([cue(0s, :crash(id("a1"))), cue(1s, :restart(id("a1"))), cue(9s, :start(id("a1")))])
+  world = play([
+    cue(0s, :crash(id("a1"))),
+    cue(1s, :restart(:server(id("a1")))),
+    cue(9s, :start(id("a1"))),
+  ])
   expect world.tally.restarts == 1 and world.planned.is_empty()
 }
 
@@ -105,7 +109,7 @@ test "the sweep that a retirement lets start doesn't get in the way of its rescu
   pair = play([add(0s, 1, "tea")], seed: seed).shopper(visit).pair else panic("it has opened")
   dead = pair.primary.server
   restarting = each(three_by_two.servers().filter(each_id => each_id != dead))
-  trouble = [cue(5s, :crash(dead)), cue(6s, :restart(restarting)), cue(20s, :retire(dead))]
+  trouble = [cue(5s, :crash(dead)), cue(6s, :restart(:server(restarting))), cue(20s, :retire(dead))]
   world = play(trouble + [add(0s, 1, "tea")], seed: seed)
   expect world.tally.rescues == 1 and world.tally.restarts == 1
 }
@@ -130,7 +134,7 @@ test "a rack doesn't go on a sweep that missed a copy on one of its servers" {
   world = play([
     add(0s, 1, "tea"),
     cue(10s, :split([id("b1")])),
-    cue(10s, :restart_rack(2)),
+    cue(10s, :restart(:rack(2))),
     blind_sweep("c1"),
   ])
   expect world.tally.restarts == 0 and world.planned.size == 1
@@ -140,7 +144,7 @@ test "the audit would see a rack go while a session elsewhere has one copy" {
   cues = [
     add(0s, 1, "tea"),
     cue(5s, :crash(id("a1"))),
-    cue(10s, :restart_rack(1)),
+    cue(10s, :restart(:rack(1))),
     blind_sweep("b1"),
   ]
   world = run(Setup { cluster: three_by_two }, cues, (_, _) => {})
@@ -199,7 +203,7 @@ test "a basket's periods with one copy never overlap" (shop: Shop, seed: Int) {
   // These come as the copies that unanswered clicks kept are expiring, or afterwards.
   cues.push(cue(lull.soon_after(33m, 2m, edit rng), :heal))
   for each_id in rng.sample(cluster.servers(), 2) {
-    action: Action = if rng.chance(0.8) { :restart(each_id) } else { :crash(each_id) }
+    action: Action = if rng.chance(0.8) { :restart(:server(each_id)) } else { :crash(each_id) }
     cues.push(cue(lull.soon_after(33m, 2m, edit rng), action))
   }
 

@@ -6,7 +6,7 @@ spec fn is_assurance(effect: Effect) -> Bool {
   match effect {
     :reply(reply) => reply.answer is :confirmed(_) | :gone
     :send(_, :about(_, body)) => body is :vote(_, _) | :stored(_, _) | :recorded(_)
-    :send(_, :inventory(_, _)) | :restart | :rack_swept(_) => true
+    :send(_, :inventory(_, _)) | :depart | :rack_swept(_) => true
     :send(_, :heartbeat(_) | :sweep(_)) | :settled(_, _, _) => false
   }
 }
@@ -48,7 +48,7 @@ spec fn is_justified(
       and replica.term() == term
       and replica.revision == revision
       and has_stored(server, after, visit, replica)
-    :restart | :rack_swept(_) =>
+    :depart | :rack_swept(_) =>
       message is :inventory(began, latest) and is_cleared(effect, server, began, latest, now)
     :send(to, :inventory(began, inventory)) =>
       to == from and message == :sweep(began) and is_inventory_of(inventory, server, now)
@@ -198,7 +198,7 @@ spec fn Server.is_late_store(self, visit: Visit, now: Time) -> Bool {
   @jobs.get(visit) is some(job) and job.stage is :storing(_) and now >= job.deadline
 }
 
-// A restart needs a round that's under a second old, in which no server's inventory has a
+// A departure needs a round that's under a second old, in which no server's inventory has a
 // straggler, or is from before a reboot or a retirement that this server has heard of.
 spec fn is_cleared(
   effect: Effect,
@@ -209,7 +209,7 @@ spec fn is_cleared(
 ) -> Bool {
   own_id = server.life.server
   server.round is some(round) and round.began == began and now < began + 1s and match effect {
-    :restart => not server.goes_with_rack and any inventories: List<Inventory> {
+    :depart => server.departing is not some(:rack(_)) and any inventories: List<Inventory> {
       is_clean_sweep(inventories, :server(own_id), server, latest, now)
     }
     :rack_swept(inventories) => is_clean_sweep(inventories, :rack(own_id.rack), server, latest, now)

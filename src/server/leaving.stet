@@ -1,7 +1,8 @@
-// A planned restart. The server sweeps the shop in rounds: it collects every server's inventory,
-// and has a new pair chosen for each session that would be left with fewer than two copies. It
-// restarts after a round that finds none. Retiring is the same to a server: it's just never
-// started. When a whole rack restarts, all its servers turn sessions away, and one sweeps for them.
+// A departure: a server or its rack goes down as planned, and it's all one to a server whether
+// that's to restart or to retire. The server sweeps the shop in rounds: it collects every server's
+// inventory, and has a new pair chosen for each session that would be left with fewer than two
+// copies. It goes after a round that finds none. When a whole rack is to go, all its servers turn
+// sessions away, and one sweeps for them.
 part of server
 
 // A round's inventories are out of date after this long.
@@ -10,26 +11,21 @@ pub const round_limit = 1s
 type Round { began: Time, inventories: Map<ServerId, Inventory> }
   claim every id, inventory in @inventories { inventory.from.server == id }
 
-pub fn Server.plan_restart(edit self) { @wants_restart = true }
+pub fn Server.plan_departure(edit self, group: Group) {
+  require group.has(@life.server)
 
-pub fn Server.plan_rack_restart(edit self) {
-  @wants_restart = true
-  @goes_with_rack = true
-}
-
-fn Server.group(self) -> Group {
-  if @goes_with_rack { :rack(@life.server.rack) } else { :server(@life.server) }
+  @departing = group
 }
 
 // A rack's is the first of its servers that isn't retired.
 fn Server.is_sweeper(self) -> Bool {
-  not @peers.ids().any(id => @group().has(id) and id < @life.server)
+  @departing is some(group) and not @peers.ids().any(id => group.has(id) and id < @life.server)
 }
 
-// Whether the server turns new sessions away. It doesn't while its restart is held up for other
+// Whether the server turns new sessions away. It doesn't while its departure is held up for other
 // reasons, since the shop may then need it as a buddy.
 fn Server.is_leaving(self, now: Time) -> Bool {
-  @wants_restart and @peers.span_two_racks(@group()) and @peers.hears_all(now)
+  @departing is some(group) and @peers.span_two_racks(group) and @peers.hears_all(now)
 }
 
 fn Server.run_round(edit self, now: Time) {
@@ -84,17 +80,18 @@ fn Server.on_inventory(edit self, began: Time, inventory: Inventory, now: Time) 
 
   if round.inventories.any((_, other) => @peers.has_ended(other.from)) { return }
 
-  // Its own comes last, so that nothing can reach this server between the check and the restart.
+  // Its own comes last, so that nothing can reach this server between the check and its going.
   inventories = round.inventories.values() + [@inventory(now)]
-  stragglers = sweep.stragglers(@group(), inventories, now)
+  group = @departing else panic("a server sweeps only when it's waiting to go")
+  stragglers = sweep.stragglers(group, inventories, now)
   prove is_whole_sweep(inventories, old self, inventory, now)
   @round = none
   if stragglers.is_empty() {
-    return @outbox.push(if @goes_with_rack { :rack_swept(inventories) } else { :restart })
+    return @outbox.push(if group is :rack(_) { :rack_swept(inventories) } else { :depart })
   }
 
   if not @is_leaving(now) { return }
-  others = @peers.outside(@group())
+  others = @peers.outside(group)
   for Straggler { visit, nearest } in stragglers {
     @send_about(visit, nearest else others[visit.number.floor_mod(others.size)], :rehome(began))
   }

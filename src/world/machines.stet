@@ -9,7 +9,7 @@ pub data Departure { group: Group, asked: Time, is_retirement: Bool }
 // Those that aren't retired, in order of number.
 fn World.members(self, group: Group) -> List<ServerId> { @server_ids.filter(id => group.has(id)) }
 
-// The operator restarts one server or rack at a time, and asks again if a crash has made it forget.
+// The operator asks one server or rack to go at a time, and again if a crash has made it forget.
 fn World.tick(edit self, id: ServerId) {
   @agenda.add(@now + tick_interval, :tick(id))
   if @down.has(id) { return }
@@ -19,13 +19,9 @@ fn World.tick(edit self, id: ServerId) {
 }
 
 fn World.ask_to_leave(edit self, group: Group) {
-  match group {
-    :server(id) => @servers[id].plan_restart()
-    // While a server is down the rack can't go, and may be needed for new pairs.
-    :rack(_) => if @server_ids.all(id => not @down.has(id)) {
-      for id in @members(group) { @servers[id].plan_rack_restart() }
-    }
-  }
+  // While a server is down a rack can't go, and may be needed for new pairs.
+  if group is :rack(_) and @server_ids.any(id => @down.has(id)) { return }
+  for id in @members(group) { @servers[id].plan_departure(group) }
 }
 
 fn World.crash(edit self, id: ServerId) {

@@ -1,6 +1,7 @@
 // What a server believes about the others, from their heartbeats. A wrong belief can waste work or
 // delay a repair, but no basket's safety rests on it. Retirements are known for certain.
 import ./cluster { Cluster, Group, ServerId }
+import ./reason { Plight }
 import ./session { Life, Note, Time }
 import ./takeover { can_back_up }
 
@@ -76,10 +77,10 @@ pub spec fn Peers.knows_is_over(self, life: Life) -> Bool {
 
 // Whether a takeover seems likely to find a majority and a buddy. One that doesn't would shut the
 // present pair out for nothing.
-pub fn Peers.can_form_pair(self, now: Time, is_urgent: Bool = false) -> Bool {
+pub fn Peers.can_form_pair(self, plight: Plight, now: Time) -> Bool {
   @cluster.is_majority(1 + @contacts.count((_, other) => other.is_recent(now)))
     and @contacts.any(
       (id, other) => other.is_recent(now)
-        and can_back_up(@own_id, id, other.beat.is_leaving, is_urgent)
+        and can_back_up(@own_id, id, other.beat.is_leaving, plight)
     )
 }

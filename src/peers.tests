@@ -19,8 +19,8 @@ test "a delayed heartbeat doesn't undo a later one" {
 }
 
 test "a pair can be formed with a majority in reach, counting this server" {
-  expect peers_hearing("a2 b1 b2").can_form_pair(1m)
-  expect not peers_hearing("b1 b2").can_form_pair(1m)
+  expect peers_hearing("a2 b1 b2").can_form_pair(:ordinary, 1m)
+  expect not peers_hearing("b1 b2").can_form_pair(:ordinary, 1m)
 }
 
 test "a retired server isn't waited for, and doesn't make a majority any smaller" {
@@ -30,5 +30,5 @@ test "a retired server isn't waited for, and doesn't make a majority any smaller
   expect peers.ids() == [id("a2"), id("b1"), id("b2")]
   peers.hear(id("b1"), Heartbeat { boot: 1, is_leaving: false, sent: 2m }, 2m)
   peers.hear(id("b2"), Heartbeat { boot: 1, is_leaving: false, sent: 2m }, 2m)
-  expect not peers.can_form_pair(2m)
+  expect not peers.can_form_pair(:ordinary, 2m)
 }

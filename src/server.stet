@@ -4,7 +4,7 @@ part server/assurances
 part server/keeping
 part server/leading
 part server/leaving
-part server/rescue
+part server/plight
 part server/retirement
 part server/upkeep
 
@@ -12,6 +12,7 @@ import ./basket { Basket }
 import ./cluster { Cluster, Group, ServerId }
 import ./messages { Answer, Confirmation, Effect, Message, Reply, Request, SessionMessage }
 import ./peers { Heartbeat, Peers, heartbeat_interval }
+import ./reason { Cause, Plight, Reason }
 import ./session { Life, Note, Outcome, Replica, Term, Time, Visit, idle_limit, term_limit }
 import ./slot { Slot }
 import ./sweep { Held, Inventory, Listing, Straggler }
@@ -29,10 +30,10 @@ pub type Server {
   rescue_after: Duration?,  // how long a buddy lets its primary go unheard
   pub readonly life: Life,
   pub readonly slots: Map<Visit, Slot> = Map(),
-  won: Map<Visit, Term> = Map(),  // the takeovers that this server has finished
+  won: Map<Visit, Term> = Map(),        // the takeovers that this server has finished
+  reasons: Map<Visit, Reason> = Map(),  // for those that are under way, or broke off
   jobs: Map<Visit, Job> = Map(),
   unacknowledged: Set<Visit> = Set(),  // the sessions whose latest store ran out of time
-  rescues: Map<Visit, Term> = Map(),   // the unfinished ones, each with the abandoned pair's term
   peers: Peers,
   next_upkeep: Time = 0s,
   departing: Group? = none,  // this server or its rack, if that's waiting to restart or retire
@@ -138,7 +139,7 @@ pub fn Server.on_request(edit self, request: Request, now: Time) {
   } else if @newer_note(request) is some(note) {
     @answer(request, :moved(note))
   } else if @can_take_over(visit, now) and not @was_primary_before_reboot(request) {
-    @take_over(visit, [request], now)
+    @take_over(visit, :click, [request], now)
   } else {
     @answer(request, :elsewhere)
   }

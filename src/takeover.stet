@@ -5,6 +5,7 @@
 // a change, or a later one. A replica from that term on has every confirmed change, and the promise
 // that came with it stops its pair from confirming any more.
 import ./cluster { Cluster, ServerId }
+import ./reason { Plight }
 import ./session { Life, Note, Outcome, Replica, Time, Visit, idle_limit }
 
 pub data Vote { from: Life, is_leaving: Bool, outcome: Outcome?, replica: Replica? }
@@ -165,41 +166,41 @@ pub fn can_back_up(
   primary: ServerId,
   candidate: ServerId,
   is_leaving: Bool,
-  is_urgent: Bool,
+  plight: Plight,
 ) -> Bool {
-  candidate.rack != primary.rack and (is_urgent or not is_leaving)
+  candidate.rack != primary.rack and (plight.leaver_may_back_up or not is_leaving)
 }
 
 // Chooses among the voters, since they were reachable a moment ago. The visit's number spreads
-// sessions over them. If it's urgent, a server that's leaving is better than waiting for more
-// votes.
+// sessions over them. Where the plight allows a server that's leaving, it's a last resort, but
+// better than waiting for more votes.
 pub fn choose_buddy(
   primary: Life,
   began: Time,
   visit: Visit,
   votes: Votes,
   retired: Set<ServerId>,
-  is_urgent: Bool = false,
+  plight: Plight,
 ) -> Note? {
   claim if result is some(note) {
     note.primary == primary
       and note.began == began
       and not retired.has(note.buddy.server)
       and any _, vote in votes {
-        vote.from == note.buddy and (is_urgent or not vote.is_leaving)
+        vote.from == note.buddy and (plight == :holder_retired or not vote.is_leaving)
       }
   }
 
   claim every _, vote in votes {
     if vote.from.server.rack != primary.server.rack
-        and (is_urgent or not vote.is_leaving)
+        and (plight == :holder_retired or not vote.is_leaving)
         and not retired.has(vote.from.server) {
       result is not none
     }
   }
 
   var candidates = votes.values().filter(vote => {
-    can_back_up(primary.server, vote.from.server, vote.is_leaving, is_urgent)
+    can_back_up(primary.server, vote.from.server, vote.is_leaving, plight)
       and not retired.has(vote.from.server)
   })
 

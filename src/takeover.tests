@@ -51,26 +51,27 @@ test "a closed session needs only a majority to stay closed" {
 }
 
 test "a buddy is on another rack, and isn't about to restart" {
+  plight = each(Plight.ordinary, :abandoned)
   var votes = blank_votes("a1 a2 b1 c1")
   votes[id("b1")].is_leaving = true
-  expect choose_buddy(first_life("a1"), 3s, visit, votes, Set()) == note_of(3s, "a1", "c1")
+  expect choose_buddy(first_life("a1"), 3s, visit, votes, Set(), plight) == note_of(3s, "a1", "c1")
   votes[id("c1")].is_leaving = true
-  expect choose_buddy(first_life("a1"), 3s, visit, votes, Set()) is none
+  expect choose_buddy(first_life("a1"), 3s, visit, votes, Set(), plight) is none
 }
 
-test "if it's urgent, one that's about to restart will do, but only as a last resort" {
+test "after a retirement, a buddy that's about to restart will do, but only as a last resort" {
   var votes = blank_votes("a1 a2 b1 c1")
   votes[id("b1")].is_leaving = true
-  expect choose_buddy(first_life("a1"), 3s, visit, votes, Set(), is_urgent: true)
+  expect choose_buddy(first_life("a1"), 3s, visit, votes, Set(), :holder_retired)
     == note_of(3s, "a1", "c1")
   votes[id("c1")].is_leaving = true
-  expect choose_buddy(first_life("a1"), 3s, visit, votes, Set(), is_urgent: true)
+  expect choose_buddy(first_life("a1"), 3s, visit, votes, Set(), :holder_retired)
     == note_of(3s, "a1", "b1")
 }
 
 test "a buddy isn't retired, though it voted" {
   votes = blank_votes("a1 a2 b1 c1")
-  expect choose_buddy(first_life("a1"), 3s, visit, votes, Set.of([id("b1")]))
+  expect choose_buddy(first_life("a1"), 3s, visit, votes, Set.of([id("b1")]), each(Plight.all))
     == note_of(3s, "a1", "c1")
 }
 

@@ -2,13 +2,7 @@
 part of server
 
 // A session has one job at a time, and the requests that arrive meanwhile wait for it.
-type Job {
-  term: Term,
-  stage: Stage,
-  deadline: Time,
-  waiting: List<Request>,
-  is_for_sweep: Bool = false,
-}
+type Job { term: Term, stage: Stage, deadline: Time, waiting: List<Request> }
 
 // A takeover goes through the first three stages in order.
 type Stage =
@@ -60,9 +54,9 @@ fn Server.serve(edit self, request: Request, take replica: Replica, now: Time) {
 }
 
 fn Server.can_take_over(self, visit: Visit, now: Time) -> Bool {
-  is_urgent = @has_retired_holder(visit)
-  if @is_leaving(now) and not is_urgent and @term_to_rescue(visit, now) is none { return false }
-  if not @peers.can_form_pair(now, is_urgent) { return false }
+  plight = @plight(visit, now)
+  if @is_leaving(now) and not plight.leaver_may_lead { return false }
+  if not @peers.can_form_pair(plight, now) { return false }
   slot = @slots.get(visit) else return true
 
   // Two takeovers at once would only overrule each other.
@@ -74,7 +68,7 @@ fn Server.can_take_over(self, visit: Visit, now: Time) -> Bool {
   not is_rival_busy and now > slot.promised.began
 }
 
-fn Server.take_over(edit self, visit: Visit, take waiting: List<Request>, now: Time) {
+fn Server.take_over(edit self, visit: Visit, cause: Cause, take waiting: List<Request>, now: Time) {
   proved require every request in waiting { request.visit == visit }
 
   // No term is used twice, or an answer to one takeover could pass for an answer to the next.
@@ -82,12 +76,7 @@ fn Server.take_over(edit self, visit: Visit, take waiting: List<Request>, now: T
 
   claim keeps_backups(old self, self)
 
-  if waiting.is_empty() and @term_to_rescue(visit, now) is some(abandoned) {
-    @rescues[visit] = abandoned
-  } else {
-    @rescues.swap_remove(visit)
-  }
-
+  @reasons[visit] = Reason.new(cause, @term_to_rescue(visit, now))
   term = Term { began: now, leader: @life.server }
   if not slot_in(edit @slots, visit, term).promise(term) {
     panic("a new term is later than every promise")
@@ -138,9 +127,8 @@ fn Server.count_votes(edit self, visit: Visit, now: Time) {
     }
   }
 
-  is_urgent = @has_retired_holder(visit)
-  note =
-    takeover.choose_buddy(@life, term.began, visit, votes, @peers.retired, is_urgent) else return
+  plight = @plight(visit, now)
+  note = takeover.choose_buddy(@life, term.began, visit, votes, @peers.retired, plight) else return
   replica = Replica { note, revision: 0, basket, expires }
   @hold_own(visit, replica)
   @enter(visit, :placing(replica))
@@ -196,7 +184,8 @@ fn Server.on_recorded(edit self, from: ServerId, visit: Visit, term: Term, now: 
   witnesses.add(from)
   if not @cluster.is_majority(witnesses.size) { return }
   is_closed = outcome is :closed(_)
-  @outbox.push(:settled(visit, outcome, @rescues.swap_remove(visit)))
+  reason = @reasons.swap_remove(visit) else panic("a takeover has a reason")
+  @outbox.push(:settled(visit, outcome, reason.rescued))
   if is_closed {
     for request in @remove_job(visit) { @answer(request, :gone) }
   } else {
@@ -276,7 +265,7 @@ fn Server.give_up(edit self, visit: Visit, now: Time) {
   if was_storing { @unacknowledged.add(visit) }
   waiting = @remove_job(visit)
   if was_storing and @can_take_over(visit, now) {
-    @take_over(visit, waiting, now)
+    @take_over(visit, :click, waiting, now)
   } else {
     for request in waiting { @answer(request, :elsewhere) }
   }

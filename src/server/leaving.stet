@@ -103,6 +103,5 @@ fn Server.on_rehome(edit self, visit: Visit, round_began: Time, now: Time) {
 
   // A busy session always has a job, so this can't wait for it to have none.
   if @jobs.get(visit) is some(job) and job.stage is not :storing(_) { return }
-  @take_over(visit, if @jobs.has(visit) { @remove_job(visit) } else { [] }, now)
-  @jobs[visit].is_for_sweep = true
+  @take_over(visit, :sweep, if @jobs.has(visit) { @remove_job(visit) } else { [] }, now)
 }

@@ -16,13 +16,15 @@ pub fn Server.on_retirement(edit self, id: ServerId, now: Time) {
 }
 
 fn Server.carry_on_without(edit self, id: ServerId, visit: Visit, now: Time) {
-  job = @jobs[visit]
-
-  // A sweep's takeover may be stuck, and the new pair would have to wait for it to time out.
-  if job.is_for_sweep and @has_retired_holder(visit) and @can_take_over(visit, now) {
-    return @take_over(visit, @remove_job(visit), now)
+  if @reasons.get(visit) is some(reason)
+      and reason.cause.starts_over_on_retirement
+      and @plight(visit, now) == :holder_retired
+      and @can_take_over(visit, now) {
+    waiting = @remove_job(visit)
+    return @take_over(visit, if waiting.is_empty() { :repair } else { :click }, waiting, now)
   }
 
+  job = @jobs[visit]
   match job.stage {
     // Its vote may be the only one that a verdict was waiting for.
     :canvassing(_) => if @is_working_on(visit, job.term, now) { @count_votes(visit, now) }
@@ -32,12 +34,4 @@ fn Server.carry_on_without(edit self, id: ServerId, visit: Visit, now: Time) {
     :recording(:paired(note), _) => if note.buddy.server == id { @give_up(visit, now) }
     :recording(:closed(_), _) => {}
   }
-}
-
-// Whether a retired server is in the pair that this one holds a replica of, or last recorded. The
-// session then can't wait for a new pair, even if that means using a server that's leaving.
-fn Server.has_retired_holder(self, visit: Visit) -> Bool {
-  slot = @slots.get(visit) else return false
-  (slot.replica is some(held) and @peers.is_either_retired(held.note))
-    or (slot.outcome is some(:paired(note)) and @peers.is_either_retired(note))
 }

@@ -42,7 +42,7 @@ fn Server.clear_out(edit self, now: Time) {
     @slots.swap_remove(visit)
     @won.swap_remove(visit)
     @unacknowledged.swap_remove(visit)
-    @rescues.swap_remove(visit)
+    @reasons.swap_remove(visit)
   }
 }
 
@@ -56,7 +56,7 @@ fn Server.repair(edit self, now: Time) {
   }
 
   for visit in exposed {
-    if not @jobs.has(visit) and @can_take_over(visit, now) { @take_over(visit, [], now) }
+    if not @jobs.has(visit) and @can_take_over(visit, now) { @take_over(visit, :repair, [], now) }
   }
 }
 

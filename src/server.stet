@@ -1,11 +1,13 @@
 // The rules that each web server follows. A server sees only its own state, the time and what it's
 // sent, and acts only by the effects that it leaves in its outbox.
 part server/assurances
+part server/jobs
 part server/keeping
-part server/leading
 part server/leaving
 part server/plight
 part server/retirement
+part server/serving
+part server/taking_over
 part server/upkeep
 
 import ./basket { Basket }
@@ -118,41 +120,6 @@ pub fn Server.take_effects(edit self) -> List<Effect> {
   claim identical(result, old @outbox) and @outbox.is_empty()
 
   replace(edit @outbox, [])
-}
-
-pub fn Server.on_request(edit self, request: Request, now: Time) {
-  claim keeps_backups(old self, self)
-
-  // Whatever comes of a click, it keeps an unexpired copy whose pair was under 30 minutes old.
-  claim if (old self).copy_of(request.visit) is some(before)
-      and now < before.expires
-      and request.made < before.note.began + 30m {
-    @copy_of(request.visit) is some(after) and after.expires >= request.made + 30m
-  }
-
-  visit = request.visit
-  if edit @slots.get(visit) is some(slot) { slot.count_click(request.made, now) }
-  if edit @jobs.get(visit) is some(job) {
-    if not job.waiting.any(other => other.id == request.id) { job.waiting.push(request) }
-  } else if @led_replica(visit, now) is some(replica) {
-    @serve(request, replica, now)
-  } else if @newer_note(request) is some(note) {
-    @answer(request, :moved(note))
-  } else if @can_take_over(visit, now) and not @was_primary_before_reboot(request) {
-    @take_over(visit, :click, [request], now)
-  } else {
-    @answer(request, :elsewhere)
-  }
-}
-
-fn Server.newer_note(self, request: Request) -> Note? {
-  some(:paired(known)) = (try @slots.get(request.visit)).outcome else return none
-  if request.note is some(note) and note.term() >= known.term() { none } else { known }
-}
-
-// Such a server leaves the request to the buddy, which should still have the basket.
-fn Server.was_primary_before_reboot(self, request: Request) -> Bool {
-  request.note is some(note) and note.primary.server == @life.server and note.primary != @life
 }
 
 pub fn Server.on_message(edit self, from: ServerId, message: Message, now: Time) {

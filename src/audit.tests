@@ -1,10 +1,10 @@
 // Each test here stages a misdeed, to show that the audit would notice it.
-import ./bench { Bench, with_one_tea }
 import ./exposure { Ending }
-import ./messages { Answer, Message, Reply }
+import ./messages { Answer, Reply }
 import ./observer { Observer }
-import ./samples { add_tea, basket_with, id, note_of, replica_of, visit }
 import ./session { Replica }
+import ./testing/bench { Bench, is_vote, with_one_tea }
+import ./testing/samples { add_tea, basket_with, id, note_of, replica_of, visit }
 import ./watch { Fate }
 
 type Scene { bench: Bench, observer: Observer, clicks: Int = 0 }
@@ -171,8 +171,6 @@ test "servers that restart together can't count on each other's copies, or crash
   scene.restart(leaving)
   expect scene.breaches() == breaches
 }
-
-fn is_vote(message: Message) -> Bool { message is :about(_, :vote(_, _)) }
 
 test "a lost basket holds up no restart, until a second after it has turned up in a late vote" {
   var scene = Scene.new()

@@ -1,8 +1,8 @@
 // These tests run the real main on a simulated machine.
 import server/scenarios { CommandResult, run_command }
 import ./audit { Breach }
-import ./misdeeds
-import ./samples { three_by_two }
+import ./testing/misdeeds
+import ./testing/samples { three_by_two }
 
 const old_tab: [u8] = embed "../scripts/old-tab.txt"
 const old_tab_story: [u8] = embed "../test/old-tab.out"

@@ -1,4 +1,4 @@
-import ./samples { id }
+import ./testing/samples { id }
 
 test "with no faults a message arrives once, and soon" (seed: Int) {
   var network = Network.new(Faults {}, random.new(seed))

@@ -1,4 +1,4 @@
-import ./samples { first_life, id, three_by_two }
+import ./testing/samples { first_life, id, three_by_two }
 
 fn peers_hearing(names: Str) -> Peers {
   var peers = Peers.new(three_by_two, id("a1"), Set(), 0s)

@@ -1,5 +1,5 @@
 import ./network { Faults }
-import ./samples { three_by_two }
+import ./testing/samples { three_by_two }
 import ./world
 
 const quiet = Workload {

@@ -1,49 +1,12 @@
 // Works the report's numbers out again from a run's story, which the user can read too.
 import ./cluster { Cluster }
-import ./messages { Effect }
 import ./network { Faults }
-import ./plan { Cue, Setup }
+import ./plan { Setup }
 import ./random_plan { Workload }
-import ./samples { id, note_of, three_by_two, visit }
-import ./script
 import ./session { Time }
-import ./world as simulation
-
-data Told { at: Time, line: Text }
-data Run { story: List<Told>, world: World }
-
-fn Run.new(setup: Setup, cues: [Cue]) -> Run {
-  var story = List<Told>()
-  world = simulation.run(setup, cues, (at, line) => story.push(Told { at, line }))
-  expect world.observer.audit.violations == []
-  Run { story, world }
-}
-
-fn play(text: Str, cluster: Cluster = three_by_two) -> Run {
-  Run.new(Setup { cluster }, script.parse(text, cluster) catch _ { panic("the script is valid") })
-}
-
-fn Run.times(self, words: Str) -> List<Time> {
-  @story.filter_map(told => if told.line.contains(words) { told.at } else { none })
-}
-
-fn Run.lines(self) -> Text { @story.map(told => copy told.line).join("; ") }
-
-fn Run.count(self, words: Str) -> Int { @times(words).size }
-
-// Returns the rest of the report's line with this label.
-fn Run.row(self, label: Str) -> Text {
-  line = summary(@world)
-    .lines()
-    .map(each_line => copy each_line)
-    .first_where(it => it.starts_with(label))
-  (line else panic("the report has that line")).trim_prefix(label).trim()
-}
-
-// Returns the whole numbers in it, leaving out times.
-fn Run.numbers(self, label: Str) -> List<Int> {
-  @row(label).replace(",", "").replace("(", "").words().filter_map(word => word.to_int())
-}
+import ./testing/cues { cue, cues_of, misdeed }
+import ./testing/runs { Run, story_of }
+import ./testing/samples { note_of, three_by_two, visit }
 
 fn troubled(seed: Int) -> Run {
   faults = Faults { loss: 20, duplicate: 10, delay: 5 }
@@ -87,7 +50,7 @@ test "so do the counts of a run with rescues and retirements" (seed: Int) {
 }
 
 test "the longest wait needn't be the first or the last" {
-  run = play("0s restart a1\n1m crash b1\n1m restart a2\n1m30s start b1\n2m restart c1")
+  run = Run.of_script("0s restart a1; 1m crash b1; 1m restart a2; 1m30s start b1; 2m restart c1")
   [first, second, third] = run.times(" goes down ") else panic("all three restart")
   expect first < 1s and second > 1m + 30s and third < 2m + 1s
   expect run.row("Machines") == "1 crash, 3 planned restarts (longest wait {clock(second - 1m)})"
@@ -95,7 +58,7 @@ test "the longest wait needn't be the first or the last" {
 
 test "a new pair of the same two servers makes a note stale" {
   text = "0s ann/1 view\n1s ann/1 view\n2s crash a1\n3s start a1\n9s ann/1 view\n10s ann/1 view"
-  run = play(text, Cluster { racks: 2, per_rack: 1 })
+  run = Run.of_script(text, Cluster { racks: 2, per_rack: 1 })
   expect run.count("confirmed by b1+a1") == 4 and run.times("is stale, and says b1+a1") == [9s]
   expect run.row("Stale notes") == "1 click carried one, 0 redirects sent"
 }
@@ -127,7 +90,7 @@ test "a click is stale just if a new pair has formed since its note was given" (
   is_small: Bool,
 ) {
   cluster = if is_small { Cluster { racks: 2, per_rack: 1 } } else { three_by_two }
-  run = play(script_of(turns, cluster), cluster)
+  run = Run.of_script(script_of(turns, cluster), cluster)
   pairings = run.times("'s session, with")
 
   // When each tab was given its note, and the note that's in its last form.
@@ -158,7 +121,7 @@ test "each fate is counted, and so is each basket that came through a crash" {
   }
 
   for name in ["di", "ed", "flo"] { text += "38m {name}/1 view\n" }
-  run = play(text)
+  run = Run.of_script(text)
   expect run.row("Baskets")
     == "4 preserved (1 through a crash), 3 expired, 2 lost, 1 never confirmed"
 }
@@ -169,7 +132,7 @@ test "periods with one copy are added up, and the three longest are listed first
     text += "{turn + 1}m crash b1\n{turn + 1}m{seconds}s start b1\n"
   }
 
-  run = play(text, Cluster { racks: 2, per_rack: 1 })
+  run = Run.of_script(text, Cluster { racks: 2, per_rack: 1 })
   expect exposures(run.world) == """
     One copy     5 periods, 2m30.903s in all
                  ann on a1: 50.176s from 4m00.000s, until it had a new buddy
@@ -188,42 +151,35 @@ test "the list of periods is cut short only if there are more than three" {
   )
   var text = "0s ann/1 view\n"
   for turn in 0..crashes { text += "{turn + 1}m crash b1\n{turn + 1}m1s start b1\n" }
-  expect exposures(play(text, Cluster { racks: 2, per_rack: 1 }).world).ends_with(ending)
+  expect exposures(Run.of_script(text, Cluster { racks: 2, per_rack: 1 }).world).ends_with(ending)
 }
 
 test "a server that's down can't crash again, and splits are told" {
-  run = play("1s crash a1\n2s crash a1\n3s split b1 c2\n4s heal")
+  run = Run.of_script("1s crash a1; 2s crash a1; 3s split b1 c2; 4s heal")
   expect run.lines()
     == "a1 crashes; a1 is already down; the network parts b1 c2 from the other servers; the network is whole"
   expect run.row("Machines") == "1 crash, 0 planned restarts"
 }
 
 test "a run ends a minute after its last cue, finished click, planned restart or retirement" {
-  expect play("").world.now == 1m and play("5s wait").world.now == 1m + 5s
+  expect Run.of_script("").world.now == 1m and Run.of_script("5s wait").world.now == 1m + 5s
   (text, last_deed) = each(
     ("5s ann/1 view", "confirmed"),
     ("5s restart a1", "goes down"),
     ("5s retire a1", "is retired"),
   )
-  run = play(text)
+  run = Run.of_script(text)
   expect run.times(last_deed) == [run.world.now - 1m]
 }
 
 test "a tab's next click goes as soon as the last is answered" {
-  confirmed = play("0s ann/1 view\n5s ann/1 view\n5s ann/1 view").times("confirmed")
+  confirmed = Run.of_script("0s ann/1 view; 5s ann/1 view; 5s ann/1 view").times("confirmed")
   expect confirmed is [_, _, last] and last <= 5s + 20ms * 8
 }
 
 test "late word of an earlier pair changes no count" {
-  late = Cue {
-    at: 9s,
-    action: :misbehave(
-      id("b1"),
-      Frozen.of(:settled(visit, :paired(note_of(0s, "b1", "c1")), none)),
-    ),
-  }
-
-  cues = script.parse("1s ann/1 view", three_by_two) + [late]
+  late = misdeed("b1", :settled(visit, :paired(note_of(0s, "b1", "c1")), none))
+  cues = cues_of("1s ann/1 view") + [cue(9s, late)]
   expect Run.new(Setup { cluster: three_by_two }, cues).numbers("New pairs") == [0, 0]
 }
 
@@ -232,18 +188,15 @@ test "a takeover by a buddy that had been replaced isn't counted as a rescue" {
   (rescued_pair_began, deed, pairs): (Time, Str, List<Int>) =
     each((0s, " takes over ", [0, 1]), (5s, " rescues ", [1, 0]))
   rescued = note_of(rescued_pair_began, "a1", "b1").term()
-  settled = Frozen.of(Effect.settled(visit, :paired(note_of(9s, "b1", "c1")), rescued))
-  cues = script.parse("0s ann/1 view", three_by_two)
-    + [Cue { at: 9s, action: :misbehave(id("b1"), settled) }]
+  settled = misdeed("b1", :settled(visit, :paired(note_of(9s, "b1", "c1")), rescued))
+  cues = cues_of("0s ann/1 view") + [cue(9s, settled)]
   run = Run.new(Setup { cluster: three_by_two, rescue_after: 5s }, cues)
   expect run.times(deed) == [9s]
   expect run.numbers("New pairs") == pairs and run.numbers("Rescues") == pairs[..1]
 }
 
-fn story_of(cues: Str) -> Text { play(cues.replace("; ", "\n")).lines() }
-
 test "a dead server's retirement rescues its session, and lets a restart go ahead" {
-  run = play("0s ann/1 add 2 tea\n10s crash a1\n20s restart b1\n1m retire a1\n2m start a1")
+  run = Run.of_script("0s ann/1 add 2 tea; 10s crash a1; 20s restart b1; 1m retire a1; 2m start a1")
   expect run.times("a1 is retired") == [1m] and run.count("retirement") == 0
   expect run.lines().ends_with(
     "a1 is retired; c2 rescues ann's session, with a2 as buddy; "
@@ -261,7 +214,7 @@ test "cues about a retired server do nothing, and nor does a second one to retir
 }
 
 test "a server that goes down while it waits is retired ahead of the queue, and loses its restarts" {
-  run = play("""
+  run = Run.of_script("""
     1s crash b1
     2s restart c1
     2s restart a1
@@ -283,18 +236,18 @@ test "a server that's down for a planned restart is retired at once, and doesn't
 }
 
 test "retired servers are listed in the order they went, and their waits aren't a restart's" {
-  run = play("1s crash c1\n1s retire a1\n1m retire c1")
+  run = Run.of_script("1s crash c1; 1s retire a1; 1m retire c1")
   expect run.row("Machines") == "1 crash, 0 planned restarts, retired: c1 a1"
 }
 
 test "a server that was down or cut off at the time knows of a retirement" {
   (trouble, relief) = each(("crash b1", "start b1"), ("split b1", "heal"))
-  run = play("1s crash a1\n1s {trouble}\n2s retire a1\n9s {relief}\n9s restart b1")
+  run = Run.of_script("1s crash a1; 1s {trouble}; 2s retire a1; 9s {relief}; 9s restart b1")
   expect run.count("b1 goes down") == 1
 }
 
 test "a rack's servers go down together, and come up 10 seconds later" {
-  run = play("10s restart rack a")
+  run = Run.of_script("10s restart rack a")
   expect run.lines()
     == "a restart of rack a is planned; "
       + "a1 goes down for its planned restart; a2 goes down for its planned restart; "
@@ -307,7 +260,9 @@ test "a rack's servers go down together, and come up 10 seconds later" {
 
 test "the next restart waits for the whole rack, even if one of its servers is started early" {
   is_early = each(false, true)
-  run = play("10s restart rack a\n10s restart b1\n{if is_early { "12s start a1" } else { "" }}")
+  run = Run.of_script(
+    "10s restart rack a; 10s restart b1; {if is_early { "12s start a1" } else { "" }}"
+  )
   up = run.times("a2 goes down")[0] + 10s
   expect run.times(" is up")[..2] == [if is_early { 12s } else { up }, up]
   expect run.times("b1 goes down") is [down] and down > up
@@ -315,7 +270,7 @@ test "the next restart waits for the whole rack, even if one of its servers is s
 }
 
 test "a rack restarts without its retired server" {
-  run = play("10s retire a1\n1m restart rack a")
+  run = Run.of_script("10s retire a1; 1m restart rack a")
   expect run.lines()
     .ends_with("rack a is planned; a2 goes down for its planned restart; a2 is up, with no baskets")
 
@@ -324,16 +279,16 @@ test "a rack restarts without its retired server" {
 
 test "a rack waits while one of its servers is down" {
   victim = each("a1", "a2")
-  run = play("10s crash {victim}\n20s restart rack a\n1m start {victim}")
+  run = Run.of_script("10s crash {victim}; 20s restart rack a; 1m start {victim}")
   expect run.times(" goes down ") is [first, second] and first == second and first > 1m
   expect run.row("Machines")
     == "1 crash, 2 planned restarts (longest wait {clock(run.times("a1 goes down")[0] - 20s)})"
 }
 
 test "a crash just before a rack goes down holds the rest of it up" {
-  due = play("10s restart rack a").times("a1 goes down")[0]
+  due = Run.of_script("10s restart rack a").times("a1 goes down")[0]
   (victim, lead) = (each("a1", "a2"), each(0..40))
-  run = play("10s restart rack a\n{due.ms() - lead}ms crash {victim}")
+  run = Run.of_script("10s restart rack a; {due.ms() - lead}ms crash {victim}")
   expect run.row("Machines") == "1 crash, 0 planned restarts, still waiting: rack a"
 }
 
@@ -352,7 +307,7 @@ test "a server that waits to retire behind its rack's restart is retired once th
 }
 
 test "a rack that's next goes on taking sessions while the one before it is down" {
-  run = play("10s restart rack a\n10s restart rack b\n11s ann/1 view")
+  run = Run.of_script("10s restart rack a; 10s restart rack b; 11s ann/1 view")
   expect run.times("a1 goes down")[0] < 11s and run.times("confirmed")[0] < 14s
   expect run.numbers("Machines") == [0, 4]
 }

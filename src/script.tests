@@ -1,4 +1,4 @@
-import ./samples { id, three_by_two }
+import ./testing/samples { id, three_by_two }
 
 test "every kind of line is read" {
   text = """

@@ -1,5 +1,8 @@
-import ./bench { Bench, with_one_tea }
-import ./samples { add_tea, id, visit }
+import ./testing/bench {
+  Bench, is_canvass, is_inventory, is_not_heartbeat, is_record, is_recorded, is_store, is_stored,
+  is_vote, with_one_tea,
+}
+import ./testing/samples { add_tea, id, visit }
 
 test "a first request opens the session on two racks, and its repeat is sent there" {
   var (bench, _) = with_one_tea()
@@ -177,10 +180,6 @@ test "with nowhere to move a session, a server goes on serving it until it expir
   expect bench.cleared.has(id("b1"))
 }
 
-fn is_record(message: Message) -> Bool { message is :about(_, :record(_)) }
-fn is_store(message: Message) -> Bool { message is :about(_, :store(_)) }
-fn is_inventory(message: Message) -> Bool { message is :inventory(_, _) }
-
 test "a new pair confirms nothing until a majority has recorded it" {
   var bench = Bench.new()
   bench.is_slow = is_record
@@ -253,11 +252,6 @@ test "clicks that come during a store are answered in turn, and a repeat of one 
     == "1 tea, 1 jam on a1+b1; 1 tea, 1 jam, 1 oil on a1+b1; 1 tea, 1 jam, 1 oil, 1 rice on a1+b1"
 }
 
-fn Bench.rehome(edit self, name: Str, round_began: Time) {
-  @servers[id(name)].on_message(id("c2"), :about(visit, :rehome(round_began)), @now)
-  @settle()
-}
-
 test "a sweep moves a session once in each round, and never onto a server that's leaving" {
   var (bench, _) = with_one_tea()
   bench.now += 1ms
@@ -308,8 +302,6 @@ test "a buddy that missed a store is given the basket again unasked, once" {
   expect bench.click("b1", 3, none, repaired.replica?.note) == "1 tea on b1+a1"
 }
 
-fn is_stored(message: Message) -> Bool { message is :about(_, :stored(_, _)) }
-
 test "an acknowledgment confirms nothing once its buddy is known to have rebooted" {
   var (bench, note) = with_one_tea()
   bench.is_slow = is_stored
@@ -346,18 +338,16 @@ test "an inventory clears no restart once its server is known to have rebooted" 
   expect bench.holders() == "a1 b1" and bench.cleared.has(id("c2"))
 }
 
-fn is_not_heartbeat(message: Message) -> Bool { message is not :heartbeat(_) }
-
 test "a buddy rescues a session once its primary has gone unheard for long enough" {
   var (bench, _) = with_one_tea(rescue_after: 10s)
-  expires = bench.servers[id("b1")].slots[visit].replica?.expires
+  expires = bench.expiry_on("b1")
   bench.wait(200ms)  // Everyone's heartbeat goes now.
   bench.cut_off.add(id("a1"))
   bench.wait(9800ms)
   expect bench.rescuers == []
   bench.wait(200ms)
   expect bench.rescuers == [id("b1")] and bench.holders() == "a1 a2 b1"
-  expect bench.servers[id("a2")].slots[visit].replica?.expires == expires
+  expect bench.expiry_on("a2") == expires
   bench.wait(1m)
   expect bench.rescuers == [id("b1")]
 }
@@ -377,8 +367,6 @@ test "a rescue waits for a majority, and keeps trying if it's broken off at any 
   expect bench.rescuers == [id("b1")]
   expect bench.click("b1", 2, none, note) == "1 tea on b1+a2"
 }
-
-fn is_canvass(message: Message) -> Bool { message is :about(_, :canvass(_)) }
 
 test "a primary that was only cut off confirms nothing after the rescue" {
   var (bench, note) = with_one_tea(rescue_after: 5s)
@@ -452,8 +440,6 @@ test "a change that was with a retired buddy is confirmed by another, and not by
   bench.release(2)
   expect bench.answered() == "1 tea, 1 jam on a1+b2"
 }
-
-fn is_recorded(message: Message) -> Bool { message is :about(_, :recorded(_)) }
 
 test "a takeover that had chosen a retired buddy starts again with another" {
   var (bench, note) = with_one_tea()
@@ -539,8 +525,6 @@ test "with only one other rack, a rack goes on serving until its sessions expire
   expect bench.cleared.has(id("b1"))
 }
 
-fn Bench.expiry_on(self, name: Str) -> Time? { @servers[id(name)].slots[visit].replica?.expires }
-
 // A click at 20 minutes has reached b1, which was cut off, and never a1.
 fn with_click_on_buddy() -> (Bench, Note, Time) {
   var (bench, note) = with_one_tea()
@@ -581,8 +565,6 @@ test "a late repeat of an answered click leaves the two copies expiring together
   bench.servers[id("b1")].on_request(repeat, bench.now)
   expect bench.expiry_on("b1") == bench.expiry_on("a1")
 }
-
-fn is_vote(message: Message) -> Bool { message is :about(_, :vote(_, _)) }
 
 // a1 and b1 hold the basket in a pair that's 10 minutes old, and it expires in 100 milliseconds.
 fn about_to_expire() -> Bench {

@@ -1,4 +1,4 @@
-import ./samples { note_of, replica_of }
+import ./testing/samples { note_of, replica_of }
 
 const first = note_of(1s, "a1", "b1")
 const second = note_of(2s, "b1", "c1")

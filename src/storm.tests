@@ -1,13 +1,14 @@
 // Far more trouble than `run` makes: a few sessions, tabs that race, and servers that are back
 // within milliseconds, while their old messages are still on the way.
 import random
-import ./cluster { Cluster, ServerId }
-import ./lull { Shop }
+import ./cluster { Cluster }
 import ./network { Faults }
 import ./plan { Action, Cue, Setup }
-import ./samples { three_by_two }
 import ./session { Time }
 import ./tab { Click }
+import ./testing/cues { adds, soon_after }
+import ./testing/lull { Shop }
+import ./testing/samples { three_by_two }
 import ./world
 
 type Racks = Int where 2 <= it <= 3
@@ -90,9 +91,9 @@ const larger_shops = [
 fn retirements(cluster: Cluster, start: Time, span: Duration, edit rng: random.Rng) -> List<Cue> {
   var cues = List<Cue>()
   for id in rng.sample(cluster.servers(), (cluster.size() - 1) / 2) {
-    at = lull.soon_after(start, span, edit rng)
+    at = soon_after(start, span, edit rng)
     if rng.chance(0.5) { cues.push(Cue { at, action: :crash(id) }) }
-    cues.push(Cue { at: lull.soon_after(at, 50ms, edit rng), action: :retire(id) })
+    cues.push(Cue { at: soon_after(at, 50ms, edit rng), action: :retire(id) })
   }
 
   cues
@@ -151,25 +152,25 @@ test "a lone crash leaves no basket with one copy for 5 seconds longer than a re
   var rng = random.stream(seed, 3), cues = List<Cue>()
   cluster = larger_shops[rng.below(larger_shops.size)]
   [victim, other] = rng.sample(cluster.servers(), 2) else panic("two were asked for")
-  (rescue_after, crash_at) = (1s * seconds, lull.soon_after(20s, 1s, edit rng))
+  (rescue_after, crash_at) = (1s * seconds, soon_after(20s, 1s, edit rng))
   cues.push(Cue { at: crash_at, action: :crash(victim) })
 
   // The crash finds some sessions idle, and others in the middle of opening or of a change.
   for number in 0..30 {
     for start in [0s, crash_at - 200ms].filter(_ => rng.chance(0.7)) {
-      at = lull.soon_after(start, 200ms, edit rng)
-      cues.push(Cue { at, action: :click("s{number}", 1, :change(:add("tea", 1))) })
+      at = soon_after(start, 200ms, edit rng)
+      cues.push(adds(at, "s{number}"))
     }
   }
 
   if rng.chance(0.5) {
-    at = lull.soon_after(crash_at, rescue_after + 2s, edit rng)
+    at = soon_after(crash_at, rescue_after + 2s, edit rng)
     cues.push(Cue { at, action: :start(victim) })
   }
 
   // Six servers have a majority even while another is moving its sessions off and going down.
   if cluster.size() == 6 {
-    at = lull.soon_after(crash_at - 2s, 4s, edit rng)
+    at = soon_after(crash_at - 2s, 4s, edit rng)
     cues.push(Cue {
       at,
       action: if rng.chance(0.5) { :restart(:server(other)) } else { :retire(other) },
@@ -217,6 +218,7 @@ test "the rules hold when racks restart in a storm, and each goes down whole" (
   var in_shop = cluster.servers(), due = List<Text>(), went = 0s
   _ = world.run(setup, cues, (at, line) => {
     if line.strip_suffix(" is retired") is some(name) { in_shop.retain(id => "{id}" != name) }
+
     if due.is_empty() and line.ends_with(" planned restart") {
       due = in_shop
         .filter(id => "{id}"[0] == line[0])
@@ -241,15 +243,14 @@ test "with nothing wrong, each rack goes within 10 seconds of its turn, however 
 ) {
   set_time_limit(120s)
   var rng = random.stream(seed, 3), cues = List<Cue>()
-  asked = lull.soon_after(2s, 2s, edit rng)
+  asked = soon_after(2s, 2s, edit rng)
   for _ in 0..3 {
     cues.push(Cue { at: asked, action: :restart(:rack(rng.below(3))) })
   }
 
   for _ in 0..600 {
-    at = lull.soon_after(0s, 40s, edit rng)
-    click = Action.click("s{rng.below(100)}", rng.below(3), :change(:add("tea", 1)))
-    cues.push(Cue { at, action: click })
+    at = soon_after(0s, 40s, edit rng)
+    cues.push(adds(at, "s{rng.below(100)}", rng.below(3)))
   }
 
   var turn = asked
@@ -272,10 +273,10 @@ test "splits never expire a basket within 30 minutes of a click, answered or not
   var rng = random.stream(seed, 3), cues = List<Cue>()
   cluster = larger_shops[rng.below(larger_shops.size)]
   servers = cluster.servers()
-  trouble = lull.soon_after(1m, 27m, edit rng)
+  trouble = soon_after(1m, 27m, edit rng)
   for _ in 0..rng.between(1, 4) {
     side = rng.sample(servers, servers.size / 2)
-    cues.push(Cue { at: lull.soon_after(trouble, 6s, edit rng), action: :split(side) })
+    cues.push(Cue { at: soon_after(trouble, 6s, edit rng), action: :split(side) })
   }
 
   if rng.chance(0.3) {
@@ -287,8 +288,8 @@ test "splits never expire a basket within 30 minutes of a click, answered or not
 
   for number in 0..shoppers {
     name = "s{number}"
-    at = lull.soon_after(trouble, 12s, edit rng)
-    cues.push(Cue { at: 0s, action: :click(name, 1, :change(:add("tea", 1))) })
+    at = soon_after(trouble, 12s, edit rng)
+    cues.push(adds(0s, name))
     cues.push(Cue { at, action: :click(name, 1, :view) })
     cues.push(Cue { at: at + 29m + 55s, action: :click(name, 1, :view) })
   }
@@ -312,9 +313,7 @@ test "a waiting restart or retirement never delays the new pairs that follow a r
   var rng = random.stream(seed, 3), cues = List<Cue>()
   cluster = Cluster { racks: rng.between(2, 3), per_rack: u8(rng.between(2, 3)) }
   [victim, absent] = rng.sample(cluster.servers(), 2) else panic("two were asked for")
-  for number in 0..30 {
-    cues.push(Cue { at: 0s, action: :click("s{number}", 1, :change(:add("tea", 1))) })
-  }
+  for number in 0..30 { cues.push(adds(0s, "s{number}")) }
 
   waiting = cluster.servers()[rng.below(cluster.size())]
   departure: Action = match rng.below(3) {
@@ -325,10 +324,10 @@ test "a waiting restart or retirement never delays the new pairs that follow a r
 
   // A third server may be cut off in the middle of the sweep, if that leaves a majority.
   is_cut_off = cluster.size() > 4 and rng.chance(0.7)
-  cut_at = lull.soon_after(10s, 300ms, edit rng)
+  cut_at = soon_after(10s, 300ms, edit rng)
   if is_cut_off { cues.push(Cue { at: cut_at, action: :split([absent]) }) }
   crash_at = cut_at + takeover_time
-  retire_at = lull.soon_after(crash_at, 4s, edit rng)
+  retire_at = soon_after(crash_at, 4s, edit rng)
   cues += [
     Cue { at: if rng.chance(0.7) { 10s } else { crash_at }, action: departure },
     Cue { at: crash_at, action: :crash(victim) },

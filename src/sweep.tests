@@ -1,4 +1,4 @@
-import ./samples { id, note_of, three_by_two, visit }
+import ./testing/samples { id, note_of, three_by_two, visit }
 
 const first = note_of(1s, "a1", "b1")
 const second = note_of(2s, "b1", "c1")

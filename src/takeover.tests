@@ -1,4 +1,4 @@
-import ./samples { first_life, id, note_of, replica_of, three_by_two, visit }
+import ./testing/samples { first_life, id, note_of, replica_of, three_by_two, visit }
 
 const old_pair = note_of(1s, "a1", "b1")
 const new_pair = note_of(2s, "b2", "c1")

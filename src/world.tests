@@ -1,77 +1,62 @@
-import random
-import ./lull { Shop }
 import ./network { Faults }
-import ./samples { id, three_by_two, visit }
 import ./session { Life }
-import ./watch { Fate }
-
-fn play(cues: [Cue], faults: Faults = Faults {}, seed: Int = 1) -> World {
-  world = run(Setup { cluster: three_by_two, faults, seed }, cues, (_, _) => {})
-  expect world.observer.audit.violations == []
-  world
-}
-
-fn cue(at: Time, action: Action) -> Cue { Cue { at, action } }
-
-fn add(at: Time, tab: Int, item: Str) -> Cue { cue(at, :click("ann", tab, :change(:add(item, 1)))) }
-
-fn World.ending(self) -> (Fate, Text) {
-  watch = @observer.watches[visit]
-  (watch.fate(@now), "{watch.basket}")
-}
+import ./testing/cues { adds, cue, misdeed, soon_after }
+import ./testing/lull { Shop }
+import ./testing/runs { first_basket, run_plan }
+import ./testing/samples { id, three_by_two, visit }
 
 test "a basket survives each server's crash in turn" (seed: Int) {
-  var cues: List<Cue> = [add(0s, 1, "tea")]
+  var cues: List<Cue> = [adds(0s, "ann")]
   for turn, victim in three_by_two.servers() {
     at = 20s * (turn + 1)
-    cues += [cue(at, :crash(victim)), add(at + 1s, 1, "tea"), cue(at + 10s, :start(victim))]
+    cues += [cue(at, :crash(victim)), adds(at + 1s, "ann"), cue(at + 10s, :start(victim))]
   }
 
-  world = play(cues, seed: seed)
-  expect world.ending() == (:preserved, "7 tea") and world.tally.confirmed == 7
-  expect world.observer.exposures.periods.size >= 2
-  expect world.observer.exposures.periods.all(exposure => exposure.ending == :repaired)
+  finished = run_plan(cues, seed: seed)
+  expect first_basket(finished) == (:preserved, "7 tea") and finished.tally.confirmed == 7
+  expect finished.observer.exposures.periods.size >= 2
+  expect finished.observer.exposures.periods.all(exposure => exposure.ending == :repaired)
 }
 
 test "an old tab that resends its form after a rolling restart changes nothing" (seed: Int) {
   restarts = three_by_two.servers().map(each_id => cue(10s, :restart(:server(each_id))))
   clicks = [
     cue(0s, :click("ann", 1, :view)),  // This gets the note that the form will carry.
-    add(1s, 1, "tea"),
-    add(2m, 2, "jam"),
+    adds(1s, "ann"),
+    adds(2m, "ann", 2, "jam"),
     cue(3m, :click("ann", 1, :resend)),
   ]
-  world = play(restarts + clicks, seed: seed)
-  expect world.ending() == (:preserved, "1 tea, 1 jam") and world.tally.confirmed == 4
-  expect world.tally.restarts == 6 and world.tally.stale_clicks == 2
-  expect world.observer.exposures.periods == []
+  finished = run_plan(restarts + clicks, seed: seed)
+  expect first_basket(finished) == (:preserved, "1 tea, 1 jam") and finished.tally.confirmed == 4
+  expect finished.tally.restarts == 6 and finished.tally.stale_clicks == 2
+  expect finished.observer.exposures.periods == []
 }
 
 test "three tabs that click at once on a bad network each count once" (seed: Int) {
   var cues = List<Cue>()
   for second in 0..10 {
-    for tab in 1..=3 { cues.push(add(1s * second, tab, "tea")) }
+    for tab in 1..=3 { cues.push(adds(1s * second, "ann", tab)) }
   }
 
-  world = play(cues, Faults { loss: 5, duplicate: 50, delay: 5 }, seed)
-  expect world.tally.confirmed == 30 and world.ending() == (:preserved, "30 tea")
+  finished = run_plan(cues, Faults { loss: 5, duplicate: 50, delay: 5 }, seed)
+  expect finished.tally.confirmed == 30 and first_basket(finished) == (:preserved, "30 tea")
 }
 
 test "a power cut loses the basket, and the shopper is told" {
   ids = three_by_two.servers()
   outage =
     ids.map(each_id => cue(5s, :crash(each_id))) + ids.map(each_id => cue(9s, :start(each_id)))
-  world = play(outage + [add(0s, 1, "tea"), add(20s, 1, "jam")])
-  expect world.ending() == (:lost, "1 tea") and world.tally.told_gone == 1
+  finished = run_plan(outage + [adds(0s, "ann"), adds(20s, "ann", item: "jam")])
+  expect first_basket(finished) == (:lost, "1 tea") and finished.tally.told_gone == 1
 }
 
 test "a planned restart is asked for again after a crash" {
-  world = play([
+  finished = run_plan([
     cue(0s, :crash(id("a1"))),
     cue(1s, :restart(:server(id("a1")))),
     cue(9s, :start(id("a1"))),
   ])
-  expect world.tally.restarts == 1 and world.planned.is_empty()
+  expect finished.tally.restarts == 1 and finished.planned.is_empty()
 }
 
 // The servers with an unexpired copy of the session, from a term that none knows to be superseded.
@@ -93,11 +78,11 @@ test "at the end of a run, the audit agrees with what the servers keep" (
 ) {
   set_time_limit(120s)
   cues = lull.plan(shop.cluster(), seed).filter(planned => heals or planned.action is not :heal)
-  world = run(Setup { cluster: shop.cluster(), seed }, cues, (_, _) => {})
-  for session, watch in world.observer.watches {
-    keepers = world.keepers(session)
-    expect (watch.fate(world.now) == :preserved) == not keepers.is_empty()
-    lone = world.observer.exposures.periods.filter_map(exposure => {
+  finished = run(Setup { cluster: shop.cluster(), seed }, cues, (_, _) => {})
+  for session, watch in finished.observer.watches {
+    keepers = finished.keepers(session)
+    expect (watch.fate(finished.now) == :preserved) == not keepers.is_empty()
+    lone = finished.observer.exposures.periods.filter_map(exposure => {
       if exposure.visit == session and exposure.ending == :ongoing { exposure.holder } else { none }
     })
 
@@ -106,49 +91,49 @@ test "at the end of a run, the audit agrees with what the servers keep" (
 }
 
 test "the sweep that a retirement lets start doesn't get in the way of its rescues" (seed: Int) {
-  pair = play([add(0s, 1, "tea")], seed: seed).shopper(visit).pair else panic("it has opened")
+  pair = run_plan([adds(0s, "ann")], seed: seed).shopper(visit).pair else panic("it has opened")
   dead = pair.primary.server
   restarting = each(three_by_two.servers().filter(each_id => each_id != dead))
   trouble = [cue(5s, :crash(dead)), cue(6s, :restart(:server(restarting))), cue(20s, :retire(dead))]
-  world = play(trouble + [add(0s, 1, "tea")], seed: seed)
-  expect world.tally.rescues == 1 and world.tally.restarts == 1
+  finished = run_plan(trouble + [adds(0s, "ann")], seed: seed)
+  expect finished.tally.rescues == 1 and finished.tally.restarts == 1
 }
 
 test "a tab whose note names only retired servers finds its basket at once" (seed: Int) {
-  pair = play([add(0s, 1, "tea")], seed: seed).shopper(visit).pair else panic("it has opened")
+  pair = run_plan([adds(0s, "ann")], seed: seed).shopper(visit).pair else panic("it has opened")
   retirements = [cue(5s, :retire(pair.primary.server)), cue(5s, :retire(pair.buddy.server))]
-  world = play(retirements + [add(0s, 1, "tea"), add(20s, 1, "jam")], seed: seed)
-  expect world.ending() == (:preserved, "1 tea, 1 jam") and world.retired.size == 2
-  expect world.now < 21s + wind_down
+  finished = run_plan(retirements + [adds(0s, "ann"), adds(20s, "ann", item: "jam")], seed: seed)
+  expect first_basket(finished) == (:preserved, "1 tea, 1 jam") and finished.retired.size == 2
+  expect finished.now < 21s + wind_down
 }
 
 // At 10 seconds, this server says that its sweep has found no sessions at all.
 fn blind_sweep(name: Str) -> Cue {
   blank =
     three_by_two.servers().map(server => Inventory { from: Life { server, boot: 1 }, listings: [] })
-  cue(10s, :misbehave(id(name), Frozen.of(:rack_swept(blank))))
+  cue(10s, misdeed(name, :rack_swept(blank)))
 }
 
 test "a rack doesn't go on a sweep that missed a copy on one of its servers" {
   // a1 and c2 hold the basket, and the split keeps it there.
-  world = play([
-    add(0s, 1, "tea"),
+  finished = run_plan([
+    adds(0s, "ann"),
     cue(10s, :split([id("b1")])),
     cue(10s, :restart(:rack(2))),
     blind_sweep("c1"),
   ])
-  expect world.tally.restarts == 0 and world.planned.size == 1
+  expect finished.tally.restarts == 0 and finished.planned.size == 1
 }
 
 test "the audit would see a rack go while a session elsewhere has one copy" {
   cues = [
-    add(0s, 1, "tea"),
+    adds(0s, "ann"),
     cue(5s, :crash(id("a1"))),
     cue(10s, :restart(:rack(1))),
     blind_sweep("b1"),
   ]
-  world = run(Setup { cluster: three_by_two }, cues, (_, _) => {})
-  expect world.observer.audit.violations is [only] and only.breach == :early_restart
+  finished = run(Setup { cluster: three_by_two }, cues, (_, _) => {})
+  expect finished.observer.audit.violations is [only] and only.breach == :early_restart
 }
 
 // One server is cut off, and clicks have its sessions taken over. Amid those takeovers, two others
@@ -157,11 +142,11 @@ fn broken_takeovers(seed: Int) -> List<Cue> {
   var rng = random.new(seed), cues = List<Cue>()
   servers = rng.sample(three_by_two.servers(), 3)
   for number in 0..200 {
-    cues.push(cue(0s, :click("s{number}", 1, :change(:add("tea", 1)))))
-    cues.push(cue(lull.soon_after(20s, 60ms, edit rng), :click("s{number}", 1, :view)))
+    cues.push(adds(0s, "s{number}"))
+    cues.push(cue(soon_after(20s, 60ms, edit rng), :click("s{number}", 1, :view)))
   }
 
-  at = lull.soon_after(22s + 30ms, 60ms, edit rng)
+  at = soon_after(22s + 30ms, 60ms, edit rng)
   cues += [cue(19s, :split(servers[..1])), cue(at, :split(servers[1..]))]
   for victim in servers[1..] { cues.push(cue(at + 50ms * rng.below(2), :crash(victim))) }
   if rng.chance(0.4) { cues.push(cue(at, :crash(servers[0]))) }
@@ -173,14 +158,14 @@ test "a basket that lasts is never said to be lost, and its time on one server i
 ) {
   set_time_limit(120s)
   trouble = broken_takeovers(seed)
-  midway = play(trouble, seed: seed)
+  midway = run_plan(trouble, seed: seed)
   expect midway.now < 2m
   starts = three_by_two.servers().map(each_id => cue(2m + 10s, :start(each_id)))
-  world = play(trouble + [cue(2m, :heal)] + starts, seed: seed)
-  expect_no_overlap(world)
-  for session, watch in world.observer.watches {
-    if watch.fate(world.now) != :preserved { continue }
-    periods = world.observer.exposures.periods.filter(exposure => exposure.visit == session)
+  finished = run_plan(trouble + [cue(2m, :heal)] + starts, seed: seed)
+  expect_no_overlap(finished)
+  for session, watch in finished.observer.watches {
+    if watch.fate(finished.now) != :preserved { continue }
+    periods = finished.observer.exposures.periods.filter(exposure => exposure.visit == session)
     expect periods.all(period => period.ending != :lost)
 
     // However the copy was judged then, it must be the one that the basket came through on.
@@ -201,18 +186,18 @@ test "a basket's periods with one copy never overlap" (shop: Shop, seed: Int) {
   var cues = lull.plan(cluster, seed).filter(planned => planned.action is not :heal)
 
   // These come as the copies that unanswered clicks kept are expiring, or afterwards.
-  cues.push(cue(lull.soon_after(33m, 2m, edit rng), :heal))
+  cues.push(cue(soon_after(33m, 2m, edit rng), :heal))
   for each_id in rng.sample(cluster.servers(), 2) {
     action: Action = if rng.chance(0.8) { :restart(:server(each_id)) } else { :crash(each_id) }
-    cues.push(cue(lull.soon_after(33m, 2m, edit rng), action))
+    cues.push(cue(soon_after(33m, 2m, edit rng), action))
   }
 
   expect_no_overlap(run(Setup { cluster, seed }, cues, (_, _) => {}))
 }
 
-fn expect_no_overlap(world: World) {
+fn expect_no_overlap(finished: World) {
   var counted_until = Map<Visit, Time>()
-  for period in world.observer.exposures.periods {
+  for period in finished.observer.exposures.periods {
     expect (counted_until.get(period.visit) else 0s) <= period.from <= period.to
     counted_until[period.visit] = period.to
   }

@@ -1,11 +1,11 @@
 // Whole runs in which a server breaks a rule, to show that the breach would reach the user.
-import ./audit { Breach }
-import ./basket { Change, ClickId }
-import ./messages { Answer, Confirmation, Effect, Reply }
-import ./plan { Action, Cue }
-import ./samples { add_tea, basket_with, id, note_of, three_by_two, visit }
-import ./script
-import ./session { Term }
+import ../audit { Breach }
+import ../basket { Change, ClickId }
+import ../messages { Answer, Confirmation, Reply }
+import ../plan { Action, Cue }
+import ../session { Term }
+import ./cues { cue, cues_of, misdeed }
+import ./samples { add_tea, basket_with, id, note_of, visit }
 
 // With seed 1, a1 and c2 hold the basket.
 const story = """
@@ -13,15 +13,9 @@ const story = """
   1s ann/1 add 1 tea
   """
 
-fn cues(text: Str) -> List<Cue> {
-  script.parse(text, three_by_two) catch _ { panic("the script is valid") }
-}
-
-fn by_a1(take effect: Effect) -> Action { :misbehave(id("a1"), Frozen.of(effect)) }
-
 // a1 answers this click of Ann's.
 fn answer(number: Int, take what: Answer) -> Action {
-  by_a1(:reply(Reply { visit, id: ClickId { tab: 1, number }, answer: what }))
+  misdeed("a1", :reply(Reply { visit, id: ClickId { tab: 1, number }, answer: what }))
 }
 
 fn showing(changes: [Change], lifetime: Duration = 30m) -> Answer {
@@ -33,20 +27,21 @@ fn showing(changes: [Change], lifetime: Duration = 30m) -> Answer {
 pub fn plan(breach: Breach) -> List<Cue> {
   (first, second, third) = (add_tea(1), add_tea(2), add_tea(3))
   false_closure = Term { began: 9s, leader: id("a1") }
-  (prelude, misdeed): (Str, Action) = match breach {
+  (prelude, deed): (Str, Action) = match breach {
     :confirmed_early => ("10s ann/1 add 1 tea", answer(3, showing([first, second, third])))
     :change_missing => ("10s ann/1 add 1 tea", answer(3, showing([first, second])))
     :older_basket => ("10s ann/1 view", answer(3, showing([first])))
     :applied_twice => ("10s ann/1 resend", answer(3, showing([first, second, third])))
-    :early_restart => ("10s restart a1", by_a1(:depart))
-    :early_retirement => ("10s retire a1", by_a1(:depart))
-    :copy_dropped => ("", by_a1(:send(id("c2"), :about(visit, :record(:closed(false_closure))))))
+    :early_restart => ("10s restart a1", misdeed("a1", :depart))
+    :early_retirement => ("10s retire a1", misdeed("a1", :depart))
+    :copy_dropped =>
+      ("", misdeed("a1", :send(id("c2"), :about(visit, :record(:closed(false_closure))))))
     :wrong_expiry => ("10s ann/1 view", answer(3, showing([first, second], 5m)))
     :wrongly_gone => ("", answer(2, :gone))
     :came_back => ("11s ann/1 view", answer(2, :gone))
   }
 
-  cues("{story}\n{prelude}") + [Cue { at: 10s, action: misdeed }]
+  cues_of("{story}\n{prelude}") + [cue(10s, deed)]
 }
 
 // How the report ends. One misdeed can break two rules.

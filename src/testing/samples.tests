@@ -1,7 +1,7 @@
 // Values for the tests of several modules.
-import ./basket { Basket, Change, ClickId }
-import ./cluster { Cluster, ServerId }
-import ./session { Life, Note, Replica, Time, Visit }
+import ../basket { Basket, Change, ClickId }
+import ../cluster { Cluster, ServerId }
+import ../session { Life, Note, Replica, Time, Visit }
 
 pub const three_by_two = Cluster { racks: 3, per_rack: 2 }
 pub const visit = Visit { number: 0, began: 0s }

@@ -1,9 +1,9 @@
 // Trouble, and then a lull that lasts until sessions start to expire. Clicks that the trouble left
 // half done have had time to tell by then.
 import random
-import ./cluster { Cluster }
-import ./plan { Cue }
-import ./session { Time }
+import ../cluster { Cluster }
+import ../plan { Cue }
+import ./cues { adds, soon_after }
 
 const shoppers = 8
 
@@ -15,10 +15,6 @@ pub table Shop | racks: Int | per_rack: Int {
 
 pub fn Shop.cluster(self) -> Cluster { Cluster { racks: @racks, per_rack: u8(@per_rack) } }
 
-pub fn soon_after(start: Time, span: Duration, edit rng: random.Rng) -> Time {
-  start + Duration.from_ms(rng.below(span.ms()))
-}
-
 // The sessions' first half hours end between 30m and 30m20s, and their second clicks' after 33m.
 // The last cue comes before 31m30s, and by then the network is whole and every server is up.
 pub fn plan(cluster: Cluster, seed: Int) -> List<Cue> {
@@ -27,7 +23,7 @@ pub fn plan(cluster: Cluster, seed: Int) -> List<Cue> {
   for number in 0..shoppers {
     for start in [0s, 3m] {
       at = soon_after(start, 20s, edit rng)
-      cues.push(Cue { at, action: :click("s{number}", 1, :change(:add("tea", 1))) })
+      cues.push(adds(at, "s{number}"))
     }
   }
 

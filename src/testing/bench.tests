@@ -1,10 +1,10 @@
 // Servers wired together by hand, so that a test decides what is delivered and when.
-import ./basket { Change, ClickId, Step }
-import ./cluster { Cluster, Group, ServerId }
-import ./messages { Answer, Message, Request }
+import ../basket { Change, ClickId, Step }
+import ../cluster { Cluster, Group, ServerId }
+import ../messages { Answer, Message, Request }
+import ../server { Server, tick_interval }
+import ../session { Note, Time }
 import ./samples { id, three_by_two, visit }
-import ./server { Server, tick_interval }
-import ./session { Note, Time }
 
 pub data Letter { from: ServerId, to: ServerId, message: Message }
 
@@ -20,7 +20,16 @@ pub data Bench {
   rescuers: List<ServerId> = [],   // the servers that have said they finished a rescue
 }
 
+// These are for `is_slow`.
 fn nothing(_message: Message) -> Bool { false }
+pub fn is_canvass(message: Message) -> Bool { message is :about(_, :canvass(_)) }
+pub fn is_vote(message: Message) -> Bool { message is :about(_, :vote(_, _)) }
+pub fn is_store(message: Message) -> Bool { message is :about(_, :store(_)) }
+pub fn is_stored(message: Message) -> Bool { message is :about(_, :stored(_, _)) }
+pub fn is_record(message: Message) -> Bool { message is :about(_, :record(_)) }
+pub fn is_recorded(message: Message) -> Bool { message is :about(_, :recorded(_)) }
+pub fn is_inventory(message: Message) -> Bool { message is :inventory(_, _) }
+pub fn is_not_heartbeat(message: Message) -> Bool { message is not :heartbeat(_) }
 
 pub fn Bench.new(cluster: Cluster = three_by_two, rescue_after: Duration? = none) -> Bench {
   Bench {
@@ -92,6 +101,12 @@ pub fn Bench.retire(edit self, name: Str) {
   @settle()
 }
 
+// Has a sweep ask this server to take the session over.
+pub fn Bench.rehome(edit self, name: Str, round_began: Time) {
+  @servers[id(name)].on_message(id("c2"), :about(visit, :rehome(round_began)), @now)
+  @settle()
+}
+
 // Sends a click to a server, and returns its answer if that comes at once.
 pub fn Bench.click(edit self, name: Str, number: Int, step: Step?, note: Note?) -> Text {
   @now += 1ms
@@ -131,6 +146,10 @@ pub fn Bench.holders(self) -> Text {
       "{each_id}"
     })
     .join(" ")
+}
+
+pub fn Bench.expiry_on(self, name: Str) -> Time? {
+  @servers[id(name)].slots[visit].replica?.expires
 }
 
 // Returns a shop where a1 and b1 hold a basket with 1 tea, and the note that says so.

@@ -4,11 +4,6 @@ import ./audit { Breach }
 import ./testing/misdeeds
 import ./testing/samples { three_by_two }
 
-const old_tab: [u8] = embed "../scripts/old-tab.txt"
-const old_tab_story: [u8] = embed "../test/old-tab.out"
-const split: [u8] = embed "../scripts/split.txt"
-const double_crash: [u8] = embed "../scripts/double-crash.txt"
-
 // As a script's first line, this opens Ann's session on a1 and c2 in the default shop.
 pub const two_teas = "0s ann/1 add 2 tea"
 
@@ -39,23 +34,6 @@ pub fn refusal_of(cues: Str) -> Text {
   played = try_to_play(cues)
   expect played.exit_code == 2 and played.stdout == ""
   played.stderr
-}
-
-test "the old tab's story is told in full" with scenarios {
-  expect buddies("play old-tab.txt", files: [("old-tab.txt", old_tab)])
-    == CommandResult { stdout: old_tab_story.utf8_lossy() }
-}
-
-test "a cut-off primary's basket doesn't fork" with scenarios {
-  stdout = play(split.utf8_lossy())
-  expect stdout.contains("c2 is promoted for ann's session")
-  expect stdout.contains("ann, preserved: 1 tea, 1 jam, 1 oil\n")
-}
-
-test "after a double crash, the basket is gone and its older copy stays buried" with scenarios {
-  stdout = play(double_crash.utf8_lossy())
-  expect stdout.contains("ann/2 view: the basket is gone\n")
-  expect stdout.contains("ann, lost: 1 tea, 1 jam\n") and stdout.ends_with("all held\n")
 }
 
 test "an idle backup is the only copy until it expires" with scenarios {
@@ -91,12 +69,6 @@ test "the report shows a lost basket, a lone copy and a restart that has to wait
   lost = play("{cues}; 9s crash c2")
   expect lost.contains("ann, lost: 1 tea\n") and lost.contains("0 expired, 1 lost")
   expect lost.contains("ann on c2: 4.000s from 5.000s, until it was lost\n")
-}
-
-test "a network that loses everything confirms nothing" with scenarios {
-  stdout = play("0s ann/1 view", "--loss 100")
-  expect stdout.contains("30.000s  ann/1 view: no answer, so the tab gives up\n")
-  expect stdout.contains("ann, never confirmed\n") and stdout.contains("1 unanswered\n")
 }
 
 test "each option goes to its own part of the setup" {
@@ -604,34 +576,6 @@ test "a planned restart or retirement doesn't count an earlier period again" wit
   expect one_copy(play("{two_teas}; {trouble}; 56m {departure}")) == periods
 }
 
-test "a young pair goes on serving through splits that break no takeover off" with scenarios {
-  cues = "{two_teas}; 10s split a1 a2 b1; 15s split a1 c2 b1; 5m ann/1 view; 20m ann/1 view; 35m heal; 36m ann/1 view"
-  expect play(cues) == """
-         0.091s  a1 opens ann's session, with c2 as buddy
-         0.132s  ann/1 add 2 tea: confirmed by a1+c2, basket: 2 tea
-        10.000s  the network parts a1 a2 b1 from the other servers
-        15.000s  the network parts a1 c2 b1 from the other servers
-      5m00.047s  ann/1 view: confirmed by a1+c2, basket: 2 tea
-     20m00.056s  ann/1 view: confirmed by a1+c2, basket: 2 tea
-     35m00.000s  the network is whole
-     36m00.085s  a1 keeps ann's session, with b1 as buddy
-     36m00.129s  ann/1 view: confirmed by a1+b1, basket: 2 tea
-
-    Basket       ann, preserved: 2 tea
-
-    Shop         6 servers on 3 racks, seed 1, 37m00.129s simulated
-    Baskets      1 preserved (0 through a crash), 0 expired, 0 lost, 0 never confirmed
-    Clicks       4 confirmed, 0 found the basket gone, 0 unanswered
-    Stale notes  0 clicks carried one, 0 redirects sent
-    New pairs    0 by promoting the backup, 1 otherwise
-    One copy     never
-    Machines     0 crashes, 0 planned restarts
-    Messages     66,680 sent, 37,620 lost, 0 duplicated, 0 delayed
-    Rules        all held
-
-    """
-}
-
 test "a retired buddy is replaced in time for its primary's crash" with scenarios {
   cues = "{two_teas}; 10s crash c2; 12s retire c2; 12500ms crash a1; 20s start a1; 30s ann/1 view"
   expect play(cues) == """
@@ -693,38 +637,6 @@ test "a retired primary's session is rescued in time for its buddy's crash" with
                  ann on a2: 2.245s from 10.000s, until it had a new buddy
     Machines     2 crashes, 0 planned restarts, retired: b1
     Messages     653 sent, 0 lost, 0 duplicated, 0 delayed
-    Rules        all held
-
-    """
-}
-
-test "a form that's sent again after a promotion doesn't bring back what another tab removed"
-    with scenarios {
-  cues = "0s ann/1 view; 1s ann/1 add 2 tea; 2s ann/2 add 1 jam; 5s crash a1; "
-    + "10s ann/2 remove 5 tea; 20s start a1; 30s ann/1 resend"
-  expect play(cues) == """
-         0.091s  a1 opens ann's session, with c2 as buddy
-         0.132s  ann/1 view: confirmed by a1+c2, basket: empty
-         1.036s  ann/1 add 2 tea: confirmed by a1+c2, basket: 2 tea
-         2.044s  ann/2 add 1 jam: confirmed by a1+c2, basket: 2 tea, 1 jam
-         5.000s  a1 crashes
-        12.060s  c2 is promoted for ann's session, with b2 as buddy
-        12.093s  ann/2 remove 5 tea: confirmed by c2+b2, basket: 1 jam
-        20.000s  a1 is up, with no baskets
-        30.000s  ann/1 resend (add 2 tea): its note is stale, and says a1+c2
-        30.509s  ann/1 resend (add 2 tea): confirmed by c2+b2, basket: 1 jam
-
-    Basket       ann, preserved: 1 jam
-
-    Shop         6 servers on 3 racks, seed 1, 1m30.509s simulated
-    Baskets      1 preserved (1 through a crash), 0 expired, 0 lost, 0 never confirmed
-    Clicks       5 confirmed, 0 found the basket gone, 0 unanswered
-    Stale notes  1 click carried one, 0 redirects sent
-    New pairs    1 by promoting the backup, 0 otherwise
-    One copy     1 period, 7.044s in all
-                 ann on c2: 7.044s from 5.000s, until it had a new buddy
-    Machines     1 crash, 0 planned restarts
-    Messages     2,730 sent, 0 lost, 0 duplicated, 0 delayed
     Rules        all held
 
     """

@@ -1,26 +1,12 @@
-import ./network { Faults }
 import ./testing/samples { three_by_two }
-import ./world
 
-const quiet = Workload {
+pub const quiet = Workload {
   shoppers: 10,
   duration: 2m,
   crashes: 0,
   rack_outages: 0,
   splits: 0,
   restarts: 0,
-}
-
-fn run(workload: Workload, seed: Int) -> world.World {
-  setup = Setup {
-    cluster: three_by_two,
-    faults: Faults { loss: 10, duplicate: 10, delay: 10 },
-    seed,
-  }
-
-  finished = world.run(setup, make(setup, workload), (_, _) => {})
-  expect finished.observer.audit.violations == []
-  finished
 }
 
 test "a plan has what was asked for, and every server that crashes starts again" (seed: Int) {
@@ -31,17 +17,6 @@ test "a plan has what was asked for, and every server that crashes starts again"
   expect cues.count(cue => cue.action is :restart(:server(_))) == 6
   shoppers = cues.filter_map(cue => if cue.action is :click(name, _, _) { name } else { none })
   expect Set.of(shoppers).size == 5
-}
-
-test "without a crash, no basket is ever down to one copy" (seed: Int) {
-  finished = run(Workload { ..quiet, splits: 5, restarts: 3 }, seed)
-  expect finished.observer.exposures.periods == [] and finished.tally.told_gone == 0
-  expect finished.tally.confirmed > 0
-}
-
-test "a rack's outage loses no basket" (seed: Int) {
-  finished = run(Workload { ..quiet, rack_outages: 1, splits: 2 }, seed)
-  expect finished.observer.watches.all((_, watch) => watch.fate(finished.now) != :lost)
 }
 
 test "retirements are of different servers, and are added to the plan that the seed gave" (

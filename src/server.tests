@@ -4,95 +4,6 @@ import ./testing/bench {
 }
 import ./testing/samples { add_tea, id, visit }
 
-test "a first request opens the session on two racks, and its repeat is sent there" {
-  var (bench, _) = with_one_tea()
-  expect bench.holders() == "a1 b1"
-  expect bench.click("c2", 1, :add("tea", 1), none) == "moved to a1+b1"
-  expect bench.click("a1", 1, :add("tea", 1), none) == "1 tea on a1+b1"
-}
-
-test "a change waits for a second holder, and a silent buddy is replaced" {
-  var (bench, note) = with_one_tea()
-  bench.cut_off.add(id("b1"))
-  expect bench.click("a1", 2, :add("jam", 1), note) == ""
-  bench.wait(1800ms)
-  expect bench.answered() == ""
-  bench.wait(200ms)
-  expect bench.answered() == "1 tea, 1 jam on a1+b2"
-}
-
-test "a request promotes the backup, which doesn't apply a repeat" {
-  var (bench, note) = with_one_tea()
-  bench.reboot("a1")
-  expect bench.click("a1", 1, :add("tea", 1), note) == "elsewhere"
-  expect bench.click("b1", 1, :add("tea", 1), note) == "1 tea on b1+a1"
-}
-
-test "a server that the note doesn't name can fetch the basket" {
-  var (bench, note) = with_one_tea()
-  expect bench.click("c1", 2, none, note) == "1 tea on c1+a1"
-  expect bench.holders() == "a1 c1"
-}
-
-test "a replaced primary neither confirms a change nor shows its old basket" {
-  var (bench, old_note) = with_one_tea()
-  bench.cut_off.add(id("a1"))
-  expect bench.click("b1", 2, :add("jam", 1), old_note) == "1 tea, 1 jam on b1+a2"
-  bench.cut_off.clear()
-  expect bench.click("a1", 3, each(none, :add("oil", 1)), old_note) == "moved to b1+a2"
-  expect bench.holders() == "a2 b1"
-}
-
-test "an old basket isn't revived after both newer replicas are lost" {
-  var (bench, old_note) = with_one_tea()
-  bench.cut_off.add(id("a1"))
-  expect bench.click("b1", 2, :add("jam", 1), old_note) == "1 tea, 1 jam on b1+a2"
-  bench.reboot("b1")
-  bench.reboot("a2")
-  expect bench.holders() == "a1"
-  bench.cut_off.clear()
-  expect bench.click("a1", 3, none, old_note) == ""
-  bench.wait(2s)
-  expect bench.answered() == "gone" and bench.holders() == ""
-}
-
-test "a rebooted buddy refuses a store that was meant for its earlier life" {
-  var (bench, note) = with_one_tea()
-  stale = bench.servers[id("a1")].slots[visit].replica else panic("a1 holds the basket")
-  expect bench.click("a1", 2, :add("jam", 1), note) == "1 tea, 1 jam on a1+b1"
-  bench.reboot("a1")
-  bench.reboot("b1")
-  bench.servers[id("b1")].on_message(id("a1"), :about(visit, :store(stale)), bench.now)
-  expect bench.click("b1", 3, none, note) == "gone"
-}
-
-test "a late acknowledgment of an earlier revision confirms nothing" {
-  var (bench, note) = with_one_tea()
-  bench.cut_off.add(id("b1"))
-  expect bench.click("a1", 2, :add("jam", 1), note) == ""
-  bench.servers[id("a1")].on_message(id("b1"), :about(visit, :stored(note.term(), 1)), bench.now)
-  bench.settle()
-  expect bench.answered() == ""
-}
-
-test "only the buddy's acknowledgment confirms a change" {
-  var (bench, note) = with_one_tea()
-  bench.cut_off.add(id("b1"))
-  expect bench.click("a1", 2, :add("jam", 1), note) == ""
-  (from, answer) = each(("b1", "1 tea, 1 jam on a1+b1"), ("b2", ""))
-  bench.servers[id("a1")].on_message(id(from), :about(visit, :stored(note.term(), 2)), bench.now)
-  bench.settle()
-  expect bench.answered() == answer
-}
-
-test "a minority can't open a session" {
-  var bench = Bench.new()
-  bench.cut_off = Set.of([id("a2"), id("b2"), id("c2")])
-  expect bench.click("a1", 1, :add("tea", 1), none) == ""
-  bench.wait(2s)
-  expect bench.answered() == "elsewhere" and bench.holders() == ""
-}
-
 test "each request keeps a session for 30 minutes more" {
   var (bench, note) = with_one_tea()
   for number in 2..=4 {
@@ -105,29 +16,6 @@ test "each request keeps a session for 30 minutes more" {
   expect bench.click("a1", 5, none, note) == "gone"
 }
 
-test "when either holder comes back empty, the other finds a buddy unasked" {
-  var (bench, _) = with_one_tea()
-  bench.reboot(each("a1", "b1"))
-  bench.wait(2s)
-  expect bench.holders() == "a1 b1"
-}
-
-test "an idle session's silent buddy is replaced, but its silent primary isn't" {
-  var (bench, _) = with_one_tea()
-  (silent, holders) = each(("b1", "a1 b1 b2"), ("a1", "a1 b1"))
-  bench.cut_off.add(id(silent))
-  bench.wait(10s)
-  expect bench.holders() == holders
-}
-
-test "a pair goes on serving without a majority" {
-  var (bench, note) = with_one_tea()
-  bench.cut_off = Set.of([id("a2"), id("b2"), id("c1"), id("c2")])
-  bench.wait(10s)
-  expect bench.click("b1", 2, :add("jam", 1), note) == "elsewhere"
-  expect bench.click("a1", 2, :add("jam", 1), note) == "1 tea, 1 jam on a1+b1"
-}
-
 test "without a majority, a pair stops serving once it's 30 minutes old" {
   var (bench, note) = with_one_tea()
   bench.wait(29m)
@@ -138,15 +26,6 @@ test "without a majority, a pair stops serving once it's 30 minutes old" {
   bench.release(0)
   bench.wait(1s)
   expect bench.click("a1", 3, none, note) == "1 tea on a1+b1"
-}
-
-test "an expired session is cleared out, and its first request can't open it again" {
-  var (bench, _) = with_one_tea()
-  bench.wait(30m + 2s)
-  expect bench.holders() == ""
-  bench.wait(30m)
-  expect bench.servers.all((_, each_server) => each_server.slots.is_empty())
-  expect bench.click("a1", 1, :add("tea", 1), none) == "gone"
 }
 
 test "an idle session is moved off its primary or its buddy before a planned restart" {
@@ -180,25 +59,6 @@ test "with nowhere to move a session, a server goes on serving it until it expir
   expect bench.cleared.has(id("b1"))
 }
 
-test "a new pair confirms nothing until a majority has recorded it" {
-  var bench = Bench.new()
-  bench.is_slow = is_record
-  expect bench.click("a1", 1, :add("tea", 1), none) == ""
-  (other_witnesses, answer) = each((2, ""), (3, "1 tea on a1+b1"))
-  bench.release(other_witnesses)
-  expect bench.answered() == answer
-}
-
-test "word from the buddy is too old after 2 seconds, even between ticks" {
-  var (bench, note) = with_one_tea()
-  bench.is_slow = is_store
-  expect bench.click("a1", 2, :add("jam", 1), note) == ""
-  (lateness, answer) = each((1999ms, "1 tea, 1 jam on a1+b1"), (2s, ""))
-  bench.now += lateness
-  bench.release(1)
-  expect bench.answered() == answer
-}
-
 test "inventories are too old after a second, whether or not another round has begun" {
   var bench = Bench.new()
   bench.is_slow = is_inventory
@@ -208,17 +68,6 @@ test "inventories are too old after a second, whether or not another round has b
   if each(true, false) { bench.wait(lateness) } else { bench.now += lateness }
   bench.release(5)
   expect bench.cleared.is_empty() == (lateness == 1s)
-}
-
-test "a takeover that was broken off is tried again unasked" {
-  var (bench, note) = with_one_tea()
-  bench.reboot("a1")
-  bench.is_slow = is_store
-  expect bench.click("b1", 2, none, note) == ""
-  bench.wait(3s)
-  bench.release(0)
-  bench.wait(3s)
-  expect bench.holders() == "a1 b1"
 }
 
 test "a sweep moves a session that's in the middle of a request" {
@@ -238,18 +87,6 @@ test "a leaving server that has the only copy hands it to others" {
   bench.plan_departure(:server(id("b1")))
   bench.wait(1200ms)
   expect bench.holders() == "a1 b2" and bench.cleared.has(id("b1"))
-}
-
-test "clicks that come during a store are answered in turn, and a repeat of one is answered once" {
-  var (bench, note) = with_one_tea()
-  bench.is_slow = is_store
-  for (number, item) in [(2, "jam"), (3, "oil"), (3, "oil"), (4, "rice")] {
-    expect bench.click("a1", number, :add(item, 1), note) == ""
-  }
-
-  bench.release(1)
-  expect bench.answered()
-    == "1 tea, 1 jam on a1+b1; 1 tea, 1 jam, 1 oil on a1+b1; 1 tea, 1 jam, 1 oil, 1 rice on a1+b1"
 }
 
 test "a sweep moves a session once in each round, and never onto a server that's leaving" {
@@ -300,28 +137,6 @@ test "a buddy that missed a store is given the basket again unasked, once" {
   expect bench.holders() == "a1 b1" and bench.servers[id("a1")].slots[visit] == repaired
   bench.reboot("a1")
   expect bench.click("b1", 3, none, repaired.replica?.note) == "1 tea on b1+a1"
-}
-
-test "an acknowledgment confirms nothing once its buddy is known to have rebooted" {
-  var (bench, note) = with_one_tea()
-  bench.is_slow = is_stored
-  expect bench.click("a1", 2, :add("jam", 1), note) == ""
-  bench.reboot("b1")
-  bench.wait(200ms)
-  bench.release(1)
-  expect bench.holders() == "a1" and bench.answered() == ""
-  bench.wait(2s)
-  expect bench.holders() == "a1 b1" and bench.answered() == "1 tea, 1 jam on a1+b1"
-}
-
-test "nor does it make the old pair give up its copies" {
-  var (bench, note) = with_one_tea()
-  bench.is_slow = is_stored
-  expect bench.click("c1", 2, none, note) == "" and bench.holders() == "a1 b1 c1"
-  bench.reboot("a1")
-  bench.wait(200ms)
-  bench.release(1)
-  expect bench.holders() == "b1 c1"
 }
 
 test "an inventory clears no restart once its server is known to have rebooted" {

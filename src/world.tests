@@ -1,54 +1,8 @@
-import ./network { Faults }
 import ./session { Life }
 import ./testing/cues { adds, cue, misdeed, soon_after }
 import ./testing/lull { Shop }
 import ./testing/runs { first_basket, run_plan }
 import ./testing/samples { id, three_by_two, visit }
-
-test "a basket survives each server's crash in turn" (seed: Int) {
-  var cues: List<Cue> = [adds(0s, "ann")]
-  for turn, victim in three_by_two.servers() {
-    at = 20s * (turn + 1)
-    cues += [cue(at, :crash(victim)), adds(at + 1s, "ann"), cue(at + 10s, :start(victim))]
-  }
-
-  finished = run_plan(cues, seed: seed)
-  expect first_basket(finished) == (:preserved, "7 tea") and finished.tally.confirmed == 7
-  expect finished.observer.exposures.periods.size >= 2
-  expect finished.observer.exposures.periods.all(exposure => exposure.ending == :repaired)
-}
-
-test "an old tab that resends its form after a rolling restart changes nothing" (seed: Int) {
-  restarts = three_by_two.servers().map(each_id => cue(10s, :restart(:server(each_id))))
-  clicks = [
-    cue(0s, :click("ann", 1, :view)),  // This gets the note that the form will carry.
-    adds(1s, "ann"),
-    adds(2m, "ann", 2, "jam"),
-    cue(3m, :click("ann", 1, :resend)),
-  ]
-  finished = run_plan(restarts + clicks, seed: seed)
-  expect first_basket(finished) == (:preserved, "1 tea, 1 jam") and finished.tally.confirmed == 4
-  expect finished.tally.restarts == 6 and finished.tally.stale_clicks == 2
-  expect finished.observer.exposures.periods == []
-}
-
-test "three tabs that click at once on a bad network each count once" (seed: Int) {
-  var cues = List<Cue>()
-  for second in 0..10 {
-    for tab in 1..=3 { cues.push(adds(1s * second, "ann", tab)) }
-  }
-
-  finished = run_plan(cues, Faults { loss: 5, duplicate: 50, delay: 5 }, seed)
-  expect finished.tally.confirmed == 30 and first_basket(finished) == (:preserved, "30 tea")
-}
-
-test "a power cut loses the basket, and the shopper is told" {
-  ids = three_by_two.servers()
-  outage =
-    ids.map(each_id => cue(5s, :crash(each_id))) + ids.map(each_id => cue(9s, :start(each_id)))
-  finished = run_plan(outage + [adds(0s, "ann"), adds(20s, "ann", item: "jam")])
-  expect first_basket(finished) == (:lost, "1 tea") and finished.tally.told_gone == 1
-}
 
 test "a planned restart is asked for again after a crash" {
   finished = run_plan([

@@ -330,100 +330,6 @@ test "only the letter of one of the shop's racks may follow restart rack" with s
   expect play("1s restart rack d", "--racks 4").contains("a restart of rack d is planned")
 }
 
-test "a rack that still waits is listed in its place in the queue" with scenarios {
-  expect play(
-    "{two_teas}; 10s crash b2; 20s restart b1; 21s restart rack a; 22s restart c2; 2m wait"
-  ) == """
-         0.091s  a1 opens ann's session, with c2 as buddy
-         0.132s  ann/1 add 2 tea: confirmed by a1+c2, basket: 2 tea
-        10.000s  b2 crashes
-        20.000s  a restart of b1 is planned
-        21.000s  a restart of rack a is planned
-        22.000s  a restart of c2 is planned
-
-    Basket       ann, preserved: 2 tea
-
-    Shop         6 servers on 3 racks, seed 1, 3m00.000s simulated
-    Baskets      1 preserved (0 through a crash), 0 expired, 0 lost, 0 never confirmed
-    Clicks       1 confirmed, 0 found the basket gone, 0 unanswered
-    Stale notes  0 clicks carried one, 0 redirects sent
-    New pairs    0 by promoting the backup, 0 otherwise
-    One copy     never
-    Machines     1 crash, 0 planned restarts, still waiting: b1 rack a c2
-    Messages     4,576 sent, 0 lost, 0 duplicated, 0 delayed
-    Rules        all held
-
-    """
-}
-
-test "a restart of a rack that's all retired does nothing" with scenarios {
-  expect play("10s retire a1; 10s retire a2; 1m restart rack a") == """
-        10.000s  a retirement of a1 is planned
-        10.000s  a retirement of a2 is planned
-        10.173s  a1 is retired
-        11.335s  a2 is retired
-
-
-    Shop         6 servers on 3 racks, seed 1, 2m00.000s simulated
-    Baskets      0 preserved (0 through a crash), 0 expired, 0 lost, 0 never confirmed
-    Clicks       0 confirmed, 0 found the basket gone, 0 unanswered
-    Stale notes  0 clicks carried one, 0 redirects sent
-    New pairs    0 by promoting the backup, 0 otherwise
-    Rescues      0
-    One copy     never
-    Machines     0 crashes, 0 planned restarts, retired: a1 a2
-    Messages     1,664 sent, 0 lost, 0 duplicated, 0 delayed
-    Rules        all held
-
-    """
-}
-
-test "a rack's queued restart is dropped when its last server retires" with scenarios {
-  expect play("10s crash a1; 10s crash a2; 20s restart rack a; 30s retire a1; 30s retire a2") == """
-        10.000s  a1 crashes
-        10.000s  a2 crashes
-        20.000s  a restart of rack a is planned
-        30.000s  a1 is retired
-        30.000s  a2 is retired
-
-
-    Shop         6 servers on 3 racks, seed 1, 1m30.000s simulated
-    Baskets      0 preserved (0 through a crash), 0 expired, 0 lost, 0 never confirmed
-    Clicks       0 confirmed, 0 found the basket gone, 0 unanswered
-    Stale notes  0 clicks carried one, 0 redirects sent
-    New pairs    0 by promoting the backup, 0 otherwise
-    Rescues      0
-    One copy     never
-    Machines     2 crashes, 0 planned restarts, retired: a1 a2
-    Messages     1,420 sent, 0 lost, 0 duplicated, 0 delayed
-    Rules        all held
-
-    """
-}
-
-test "two servers of a rack that restart singly go in turn" with scenarios {
-  expect play("10s restart a1; 10s restart a2") == """
-        10.000s  a restart of a1 is planned
-        10.000s  a restart of a2 is planned
-        10.173s  a1 goes down for its planned restart
-        20.173s  a1 is up, with no baskets
-        20.543s  a2 goes down for its planned restart
-        30.543s  a2 is up, with no baskets
-
-
-    Shop         6 servers on 3 racks, seed 1, 1m20.543s simulated
-    Baskets      0 preserved (0 through a crash), 0 expired, 0 lost, 0 never confirmed
-    Clicks       0 confirmed, 0 found the basket gone, 0 unanswered
-    Stale notes  0 clicks carried one, 0 redirects sent
-    New pairs    0 by promoting the backup, 0 otherwise
-    One copy     never
-    Machines     0 crashes, 2 planned restarts (longest wait 10.543s)
-    Messages     2,420 sent, 0 lost, 0 duplicated, 0 delayed
-    Rules        all held
-
-    """
-}
-
 test "a restart that's queued ahead of its server's retirement goes ahead" with scenarios {
   expect play("10s restart a1; 10s retire a1") == """
         10.000s  a restart of a1 is planned
@@ -637,44 +543,6 @@ test "a retired primary's session is rescued in time for its buddy's crash" with
                  ann on a2: 2.245s from 10.000s, until it had a new buddy
     Machines     2 crashes, 0 planned restarts, retired: b1
     Messages     653 sent, 0 lost, 0 duplicated, 0 delayed
-    Rules        all held
-
-    """
-}
-
-test "a rack hands its sessions on before it restarts, and its retiring server stays down"
-    with scenarios {
-  cues = "{two_teas}; 1s bob/1 add 1 jam; 10s restart rack a; 10s retire a2; "
-    + "1m ann/1 view; 1m bob/1 view"
-  expect play(cues) == """
-         0.091s  a1 opens ann's session, with c2 as buddy
-         0.132s  ann/1 add 2 tea: confirmed by a1+c2, basket: 2 tea
-         1.070s  b1 opens bob's session, with c2 as buddy
-         1.101s  bob/1 add 1 jam: confirmed by b1+c2, basket: 1 jam
-        10.000s  a restart of rack a is planned
-        10.000s  a retirement of a2 is planned
-        10.239s  c2 is promoted for ann's session, with b2 as buddy
-        11.175s  a1 goes down for its planned restart
-        11.175s  a2 goes down for its planned restart
-        11.175s  a2 is retired
-        21.175s  a1 is up, with no baskets
-      1m00.000s  ann/1 view: its note is stale, and says a1+c2
-      1m00.006s  a1 redirects ann/1 to c2+b2
-      1m00.042s  bob/1 view: confirmed by b1+c2, basket: 1 jam
-      1m00.057s  ann/1 view: confirmed by c2+b2, basket: 2 tea
-
-    Basket       ann, preserved: 2 tea
-    Basket       bob, preserved: 1 jam
-
-    Shop         6 servers on 3 racks, seed 1, 2m00.057s simulated
-    Baskets      2 preserved (0 through a crash), 0 expired, 0 lost, 0 never confirmed
-    Clicks       4 confirmed, 0 found the basket gone, 0 unanswered
-    Stale notes  1 click carried one, 1 redirect sent
-    New pairs    1 by promoting the backup, 0 otherwise
-    Rescues      0
-    One copy     never
-    Machines     0 crashes, 2 planned restarts (longest wait 1.175s), retired: a2
-    Messages     2,605 sent, 0 lost, 0 duplicated, 0 delayed
     Rules        all held
 
     """

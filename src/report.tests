@@ -245,69 +245,3 @@ test "a server that was down or cut off at the time knows of a retirement" {
   run = Run.of_script("1s crash a1; 1s {trouble}; 2s retire a1; 9s {relief}; 9s restart b1")
   expect run.count("b1 goes down") == 1
 }
-
-test "a rack's servers go down together, and come up 10 seconds later" {
-  run = Run.of_script("10s restart rack a")
-  expect run.lines()
-    == "a restart of rack a is planned; "
-      + "a1 goes down for its planned restart; a2 goes down for its planned restart; "
-      + "a1 is up, with no baskets; a2 is up, with no baskets"
-  down = run.times("a1 goes down")[0]
-  expect down < 20s and run.times(" goes down ") == [down, down]
-  expect run.times(" is up") == [down + 10s, down + 10s]
-  expect run.row("Machines") == "0 crashes, 2 planned restarts (longest wait {clock(down - 10s)})"
-}
-
-test "the next restart waits for the whole rack, even if one of its servers is started early" {
-  is_early = each(false, true)
-  run = Run.of_script(
-    "10s restart rack a; 10s restart b1; {if is_early { "12s start a1" } else { "" }}"
-  )
-  up = run.times("a2 goes down")[0] + 10s
-  expect run.times(" is up")[..2] == [if is_early { 12s } else { up }, up]
-  expect run.times("b1 goes down") is [down] and down > up
-  expect run.numbers("Machines") == [0, 3]
-}
-
-test "a rack restarts without its retired server" {
-  run = Run.of_script("10s retire a1; 1m restart rack a")
-  expect run.lines()
-    .ends_with("rack a is planned; a2 goes down for its planned restart; a2 is up, with no baskets")
-
-  expect run.numbers("Machines") == [0, 1] and run.row("Machines").ends_with("retired: a1")
-}
-
-test "a rack waits while one of its servers is down" {
-  victim = each("a1", "a2")
-  run = Run.of_script("10s crash {victim}; 20s restart rack a; 1m start {victim}")
-  expect run.times(" goes down ") is [first, second] and first == second and first > 1m
-  expect run.row("Machines")
-    == "1 crash, 2 planned restarts (longest wait {clock(run.times("a1 goes down")[0] - 20s)})"
-}
-
-test "a crash just before a rack goes down holds the rest of it up" {
-  due = Run.of_script("10s restart rack a").times("a1 goes down")[0]
-  (victim, lead) = (each("a1", "a2"), each(0..40))
-  run = Run.of_script("10s restart rack a; {due.ms() - lead}ms crash {victim}")
-  expect run.row("Machines") == "1 crash, 0 planned restarts, still waiting: rack a"
-}
-
-test "a waiting rack goes ahead without a server that crashes and is retired" {
-  (victim, other) = each(("a1", "a2"), ("a2", "a1"))
-  expect story_of("10s restart rack a; 10s100ms crash {victim}; 20s retire {victim}").ends_with(
-    "{victim} is retired; {other} goes down for its planned restart; {other} is up, with no baskets"
-  )
-}
-
-test "a server that waits to retire behind its rack's restart is retired once they're all down" {
-  expect story_of("1s restart rack a; 1s retire a1").ends_with(
-    "a1 goes down for its planned restart; a2 goes down for its planned restart; "
-      + "a1 is retired; a2 is up, with no baskets"
-  )
-}
-
-test "a rack that's next goes on taking sessions while the one before it is down" {
-  run = Run.of_script("10s restart rack a; 10s restart rack b; 11s ann/1 view")
-  expect run.times("a1 goes down")[0] < 11s and run.times("confirmed")[0] < 14s
-  expect run.numbers("Machines") == [0, 4]
-}

@@ -1,6 +1,6 @@
 import ./testing/bench {
-  Bench, is_canvass, is_inventory, is_not_heartbeat, is_record, is_recorded, is_store, is_stored,
-  is_vote, with_one_tea,
+  Bench, is_canvass, is_inventory, is_record, is_recorded, is_store, is_stored, is_vote,
+  with_one_tea,
 }
 import ./testing/samples { add_tea, id, visit }
 
@@ -26,131 +26,6 @@ test "without a majority, a pair stops serving once it's 30 minutes old" {
   bench.release(0)
   bench.wait(1s)
   expect bench.click("a1", 3, none, note) == "1 tea on a1+b1"
-}
-
-test "an idle session is moved off its primary or its buddy before a planned restart" {
-  var (bench, _) = with_one_tea()
-  (leaving, holders) = each(("a1", "a2 b1"), ("b1", "a1 b2"))
-  bench.plan_departure(:server(id(leaving)))
-  bench.wait(200ms)
-  expect bench.holders() == holders and bench.cleared.is_empty()
-  bench.wait(1s)
-  expect bench.cleared.has(id(leaving))
-}
-
-test "a planned restart waits while a server is silent" {
-  var (bench, _) = with_one_tea()
-  bench.cut_off.add(id("a1"))
-  bench.plan_departure(:server(id("c2")))
-  bench.wait(1m)
-  expect bench.cleared.is_empty()
-  bench.cut_off.clear()
-  bench.wait(3s)
-  expect bench.cleared.has(id("c2"))
-}
-
-test "with nowhere to move a session, a server goes on serving it until it expires" {
-  var bench = Bench.new(Cluster { racks: 2, per_rack: 1 })
-  bench.plan_departure(:server(id("b1")))
-  expect bench.click("a1", 1, :add("tea", 1), none) == "1 tea on a1+b1"
-  bench.wait(30m - 1s)
-  expect bench.cleared.is_empty()
-  bench.wait(3s)
-  expect bench.cleared.has(id("b1"))
-}
-
-test "inventories are too old after a second, whether or not another round has begun" {
-  var bench = Bench.new()
-  bench.is_slow = is_inventory
-  bench.plan_departure(:server(id("a1")))
-  bench.wait(200ms)
-  lateness = each(999ms, 1s)
-  if each(true, false) { bench.wait(lateness) } else { bench.now += lateness }
-  bench.release(5)
-  expect bench.cleared.is_empty() == (lateness == 1s)
-}
-
-test "a sweep moves a session that's in the middle of a request" {
-  var (bench, note) = with_one_tea()
-  bench.is_slow = is_store
-  expect bench.click("a1", 2, :add("jam", 1), note) == ""
-  bench.plan_departure(:server(id("b1")))
-  bench.wait(200ms)
-  bench.release(0)
-  bench.wait(200ms)
-  expect bench.answered() == "1 tea, 1 jam on a1+b2"
-}
-
-test "a leaving server that has the only copy hands it to others" {
-  var (bench, _) = with_one_tea()
-  bench.reboot("a1")
-  bench.plan_departure(:server(id("b1")))
-  bench.wait(1200ms)
-  expect bench.holders() == "a1 b2" and bench.cleared.has(id("b1"))
-}
-
-test "a sweep moves a session once in each round, and never onto a server that's leaving" {
-  var (bench, _) = with_one_tea()
-  bench.now += 1ms
-  round_began = bench.now
-  bench.rehome("c1", round_began)
-  expect bench.holders() == "a1 c1"
-  bench.now += 1ms
-  bench.rehome("b2", round_began)
-  expect bench.holders() == "a1 c1"
-  bench.plan_departure(:server(id("b2")))
-  bench.rehome("b2", bench.now)
-  expect bench.holders() == "a1 c1"
-}
-
-// A click at 20 minutes has reached a1, but never b1, whose copy still expires at 30.
-fn with_missed_store() -> Bench {
-  var (bench, note) = with_one_tea()
-  bench.wait(20m)
-  bench.cut_off.add(id("a1"))
-  bench.wait(10s)
-  expect bench.click("a1", 2, none, note) == ""
-  bench.wait(2s)
-  expect bench.answered() == "elsewhere"
-  bench
-}
-
-test "a planned restart waits for a session whose buddy's copy has expired" {
-  var bench = with_missed_store()
-  bench.wait(11m)
-  bench.release(0)
-  bench.is_slow = is_store
-  bench.plan_departure(:server(id("c2")))
-  bench.wait(5s)
-  expect bench.holders() == "a1" and bench.cleared.is_empty()
-  bench.release(0)
-  bench.wait(3s)
-  expect bench.holders() == "a1 b1" and bench.cleared.has(id("c2"))
-}
-
-test "a buddy that missed a store is given the basket again unasked, once" {
-  var bench = with_missed_store()
-  bench.release(0)
-  bench.wait(3s)
-  repaired = copy bench.servers[id("a1")].slots[visit]
-  bench.wait(11m)
-  expect bench.holders() == "a1 b1" and bench.servers[id("a1")].slots[visit] == repaired
-  bench.reboot("a1")
-  expect bench.click("b1", 3, none, repaired.replica?.note) == "1 tea on b1+a1"
-}
-
-test "an inventory clears no restart once its server is known to have rebooted" {
-  var (bench, _) = with_one_tea()
-  bench.is_slow = is_inventory
-  bench.plan_departure(:server(id("c2")))
-  bench.wait(200ms)
-  bench.reboot("b1")
-  bench.is_slow = is_not_heartbeat
-  bench.wait(200ms)
-  bench.release(5)
-  expect bench.holders() == "a1" and bench.cleared.is_empty()
-  bench.wait(4s)
-  expect bench.holders() == "a1 b1" and bench.cleared.has(id("c2"))
 }
 
 test "a buddy rescues a session once its primary has gone unheard for long enough" {
@@ -304,42 +179,6 @@ test "a rescue doesn't wait for a takeover that the retired server had begun" {
   expect bench.rescuers == [id("b1")]
 }
 
-test "a session is moved off a rack altogether, and the rack's first server says when" {
-  var (bench, _) = with_one_tea()
-  (rack, holders, sweeper) = each((0, "b1 c1", "a1"), (1, "a1 c1", "b1"))
-  bench.plan_departure(:rack(rack))
-  bench.wait(200ms)
-  expect bench.holders() == holders and bench.cleared.is_empty()
-  bench.wait(1s)
-  expect bench.cleared == Set.of([id(sweeper)])
-}
-
-test "a rack that has the only copy hands it to servers on two others" {
-  var (bench, _) = with_one_tea()
-  bench.reboot("b1")
-  bench.plan_departure(:rack(0))
-  bench.wait(1200ms)
-  expect bench.holders() == "b1 c1" and bench.cleared.has(id("a1"))
-}
-
-test "a rack's next server sweeps for it once the first is retired" {
-  var (bench, _) = with_one_tea()
-  bench.plan_departure(:rack(2))
-  bench.retire("c1")
-  bench.wait(1s)
-  expect bench.cleared == Set.of([id("c2")])
-}
-
-test "with only one other rack, a rack goes on serving until its sessions expire" {
-  var bench = Bench.new(Cluster { racks: 2, per_rack: 2 })
-  bench.plan_departure(:rack(1))
-  expect bench.click("a1", 1, :add("tea", 1), none) == "1 tea on a1+b1"
-  bench.wait(30m - 1s)
-  expect bench.cleared.is_empty()
-  bench.wait(3s)
-  expect bench.cleared.has(id("b1"))
-}
-
 // A click at 20 minutes has reached b1, which was cut off, and never a1.
 fn with_click_on_buddy() -> (Bench, Note, Time) {
   var (bench, note) = with_one_tea()
@@ -400,29 +239,6 @@ test "a basket isn't given up on word of a copy that a click has prolonged since
   bench.release(5)
   bench.wait(2s)
   expect bench.click("b1", 3, none, note) == "1 tea on b1+a1"
-}
-
-fn is_store_or_inventory(message: Message) -> Bool { is_store(message) or is_inventory(message) }
-
-test "nor does a restart go ahead on such word, when that's the only copy" {
-  var (bench, note) = with_one_tea()
-  bench.wait(1m)
-  bench.cut_off.add(id("a1"))
-  expect bench.click("a1", 2, none, note) == ""
-  bench.wait(2s)
-
-  // a1 keeps choosing new pairs, but b1 never gets the basket, and its copy expires a minute early.
-  bench.release(0)
-  bench.is_slow = is_store
-  bench.wait(30m - 2500ms)
-  bench.is_slow = is_store_or_inventory
-  bench.plan_departure(:server(id("c2")))
-  bench.wait(200ms)
-  bench.delayed.retain(letter => is_inventory(letter.message))
-  expect bench.click("a1", 3, none, note) == ""
-  bench.now += 500ms
-  bench.release(5)
-  expect bench.holders() == "a1" and bench.cleared.is_empty()
 }
 
 test "a new pair after a retirement doesn't wait for a sweep's takeover that's stuck" {

@@ -5,48 +5,16 @@ import ./cluster { Cluster }
 import ./network { Faults }
 import ./plan { Action, Cue, Setup }
 import ./session { Time }
-import ./tab { Click }
 import ./testing/cues { adds, soon_after }
 import ./testing/lull { Shop }
 import ./testing/samples { three_by_two }
+import ./testing/trouble {
+  Chance, by_rack, check_recovery, larger_shops, retirements, storm, storm_length,
+}
 import ./world
 
 type Racks = Int where 2 <= it <= 3
 type PerRack = u8 where 1 <= it <= 2
-type Chance = Int where 0 <= it <= 20
-
-const shoppers = 12
-const storm_length = 40s
-const calm = 3m
-
-fn storm(cluster: Cluster, seed: Int) -> List<Cue> {
-  var rng = random.new(seed), cues = List<Cue>(), at = 0s
-  servers = cluster.servers()
-  crash_odds = rng.between(20, 200)
-  while at < storm_length {
-    at += Duration.from_ms(rng.below(100))
-    victim = servers[rng.below(servers.size)]
-    if rng.below(crash_odds) == 0 {
-      cues.push(Cue { at, action: :crash(victim) })
-      cues.push(Cue { at: at + Duration.from_ms(rng.below(300)), action: :start(victim) })
-    }
-
-    // Shoppers come in turn, so that there's a fresh basket at stake after one is lost.
-    shopper = "s{at / (storm_length / shoppers) + rng.below(2)}"
-    click: Click = if rng.chance(0.7) { :change(:add("tea", 1)) } else { :resend }
-    action: Action = match rng.below(200) {
-      0 => :restart(:server(victim))
-      1..=3 => :split(rng.sample(servers, rng.between(1, servers.size / 2)))
-      4..=9 => :heal
-      10..=99 => :wait
-      else => :click(shopper, rng.below(6), click)
-    }
-
-    cues.push(Cue { at, action })
-  }
-
-  cues + [Cue { at, action: :heal }, Cue { at: at + calm, action: :wait }]
-}
 
 test "the rules hold in a storm, and the shop recovers after it" (
   racks: Racks,
@@ -78,47 +46,6 @@ test "the rules hold and the shop recovers while sessions expire" (
   expect finished.observer.audit.violations == []
   expect finished.observer.exposures.periods.all(exposure => exposure.ending != :ongoing)
   expect finished.planned.is_empty() or shop == :pair
-}
-
-// Each of these can lose a server and still have a majority.
-const larger_shops = [
-  Cluster { racks: 3, per_rack: 1 },
-  Cluster { racks: 2, per_rack: 2 },
-  Cluster { racks: 3, per_rack: 2 },
-]
-
-// Retires as many servers as may be, within `span` of `start`. Half of them crash shortly before.
-fn retirements(cluster: Cluster, start: Time, span: Duration, edit rng: random.Rng) -> List<Cue> {
-  var cues = List<Cue>()
-  for id in rng.sample(cluster.servers(), (cluster.size() - 1) / 2) {
-    at = soon_after(start, span, edit rng)
-    if rng.chance(0.5) { cues.push(Cue { at, action: :crash(id) }) }
-    cues.push(Cue { at: soon_after(at, 50ms, edit rng), action: :retire(id) })
-  }
-
-  cues
-}
-
-// Runs the plan, and checks what has to hold whatever rescues and retirements are in it.
-fn check_recovery(setup: Setup, cues: [Cue]) {
-  var retired = List<Text>()
-  finished = world.run(setup, cues, (_, line) => {
-    for name in retired {
-      expect not line.starts_with("{name} ") and not line.ends_with("with {name} as buddy")
-    }
-
-    if line.strip_suffix(" is retired") is some(name) { retired.push(name) }
-  })
-
-  expect finished.observer.audit.violations == []
-  expect finished.observer.exposures.periods.all(exposure => exposure.ending != :ongoing)
-
-  // The queue is held up only by servers whose sessions have no two other racks to go to.
-  if finished.planned.first() is some(stuck) {
-    others =
-      setup.cluster.servers().filter(id => not stuck.group.has(id) and not finished.retired.has(id))
-    expect others.all(id => id.rack == others[0].rack) and not stuck.is_retirement
-  }
 }
 
 test "the rules hold through rescues and retirements in a storm" (
@@ -184,83 +111,10 @@ test "a lone crash leaves no basket with one copy for 5 seconds longer than a re
   })
 }
 
-// Makes each planned restart one of its server's whole rack.
-fn by_rack(cues: [Cue]) -> List<Cue> {
-  cues.map(cue => if cue.action is :restart(:server(id)) {
-    Cue { at: cue.at, action: :restart(:rack(id.rack)) }
-  } else {
-    cue
-  })
-}
-
-const shops_of_many_racks = [
-  three_by_two,
-  Cluster { racks: 3, per_rack: 3 },
-  Cluster { racks: 4, per_rack: 2 },
-]
-
-test "the rules hold when racks restart in a storm, and each goes down whole" (
-  retires: Bool,
-  loss: Chance,
-  delay: Chance,
-  seed: Int,
-) {
-  set_time_limit(120s)
-  var rng = random.stream(seed, 3)
-  cluster = shops_of_many_racks[rng.below(shops_of_many_racks.size)]
-  var cues = by_rack(storm(cluster, seed))
-  if retires { cues += retirements(cluster, 0s, storm_length, edit rng) }
-  faults = Faults { loss, duplicate: 20, delay }
-  setup = Setup { cluster, faults, seed, rescue_after: if retires { 5s } else { none } }
-  check_recovery(setup, cues)
-
-  // The story has to go on with the rest of a rack, once it tells of one server going down.
-  var in_shop = cluster.servers(), due = List<Text>(), went = 0s
-  _ = world.run(setup, cues, (at, line) => {
-    if line.strip_suffix(" is retired") is some(name) { in_shop.retain(id => "{id}" != name) }
-
-    if due.is_empty() and line.ends_with(" planned restart") {
-      due = in_shop
-        .filter(id => "{id}"[0] == line[0])
-        .map(id => "{id} goes down for its planned restart")
-      went = at
-    }
-
-    if not due.is_empty() { expect at == went and line == due.remove(0) }
-  })
-
-  expect due.is_empty()
-}
-
 test "they hold when a rack restarts while sessions expire" (loss: Chance, seed: Int) {
   set_time_limit(120s)
   setup = Setup { cluster: three_by_two, faults: Faults { loss }, seed }
   check_recovery(setup, by_rack(lull.plan(three_by_two, seed)))
-}
-
-test "with nothing wrong, each rack goes within 10 seconds of its turn, however busy the shop" (
-  seed: Int,
-) {
-  set_time_limit(120s)
-  var rng = random.stream(seed, 3), cues = List<Cue>()
-  asked = soon_after(2s, 2s, edit rng)
-  for _ in 0..3 {
-    cues.push(Cue { at: asked, action: :restart(:rack(rng.below(3))) })
-  }
-
-  for _ in 0..600 {
-    at = soon_after(0s, 40s, edit rng)
-    cues.push(adds(at, "s{rng.below(100)}", rng.below(3)))
-  }
-
-  var turn = asked
-  finished = world.run(Setup { cluster: three_by_two, seed }, cues, (at, line) => {
-    if line.ends_with(" planned restart") { expect at - turn <= 10s }
-    if line.ends_with(" is up, with no baskets") { turn = at }
-  })
-
-  expect finished.tally.restarts == 6 and finished.tally.confirmed == 600
-  expect finished.observer.audit.violations == [] and finished.observer.exposures.periods == []
 }
 
 // Each shopper's second click comes amid splits that are short enough to break takeovers off, or
@@ -270,6 +124,7 @@ test "splits never expire a basket within 30 minutes of a click, answered or not
   seed: Int,
 ) {
   set_time_limit(120s)
+  shoppers = 12
   var rng = random.stream(seed, 3), cues = List<Cue>()
   cluster = larger_shops[rng.below(larger_shops.size)]
   servers = cluster.servers()

@@ -1,17 +1,7 @@
-import ./session { Life }
-import ./testing/cues { adds, cue, misdeed, soon_after }
+import ./testing/cues { adds, cue, soon_after }
 import ./testing/lull { Shop }
 import ./testing/runs { first_basket, run_plan }
-import ./testing/samples { id, three_by_two, visit }
-
-test "a planned restart is asked for again after a crash" {
-  finished = run_plan([
-    cue(0s, :crash(id("a1"))),
-    cue(1s, :restart(:server(id("a1")))),
-    cue(9s, :start(id("a1"))),
-  ])
-  expect finished.tally.restarts == 1 and finished.planned.is_empty()
-}
+import ./testing/samples { three_by_two, visit }
 
 // The servers with an unexpired copy of the session, from a term that none knows to be superseded.
 fn World.keepers(self, session: Visit) -> List<ServerId> {
@@ -59,35 +49,6 @@ test "a tab whose note names only retired servers finds its basket at once" (see
   finished = run_plan(retirements + [adds(0s, "ann"), adds(20s, "ann", item: "jam")], seed: seed)
   expect first_basket(finished) == (:preserved, "1 tea, 1 jam") and finished.retired.size == 2
   expect finished.now < 21s + wind_down
-}
-
-// At 10 seconds, this server says that its sweep has found no sessions at all.
-fn blind_sweep(name: Str) -> Cue {
-  blank =
-    three_by_two.servers().map(server => Inventory { from: Life { server, boot: 1 }, listings: [] })
-  cue(10s, misdeed(name, :rack_swept(blank)))
-}
-
-test "a rack doesn't go on a sweep that missed a copy on one of its servers" {
-  // a1 and c2 hold the basket, and the split keeps it there.
-  finished = run_plan([
-    adds(0s, "ann"),
-    cue(10s, :split([id("b1")])),
-    cue(10s, :restart(:rack(2))),
-    blind_sweep("c1"),
-  ])
-  expect finished.tally.restarts == 0 and finished.planned.size == 1
-}
-
-test "the audit would see a rack go while a session elsewhere has one copy" {
-  cues = [
-    adds(0s, "ann"),
-    cue(5s, :crash(id("a1"))),
-    cue(10s, :restart(:rack(1))),
-    blind_sweep("b1"),
-  ]
-  finished = run(Setup { cluster: three_by_two }, cues, (_, _) => {})
-  expect finished.observer.audit.violations is [only] and only.breach == :early_restart
 }
 
 // One server is cut off, and clicks have its sessions taken over. Amid those takeovers, two others

@@ -4,10 +4,10 @@ import ../main { play, two_teas }
 import ../network { Faults }
 import ../plan { Cue, Setup }
 import ../random_plan { Workload, quiet }
-import ../testing/bench { is_store, is_stored, with_one_tea }
+import ../testing/bench { is_store, is_stored, with_missed_store, with_one_tea }
 import ../testing/cues { adds, cue }
 import ../testing/runs { first_basket, run_plan }
-import ../testing/samples { id, three_by_two }
+import ../testing/samples { id, three_by_two, visit }
 import ../world { World }
 
 fn on_a_bad_network(workload: Workload, seed: Int) -> World {
@@ -34,6 +34,17 @@ test "an idle session's silent buddy is replaced, but its silent primary isn't" 
   bench.cut_off.add(id(silent))
   bench.wait(10s)
   expect bench.holders() == holders
+}
+
+test "a buddy that missed a store is given the basket again unasked, once" {
+  var bench = with_missed_store()
+  bench.release(0)
+  bench.wait(3s)
+  repaired = copy bench.servers[id("a1")].slots[visit]
+  bench.wait(11m)
+  expect bench.holders() == "a1 b1" and bench.servers[id("a1")].slots[visit] == repaired
+  bench.reboot("a1")
+  expect bench.click("b1", 3, none, repaired.replica?.note) == "1 tea on b1+a1"
 }
 
 test "a takeover that was broken off is tried again unasked" {

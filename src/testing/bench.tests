@@ -159,3 +159,15 @@ pub fn with_one_tea(rescue_after: Duration? = none) -> (Bench, Note) {
   note = bench.note()
   (bench, note)
 }
+
+// A click at 20 minutes has reached a1, but never b1, whose copy still expires at 30.
+pub fn with_missed_store() -> Bench {
+  var (bench, note) = with_one_tea()
+  bench.wait(20m)
+  bench.cut_off.add(id("a1"))
+  bench.wait(10s)
+  expect bench.click("a1", 2, none, note) == ""
+  bench.wait(2s)
+  expect bench.answered() == "elsewhere"
+  bench
+}

@@ -29,6 +29,10 @@ pub fn play(cues: Str, options: Str = "") -> Text {
   played.stdout
 }
 
+pub fn last_line_of_story(stdout: Str) -> Text {
+  copy stdout.cut_text("\n\n").0.lines().last() else ""
+}
+
 // Returns the message that a bad script is refused with.
 pub fn refusal_of(cues: Str) -> Text {
   played = try_to_play(cues)
@@ -154,156 +158,10 @@ test "a rescue can't come sooner than 5 seconds" with scenarios {
   expect play("", "--rescue-after 5s").contains("\nRescues      0\n")
 }
 
-test "a primary that's back in time is replaced by a promotion, and not a rescue" with scenarios {
-  expect play("{two_teas}; 10s crash a1; 20s start a1; 1m ann/1 view", "--rescue-after 30s") == """
-         0.091s  a1 opens ann's session, with c2 as buddy
-         0.132s  ann/1 add 2 tea: confirmed by a1+c2, basket: 2 tea
-        10.000s  a1 crashes
-        20.000s  a1 is up, with no baskets
-        21.087s  c2 is promoted for ann's session, with b2 as buddy
-      1m00.000s  ann/1 view: its note is stale, and says a1+c2
-      1m00.011s  a1 redirects ann/1 to c2+b2
-      1m00.052s  ann/1 view: confirmed by c2+b2, basket: 2 tea
-
-    Basket       ann, preserved: 2 tea
-
-    Shop         6 servers on 3 racks, seed 1, 2m00.052s simulated
-    Baskets      1 preserved (1 through a crash), 0 expired, 0 lost, 0 never confirmed
-    Clicks       2 confirmed, 0 found the basket gone, 0 unanswered
-    Stale notes  1 click carried one, 1 redirect sent
-    New pairs    1 by promoting the backup, 0 otherwise
-    Rescues      0
-    One copy     1 period, 11.064s in all
-                 ann on c2: 11.064s from 10.000s, until it had a new buddy
-    Machines     1 crash, 0 planned restarts
-    Messages     3,609 sent, 0 lost, 0 duplicated, 0 delayed
-    Rules        all held
-
-    """
-}
-
-test "a click that comes in time promotes the backup, and there's no rescue" with scenarios {
-  expect play("{two_teas}; 10s crash a1; 12s ann/1 add 1 jam", "--rescue-after 10s") == """
-         0.091s  a1 opens ann's session, with c2 as buddy
-         0.132s  ann/1 add 2 tea: confirmed by a1+c2, basket: 2 tea
-        10.000s  a1 crashes
-        14.066s  c2 is promoted for ann's session, with a2 as buddy
-        14.091s  ann/1 add 1 jam: confirmed by c2+a2, basket: 2 tea, 1 jam
-
-    Basket       ann, preserved: 2 tea, 1 jam
-
-    Shop         6 servers on 3 racks, seed 1, 1m14.091s simulated
-    Baskets      1 preserved (1 through a crash), 0 expired, 0 lost, 0 never confirmed
-    Clicks       2 confirmed, 0 found the basket gone, 0 unanswered
-    Stale notes  0 clicks carried one, 0 redirects sent
-    New pairs    1 by promoting the backup, 0 otherwise
-    Rescues      0
-    One copy     1 period, 4.040s in all
-                 ann on c2: 4.040s from 10.000s, until it had a new buddy
-    Machines     1 crash, 0 planned restarts
-    Messages     1,969 sent, 0 lost, 0 duplicated, 0 delayed
-    Rules        all held
-
-    """
-}
-
-test "a session that expires in time isn't rescued" with scenarios {
-  expect play("{two_teas}; 29m crash a1; 35m wait", "--rescue-after 2m") == """
-         0.091s  a1 opens ann's session, with c2 as buddy
-         0.132s  ann/1 add 2 tea: confirmed by a1+c2, basket: 2 tea
-     29m00.000s  a1 crashes
-
-    Basket       ann, expired: 2 tea
-
-    Shop         6 servers on 3 racks, seed 1, 36m00.000s simulated
-    Baskets      0 preserved (0 through a crash), 1 expired, 0 lost, 0 never confirmed
-    Clicks       1 confirmed, 0 found the basket gone, 0 unanswered
-    Stale notes  0 clicks carried one, 0 redirects sent
-    New pairs    0 by promoting the backup, 0 otherwise
-    Rescues      0
-    One copy     1 period, 1m00.091s in all
-                 ann on c2: 1m00.091s from 29m00.000s, until it expired
-    Machines     1 crash, 0 planned restarts
-    Messages     62,726 sent, 0 lost, 0 duplicated, 0 delayed
-    Rules        all held
-
-    """
-}
-
-test "without the option, an idle basket is lost to a second crash" with scenarios {
-  expect play("{two_teas}; 10s crash a1; 1m crash c2; 2m start c2; 3m ann/1 view") == """
-         0.091s  a1 opens ann's session, with c2 as buddy
-         0.132s  ann/1 add 2 tea: confirmed by a1+c2, basket: 2 tea
-        10.000s  a1 crashes
-      1m00.000s  c2 crashes
-      2m00.000s  c2 is up, with no baskets
-      3m30.477s  ann/1 view: no answer, so the tab gives up
-
-    Basket       ann, lost: 2 tea
-
-    Shop         6 servers on 3 racks, seed 1, 4m30.477s simulated
-    Baskets      0 preserved (0 through a crash), 0 expired, 1 lost, 0 never confirmed
-    Clicks       1 confirmed, 0 found the basket gone, 1 unanswered
-    Stale notes  0 clicks carried one, 0 redirects sent
-    New pairs    0 by promoting the backup, 0 otherwise
-    One copy     1 period, 50.000s in all
-                 ann on c2: 50.000s from 10.000s, until it was lost
-    Machines     2 crashes, 0 planned restarts
-    Messages     6,777 sent, 0 lost, 0 duplicated, 0 delayed
-    Rules        all held
-
-    """
-}
-
-test "with it, that basket is rescued" with scenarios {
-  stdout =
-    play("{two_teas}; 10s crash a1; 1m crash c2; 2m start c2; 3m ann/1 view", "--rescue-after 10s")
-  expect stdout.contains("   20.106s  c2 rescues ann's session, with a2 as buddy\n")
-  expect stdout.contains("ann/1 view: confirmed by a2+c1, basket: 2 tea\n")
-
-  // c2 is the primary by the time it crashes, so that calls for a second rescue.
-  expect stdout.contains(" 1m09.160s  a2 rescues ann's session, with c1 as buddy\n")
-  expect stdout.contains("New pairs    2 by promoting the backup, 0 otherwise\nRescues      2\n")
-}
-
-test "a rescue doesn't prolong a session" with scenarios {
-  stdout = play("{two_teas}; 20m crash a1; 31m wait", "--rescue-after 10s")
-  expect stdout.contains("Rescues      1\n") and stdout.contains("ann, expired: 2 tea\n")
-}
-
-test "a basket doesn't fork when it's rescued from a primary that was only cut off" with scenarios {
-  stdout = play(
-    "{two_teas}; 10s split a1; 30s ann/1 add 1 jam; 1m heal; 2m ann/1 resend",
-    "--rescue-after 5s",
-  )
-  expect stdout.contains("   15.095s  c2 rescues ann's session, with a2 as buddy\n")
-  expect stdout.contains("ann, preserved: 2 tea, 1 jam\n")
-}
-
 test "a script may not retire so many servers that the rest are no majority" with scenarios {
   expect refusal_of("4m retire c1; 1m retire a1; 2m retire a1; 3m retire b1\n")
     == "buddies: line 1: the servers that aren't retired would no longer be a majority\n"
   expect refusal_of("1s retire d1\n") == "buddies: line 1: there's no such server\n"
-}
-
-test "running servers retire in turn, and an old tab still finds its basket" with scenarios {
-  stdout = play("{two_teas}; 10s retire a1; 10s retire c2; 5m ann/1 view")
-  expect stdout.contains("ann/1 view: confirmed by b1+a2, basket: 2 tea\n")
-  expect stdout.contains("Rescues      0\nOne copy     never\n")
-  expect stdout.contains("Machines     0 crashes, 0 planned restarts, retired: a1 c2\n")
-}
-
-test "a shopper is told of a lost basket once its dead server is retired" with scenarios {
-  stdout =
-    play("{two_teas}; 10s crash a1; 10s crash c2; 20s start c2; 30s retire a1; 1m ann/1 view")
-  expect stdout.contains("ann/1 view: the basket is gone\n")
-  expect stdout.contains("ann, lost: 2 tea\n")
-}
-
-test "a server that waits to retire goes on serving" with scenarios {
-  stdout = play("{two_teas}; 10s crash b1; 20s retire a1; 4m ann/1 view; 5m wait")
-  expect stdout.contains("ann/1 view: confirmed by a1+c2") and stdout.contains("Rescues      0\n")
-  expect stdout.contains("1 crash, 0 planned restarts, still waiting: a1 (to retire)\n")
 }
 
 test "a run may retire only so many servers as leaves a majority" with scenarios {
@@ -330,28 +188,6 @@ test "only the letter of one of the shop's racks may follow restart rack" with s
   expect play("1s restart rack d", "--racks 4").contains("a restart of rack d is planned")
 }
 
-test "a restart that's queued ahead of its server's retirement goes ahead" with scenarios {
-  expect play("10s restart a1; 10s retire a1") == """
-        10.000s  a restart of a1 is planned
-        10.000s  a retirement of a1 is planned
-        10.173s  a1 goes down for its planned restart
-        10.173s  a1 is retired
-
-
-    Shop         6 servers on 3 racks, seed 1, 1m10.173s simulated
-    Baskets      0 preserved (0 through a crash), 0 expired, 0 lost, 0 never confirmed
-    Clicks       0 confirmed, 0 found the basket gone, 0 unanswered
-    Stale notes  0 clicks carried one, 0 redirects sent
-    New pairs    0 by promoting the backup, 0 otherwise
-    Rescues      0
-    One copy     never
-    Machines     0 crashes, 1 planned restart (longest wait 0.173s), retired: a1
-    Messages     1,540 sent, 0 lost, 0 duplicated, 0 delayed
-    Rules        all held
-
-    """
-}
-
 test "clicks keep a basket while a takeover that a split broke off leaves them unanswered"
     with scenarios {
   trouble = each(
@@ -362,8 +198,6 @@ test "clicks keep a basket while a takeover that a split broke off leaves them u
   stdout = play("{two_teas}; {trouble}; 5m ann/1 view; 20m ann/1 view; 35m heal; 36m ann/1 view")
   expect last_line_of_story(stdout).ends_with(", basket: 2 tea")
 }
-
-fn last_line_of_story(stdout: Str) -> Text { copy stdout.cut_text("\n\n").0.lines().last() else "" }
 
 test "an unanswered click counts for both the copies that it reaches" with scenarios {
   stdout = play(
@@ -378,25 +212,6 @@ test "clicks don't keep a basket whose pair is over 30 minutes old" with scenari
   )
   expect last_line_of_story(stdout) == " 56m00.080s  ann/1 view: the basket is gone"
   expect stdout.contains("ann, expired: 2 tea\n") and stdout.contains("One copy     never\n")
-}
-
-test "a primary that waits to restart replaces a retired buddy at once" with scenarios {
-  restart = each("restart a1", "restart rack a")
-  stdout = play(
-    "{two_teas}; 10s crash c2; 10s {restart}; 12s retire c2; 12500ms crash a1; 20s start a1; 30s ann/1 view"
-  )
-  expect stdout.cut_text("a1 crashes").0.contains("a1 keeps ann's session")
-  expect last_line_of_story(stdout).ends_with(", basket: 2 tea")
-}
-
-test "a rescue doesn't wait for the only possible buddy to stop waiting to restart" with scenarios {
-  crash_at = each(12_700ms, 13s)
-  stdout = play(
-    "{two_teas}; 10s crash b1; 10s restart b2; 12200ms retire b1; {crash_at.ms()}ms crash a2; 20s start a2; 30s ann/1 view",
-    "--racks 2",
-  )
-  expect stdout.cut_text("a2 crashes").0.contains("a2 rescues ann's session")
-  expect last_line_of_story(stdout).ends_with(", basket: 2 tea")
 }
 
 // Returns the report's lines about periods with one copy.
@@ -482,101 +297,6 @@ test "a planned restart or retirement doesn't count an earlier period again" wit
   expect one_copy(play("{two_teas}; {trouble}; 56m {departure}")) == periods
 }
 
-test "a retired buddy is replaced in time for its primary's crash" with scenarios {
-  cues = "{two_teas}; 10s crash c2; 12s retire c2; 12500ms crash a1; 20s start a1; 30s ann/1 view"
-  expect play(cues) == """
-         0.091s  a1 opens ann's session, with c2 as buddy
-         0.132s  ann/1 add 2 tea: confirmed by a1+c2, basket: 2 tea
-        10.000s  c2 crashes
-        12.000s  c2 is retired
-        12.056s  a1 keeps ann's session, with b1 as buddy
-        12.500s  a1 crashes
-        20.000s  a1 is up, with no baskets
-        21.168s  b1 is promoted for ann's session, with a1 as buddy
-        30.000s  ann/1 view: its note is stale, and says a1+c2
-        30.017s  a1 redirects ann/1 to b1+a1
-        30.080s  ann/1 view: confirmed by b1+a1, basket: 2 tea
-
-    Basket       ann, preserved: 2 tea
-
-    Shop         6 servers on 3 racks, seed 1, 1m30.080s simulated
-    Baskets      1 preserved (1 through a crash), 0 expired, 0 lost, 0 never confirmed
-    Clicks       2 confirmed, 0 found the basket gone, 0 unanswered
-    Stale notes  1 click carried one, 1 redirect sent
-    New pairs    1 by promoting the backup, 1 otherwise
-    Rescues      0
-    One copy     2 periods, 10.676s in all
-                 ann on b1: 8.646s from 12.500s, until it had a new buddy
-                 ann on a1: 2.030s from 10.000s, until it had a new buddy
-    Machines     2 crashes, 0 planned restarts, retired: c2
-    Messages     1,954 sent, 0 lost, 0 duplicated, 0 delayed
-    Rules        all held
-
-    """
-}
-
-test "a retired primary's session is rescued in time for its buddy's crash" with scenarios {
-  cues = "{two_teas}; 10s crash b1; 12200ms retire b1; 13s crash a2; 20s start a2; 30s ann/1 view"
-  expect play(cues, "--racks 2") == """
-         0.067s  b1 opens ann's session, with a2 as buddy
-         0.091s  ann/1 add 2 tea: confirmed by b1+a2, basket: 2 tea
-        10.000s  b1 crashes
-        12.200s  b1 is retired
-        12.280s  a2 rescues ann's session, with b2 as buddy
-        13.000s  a2 crashes
-        20.000s  a2 is up, with no baskets
-        21.156s  b2 is promoted for ann's session, with a1 as buddy
-        30.000s  ann/1 view: its note is stale, and says b1+a2
-        32.008s  a2 redirects ann/1 to b2+a1
-        32.051s  ann/1 view: confirmed by b2+a1, basket: 2 tea
-
-    Basket       ann, preserved: 2 tea
-
-    Shop         4 servers on 2 racks, seed 1, 1m32.051s simulated
-    Baskets      1 preserved (1 through a crash), 0 expired, 0 lost, 0 never confirmed
-    Clicks       2 confirmed, 0 found the basket gone, 0 unanswered
-    Stale notes  1 click carried one, 1 redirect sent
-    New pairs    2 by promoting the backup, 0 otherwise
-    Rescues      1
-    One copy     2 periods, 10.352s in all
-                 ann on b2: 8.107s from 13.000s, until it had a new buddy
-                 ann on a2: 2.245s from 10.000s, until it had a new buddy
-    Machines     2 crashes, 0 planned restarts, retired: b1
-    Messages     653 sent, 0 lost, 0 duplicated, 0 delayed
-    Rules        all held
-
-    """
-}
-
-test "a rescued session still expires 30 minutes after its last click" with scenarios {
-  cues = "{two_teas}; 20m crash a1; 25m start a1; 31m ann/1 view"
-  expect play(cues, "--rescue-after 10s") == """
-         0.091s  a1 opens ann's session, with c2 as buddy
-         0.132s  ann/1 add 2 tea: confirmed by a1+c2, basket: 2 tea
-     20m00.000s  a1 crashes
-     20m10.107s  c2 rescues ann's session, with b2 as buddy
-     25m00.000s  a1 is up, with no baskets
-     31m00.000s  ann/1 view: its note is stale, and says a1+c2
-     31m00.456s  c2 redirects ann/1 to c2+b2
-     31m00.571s  ann/1 view: the basket is gone
-
-    Basket       ann, expired: 2 tea
-
-    Shop         6 servers on 3 racks, seed 1, 32m00.571s simulated
-    Baskets      0 preserved (0 through a crash), 1 expired, 0 lost, 0 never confirmed
-    Clicks       1 confirmed, 1 found the basket gone, 0 unanswered
-    Stale notes  1 click carried one, 1 redirect sent
-    New pairs    1 by promoting the backup, 0 otherwise
-    Rescues      1
-    One copy     1 period, 10.058s in all
-                 ann on c2: 10.058s from 20m00.000s, until it had a new buddy
-    Machines     1 crash, 0 planned restarts
-    Messages     56,204 sent, 0 lost, 0 duplicated, 0 delayed
-    Rules        all held
-
-    """
-}
-
 test "a basket outlasts a split in which its clicks get no answer" with scenarios {
   cues = "{two_teas}; 10s split a1 a2 b1; 11s ann/1 view; 15s split a1 c2 b1; "
     + "20m ann/1 view; 35m heal; 36m ann/1 view"
@@ -602,42 +322,6 @@ test "a basket outlasts a split in which its clicks get no answer" with scenario
     One copy     never
     Machines     0 crashes, 0 planned restarts
     Messages     67,333 sent, 37,787 lost, 0 duplicated, 0 delayed
-    Rules        all held
-
-    """
-}
-
-test "a retired primary's session is rescued onto a server that's waiting to restart"
-    with scenarios {
-  cues = "{two_teas}; 10s crash b1; 10s restart b2; 12200ms retire b1; 13s crash a2; "
-    + "20s start a2; 30s ann/1 view"
-  expect play(cues, "--racks 2") == """
-         0.067s  b1 opens ann's session, with a2 as buddy
-         0.091s  ann/1 add 2 tea: confirmed by b1+a2, basket: 2 tea
-        10.000s  b1 crashes
-        10.000s  a restart of b2 is planned
-        12.200s  b1 is retired
-        12.273s  a2 rescues ann's session, with b2 as buddy
-        13.000s  a2 crashes
-        20.000s  a2 is up, with no baskets
-        21.163s  b2 is promoted for ann's session, with a1 as buddy
-        30.000s  ann/1 view: its note is stale, and says b1+a2
-        32.004s  a2 redirects ann/1 to b2+a1
-        32.026s  ann/1 view: confirmed by b2+a1, basket: 2 tea
-
-    Basket       ann, preserved: 2 tea
-
-    Shop         4 servers on 2 racks, seed 1, 1m32.026s simulated
-    Baskets      1 preserved (1 through a crash), 0 expired, 0 lost, 0 never confirmed
-    Clicks       2 confirmed, 0 found the basket gone, 0 unanswered
-    Stale notes  1 click carried one, 1 redirect sent
-    New pairs    2 by promoting the backup, 0 otherwise
-    Rescues      1
-    One copy     2 periods, 10.353s in all
-                 ann on b2: 8.108s from 13.000s, until it had a new buddy
-                 ann on a2: 2.245s from 10.000s, until it had a new buddy
-    Machines     2 crashes, 0 planned restarts, retired: b1, still waiting: b2
-    Messages     992 sent, 0 lost, 0 duplicated, 0 delayed
     Rules        all held
 
     """

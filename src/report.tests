@@ -5,7 +5,7 @@ import ./plan { Setup }
 import ./random_plan { Workload }
 import ./session { Time }
 import ./testing/cues { cue, cues_of, misdeed }
-import ./testing/runs { Run, story_of }
+import ./testing/runs { Run }
 import ./testing/samples { note_of, three_by_two, visit }
 
 fn troubled(seed: Int) -> Run {
@@ -183,65 +183,7 @@ test "late word of an earlier pair changes no count" {
   expect Run.new(Setup { cluster: three_by_two }, cues).numbers("New pairs") == [0, 0]
 }
 
-test "a takeover by a buddy that had been replaced isn't counted as a rescue" {
-  // The session's pair is a1+c2, from just after 0s.
-  (rescued_pair_began, deed, pairs): (Time, Str, List<Int>) =
-    each((0s, " takes over ", [0, 1]), (5s, " rescues ", [1, 0]))
-  rescued = note_of(rescued_pair_began, "a1", "b1").term()
-  settled = misdeed("b1", :settled(visit, :paired(note_of(9s, "b1", "c1")), rescued))
-  cues = cues_of("0s ann/1 view") + [cue(9s, settled)]
-  run = Run.new(Setup { cluster: three_by_two, rescue_after: 5s }, cues)
-  expect run.times(deed) == [9s]
-  expect run.numbers("New pairs") == pairs and run.numbers("Rescues") == pairs[..1]
-}
-
-test "a dead server's retirement rescues its session, and lets a restart go ahead" {
-  run = Run.of_script("0s ann/1 add 2 tea; 10s crash a1; 20s restart b1; 1m retire a1; 2m start a1")
-  expect run.times("a1 is retired") == [1m] and run.count("retirement") == 0
-  expect run.lines().ends_with(
-    "a1 is retired; c2 rescues ann's session, with a2 as buddy; "
-      + "b1 goes down for its planned restart; b1 is up, with no baskets"
-  )
-
-  expect run.row("Machines").starts_with("1 crash, 1 planned restart (")
-  expect run.row("Machines").ends_with("), retired: a1") and run.row("Rescues") == "1"
-}
-
-test "cues about a retired server do nothing, and nor does a second one to retire it" {
-  expect story_of(
-    "1s retire a1; 1s retire a1; 9s crash a1; 9s start a1; 9s restart a1; 9s retire a1"
-  ) == "a retirement of a1 is planned; a1 is retired"
-}
-
-test "a server that goes down while it waits is retired ahead of the queue, and loses its restarts" {
-  run = Run.of_script("""
-    1s crash b1
-    2s restart c1
-    2s restart a1
-    2s retire c2
-    2s retire a1
-    2s restart a1
-    2s restart b2
-    9s crash a1
-    """)
-  expect run.times("a1 is retired") == [9s]
-  expect run.row("Machines")
-    == "2 crashes, 0 planned restarts, retired: a1, still waiting: c1 c2 (to retire) b2"
-}
-
-test "a server that's down for a planned restart is retired at once, and doesn't come up" {
-  (retire_at, planned) = each(("5s", ""), ("1s", "a retirement of a1 is planned; "))
-  expect story_of("1s restart a1; {retire_at} retire a1")
-    == "a restart of a1 is planned; {planned}a1 goes down for its planned restart; a1 is retired"
-}
-
 test "retired servers are listed in the order they went, and their waits aren't a restart's" {
   run = Run.of_script("1s crash c1; 1s retire a1; 1m retire c1")
   expect run.row("Machines") == "1 crash, 0 planned restarts, retired: c1 a1"
-}
-
-test "a server that was down or cut off at the time knows of a retirement" {
-  (trouble, relief) = each(("crash b1", "start b1"), ("split b1", "heal"))
-  run = Run.of_script("1s crash a1; 1s {trouble}; 2s retire a1; 9s {relief}; 9s restart b1")
-  expect run.count("b1 goes down") == 1
 }

@@ -4,6 +4,11 @@ import ./testing/bench {
 }
 import ./testing/samples { add_tea, id, visit }
 
+// Whether the server has finished a takeover of the sample session.
+pub fn has_won(server: Server) -> Bool { server.won.has(visit) }
+
+pub fn has_job(server: Server) -> Bool { server.jobs.has(visit) }
+
 test "each request keeps a session for 30 minutes more" {
   var (bench, note) = with_one_tea()
   for number in 2..=4 {
@@ -26,157 +31,6 @@ test "without a majority, a pair stops serving once it's 30 minutes old" {
   bench.release(0)
   bench.wait(1s)
   expect bench.click("a1", 3, none, note) == "1 tea on a1+b1"
-}
-
-test "a buddy rescues a session once its primary has gone unheard for long enough" {
-  var (bench, _) = with_one_tea(rescue_after: 10s)
-  expires = bench.expiry_on("b1")
-  bench.wait(200ms)  // Everyone's heartbeat goes now.
-  bench.cut_off.add(id("a1"))
-  bench.wait(9800ms)
-  expect bench.rescuers == []
-  bench.wait(200ms)
-  expect bench.rescuers == [id("b1")] and bench.holders() == "a1 a2 b1"
-  expect bench.expiry_on("a2") == expires
-  bench.wait(1m)
-  expect bench.rescuers == [id("b1")]
-}
-
-test "a rescue waits for a majority, and keeps trying if it's broken off at any stage" {
-  var (bench, note) = with_one_tea(rescue_after: 5s)
-  bench.cut_off = Set.of([id("a1"), id("c1"), id("c2")])
-  bench.wait(20s)
-  expect bench.servers[id("b1")].slots[visit].promised == note.term()
-  bench.cut_off = Set.of([id("a1")])
-  bench.is_slow = each(is_canvass, is_store, is_record)
-  bench.wait(10s)
-  expect bench.rescuers == []
-  bench.release(0)
-  bench.cut_off.add(id("a1"))
-  bench.wait(3s)
-  expect bench.rescuers == [id("b1")]
-  expect bench.click("b1", 2, none, note) == "1 tea on b1+a2"
-}
-
-test "a primary that was only cut off confirms nothing after the rescue" {
-  var (bench, note) = with_one_tea(rescue_after: 5s)
-  bench.cut_off.add(id("a1"))
-  bench.wait(6s)
-  bench.release(0)
-  expect bench.click("a1", 2, :add("jam", 1), note) == "moved to b1+a2"
-}
-
-test "a takeover for a click, or after a known reboot, is no rescue" {
-  var (bench, note) = with_one_tea(rescue_after: 5s)
-  if each(true, false) {
-    bench.reboot("a1")
-    bench.wait(2s)
-  } else {
-    bench.cut_off.add(id("a1"))
-    bench.wait(5s)  // A rescue is due, and would start at the next tick.
-    expect bench.click("b1", 2, none, note) == "1 tea on b1+a2"
-  }
-
-  expect bench.servers[id("b1")].won.has(visit) and bench.rescuers == []
-}
-
-test "a buddy doesn't count the silence from before its pair began" {
-  var bench = Bench.new(rescue_after: 5s)
-  bench.cut_off.add(id("a1"))
-  bench.wait(1m)
-  bench.cut_off.clear()
-  for other in ["a2", "b1", "b2", "c1", "c2"] {
-    heartbeat = Heartbeat { boot: 1, is_leaving: false, sent: bench.now }
-    bench.servers[id("a1")].on_message(id(other), :heartbeat(heartbeat), bench.now)
-  }
-
-  expect bench.click("a1", 1, :add("tea", 1), none) == "1 tea on a1+b1"
-  bench.cut_off.add(id("a1"))
-  bench.wait(4800ms)
-  expect bench.rescuers == []
-  bench.wait(1s)
-  expect bench.rescuers == [id("b1")]
-}
-
-test "a retired primary's session is rescued at once, and a retired buddy is replaced at once" {
-  var (bench, _) = with_one_tea()
-  (name, holders, rescuers): (Str, Str, List<ServerId>) =
-    each(("a1", "a2 b1", [id("b1")]), ("b1", "a1 b2", []))
-  bench.retire(name)
-  expect bench.holders() == holders and bench.rescuers == rescuers
-}
-
-test "a buddy that's waiting to restart rescues the session, and then hands it on" {
-  var (bench, _) = with_one_tea()
-  bench.plan_departure(:server(id("b1")))
-  bench.retire("a1")
-  expect bench.rescuers == [id("b1")]
-  bench.wait(2s)
-  expect bench.holders() == "a2 b2" and bench.cleared.has(id("b1"))
-}
-
-test "a session that expired a moment ago isn't rescued" {
-  var (bench, note) = with_one_tea()
-  bench.wait(30m - 1ms)
-  bench.retire("a1")
-  expect bench.holders() == "b1" and bench.servers[id("b1")].slots[visit].promised == note.term()
-}
-
-test "a change that was with a retired buddy is confirmed by another, and not by its late word" {
-  var (bench, note) = with_one_tea()
-  bench.is_slow = is_stored
-  expect bench.click("a1", 2, :add("jam", 1), note) == ""
-  bench.retire("b1")
-  bench.release(2)
-  expect bench.answered() == "1 tea, 1 jam on a1+b2"
-}
-
-test "a takeover that had chosen a retired buddy starts again with another" {
-  var (bench, note) = with_one_tea()
-  bench.is_slow = each(is_store, is_stored, is_recorded)
-  expect bench.click("c1", 2, none, note) == ""
-  bench.is_slow = is_inventory
-  bench.retire("a1")
-  bench.release(9)
-  expect bench.click("c1", 2, none, note) == "1 tea on c1+a2"
-}
-
-test "word that a basket is gone stops waiting for a server as soon as that's retired" {
-  var (bench, note) = with_one_tea()
-  bench.cut_off.add(id("a1"))
-  bench.reboot("b1")
-  expect bench.click("b1", 2, none, note) == ""
-  bench.retire("a1")
-  expect bench.answered() == "gone"
-}
-
-test "a restart doesn't wait for a retired server, even after a reboot" {
-  var (bench, _) = with_one_tea()
-  bench.retire("c1")
-  bench.reboot("c2")
-  bench.wait(10s)
-  bench.plan_departure(:server(id("c2")))
-  bench.wait(200ms)
-  expect bench.cleared.has(id("c2"))
-}
-
-test "a server that retirements have left alone on its rack goes on serving while it waits" {
-  var bench = Bench.new(Cluster { racks: 2, per_rack: 2 })
-  bench.retire("b2")
-  bench.plan_departure(:server(id("b1")))
-  expect bench.click("a1", 1, :add("tea", 1), none) == "1 tea on a1+b1"
-  bench.wait(1m)
-  expect bench.cleared.is_empty()
-}
-
-test "a rescue doesn't wait for a takeover that the retired server had begun" {
-  var (bench, _) = with_one_tea()
-  bench.now += 1ms
-  bench.is_slow = is_store
-  bench.rehome("a1", bench.now)
-  bench.release(0)
-  bench.retire("a1")
-  expect bench.rescuers == [id("b1")]
 }
 
 // A click at 20 minutes has reached b1, which was cut off, and never a1.
@@ -239,15 +93,4 @@ test "a basket isn't given up on word of a copy that a click has prolonged since
   bench.release(5)
   bench.wait(2s)
   expect bench.click("b1", 3, none, note) == "1 tea on b1+a1"
-}
-
-test "a new pair after a retirement doesn't wait for a sweep's takeover that's stuck" {
-  var (bench, _) = with_one_tea()
-  bench.is_slow = each(is_vote, is_store, is_stored)
-  bench.plan_departure(:server(id("a1")))
-  bench.wait(200ms)
-  expect bench.servers[id("b1")].jobs.has(visit)
-  bench.release(0)
-  bench.retire("a1")
-  expect bench.holders() == "a2 b1" and bench.servers[id("b1")].won.has(visit)
 }

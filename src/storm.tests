@@ -3,8 +3,7 @@
 import random
 import ./cluster { Cluster }
 import ./network { Faults }
-import ./plan { Action, Cue, Setup }
-import ./session { Time }
+import ./plan { Cue, Setup }
 import ./testing/cues { adds, soon_after }
 import ./testing/lull { Shop }
 import ./testing/samples { three_by_two }
@@ -70,47 +69,6 @@ test "they hold through rescues and retirements while sessions expire" (loss: Ch
   check_recovery(setup, lull.plan(cluster, seed) + retirements(cluster, 30m, 30s, edit rng))
 }
 
-type RescueSeconds = Int where 5 <= it <= 12
-
-test "a lone crash leaves no basket with one copy for 5 seconds longer than a rescue waits" (
-  seconds: RescueSeconds,
-  seed: Int,
-) {
-  var rng = random.stream(seed, 3), cues = List<Cue>()
-  cluster = larger_shops[rng.below(larger_shops.size)]
-  [victim, other] = rng.sample(cluster.servers(), 2) else panic("two were asked for")
-  (rescue_after, crash_at) = (1s * seconds, soon_after(20s, 1s, edit rng))
-  cues.push(Cue { at: crash_at, action: :crash(victim) })
-
-  // The crash finds some sessions idle, and others in the middle of opening or of a change.
-  for number in 0..30 {
-    for start in [0s, crash_at - 200ms].filter(_ => rng.chance(0.7)) {
-      at = soon_after(start, 200ms, edit rng)
-      cues.push(adds(at, "s{number}"))
-    }
-  }
-
-  if rng.chance(0.5) {
-    at = soon_after(crash_at, rescue_after + 2s, edit rng)
-    cues.push(Cue { at, action: :start(victim) })
-  }
-
-  // Six servers have a majority even while another is moving its sessions off and going down.
-  if cluster.size() == 6 {
-    at = soon_after(crash_at - 2s, 4s, edit rng)
-    cues.push(Cue {
-      at,
-      action: if rng.chance(0.5) { :restart(:server(other)) } else { :retire(other) },
-    })
-  }
-
-  finished = world.run(Setup { cluster, seed, rescue_after }, cues, (_, _) => {})
-  expect finished.observer.audit.violations == []
-  expect finished.observer.exposures.periods.all(exposure => {
-    exposure.ending == :repaired and exposure.to - exposure.from <= rescue_after + 5s
-  })
-}
-
 test "they hold when a rack restarts while sessions expire" (loss: Chance, seed: Int) {
   set_time_limit(120s)
   setup = Setup { cluster: three_by_two, faults: Faults { loss }, seed }
@@ -157,52 +115,4 @@ test "splits never expire a basket within 30 minutes of a click, answered or not
   })
 
   expect shown == shoppers and finished.observer.audit.violations == []
-}
-
-// A takeover is three round trips of at most 40 milliseconds, and may have to yield to another.
-const takeover_time = 200ms
-
-test "a waiting restart or retirement never delays the new pairs that follow a retirement" (
-  seed: Int,
-) {
-  var rng = random.stream(seed, 3), cues = List<Cue>()
-  cluster = Cluster { racks: rng.between(2, 3), per_rack: u8(rng.between(2, 3)) }
-  [victim, absent] = rng.sample(cluster.servers(), 2) else panic("two were asked for")
-  for number in 0..30 { cues.push(adds(0s, "s{number}")) }
-
-  waiting = cluster.servers()[rng.below(cluster.size())]
-  departure: Action = match rng.below(3) {
-    0 if cluster.size() > 4 => :retire(waiting)
-    1 => :restart(:rack(waiting.rack))
-    else => :restart(:server(waiting))
-  }
-
-  // A third server may be cut off in the middle of the sweep, if that leaves a majority.
-  is_cut_off = cluster.size() > 4 and rng.chance(0.7)
-  cut_at = soon_after(10s, 300ms, edit rng)
-  if is_cut_off { cues.push(Cue { at: cut_at, action: :split([absent]) }) }
-  crash_at = cut_at + takeover_time
-  retire_at = soon_after(crash_at, 4s, edit rng)
-  cues += [
-    Cue { at: if rng.chance(0.7) { 10s } else { crash_at }, action: departure },
-    Cue { at: crash_at, action: :crash(victim) },
-    Cue { at: retire_at, action: :retire(victim) },
-  ]
-
-  var pairs = Map<Text, List<Text>>(), due: Time? = none, has_left = false
-  finished = world.run(Setup { cluster, seed }, cues, (at, line) => {
-    if due is some(limit) and at > limit { return }
-    if line == "{victim} is retired" {
-      due = at + takeover_time
-    } else if line.ends_with(" planned restart") or line.ends_with(" is retired") {
-      has_left = true
-    } else if line.words().list() is [primary, .., shopper, "session,", "with", buddy, "as", _] {
-      pairs[shopper] = [primary, buddy]
-    }
-  })
-
-  expect pairs.size == 30 and finished.observer.audit.violations == []
-  for _, pair in pairs {
-    expect has_left or not pair.has("{victim}") or (is_cut_off and pair.has("{absent}"))
-  }
 }

@@ -1,7 +1,12 @@
 import ./testing/cues { adds, cue, soon_after }
 import ./testing/lull { Shop }
-import ./testing/runs { first_basket, run_plan }
+import ./testing/runs { run_plan }
 import ./testing/samples { three_by_two, visit }
+
+// Returns the first shopper's latest pair.
+pub fn first_pair(finished: World) -> Note {
+  finished.shopper(visit).pair else panic("the session has opened")
+}
 
 // The servers with an unexpired copy of the session, from a term that none knows to be superseded.
 fn World.keepers(self, session: Visit) -> List<ServerId> {
@@ -32,23 +37,6 @@ test "at the end of a run, the audit agrees with what the servers keep" (
 
     expect lone == if keepers.size == 1 { keepers } else { [] }
   }
-}
-
-test "the sweep that a retirement lets start doesn't get in the way of its rescues" (seed: Int) {
-  pair = run_plan([adds(0s, "ann")], seed: seed).shopper(visit).pair else panic("it has opened")
-  dead = pair.primary.server
-  restarting = each(three_by_two.servers().filter(each_id => each_id != dead))
-  trouble = [cue(5s, :crash(dead)), cue(6s, :restart(:server(restarting))), cue(20s, :retire(dead))]
-  finished = run_plan(trouble + [adds(0s, "ann")], seed: seed)
-  expect finished.tally.rescues == 1 and finished.tally.restarts == 1
-}
-
-test "a tab whose note names only retired servers finds its basket at once" (seed: Int) {
-  pair = run_plan([adds(0s, "ann")], seed: seed).shopper(visit).pair else panic("it has opened")
-  retirements = [cue(5s, :retire(pair.primary.server)), cue(5s, :retire(pair.buddy.server))]
-  finished = run_plan(retirements + [adds(0s, "ann"), adds(20s, "ann", item: "jam")], seed: seed)
-  expect first_basket(finished) == (:preserved, "1 tea, 1 jam") and finished.retired.size == 2
-  expect finished.now < 21s + wind_down
 }
 
 // One server is cut off, and clicks have its sessions taken over. Amid those takeovers, two others

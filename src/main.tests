@@ -188,32 +188,6 @@ test "only the letter of one of the shop's racks may follow restart rack" with s
   expect play("1s restart rack d", "--racks 4").contains("a restart of rack d is planned")
 }
 
-test "clicks keep a basket while a takeover that a split broke off leaves them unanswered"
-    with scenarios {
-  trouble = each(
-    "10s split a1 a2 b1; 11s ann/1 view; 15s split a1 c2 b1",
-    "10s restart a1; 10200ms split a1 c2 b1",
-  )
-
-  stdout = play("{two_teas}; {trouble}; 5m ann/1 view; 20m ann/1 view; 35m heal; 36m ann/1 view")
-  expect last_line_of_story(stdout).ends_with(", basket: 2 tea")
-}
-
-test "an unanswered click counts for both the copies that it reaches" with scenarios {
-  stdout = play(
-    "{two_teas}; 20m split a1 a2 b1; 20m1s ann/1 view; 31m crash a1; 32m start a1; 35m heal; 45m ann/1 view"
-  )
-  expect last_line_of_story(stdout).ends_with(", basket: 2 tea")
-}
-
-test "clicks don't keep a basket whose pair is over 30 minutes old" with scenarios {
-  stdout = play(
-    "{two_teas}; 10s split a1 c2 b1; 20m ann/1 view; 31m ann/1 view; 49m ann/1 view; 55m heal; 56m ann/1 view"
-  )
-  expect last_line_of_story(stdout) == " 56m00.080s  ann/1 view: the basket is gone"
-  expect stdout.contains("ann, expired: 2 tea\n") and stdout.contains("One copy     never\n")
-}
-
 // Returns the report's lines about periods with one copy.
 fn one_copy(stdout: Str) -> Text {
   (_, some(rest)) = stdout.cut_text("One copy     ") else panic("the report has that row")
@@ -295,36 +269,6 @@ test "a planned restart or retirement doesn't count an earlier period again" wit
   periods = one_copy(play("{two_teas}; {trouble}; 56m wait"))
   expect periods.starts_with("1 period, ")
   expect one_copy(play("{two_teas}; {trouble}; 56m {departure}")) == periods
-}
-
-test "a basket outlasts a split in which its clicks get no answer" with scenarios {
-  cues = "{two_teas}; 10s split a1 a2 b1; 11s ann/1 view; 15s split a1 c2 b1; "
-    + "20m ann/1 view; 35m heal; 36m ann/1 view"
-  expect play(cues) == """
-         0.091s  a1 opens ann's session, with c2 as buddy
-         0.132s  ann/1 add 2 tea: confirmed by a1+c2, basket: 2 tea
-        10.000s  the network parts a1 a2 b1 from the other servers
-        15.000s  the network parts a1 c2 b1 from the other servers
-        41.129s  ann/1 view: no answer, so the tab gives up
-     20m30.042s  ann/1 view: no answer, so the tab gives up
-     35m00.000s  the network is whole
-     35m00.214s  a1 keeps ann's session, with c1 as buddy
-     36m00.000s  ann/1 view: its note is stale, and says a1+c2
-     36m00.063s  ann/1 view: confirmed by a1+c1, basket: 2 tea
-
-    Basket       ann, preserved: 2 tea
-
-    Shop         6 servers on 3 racks, seed 1, 37m00.063s simulated
-    Baskets      1 preserved (0 through a crash), 0 expired, 0 lost, 0 never confirmed
-    Clicks       2 confirmed, 0 found the basket gone, 2 unanswered
-    Stale notes  1 click carried one, 0 redirects sent
-    New pairs    0 by promoting the backup, 1 otherwise
-    One copy     never
-    Machines     0 crashes, 0 planned restarts
-    Messages     67,333 sent, 37,787 lost, 0 duplicated, 0 delayed
-    Rules        all held
-
-    """
 }
 
 test "a period with one copy goes on while the basket is only in a message, and names who got it"

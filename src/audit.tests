@@ -1,52 +1,9 @@
 // Each test here stages a misdeed, to show that the audit would notice it.
-import ./exposure { Ending }
-import ./messages { Answer, Reply }
-import ./observer { Observer }
+import ./messages { Answer }
 import ./session { Replica }
-import ./testing/bench { Bench, is_vote, with_one_tea }
-import ./testing/samples { add_tea, basket_with, id, note_of, replica_of, visit }
-import ./watch { Fate }
-
-type Scene { bench: Bench, observer: Observer, clicks: Int = 0 }
-
-// a1 and b1 hold a basket with 1 tea, which has been confirmed.
-fn Scene.new() -> Scene {
-  var (bench, _) = with_one_tea()
-  var scene = Scene { bench, observer: Observer.new() }
-  scene.tell(scene.bench.answers[0], :change(add_tea(1).step))
-  scene
-}
-
-// The shopper clicks, the tab sends `change`, and the answer comes at once.
-fn Scene.tell(edit self, take answer: Answer, click: Click = :view, change: Change? = none) {
-  @clicks += 1
-  click_id = ClickId { tab: 1, number: @clicks }
-  @observer.on_click(
-    click,
-    Request { visit, id: click_id, made: @bench.now, change, note: none },
-    @bench.now,
-  )
-  @observer.on_reply(Reply { visit, id: click_id, answer }, @bench.servers, @bench.now)
-}
-
-fn Scene.crash(edit self, name: Str) {
-  @observer.before_crash(@bench.servers[id(name)], @bench.now)
-  @wipe(name)
-}
-
-fn Scene.wipe(edit self, name: Str) {
-  @bench.reboot(name)
-  @observer.observe_all(@bench.servers, @bench.now)
-}
-
-fn Scene.breaches(self) -> List<Breach> {
-  @observer.audit.violations.map(violation => violation.breach)
-}
-
-fn Scene.showing(self, changes: [Change], lifetime: Duration = 30m) -> Answer {
-  basket = basket_with(changes)
-  :confirmed(Confirmation { note: note_of(1s, "a1", "b1"), basket, expires: @bench.now + lifetime })
-}
+import ./testing/bench { is_vote }
+import ./testing/samples { add_tea, basket_with, id, replica_of, visit }
+import ./testing/scene { Scene }
 
 test "a confirmation needs two racks, apart from a crash in the last 2 seconds" {
   var scene = Scene.new()
@@ -123,10 +80,6 @@ test "a restart needs two copies elsewhere, apart from a crash in the last secon
   expect scene.breaches() == breaches
 }
 
-fn Scene.restart(edit self, names: Str) {
-  @observer.before_departure(names.words().map(id), :early_restart, @bench.servers, @bench.now)
-}
-
 test "a restart may count a copy that expired in the last 3 seconds, but not its own" {
   var scene = Scene.new()
   first_expiry = scene.bench.now + 30m
@@ -201,23 +154,4 @@ test "a copy with other changes doesn't count, however many it has" {
   scene.bench.servers[id("b1")].on_message(id("a1"), :about(visit, :store(forked)), scene.bench.now)
   scene.observer.observe(visit, scene.bench.servers, scene.bench.now)
   expect scene.breaches() == [:copy_dropped]
-}
-
-test "a period with one copy ends in a repair, a loss, an expiry or the end of the run" {
-  var scene = Scene.new()
-  scene.crash("a1")
-  (ending, length, fate): (Ending, Duration, Fate) = each(
-    (:repaired, 2s, :preserved),
-    (:lost, 5s, :lost),
-    (:expired, 30m, :expired),
-    (:ongoing, 5s, :preserved),
-  )
-
-  if ending == :repaired { scene.bench.wait(length) } else { scene.bench.now += length }
-  if ending == :lost { scene.crash("b1") }
-  scene.observer.finish(scene.bench.servers, scene.bench.now)
-  expect scene.observer.exposures.periods is [only]
-    and only.ending == ending
-    and only.to - only.from == length
-  expect scene.observer.watches[visit].fate(scene.bench.now) == fate and scene.breaches() == []
 }

@@ -40,41 +40,6 @@ pub fn refusal_of(cues: Str) -> Text {
   played.stderr
 }
 
-test "an idle backup is the only copy until it expires" with scenarios {
-  stdout = play("0s ann/1 add 1 tea; 5s crash a1; 31m wait")
-  expect stdout.contains("ann, expired: 1 tea\n")
-  expect stdout.contains("ann on c2: 29m55.091s from 5.000s, until it expired\n")
-}
-
-test "a basket that an unanswered click kept on one server is reported there" with scenarios {
-  // The buddy's copy has expired by the time that the tab tries it.
-  cues = "0s ann/1 add 1 tea; 20m split a1; 29m59s ann/1 view"
-  (last_cue, fate, period) = each(
-    ("40m wait", "preserved", "10m59.921s from 30m00.079s, until the run ended"),
-    ("40m crash b1", "lost", "9m59.921s from 30m00.079s, until it was lost"),
-    ("60m wait", "expired", "29m58.939s from 30m00.079s, until it expired"),
-  )
-
-  stdout = play("{cues}; {last_cue}", "--racks 2 --per-rack 1")
-  expect stdout.contains("ann, {fate}: 1 tea\n") and stdout.contains("ann on b1: {period}\n")
-}
-
-test "that period begins on time when the click comes just before the expiry" with scenarios {
-  cues = "0s ann/1 add 1 tea; 20m split a1; 29m59s500ms ann/1 view"
-  stdout = play(cues, "--racks 2 --per-rack 1")
-  expect stdout.contains(" from 30m00.079s, until the run ended\n")
-}
-
-test "the report shows a lost basket, a lone copy and a restart that has to wait" with scenarios {
-  cues = "0s ann/1 add 1 tea; 5s crash a1; 6s restart b2"
-  lone = play(cues)
-  expect lone.contains("ann on c2: 1m01.000s from 5.000s, until the run ended\n")
-  expect lone.contains("1 crash, 0 planned restarts, still waiting: b2\n")
-  lost = play("{cues}; 9s crash c2")
-  expect lost.contains("ann, lost: 1 tea\n") and lost.contains("0 expired, 1 lost")
-  expect lost.contains("ann on c2: 4.000s from 5.000s, until it was lost\n")
-}
-
 test "each option goes to its own part of the setup" {
   options = Options {
     racks: 2,
@@ -186,121 +151,6 @@ test "only the letter of one of the shop's racks may follow restart rack" with s
   expect refusal_of("1s restart rack{each(" d", "", " a b")}")
     == "buddies: line 1: expected the letter of one of the shop's racks, such as a\n"
   expect play("1s restart rack d", "--racks 4").contains("a restart of rack d is planned")
-}
-
-// Returns the report's lines about periods with one copy.
-fn one_copy(stdout: Str) -> Text {
-  (_, some(rest)) = stdout.cut_text("One copy     ") else panic("the report has that row")
-  rest.cut_text("\nMachines").0
-}
-
-const unfinished_rescue =
-  "10s split a1; 15062ms split c2 a2; 15100ms crash c2; 15100ms crash a2; 15100ms split a1"
-
-test "a copy that an unfinished rescue replaced counts all along, if it's used again"
-    with scenarios {
-  expect play("{two_teas}; {unfinished_rescue}; 10m heal; 11m ann/1 view", "--rescue-after 5s")
-    == """
-           0.091s  a1 opens ann's session, with c2 as buddy
-           0.132s  ann/1 add 2 tea: confirmed by a1+c2, basket: 2 tea
-          10.000s  the network parts a1 from the other servers
-          15.062s  the network parts c2 a2 from the other servers
-          15.100s  c2 crashes
-          15.100s  a2 crashes
-          15.100s  the network parts a1 from the other servers
-       10m00.000s  the network is whole
-       10m01.235s  a1 keeps ann's session, with c1 as buddy
-       11m00.000s  ann/1 view: its note is stale, and says a1+c2
-       11m00.037s  ann/1 view: confirmed by a1+c1, basket: 2 tea
-
-      Basket       ann, preserved: 2 tea
-
-      Shop         6 servers on 3 racks, seed 1, 12m00.037s simulated
-      Baskets      1 preserved (1 through a crash), 0 expired, 0 lost, 0 never confirmed
-      Clicks       2 confirmed, 0 found the basket gone, 0 unanswered
-      Stale notes  1 click carried one, 0 redirects sent
-      New pairs    0 by promoting the backup, 1 otherwise
-      Rescues      0
-      One copy     1 period, 9m46.093s in all
-                   ann on a1: 9m46.093s from 15.100s, until it had a new buddy
-      Machines     2 crashes, 0 planned restarts
-      Messages     14,620 sent, 4,737 lost, 0 duplicated, 0 delayed
-      Rules        all held
-
-      """
-}
-
-test "so it's the only copy from the second crash, and not from the first" with scenarios {
-  stdout = play(
-    "{two_teas}; 10s split a1; 15062ms split c2 a2; 15100ms crash c2; 15100ms split a1 a2; 20s crash a2; 10m heal",
-    "--rescue-after 5s",
-  )
-  expect one_copy(stdout).starts_with("1 period, 9m41.")
-  expect one_copy(stdout).ends_with(" from 20.000s, until it had a new buddy")
-}
-
-test "it doesn't count if the run ends first, or the basket is given up" with scenarios {
-  sequel = each("5m wait", "1m start c2; 1m start a2; 1m split b1; 2m heal; 3m ann/1 view")
-  stdout = play("{two_teas}; {unfinished_rescue}; {sequel}", "--rescue-after 5s")
-  expect stdout.contains("ann, lost: 2 tea\n")
-  expect one_copy(stdout).starts_with("1 period, 0.000s in all\n")
-}
-
-test "nor does a copy that a finished takeover replaced" with scenarios {
-  stdout = play(
-    "{two_teas}; 10s split a1; 20s ann/1 view; 40s crash c2; 41s crash b1; 50s start c2; 50s start b1; 55s heal; 1m ann/1 view"
-  )
-  expect last_line_of_story(stdout).ends_with("the basket is gone")
-  expect one_copy(stdout).ends_with("ann on b1: 1.000s from 40.000s, until it was lost")
-}
-
-test "a basket that's on its way to a new buddy when its last holder crashes isn't lost"
-    with scenarios {
-  stdout =
-    play("{two_teas}; 10s crash c2; 10s retire c2; 10028ms crash a1; 20s start a1; 30s ann/1 view")
-  expect last_line_of_story(stdout).ends_with(", basket: 2 tea")
-  expect one_copy(stdout).starts_with("1 period, 11.")
-  expect one_copy(stdout).ends_with(" from 10.000s, until it had a new buddy")
-}
-
-test "a planned restart or retirement doesn't count an earlier period again" with scenarios {
-  departure = each("restart b2", "retire b2", "restart rack b")
-  trouble = "20m split a1 a2 b1; 20m1s ann/1 view; 55m heal"
-  periods = one_copy(play("{two_teas}; {trouble}; 56m wait"))
-  expect periods.starts_with("1 period, ")
-  expect one_copy(play("{two_teas}; {trouble}; 56m {departure}")) == periods
-}
-
-test "a period with one copy goes on while the basket is only in a message, and names who got it"
-    with scenarios {
-  cues = "{two_teas}; 10s crash c2; 10s retire c2; 10028ms crash a1; 20s start a1; 30s ann/1 view"
-  expect play(cues) == """
-         0.091s  a1 opens ann's session, with c2 as buddy
-         0.132s  ann/1 add 2 tea: confirmed by a1+c2, basket: 2 tea
-        10.000s  c2 crashes
-        10.000s  c2 is retired
-        10.028s  a1 crashes
-        20.000s  a1 is up, with no baskets
-        21.137s  b2 takes over ann's session, with a2 as buddy
-        30.000s  ann/1 view: its note is stale, and says a1+c2
-        30.016s  a1 redirects ann/1 to b2+a2
-        30.086s  ann/1 view: confirmed by b2+a2, basket: 2 tea
-
-    Basket       ann, preserved: 2 tea
-
-    Shop         6 servers on 3 racks, seed 1, 1m30.086s simulated
-    Baskets      1 preserved (1 through a crash), 0 expired, 0 lost, 0 never confirmed
-    Clicks       2 confirmed, 0 found the basket gone, 0 unanswered
-    Stale notes  1 click carried one, 1 redirect sent
-    New pairs    0 by promoting the backup, 1 otherwise
-    Rescues      0
-    One copy     1 period, 11.107s in all
-                 ann on b2: 11.107s from 10.000s, until it had a new buddy
-    Machines     2 crashes, 0 planned restarts, retired: c2
-    Messages     1,924 sent, 0 lost, 0 duplicated, 0 delayed
-    Rules        all held
-
-    """
 }
 
 test "a traced run tells the story of its made-up shoppers and trouble" with scenarios {

@@ -1,5 +1,7 @@
 // Works the report's numbers out again from a run's story, which the user can read too.
+import server/scenarios
 import ./cluster { Cluster }
+import ./main { play }
 import ./network { Faults }
 import ./plan { Setup }
 import ./random_plan { Workload }
@@ -7,6 +9,28 @@ import ./session { Time }
 import ./testing/cues { cue, cues_of, misdeed }
 import ./testing/runs { Run }
 import ./testing/samples { note_of, three_by_two, visit }
+
+type TabNumber = Int where 0 <= it <= 2
+type Turn = add(TabNumber) | resend(TabNumber) | reboot(u8) | restart(u8)
+type Turns = List<Turn> where it.size <= 12
+
+// Each turn has 20 seconds to itself, so the story's order is the order in which things were known.
+fn script_of(turns: [Turn], cluster: Cluster) -> Text {
+  servers = cluster.servers()
+  var text = ""
+  for number, turn in turns {
+    at = "{20 * number}s"
+    text += match turn {
+      :add(tab) => "{at} ann/{tab} add 1 tea\n"
+      :resend(tab) => "{at} ann/{tab} resend\n"
+      :reboot(n) =>
+        "{at} crash {servers[n % servers.size]}\n{at}1s start {servers[n % servers.size]}\n"
+      :restart(n) => "{at} restart {servers[n % servers.size]}\n"
+    }
+  }
+
+  text
+}
 
 fn troubled(seed: Int) -> Run {
   faults = Faults { loss: 20, duplicate: 10, delay: 5 }
@@ -35,7 +59,7 @@ test "the counts agree with the story" (seed: Int) {
     == [traffic.sent, traffic.lost, traffic.duplicated, traffic.delayed]
 }
 
-test "so do the counts of a run with rescues and retirements" (seed: Int) {
+test "the counts agree with the story in a run with rescues and retirements" (seed: Int) {
   set_time_limit(120s)
   setup = Setup { cluster: three_by_two, faults: Faults { loss: 10 }, seed, rescue_after: 5s }
   workload = Workload { shoppers: 20, duration: 3m, crashes: 3, restarts: 2, retirements: 2 }
@@ -61,28 +85,6 @@ test "a new pair of the same two servers makes a note stale" {
   run = Run.of_script(text, Cluster { racks: 2, per_rack: 1 })
   expect run.count("confirmed by b1+a1") == 4 and run.times("is stale, and says b1+a1") == [9s]
   expect run.row("Stale notes") == "1 click carried one, 0 redirects sent"
-}
-
-type TabNumber = Int where 0 <= it <= 2
-type Turn = add(TabNumber) | resend(TabNumber) | reboot(u8) | restart(u8)
-type Turns = List<Turn> where it.size <= 12
-
-// Each turn has 20 seconds to itself, so the story's order is the order in which things were known.
-fn script_of(turns: [Turn], cluster: Cluster) -> Text {
-  servers = cluster.servers()
-  var text = ""
-  for number, turn in turns {
-    at = "{20 * number}s"
-    text += match turn {
-      :add(tab) => "{at} ann/{tab} add 1 tea\n"
-      :resend(tab) => "{at} ann/{tab} resend\n"
-      :reboot(n) =>
-        "{at} crash {servers[n % servers.size]}\n{at}1s start {servers[n % servers.size]}\n"
-      :restart(n) => "{at} restart {servers[n % servers.size]}\n"
-    }
-  }
-
-  text
 }
 
 test "a click is stale just if a new pair has formed since its note was given" (
@@ -154,29 +156,6 @@ test "the list of periods is cut short only if there are more than three" {
   expect exposures(Run.of_script(text, Cluster { racks: 2, per_rack: 1 }).world).ends_with(ending)
 }
 
-test "a server that's down can't crash again, and splits are told" {
-  run = Run.of_script("1s crash a1; 2s crash a1; 3s split b1 c2; 4s heal")
-  expect run.lines()
-    == "a1 crashes; a1 is already down; the network parts b1 c2 from the other servers; the network is whole"
-  expect run.row("Machines") == "1 crash, 0 planned restarts"
-}
-
-test "a run ends a minute after its last cue, finished click, planned restart or retirement" {
-  expect Run.of_script("").world.now == 1m and Run.of_script("5s wait").world.now == 1m + 5s
-  (text, last_deed) = each(
-    ("5s ann/1 view", "confirmed"),
-    ("5s restart a1", "goes down"),
-    ("5s retire a1", "is retired"),
-  )
-  run = Run.of_script(text)
-  expect run.times(last_deed) == [run.world.now - 1m]
-}
-
-test "a tab's next click goes as soon as the last is answered" {
-  confirmed = Run.of_script("0s ann/1 view; 5s ann/1 view; 5s ann/1 view").times("confirmed")
-  expect confirmed is [_, _, last] and last <= 5s + 20ms * 8
-}
-
 test "late word of an earlier pair changes no count" {
   late = misdeed("b1", :settled(visit, :paired(note_of(0s, "b1", "c1")), none))
   cues = cues_of("1s ann/1 view") + [cue(9s, late)]
@@ -186,4 +165,14 @@ test "late word of an earlier pair changes no count" {
 test "retired servers are listed in the order they went, and their waits aren't a restart's" {
   run = Run.of_script("1s crash c1; 1s retire a1; 1m retire c1")
   expect run.row("Machines") == "1 crash, 0 planned restarts, retired: c1 a1"
+}
+
+test "the report shows a lost basket, a lone copy and a restart that has to wait" with scenarios {
+  cues = "0s ann/1 add 1 tea; 5s crash a1; 6s restart b2"
+  lone = play(cues)
+  expect lone.contains("ann on c2: 1m01.000s from 5.000s, until the run ended\n")
+  expect lone.contains("1 crash, 0 planned restarts, still waiting: b2\n")
+  lost = play("{cues}; 9s crash c2")
+  expect lost.contains("ann, lost: 1 tea\n") and lost.contains("0 expired, 1 lost")
+  expect lost.contains("ann on c2: 4.000s from 5.000s, until it was lost\n")
 }

@@ -1,3 +1,4 @@
+// Lends the tests in rules/ a look at a server's private fields.
 import ./testing/samples { visit }
 
 // Whether the server has finished a takeover of the sample session.

@@ -13,7 +13,7 @@ test "a basket totals its changes, in the order that items were first added" {
   expect "{basket_of([:add("tea", 2), :remove("tea", 1), :remove("jam", 1)])}" == "1 tea"
 }
 
-test "removing too many leaves none, and no debt" {
+test "removing more of an item than there is leaves none, and no debt" {
   expect "{basket_of([:add("tea", 2), :remove("tea", 5)])}" == "empty"
   expect "{basket_of([:add("tea", 2), :remove("tea", 5), :add("tea", 1)])}" == "1 tea"
 }

@@ -1,4 +1,5 @@
-// These tests run the real main on a simulated machine.
+// The command line and the exit codes, by the real main on a simulated machine. The tests in rules/
+// play their scripts with these helpers too.
 import server/scenarios { CommandResult, run_command }
 import ./audit { Breach }
 import ./testing/misdeeds
@@ -38,6 +39,12 @@ pub fn refusal_of(cues: Str) -> Text {
   played = try_to_play(cues)
   expect played.exit_code == 2 and played.stdout == ""
   played.stderr
+}
+
+// No script can make a server misbehave, so this stands in for main's reading of one.
+fn play_misdeed() -> u8 {
+  breach = Breach.from_name(Env.args()[0]) else panic("the argument names a breach")
+  simulate_and_print(Setup { cluster: three_by_two }, misdeeds.plan(breach), tells_story: false)
 }
 
 test "each option goes to its own part of the setup" {
@@ -99,10 +106,47 @@ test "a run is repeated by its seed, and tracing doesn't change it" with scenari
   expect buddies("{command} --seed 2").stdout.cut('\n').1 != plain.stdout.cut('\n').1
 }
 
-// No script can make a server misbehave, so this stands in for main's reading of one.
-fn play_misdeed() -> u8 {
-  breach = Breach.from_name(Env.args()[0]) else panic("the argument names a breach")
-  simulate_and_print(Setup { cluster: three_by_two }, misdeeds.plan(breach), tells_story: false)
+test "a traced run tells the story of its made-up shoppers and trouble" with scenarios {
+  ran = buddies(
+    "run --shoppers 3 --duration 40s --crashes 1 --rack-outages 0 --splits 1 "
+      + "--restarts 1 --retirements 1 --loss 10 --seed 3 --trace"
+  )
+  expect ran.exit_code == 0 and ran.stderr == ""
+  expect ran.stdout == """
+         0.812s  a2 opens shopper3's session, with c2 as buddy
+         1.773s  shopper3/2 remove 1 rice: confirmed by a2+c2, basket: empty
+         9.922s  c2 opens shopper2's session, with b2 as buddy
+         9.963s  shopper2/1 add 2 jam: confirmed by c2+b2, basket: 2 jam
+        19.222s  shopper3/2 add 3 soap: confirmed by a2+c2, basket: 3 soap
+        20.978s  c1 crashes
+        22.599s  the network parts c2 a1 b2 from the other servers
+        29.813s  the network is whole
+        31.554s  shopper2/2 view: confirmed by c2+b2, basket: 2 jam
+        37.259s  a2 opens shopper1's session, with b1 as buddy
+        37.352s  shopper1/1 view: confirmed by a2+b1, basket: empty
+        37.409s  shopper1/1 add 1 rice: confirmed by a2+b1, basket: 1 rice
+        37.690s  a restart of a1 is planned
+        39.738s  c1 is already down
+        39.738s  c1 is retired
+        40.967s  a1 goes down for its planned restart
+        50.967s  a1 is up, with no baskets
+
+    Basket       shopper3, preserved: 3 soap
+    Basket       shopper2, preserved: 2 jam
+    Basket       shopper1, preserved: 1 rice
+
+    Shop         6 servers on 3 racks, seed 3, 1m59.005s simulated
+    Baskets      3 preserved (0 through a crash), 0 expired, 0 lost, 0 never confirmed
+    Clicks       6 confirmed, 0 found the basket gone, 0 unanswered
+    Stale notes  0 clicks carried one, 0 redirects sent
+    New pairs    0 by promoting the backup, 0 otherwise
+    Rescues      0
+    One copy     never
+    Machines     1 crash, 1 planned restart (longest wait 3.277s), retired: c1
+    Messages     2,758 sent, 368 lost, 32 duplicated, 47 delayed
+    Rules        all held
+
+    """
 }
 
 test "each kind of breach is reported as it happens, and exits with 1" with scenarios {
@@ -151,49 +195,6 @@ test "only the letter of one of the shop's racks may follow restart rack" with s
   expect refusal_of("1s restart rack{each(" d", "", " a b")}")
     == "buddies: line 1: expected the letter of one of the shop's racks, such as a\n"
   expect play("1s restart rack d", "--racks 4").contains("a restart of rack d is planned")
-}
-
-test "a traced run tells the story of its made-up shoppers and trouble" with scenarios {
-  ran = buddies(
-    "run --shoppers 3 --duration 40s --crashes 1 --rack-outages 0 --splits 1 "
-      + "--restarts 1 --retirements 1 --loss 10 --seed 3 --trace"
-  )
-  expect ran.exit_code == 0 and ran.stderr == ""
-  expect ran.stdout == """
-         0.812s  a2 opens shopper3's session, with c2 as buddy
-         1.773s  shopper3/2 remove 1 rice: confirmed by a2+c2, basket: empty
-         9.922s  c2 opens shopper2's session, with b2 as buddy
-         9.963s  shopper2/1 add 2 jam: confirmed by c2+b2, basket: 2 jam
-        19.222s  shopper3/2 add 3 soap: confirmed by a2+c2, basket: 3 soap
-        20.978s  c1 crashes
-        22.599s  the network parts c2 a1 b2 from the other servers
-        29.813s  the network is whole
-        31.554s  shopper2/2 view: confirmed by c2+b2, basket: 2 jam
-        37.259s  a2 opens shopper1's session, with b1 as buddy
-        37.352s  shopper1/1 view: confirmed by a2+b1, basket: empty
-        37.409s  shopper1/1 add 1 rice: confirmed by a2+b1, basket: 1 rice
-        37.690s  a restart of a1 is planned
-        39.738s  c1 is already down
-        39.738s  c1 is retired
-        40.967s  a1 goes down for its planned restart
-        50.967s  a1 is up, with no baskets
-
-    Basket       shopper3, preserved: 3 soap
-    Basket       shopper2, preserved: 2 jam
-    Basket       shopper1, preserved: 1 rice
-
-    Shop         6 servers on 3 racks, seed 3, 1m59.005s simulated
-    Baskets      3 preserved (0 through a crash), 0 expired, 0 lost, 0 never confirmed
-    Clicks       6 confirmed, 0 found the basket gone, 0 unanswered
-    Stale notes  0 clicks carried one, 0 redirects sent
-    New pairs    0 by promoting the backup, 0 otherwise
-    Rescues      0
-    One copy     never
-    Machines     1 crash, 1 planned restart (longest wait 3.277s), retired: c1
-    Messages     2,758 sent, 368 lost, 32 duplicated, 47 delayed
-    Rules        all held
-
-    """
 }
 
 test "a control character in place of a rack is refused with the message about racks"

@@ -73,7 +73,7 @@ test "the counts agree with the story in a run with rescues and retirements" (se
   expect retired.size == 2 and run.row("Machines").ends_with("retired: {retired.join(" ")}")
 }
 
-test "the longest wait needn't be the first or the last" {
+test "the longest wait for a restart needn't be the first or the last" {
   run = Run.of_script("0s restart a1; 1m crash b1; 1m restart a2; 1m30s start b1; 2m restart c1")
   [first, second, third] = run.times(" goes down ") else panic("all three restart")
   expect first < 1s and second > 1m + 30s and third < 2m + 1s

@@ -1,5 +1,23 @@
 import ./testing/samples { id, three_by_two }
 
+fn problem_in(line: Str) -> Problem? {
+  _ = parse("0s wait\n{line}", three_by_two) catch bad {
+    expect bad.number == 2
+    return bad.problem
+  }
+
+  none
+}
+
+fn line_too_far(lines: Str, racks: Int, per_rack: u8) -> Int? {
+  _ = parse(lines.replace("; ", "\n"), Cluster { racks, per_rack }) catch bad {
+    expect bad.problem == :no_majority
+    return bad.number
+  }
+
+  none
+}
+
 test "every kind of line is read" {
   text = """
     # Comments and blank lines are skipped.
@@ -33,15 +51,6 @@ test "every kind of line is read" {
   ]
 }
 
-fn problem_in(line: Str) -> Problem? {
-  _ = parse("0s wait\n{line}", three_by_two) catch bad {
-    expect bad.number == 2
-    return bad.problem
-  }
-
-  none
-}
-
 test problem_in {
   "8760h wait"                            => none
   "8760h1ms wait"                         => :bad_time
@@ -71,15 +80,6 @@ test problem_in {
   "5s split"                              => :no_servers
   "5s heal a1"                            => :extra_words
   "5s ann/1 add 1 \u{1b}[2J"              => :unprintable
-}
-
-fn line_too_far(lines: Str, racks: Int, per_rack: u8) -> Int? {
-  _ = parse(lines.replace("; ", "\n"), Cluster { racks, per_rack }) catch bad {
-    expect bad.problem == :no_majority
-    return bad.number
-  }
-
-  none
 }
 
 test line_too_far {

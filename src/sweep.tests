@@ -23,21 +23,21 @@ fn waits(leaving: Str, listings: [Listing], rebooted: Str = "", now: Time = 1m) 
   not stragglers(:server(id(leaving)), inventories_of(listings, rebooted), now).is_empty()
 }
 
-test "a restart waits for a session that the server holds" {
+test "a restart waits for a session that its server holds" {
   listings = [listing("a1", first, first), listing("b1", first, first)]
   expect waits("a1", listings) and waits("b1", listings) and not waits("c1", listings)
 }
 
-test "it waits for another server's session that has one copy" {
+test "a restart waits for another server's session that has one copy" {
   expect waits("c2", [listing("a1", first, first), listing("b1", first, none)], rebooted: "b1")
 }
 
-test "it waits while a session is moving off the server, or onto it" {
+test "a restart waits while a session is moving off its server, or onto it" {
   listings = [listing("a1", first, first), listing("b1", first, second)]
   expect waits("a1", listings) and waits("c1", listings)
 }
 
-test "it doesn't wait for a superseded replica, or for a session that nobody holds" {
+test "a restart doesn't wait for a superseded replica, or for a session that nobody holds" {
   moved = [
     listing("a1", first, first),
     listing("b1", second, second),
@@ -47,14 +47,14 @@ test "it doesn't wait for a superseded replica, or for a session that nobody hol
   expect not waits("a1", [listing("a1", first, none), listing("b1", first, none)])
 }
 
-test "it waits from when one copy of a pair expires until the other does" {
+test "a restart waits from when one copy of a pair expires until the other does" {
   listings = [listing("a1", first, first, 40m), listing("b1", first, first, 30m)]
   now = each(30m - 1ms, 30m, 40m - 1ms, 40m)
   expect waits("c1", listings, now: now) == (30m <= now < 40m)
   expect waits("c1", [listings[0], listing("b1", each(first, none), none)])
 }
 
-test "it doesn't wait for a pair that may have formed since one of the inventories was taken" {
+test "a restart doesn't wait for a pair that may have formed since one of the inventories was taken" {
   age = each(2999ms, 3s)
   expect waits("c1", [listing("a1", first, first)], now: first.began + age) == (age == 3s)
 }

@@ -69,7 +69,7 @@ test "after a retirement, a buddy that's about to restart will do, but only as a
     == note_of(3s, "a1", "b1")
 }
 
-test "a buddy isn't retired, though it voted" {
+test "a retired server isn't chosen as the buddy, though it voted" {
   votes = blank_votes("a1 a2 b1 c1")
   expect choose_buddy(first_life("a1"), 3s, visit, votes, Set.of([id("b1")]), each(Plight.all))
     == note_of(3s, "a1", "c1")

@@ -89,7 +89,7 @@ test "a retired buddy is replaced in time for its primary's crash" with scenario
     """
 }
 
-test "a session that expired a moment ago isn't rescued" {
+test "a session that expired just before its primary retired isn't rescued" {
   var (bench, note) = with_one_tea()
   bench.wait(30m - 1ms)
   bench.retire("a1")

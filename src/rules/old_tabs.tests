@@ -107,7 +107,7 @@ test "a form that's sent again after a promotion doesn't bring back what another
     """
 }
 
-test "the old tab's story is told in full" with scenarios {
+test "scripts/old-tab.txt is played from its file, and tells its whole story" with scenarios {
   expect buddies("play old-tab.txt", files: [("old-tab.txt", old_tab)])
     == CommandResult { stdout: old_tab_story.utf8_lossy() }
 }

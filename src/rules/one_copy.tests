@@ -86,8 +86,7 @@ test "a basket that an unanswered click kept on one server is reported there" wi
   expect stdout.contains("ann, {fate}: 1 tea\n") and stdout.contains("ann on b1: {period}\n")
 }
 
-test "a period with one copy begins on time when a click comes just before the other copy expires"
-    with scenarios {
+test "a period begins as the first copy expires, though a click came just before" with scenarios {
   cues = "0s ann/1 add 1 tea; 20m split a1; 29m59s500ms ann/1 view"
   stdout = play(cues, "--racks 2 --per-rack 1")
   expect stdout.contains(" from 30m00.079s, until the run ended\n")
@@ -160,7 +159,7 @@ test "a replaced copy that's used again is the only one from the second crash, a
   expect one_copy(stdout).ends_with(" from 20.000s, until it had a new buddy")
 }
 
-test "a copy that an unfinished rescue replaced doesn't count if the run ends or the basket is given up"
+test "a replaced copy doesn't count if the run ends, or the basket is given up, before it's used"
     with scenarios {
   sequel = each("5m wait", "1m start c2; 1m start a2; 1m split b1; 2m heal; 3m ann/1 view")
   stdout = play("{two_teas}; {unfinished_rescue}; {sequel}", "--rescue-after 5s")

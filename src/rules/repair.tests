@@ -58,7 +58,7 @@ test "a takeover that was broken off is tried again unasked" {
   expect bench.holders() == "a1 b1"
 }
 
-test "a new buddy's acknowledgment doesn't make the old pair drop its copies, once it has rebooted" {
+test "the old pair keeps its copies if the new buddy is known to have rebooted since it answered" {
   var (bench, note) = with_one_tea()
   bench.is_slow = is_stored
   expect bench.click("c1", 2, none, note) == "" and bench.holders() == "a1 b1 c1"

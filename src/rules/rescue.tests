@@ -170,7 +170,7 @@ test "a takeover for a click, or after a known reboot, is no rescue" {
   expect has_won(bench.servers[id("b1")]) and bench.rescuers == []
 }
 
-test "a primary that's back in time is replaced by a promotion, and not a rescue" with scenarios {
+test "a primary that's back before the rescue is due is replaced by a promotion" with scenarios {
   expect play("{two_teas}; 10s crash a1; 20s start a1; 1m ann/1 view", "--rescue-after 30s") == """
          0.091s  a1 opens ann's session, with c2 as buddy
          0.132s  ann/1 add 2 tea: confirmed by a1+c2, basket: 2 tea
@@ -198,7 +198,7 @@ test "a primary that's back in time is replaced by a promotion, and not a rescue
     """
 }
 
-test "a click that comes in time promotes the backup, and there's no rescue" with scenarios {
+test "a click before the rescue is due promotes the backup, and is no rescue" with scenarios {
   expect play("{two_teas}; 10s crash a1; 12s ann/1 add 1 jam", "--rescue-after 10s") == """
          0.091s  a1 opens ann's session, with c2 as buddy
          0.132s  ann/1 add 2 tea: confirmed by a1+c2, basket: 2 tea
@@ -235,7 +235,7 @@ test "a takeover by a buddy that had been replaced isn't counted as a rescue" {
   expect run.numbers("New pairs") == pairs and run.numbers("Rescues") == pairs[..1]
 }
 
-test "a session that expires in time isn't rescued" with scenarios {
+test "a session that expires before its rescue is due isn't rescued" with scenarios {
   expect play("{two_teas}; 29m crash a1; 35m wait", "--rescue-after 2m") == """
          0.091s  a1 opens ann's session, with c2 as buddy
          0.132s  ann/1 add 2 tea: confirmed by a1+c2, basket: 2 tea

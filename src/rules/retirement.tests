@@ -53,7 +53,7 @@ test "a restart that's queued ahead of its server's retirement goes ahead" with 
     """
 }
 
-test "a server that goes down while it waits is retired ahead of the queue, and loses its restarts" {
+test "a server that crashes while it waits to retire goes at once, and loses its restarts" {
   run = Run.of_script("""
     1s crash b1
     2s restart c1

@@ -30,9 +30,6 @@ pub table Plight | leaver_may_lead: Bool | leaver_may_back_up: Bool {
 }
 
 // A takeover is a rescue if it has `rescued`: the term of the pair whose primary is silent or
-// retired. A rescue is reported as one, and stays one if it breaks off and is tried again.
+// retired. It's reported as one. If it breaks off after choosing a buddy, the next try is a rescue
+// too, unless a click starts that.
 pub data Reason { cause: Cause, rescued: Term? }
-
-pub fn Reason.new(cause: Cause, term_to_rescue: Term?) -> Reason {
-  Reason { cause, rescued: if cause.can_be_rescue { term_to_rescue } else { none } }
-}

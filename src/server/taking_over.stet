@@ -25,7 +25,8 @@ fn Server.take_over(edit self, visit: Visit, cause: Cause, take waiting: List<Re
 
   claim keeps_backups(old self, self)
 
-  @reasons[visit] = Reason.new(cause, @term_to_rescue(visit, now))
+  rescued: Term? = if cause.can_be_rescue { @term_to_rescue(visit, now) } else { none }
+  @reasons[visit] = Reason { cause, rescued }
   term = Term { began: now, leader: @life.server }
   if not slot_in(edit @slots, visit, term).promise(term) {
     panic("a new term is later than every promise")

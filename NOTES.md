@@ -8,7 +8,7 @@
 4. A planned restart, or a running server's retirement, waits until every unexpired session has two
    copies on other servers. For a rack's restart, those are on other racks.
 5. My basket lasts until it expires, unless both servers that hold it crash. Lost messages, split
-   networks, planned restarts and retirements never cost me it.
+   networks and planned restarts never cost me it.
 6. Once I'm told that my basket is gone, it stays gone.
 7. A retired server never comes back, and no restart or "gone" answer waits for it.
 8. With `--rescue-after`, no message faults or splits, and a majority up, a lone crash leaves no
@@ -40,8 +40,8 @@ The owner decided those that begin in bold.
   names only retired servers.
 
 ### Expiry
-- A session expires 30 minutes after its last request, and a look at the basket counts as one. A
-  click counts from when its tab first sent it, or from when a primary served it.
+- A look at the basket keeps a session as a change does. A click's 30 minutes run from when its tab
+  first sent it, or from when a primary served it.
 - **All the simulated servers read one clock,** and so do the tabs. Expiry relies on that.
 - **Without a majority, a pair serves until it's 30 minutes old.** It then has to be chosen again,
   so that servers can forget old pairs after an hour. Its clicks go unanswered, and if that lasts,

@@ -7,6 +7,16 @@ expect_text() {
   grep -qE -- "$1" out || { echo "expected '$1', but got: $(cat out)"; exit 1; }
 }
 
+project=$(dirname "$0")/..
+
+# Compares out with the lines that README.md shows below this command.
+expect_as_shown() {
+  shown=$(awk -v prompt="    \$ $1" '
+    /^[^ ]/ || /^    \$ / { is_shown = ($0 == prompt); next }
+    is_shown { print substr($0, 5) }' "$project/README.md")
+  printf '%s\n' "$shown" | diff - out
+}
+
 # A busy hour.
 "$PROGRAM" run --shoppers 5000 > out
 expect_text '^Rules +all held'
@@ -48,8 +58,12 @@ sed -n 's/^ *shopper.*: \([0-9.]*\)s from.*/\1/p' out > lengths
 [ "$(wc -l < lengths)" -eq 3 ]
 sort -c -r -n lengths
 
-# That's the run whose report README.md shows.
-sed -n '/^    Shop  /,/^    Rules  /s/^    //p' "$(dirname "$0")/../README.md" | diff - out
+# README.md's examples print what it shows. The first is that same run.
+expect_as_shown 'tmp/buddies run'
+cat "$project/scripts/crash.txt" > out
+expect_as_shown 'cat scripts/crash.txt'
+"$PROGRAM" play "$project/scripts/crash.txt" > out
+expect_as_shown 'tmp/buddies play scripts/crash.txt'
 
 # One long session, from standard input.
 seq 1 2000 | sed 's|$|s ann/1 add 1 tea|' | "$PROGRAM" play - | tail -n 12 > out
